@@ -1,4 +1,5 @@
-// Short ways for tests to write pegs and stances.
+// Short ways for tests to write pegs, stances and banks.
+import ./bank { Bank, Clue }
 import ./geometry { Peg, Stance }
 
 // Reads a name such as "C4".
@@ -11,4 +12,22 @@ pub fn peg(name: Str) -> Peg {
 pub fn stance(names: Str) -> Stance {
   pegs = names.words().list().map(peg)
   Stance.joining(pegs[0], pegs[1], pegs[2]) else panic("those pegs are in line")
+}
+
+// Reads a map in which "~" is water, "o" is a rock, "." is dry land, and a digit is a muzzle with
+// that area. The giraffes are in reading order.
+pub fn sketch(map: Str) -> Bank {
+  rows = map.lines()
+  var bank = Bank { side: rows.size, water: [] }
+  for y, row in rows {
+    for x, cell in row.words().list() {
+      at = Peg { x, y }
+      if cell == "o" { bank.rocks.push(at) } else if cell != "." { bank.water.push(at) }
+      if cell.to_int() is some(area) {
+        bank.clues.push(Clue { muzzle: at, half_squares: 2 * area })
+      }
+    }
+  }
+
+  bank
 }
