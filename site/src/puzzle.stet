@@ -1,0 +1,46 @@
+// A bank that has passed inspection. The setter may propose anything, but only `Puzzle.from` makes
+// a puzzle, so what's claimed here is true of every puzzle that's played.
+import ./bank { Bank }
+import ./geometry { Peg, Stance }
+import ./logic
+
+pub type Puzzle { pub readonly bank: Bank, pub readonly answer: List<Stance> }
+  // There's exactly one solution.
+  claim @bank.is_solved_by(@answer)
+  claim every other: List<Stance> {
+    if @bank.is_solved_by(other) { other == @answer }
+  }
+  // Every muzzle is in the water.
+  claim every clue in @bank.clues { @bank.water.has(clue.muzzle) }
+  // Each rock removes a rival stance, which nothing else on the bank would remove.
+  claim every rock in @bank.rocks {
+    any clue in @bank.clues {
+      any rival: Stance {
+        @bank.suits(clue, rival)
+          and rival.covers(rock)
+          and every other in @bank.rocks { other == rock or not rival.covers(other) }
+      }
+    }
+  }
+
+// Returns none unless the bank can be solved with this much foresight, and has no idle rock.
+pub fn Puzzle.from(bank: Bank, foresight: Int) -> Puzzle? {
+  claim if result is some(puzzle) { puzzle.bank == bank }
+
+  if not bank.clues.all(clue => bank.water.has(clue.muzzle)) { return none }
+  if not bank.rocks.all(rock => removes_a_rival(rock, bank)) { return none }
+  options = logic.narrowed(logic.options_on(bank), foresight)
+  if not logic.is_settled(options) { return none }
+  answer = options.map(stances => stances[0])
+  if not bank.is_solved_by(answer) { return none }
+  Puzzle { bank, answer }
+}
+
+fn removes_a_rival(rock: Peg, bank: Bank) -> Bool {
+  bare = Bank { ..bank, rocks: [] }
+  bank.clues.any(clue => bare.stances(clue).any(rival => is_stopped_only_by(rock, rival, bank)))
+}
+
+fn is_stopped_only_by(rock: Peg, stance: Stance, bank: Bank) -> Bool {
+  stance.covers(rock) and bank.rocks.all(other => other == rock or not stance.covers(other))
+}
