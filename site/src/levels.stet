@@ -1,0 +1,29 @@
+// The puzzles on offer. They get harder as the day goes on.
+import ./bank { Side }
+import ./landscape { Landscape }
+
+// `foresight` is how many of a neighbor's stances the player has to keep in mind at once.
+pub table Level | title: Str | side: Side | giraffes: Int | largest_area: Int | has_halves: Bool
+    | foresight: Int {
+  dawn  | "Dawn"  | 9  | 4 | 5 | false | 1
+  noon  | "Noon"  | 11 | 6 | 6 | false | 1
+  dusk  | "Dusk"  | 13 | 8 | 8 | true  | 2
+  night | "Night" | 14 | 9 | 8 | true  | 4
+}
+
+pub const puzzles_per_level = 30
+
+pub type Number = Int where 1 <= it <= puzzles_per_level
+
+// The same id always gives the same puzzle.
+pub data PuzzleId { level: Level, number: Number }
+
+pub fn PuzzleId.title(self) -> Text { "{@level.title} {@number}" }
+
+// The landscapes take turns.
+pub fn PuzzleId.landscape(self) -> Landscape { Landscape.all[(@number - 1) % Landscape.all.size] }
+
+// A river has two shores, so more giraffes come to it.
+pub fn PuzzleId.herd_size(self) -> Int {
+  @level.giraffes + if @landscape() == :river { @level.side / 6 } else { 0 }
+}

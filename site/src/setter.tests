@@ -1,0 +1,85 @@
+import ./sketches { peg }
+
+// The next four functions are a slow model, written from the rules and apart from the
+// solver. It shares only the test for a clash, which geometry.tests checks in another way.
+fn twice_area(a: Peg, b: Peg, c: Peg) -> Int {
+  (a.x * (b.y - c.y) + b.x * (c.y - a.y) + c.x * (a.y - b.y)).abs()
+}
+
+fn holds(m: Peg, a: Peg, b: Peg, it: Peg) -> Bool {
+  twice_area(m, a, it) + twice_area(a, b, it) + twice_area(b, m, it) == twice_area(m, a, b)
+}
+
+fn plain_stances(bank: Bank, clue: Clue) -> List<Stance> {
+  m = clue.muzzle
+  land = bank.pegs().filter(it => not bank.water.has(it))
+  obstacles = bank.rocks + bank.clues.map(it => it.muzzle).filter(it => it != m)
+  var found = List<Stance>()
+  for i, a in land {
+    for b in land[..i] {
+      if twice_area(m, a, b) != clue.half_squares { continue }
+      if (a.x - m.x).pow(2) + (a.y - m.y).pow(2) != (b.x - m.x).pow(2) + (b.y - m.y).pow(2) {
+        continue
+      }
+
+      if obstacles.any(it => holds(m, a, b, it)) { continue }
+      found.push(Stance.joining(m, a, b) else continue)
+    }
+  }
+
+  found
+}
+
+fn count_solutions(options: [List<Stance>], edit standing: List<Stance>) -> Int {
+  if standing.size == options.size { return 1 }
+  var total = 0
+  for stance in options[standing.size] {
+    if standing.any(other => other.clashes(stance)) { continue }
+    standing.push(stance)
+    total += count_solutions(options, edit standing)
+    _ = standing.pop()
+  }
+
+  total
+}
+
+test "every puzzle on offer gets made, and a plain search finds its one solution" {
+  id = PuzzleId { level: Level.all[each(0..4)], number: each(1..=levels.puzzles_per_level) }
+  puzzle = set(id)
+  bank = puzzle.bank
+  expect bank.side == id.level.side and bank.clues.size == id.herd_size()
+  expect id.level.has_halves or bank.clues.all(clue => clue.half_squares % 2 == 0)
+
+  options = bank.clues.map(clue => plain_stances(bank, clue))
+  var standing = List<Stance>()
+  expect count_solutions(options, edit standing) == 1
+  for i, stance in puzzle.answer { expect options[i].has(stance) }
+
+  // Without any one of its rocks, the puzzle would have to be guessed.
+  expect not bank.rocks.is_empty()
+  for rock in bank.rocks {
+    expect bank.is_dry(rock) and not puzzle.answer.any(stance => brushes(stance, rock))
+    fewer = Bank { ..bank, rocks: bank.rocks.filter(other => other != rock) }
+    expect not logic.is_settled(logic.narrowed(logic.options_on(fewer), id.level.foresight))
+  }
+}
+
+fn answer_to(level: Level, number: levels.Number) -> Text {
+  set(PuzzleId { level, number }).answer
+    .map(it => "{it.muzzle.name()} {it.left.name()} {it.right.name()}")
+    .join(", ")
+}
+
+test "a rock that's close to an edge counts as brushing it" {
+  tall = sketches.stance("C1 B5 D5")
+  expect brushes(tall, peg("B4")) and not tall.covers(peg("B4"))
+  expect not brushes(tall, peg("B3"))
+}
+
+// Saved games and shared links name a puzzle by its id, so a change to the setter would spoil them.
+test "an id goes on giving the same puzzle" {
+  expect answer_to(:dawn, 1) == "D4 A3 A5, G4 H1 D3, C6 B9 D9, E6 D8 F8"
+  expect answer_to(:noon, 1) == "F4 E1 C3, H4 J2 F2, D6 C10 E10, H6 J7 J5, E8 H9 H7, G9 E11 I11"
+  expect answer_to(:dusk, 2).starts_with("L3 M1 J2, C6 D4 B4, L6 K9 M9, F7 H10 I9, H7 H2 E3")
+  expect answer_to(:night, 1).starts_with("D5 A3 A7, F5 C1 B2, H6 J3 F3, J6 L7 K4, D7 A11 D12")
+}
