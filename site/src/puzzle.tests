@@ -1,14 +1,4 @@
-import ./sketches { peg, sketch, stance }
-
-// The 1 has a single stance, and that shares a hoof with one of the 2's two.
-const cove = sketch("""
-  ~ ~ ~ ~ ~ ~
-  ~ ~ 2 ~ 1 .
-  . . . . . .
-  . . . . . .
-  . . . . . .
-  . . . . . .
-  """)
+import ./sketches { cove, peg, sketch, stance }
 
 const lone = sketch("""
   ~ ~ 2 ~ ~

@@ -31,3 +31,13 @@ pub fn sketch(map: Str) -> Bank {
 
   bank
 }
+
+// The 1 has a single stance, and that overlaps one of the 2's two.
+pub const cove = sketch("""
+  ~ ~ ~ ~ ~ ~
+  ~ ~ 2 ~ 1 .
+  . . . . . .
+  . . . . . .
+  . . . . . .
+  . . . . . .
+  """)

@@ -1,0 +1,102 @@
+// The giraffes that the player has stood on a bank.
+import ./bank { Bank, Fault }
+import ./geometry { Spot, Stance }
+import ./puzzle { Puzzle }
+
+// `standing` has an entry for each of the bank's clues.
+pub type Herd { pub readonly bank: Bank, pub readonly standing: List<Stance?> }
+  claim @standing.size == @bank.clues.size
+  claim every i in 0..@standing.size {
+    if @standing[i] is some(stance) { @bank.allows(@bank.clues[i], stance) }
+  }
+  claim every i in 0..@standing.size {
+    every j in 0..@standing.size {
+      if i != j and @standing[i] is some(a) and @standing[j] is some(b) { not a.clashes(b) }
+    }
+  }
+
+// Why a giraffe can't take a stance.
+pub type Refusal = faulty(Fault) | clashes_with(Stance)
+
+pub fn Herd.new(bank: Bank) -> Herd { Herd { bank, standing: bank.clues.map(_ => none) } }
+
+pub fn Herd.drinking_count(self) -> Int { @standing.count(stance => stance is not none) }
+
+pub fn Herd.is_complete(self) -> Bool { @standing.all(stance => stance is not none) }
+
+// Finds another giraffe that's in the way of this stance.
+pub fn Herd.obstacle(self, giraffe: Size, stance: Stance) -> Stance? {
+  claim (result is none) == every i in 0..@standing.size {
+    if i != giraffe and @standing[i] is some(other) { not stance.clashes(other) }
+  }
+
+  for i, entry in @standing {
+    if i != giraffe and entry is some(other) and stance.clashes(other) { return other }
+  }
+
+  none
+}
+
+pub fn Herd.refusal(self, giraffe: Size, stance: Stance) -> Refusal? {
+  require giraffe < @standing.size
+
+  if @bank.fault_in(@bank.clues[giraffe], stance) is some(fault) { return :faulty(fault) }
+  :clashes_with(try @obstacle(giraffe, stance))
+}
+
+// Stands a giraffe, or moves it if it's standing already. Returns false if that breaks a rule.
+pub fn Herd.stand(edit self, giraffe: Size, stance: Stance) -> Bool {
+  require giraffe < @standing.size
+  claim result
+    == (@bank.allows(@bank.clues[giraffe], stance) and (old self).obstacle(giraffe, stance) is none)
+  claim if result { @standing[giraffe] == stance } else { identical(self, old self) }
+  claim @bank == old @bank
+  claim every i in 0..@standing.size { i == giraffe or @standing[i] == (old @standing)[i] }
+
+  if @refusal(giraffe, stance) is not none { return false }
+  @standing[giraffe] = stance
+  true
+}
+
+pub fn Herd.lift(edit self, giraffe: Size) {
+  require giraffe < @standing.size
+
+  @standing[giraffe] = none
+}
+
+// The brief's rules for one giraffe, spelled out without the helpers that enforce them.
+pub proof fn stands_soundly(herd: Herd, giraffe: Size, stance: Stance) {
+  require giraffe < herd.standing.size and herd.standing[giraffe] == stance
+
+  spec clue = herd.bank.clues[giraffe]
+  spec lx = stance.left.x - clue.muzzle.x
+  spec ly = stance.left.y - clue.muzzle.y
+  spec rx = stance.right.x - clue.muzzle.x
+  spec ry = stance.right.y - clue.muzzle.y
+  claim lx * lx + ly * ly == rx * rx + ry * ry
+  claim (lx * ry - ly * rx).abs() == clue.half_squares
+  claim every wet in herd.bank.water { wet != stance.left and wet != stance.right }
+  claim every rock in herd.bank.rocks {
+    rock != stance.left
+      and rock != stance.right
+      and not geometry.is_inside(Spot { x: rock.x, y: rock.y, scale: 1 }, stance)
+  }
+}
+
+// No two giraffes have a hoof on the same peg, or any spot of ground inside both their triangles.
+pub proof fn keep_apart(herd: Herd, i: Size, j: Size, a: Stance, b: Stance, spot: Spot) {
+  require i < j < herd.standing.size and herd.standing[i] == a and herd.standing[j] == b
+  claim a.left != b.left and a.left != b.right and a.right != b.left and a.right != b.right
+  claim not (geometry.is_inside(spot, a) and geometry.is_inside(spot, b))
+
+  geometry.shared_ground_is_overlap(a, b, spot)
+}
+
+// The page needn't compare a full herd with the answer, since it can't be anything else.
+pub proof fn complete_herd_is_the_answer(herd: Herd, puzzle: Puzzle) {
+  require herd.bank == puzzle.bank and herd.is_complete()
+  claim every i in 0..puzzle.answer.size { herd.standing[i] == puzzle.answer[i] }
+
+  spec stances = range_list(0, herd.standing.size).map(i => herd.standing[i] else puzzle.answer[i])
+  prove puzzle.bank.is_solved_by(stances)
+}
