@@ -96,12 +96,17 @@ fn poses(bank: Bank, muzzle: Peg, level: Level) -> List<Stance> {
   found
 }
 
+// The rules let triangles touch, but a solution looks better with some daylight between them.
 // Muzzles that were side by side would be drawn on top of each other.
 fn leaves_room(a: Stance, b: Stance) -> Bool {
   squared_distance(a.muzzle, b.muzzle) >= 2
     and not a.clashes(b)
-    and not brushes(a, b.muzzle)
-    and not brushes(b, a.muzzle)
+    and is_clear_of(a, b)
+    and is_clear_of(b, a)
+}
+
+fn is_clear_of(a: Stance, b: Stance) -> Bool {
+  not brushes(a, b.muzzle) and not a.covers(b.left) and not a.covers(b.right)
 }
 
 // Whether a peg is within about a third of a step of the triangle. A rock or a muzzle that's drawn

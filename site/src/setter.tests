@@ -80,6 +80,6 @@ test "a rock that's close to an edge counts as brushing it" {
 test "an id goes on giving the same puzzle" {
   expect answer_to(:dawn, 1) == "D4 A3 A5, G4 H1 D3, C6 B9 D9, E6 D8 F8"
   expect answer_to(:noon, 1) == "F4 E1 C3, H4 J2 F2, D6 C10 E10, H6 J7 J5, E8 H9 H7, G9 E11 I11"
-  expect answer_to(:dusk, 2).starts_with("L3 M1 J2, C6 D4 B4, L6 K9 M9, F7 H10 I9, H7 H2 E3")
-  expect answer_to(:night, 1).starts_with("D5 A3 A7, F5 C1 B2, H6 J3 F3, J6 L7 K4, D7 A11 D12")
+  expect answer_to(:dusk, 2).starts_with("D4 E2 C2, F5 G1 E1, A6 D8 C3, I7 I3 E7, L7 M2 K2")
+  expect answer_to(:night, 1).starts_with("E5 B4 B6, G5 K2 J1, K6 N5 J3, D7 A6 A8, K8 M11 N6")
 }
