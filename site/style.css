@@ -21,12 +21,19 @@
   --water: #56aebd;
   --shallows: #7ec5cb;
   --peg: #86643c;
+  --aim: #6b3fa8;
 }
 
 .savanna {
   min-height: 100dvh;
+  padding: 0 20px;
   background: var(--sky);
   color: var(--foreground);
 }
 
-.board { display: block; width: min(100%, 85dvh); background: var(--sand); border-radius: 20px }
+main {
+  display: grid;
+  grid-template-columns: minmax(0, 85dvh) 22rem;
+  gap: 28px;
+  justify-content: center;
+}

@@ -1,9 +1,94 @@
+// These play Dawn 1, whose solution is D4 A3 A5, G4 H1 D3, C6 B9 D9 and E6 D8 F8. It has rocks on
+// F7 and F9.
 import test_tabs { css, open_tab }
+import ./player { pick, points, status, tally, target }
 
 with test_tabs
 
 test "the first puzzle shows its muzzles, rocks and dry pegs" {
   tab = open_tab("/")
   expect tab.texts(css(".board .muzzle")) == ["3", "5", "3", "2"]
-  expect tab.count(css(".board .peg")) == 81
+  expect tab.count(css(".board .peg")) == 81 and tab.count(css(".board .peg.sunken")) == 16
+  expect tab.count(css(".board .rock")) == 2 and tab.is_visible("F7, rock")
+  expect tally(tab) == "0 of 4 drinking"
+}
+
+test "a muzzle and two hooves stand a giraffe on those pegs" {
+  tab = open_tab("/")
+  pick(tab, "G4 D3 H1")
+  expect points(tab, ".board .giraffe polygon") == "600,300 700,0 300,200"
+  expect tab.texts(css(".board .giraffe")) == ["5"]
+  expect tab.texts(css(".board .muzzle")) == ["3", "3", "2"]
+  expect tab.is_visible("G4, giraffe of area 5, standing on D3 and H1")
+  expect tally(tab) == "1 of 4 drinking"
+}
+
+test "each mistake is refused, and explained" {
+  (pegs, reason) = each(
+    ("A1", "Pick a numbered muzzle first."),
+    ("E6 E5", "E5 is in the water, and hooves stay on dry land."),
+    ("E6 F7", "The rock on F7 is in the way."),
+    ("E6 E7 E8", "Those three pegs are in line, so they make no triangle."),
+    ("E6 D8 G8", "The muzzle has to be equally far from both hooves, and G8 is farther than D8."),
+    ("E6 G8 D8", "The muzzle has to be equally far from both hooves, and G8 is farther than D8."),
+    ("E6 C7 D8", "That triangle has an area of 1½, and this giraffe needs 2."),
+    ("E6 C7 G7", "The rock on F7 is in the way."),
+    ("G4 D3 F1", "That triangle has an area of 4, and this giraffe needs 5."),
+    ("D4 B7 B1", "That triangle has an area of 6, and this giraffe needs 3."),
+  )
+  tab = open_tab("/")
+  pick(tab, pegs)
+  expect status(tab) == reason and tally(tab) == "0 of 4 drinking"
+}
+
+test "giraffes can't overlap or share a hoof" {
+  tab = open_tab("/")
+  pick(tab, "G4 D3 H1 C6 B3 D3")
+  expect status(tab) == "The giraffe at G4 already has a hoof on D3."
+  pick(tab, "D4 A3 G3")
+  expect status(tab) == "That would overlap the giraffe at G4."
+  expect tally(tab) == "1 of 4 drinking"
+}
+
+test "after a wrong second hoof, the first one stays until it's pressed again" {
+  tab = open_tab("/")
+  pick(tab, "E6 D8 G8 F8")
+  expect tally(tab) == "1 of 4 drinking"
+  pick(tab, "C6 A1 A1 B9 D9")
+  expect tally(tab) == "2 of 4 drinking"
+}
+
+test "the guides ring the pegs that are equally far, and measure the triangle" {
+  tab = open_tab("/")
+  pick(tab, "E6 D8")
+
+  // These are C7, G7 and F8. The others are in the water.
+  expect tab.count(css(".twin")) == 3
+  tab.hover(target("C7"))
+  expect tab.texts(css(".trial")) == ["area 1½"] and tab.count(css(".trial.fits")) == 0
+  tab.hover(target("G8"))
+  expect tab.texts(css(".trial")) == ["uneven"]
+  tab.hover(target("F8"))
+  expect tab.texts(css(".trial.fits")) == ["area 2"]
+  expect points(tab, ".trial polygon") == "400,500 300,700 500,700"
+}
+
+test "a giraffe can be moved, or pressed anywhere and lifted" {
+  tab = open_tab("/")
+  pick(tab, "D4 C1 E1 D4 A3 A5")
+  expect points(tab, ".board .giraffe polygon") == "300,300 0,200 0,400"
+  pick(tab, "B4")
+  tab.click("Lift this giraffe")
+  expect tally(tab) == "0 of 4 drinking" and tab.count(css(".board .giraffe")) == 0
+}
+
+test "the arrow keys and Enter stand a giraffe, and stop at the edges" {
+  tab = open_tab("/")
+  tab.focus(target("A1"))
+  for key in "left up right right right down down down enter left left left left up space down down enter".words() {
+    tab.press(key)
+  }
+
+  expect tab.is_visible("D4, giraffe of area 3, standing on A3 and A5")
+  expect tab.is_focused(target("A5")) and tab.count(css(".target[tabindex='0']")) == 1
 }

@@ -1,5 +1,5 @@
 // The ground that a puzzle is played on, and the stances that it allows each giraffe.
-import ./geometry { Peg, Stance, max_side, turn }
+import ./geometry { Peg, Stance, max_side, squared_distance, turn }
 
 pub type Side = Int where 1 <= it <= max_side
 
@@ -34,8 +34,8 @@ pub fn Bank.allows(self, clue: Clue, stance: Stance) -> Bool {
 pub type Fault =
   | wrong_muzzle
   | wet_hoof(Peg)
-  | uneven
-  | wrong_area
+  | uneven(nearer: Peg, farther: Peg)
+  | wrong_area(found: Int, needed: Int)
   | covers_rock(Peg)
   | covers_muzzle(Peg)
 
@@ -45,8 +45,16 @@ pub fn Bank.fault_in(self, clue: Clue, stance: Stance) -> Fault? {
   if stance.muzzle != clue.muzzle { return :wrong_muzzle }
   if not @is_dry(stance.left) { return :wet_hoof(stance.left) }
   if not @is_dry(stance.right) { return :wet_hoof(stance.right) }
-  if not stance.is_even() { return :uneven }
-  if stance.half_squares() != clue.half_squares { return :wrong_area }
+  if not stance.is_even() {
+    (left, right) = (stance.left, stance.right)
+    is_left_nearer = squared_distance(stance.muzzle, left) < squared_distance(stance.muzzle, right)
+    return if is_left_nearer { :uneven(left, right) } else { :uneven(right, left) }
+  }
+
+  if stance.half_squares() != clue.half_squares {
+    return :wrong_area(stance.half_squares(), clue.half_squares)
+  }
+
   if @rocks.first_where(it => stance.covers(it)) is some(rock) { return :covers_rock(rock) }
   other = try @clues.first_where(it => it.muzzle != clue.muzzle and stance.covers(it.muzzle))
   :covers_muzzle(other.muzzle)

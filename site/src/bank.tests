@@ -16,8 +16,9 @@ test fault {
   "C2 A3 E3" => none
   "E2 D4 F4" => some(:wrong_muzzle)
   "C2 A2 C4" => some(:wet_hoof(peg("A2")))
-  "C2 C4 D4" => some(:uneven)
-  "C2 B5 D5" => some(:wrong_area)
+  "C2 C4 D4" => some(:uneven(peg("C4"), peg("D4")))
+  "C2 C4 B4" => some(:uneven(peg("C4"), peg("B4")))
+  "C2 B5 D5" => some(:wrong_area(6, 4))
 }
 
 test "a rock is in the way inside a triangle, on its edge and under a hoof" {

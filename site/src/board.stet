@@ -1,5 +1,8 @@
 // The bank, as the player sees it.
-import ./bank { Bank }
+import ./aim { Aim }
+import ./game
+import ./geometry { Peg }
+import ./giraffe { CoatPattern, Giraffe }
 import ./point { at, step }
 import ./scenery { Muzzle, Scenery }
 import ./words
@@ -7,18 +10,98 @@ import ./words
 // The room round the outermost pegs.
 const margin = 90
 
-pub view Board(bank: Bank) {
-  live span = (bank.side - 1) * step + 2 * margin
+pub view Board() {
+  live span = (game.bank.side - 1) * step + 2 * margin
 
   <svg
     class="board"
     viewBox="{-margin} {-margin} {@span} {@span}"
     role="group"
     aria-label="The bank"
+    on.pointerleave={if not event.touch { game.point_at(none) }}
   >
-    <Scenery bank={bank}/>
-    for i, clue in bank.clues key i {
-      <g transform={at(clue.muzzle)}><Muzzle label={words.area(clue.half_squares)}/></g>
+    <CoatPattern/>
+    <Scenery bank={game.bank}/>
+    for entry in game.herd.standing.filter_map(it => it) key words.corners(entry) {
+      <Giraffe stance={entry} is_faint={game.clue?.muzzle == entry.muzzle}/>
     }
+    <Aim/>
+    <Muzzles/>
+    <Targets/>
   </svg>
+}
+
+// A giraffe that's drinking shows its number again while it's selected.
+view Muzzles() {
+  for i, clue in game.bank.clues key i {
+    is_selected = game.selected == i
+    if is_selected or game.herd.standing[i] is none {
+      <g transform={at(clue.muzzle)} aria-hidden="true">
+        <Muzzle label={words.area(clue.half_squares)} is_selected={is_selected}/>
+      </g>
+    }
+  }
+}
+
+// Each peg has an unseen square round it, so that a press anywhere picks the nearest one. Tab
+// stops at just one of them, and the arrow keys move between them.
+view Targets() {
+  var cursor = Peg { x: 0, y: 0 }
+
+  for peg in game.bank.pegs() key peg.name() {
+    <rect
+      class="target"
+      id={id_of(peg)}
+      x={peg.x * step - step / 2}
+      y={peg.y * step - step / 2}
+      width={step}
+      height={step}
+      rx="14"
+      role="button"
+      tabindex={if peg == @cursor { 0 } else { -1 }}
+      aria-label={description(peg)}
+      on.pointerenter={game.point_at(peg)}
+      on.click={game.pick(peg)}
+      on.focus={
+        @cursor = peg
+        game.point_at(peg)
+      }
+      on.keydown={press_key(event, peg)}
+    />
+  }
+}
+
+fn id_of(peg: Peg) -> HtmlName { "peg-{peg.x}-{peg.y}" }
+
+fn press_key(event: KeyEvent, peg: Peg) {
+  if event.alt or event.ctrl or event.meta { return }
+  match event.key {
+    "ArrowLeft" => focus(peg.x - 1, peg.y)
+    "ArrowRight" => focus(peg.x + 1, peg.y)
+    "ArrowUp" => focus(peg.x, peg.y - 1)
+    "ArrowDown" => focus(peg.x, peg.y + 1)
+    "Enter" | " " => if not event.repeat { game.pick(peg) }
+    else => return
+  }
+
+  event.prevent_default()
+}
+
+fn focus(x: Int, y: Int) {
+  if 0 <= min(x, y) and max(x, y) < game.bank.side { Window.focus(id_of(Peg { x, y })) }
+}
+
+fn description(peg: Peg) -> Text {
+  if game.bank.giraffe_at(peg) is some(i) {
+    state = if game.herd.standing[i] is some(stance) {
+      "standing on {words.hooves(stance)}"
+    } else {
+      "waiting"
+    }
+
+    return "{peg.name()}, giraffe of area {words.area(game.bank.clues[i].half_squares)}, {state}"
+  }
+
+  if game.bank.rocks.has(peg) { return "{peg.name()}, rock" }
+  if game.bank.is_dry(peg) { peg.name() } else { "{peg.name()}, water" }
 }

@@ -31,7 +31,11 @@
 .muzzle .halo { fill: white; opacity: 0.25 }
 .muzzle .ear, .muzzle .face { stroke: var(--outline); stroke-width: 3.5; stroke-linejoin: round }
 .muzzle .ear { fill: var(--coat) }
-.muzzle .face { fill: var(--face, #ffe3a3) }
+.muzzle .face { fill: #ffe3a3 }
+.muzzle { transition: scale 0.15s }
+.muzzle.selected { scale: 1.12 }
+.muzzle.selected .face { fill: white }
+.muzzle.selected .halo { fill: var(--aim); opacity: 0.85 }
 .muzzle .horn { stroke: var(--patch); stroke-width: 7 }
 .muzzle .horn-tip { fill: var(--outline) }
 

@@ -61,8 +61,8 @@ view Rock(peg: Peg) {
 }
 
 // A giraffe that's waiting for its hooves, with the area that it wants.
-pub view Muzzle(label: Str) {
-  <g class="muzzle">
+pub view Muzzle(label: Str, is_selected: Bool) {
+  <g class="muzzle" class.selected={is_selected}>
     <circle class="halo" r="52"/>
     for side in [-1, 1] {
       <g transform="scale({side} 1)">

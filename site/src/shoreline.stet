@@ -59,8 +59,8 @@ fn next_along_shore(bank: Bank, from: Crossing) -> Crossing {
   Crossing { x: x + from.dx, y: y + from.dy, dx: from.dy, dy: -from.dx }
 }
 
-// Takes the stair steps out of a shore. Each point slides toward its neighbors, but stays well
-// between its own two pegs.
+// Takes the stair steps out of a shore. Each point slides toward its neighbors, give or take a
+// ripple, but stays well between its own two pegs.
 fn relaxed(ring: [Crossing]) -> List<Point> {
   var points = ring.map(crossing => crossing.point(0.5))
   for _ in 0..4 {
@@ -68,7 +68,8 @@ fn relaxed(ring: [Crossing]) -> List<Point> {
       aim = points[(i + ring.size - 1) % ring.size].toward(points[(i + 1) % ring.size], 0.5)
       wet = crossing.point(0.0)
       reach = (aim.x - wet.x) * F64(crossing.dx) + (aim.y - wet.y) * F64(crossing.dy)
-      points[i] = crossing.point((reach / F64(step)).clamp(0.5, 0.72))
+      ripple = 0.085 * (1.9 * F64(i)).sin()
+      points[i] = crossing.point((reach / F64(step) + ripple).clamp(0.47, 0.74))
     }
   }
 

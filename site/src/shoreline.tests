@@ -21,7 +21,7 @@ fn expect_true_shore(bank: Bank) {
   for peg in bank.pegs() {
     center = Point.of_peg(peg)
     expect is_painted_blue(rings, center) == bank.water.has(peg)
-    expect rings.all(ring => ring.all(it => (it.x - center.x).hypot(it.y - center.y) > 15.0))
+    expect rings.all(ring => ring.all(it => it.distance(center) > 15.0))
   }
 }
 

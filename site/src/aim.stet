@@ -1,0 +1,62 @@
+// The guides that are drawn while a stance is being picked.
+import ./game
+import ./geometry { Peg, Stance, squared_distance }
+import ./point { Point, at, corners }
+import ./words
+
+pub view Aim() {
+  clue = game.clue else return
+  target = if game.pointed is some(peg) and is_free(peg) { some(peg) } else { none }
+
+  <g class="aim" aria-hidden="true">
+    if game.first_hoof is some(first) {
+      <Compass muzzle={clue.muzzle} hoof={first}/>
+      <Reach from={clue.muzzle} to={first}/>
+      if target is some(second) and Stance.joining(clue.muzzle, first, second) is some(stance) {
+        <Trial stance={stance}/>
+      }
+      <circle class="first-hoof" r="16" transform={at(first)}/>
+    } else if target is some(peg) {
+      <Reach from={clue.muzzle} to={peg}/>
+      <circle class="next-hoof" r="15" transform={at(peg)}/>
+    }
+  </g>
+}
+
+fn is_free(peg: Peg) -> Bool { game.bank.is_dry(peg) and not game.bank.rocks.has(peg) }
+
+view Reach(from: Peg, to: Peg) {
+  <path class="reach" d="M{Point.of_peg(from).text()} {Point.of_peg(to).text()}"/>
+}
+
+// A circle through the first hoof, with a ring on each peg that's just as far from the muzzle.
+view Compass(muzzle: Peg, hoof: Peg) {
+  live twins = game.bank.pegs().filter(
+    peg => peg != hoof
+      and squared_distance(muzzle, peg) == squared_distance(muzzle, hoof)
+      and is_free(peg)
+  )
+
+  <circle
+    class="compass"
+    transform={at(muzzle)}
+    r={Point.of_peg(muzzle).distance(Point.of_peg(hoof))}
+  />
+  for peg in @twins key peg.name() { <circle class="twin" r="22" transform={at(peg)}/> }
+}
+
+// The triangle that a press would make, with its measure.
+view Trial(stance: Stance) {
+  giraffe = game.selected else return
+  middle = Point.of_peg(stance.left).toward(Point.of_peg(stance.right), 0.5)
+
+  <g class="trial" class.fits={game.herd.refusal(giraffe, stance) is none}>
+    <polygon points={corners(stance)}/>
+    <g transform="translate({middle.toward(Point.of_peg(stance.muzzle), 0.2).text()})">
+      <rect x="-68" y="-23" width="136" height="46" rx="23"/>
+      <text>
+        if stance.is_even() { "area {words.area(stance.half_squares())}" } else { "uneven" }
+      </text>
+    </g>
+  </g>
+}

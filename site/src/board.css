@@ -1,0 +1,13 @@
+.board {
+  display: block;
+  width: 100%;
+  border-radius: 22px;
+  background: var(--sand);
+  box-shadow: 0 0 0 5px rgb(255 255 255 / 0.45), 0 18px 40px -12px rgb(70 30 10 / 0.45);
+  touch-action: manipulation;
+  user-select: none;
+  -webkit-tap-highlight-color: transparent;
+}
+
+.target { fill: transparent; cursor: pointer; outline: none }
+.target:focus-visible { stroke: var(--aim); stroke-width: 5 }

@@ -1,0 +1,84 @@
+// The puzzle that's being played, and what the player is in the middle of doing.
+import ./geometry { Peg, Stance }
+import ./herd { Herd }
+import ./levels { PuzzleId }
+import ./setter
+import ./words
+
+pub var puzzle = setter.set(PuzzleId { level: :dawn, number: 1 })
+pub var herd = Herd(@puzzle.bank)
+
+// A stance is picked in three steps: the muzzle, one hoof, and then the other.
+pub var selected: Size? = none
+pub var first_hoof: Peg? = none
+
+// The peg that's under the pointer.
+pub var pointed: Peg? = none
+
+// What was wrong with the last thing that the player tried.
+pub var complaint: Text? = none
+
+pub live bank = @puzzle.bank
+pub live clue = @selected.map(giraffe => @bank.clues[giraffe])
+pub live is_solved = @herd.is_complete()
+
+pub fn point_at(peg: Peg?) { @pointed = peg }
+
+pub fn select(giraffe: Size?) {
+  @selected = giraffe
+  @first_hoof = none
+  @complaint = none
+}
+
+// Takes back the latest step of a stance that's being picked.
+pub fn back_out() {
+  select(if @first_hoof is none { none } else { @selected })
+}
+
+pub fn pick(peg: Peg) {
+  @complaint = none
+  @pointed = peg
+  if @bank.giraffe_at(peg) is some(giraffe) {
+    select(if @selected == giraffe and @first_hoof is none { none } else { giraffe })
+  } else if @selected is some(giraffe) {
+    pick_hoof(giraffe, peg)
+  } else {
+    select(@herd.standing.find_where(entry => entry is some(stance) and stance.covers(peg)))
+    if @selected is none { @complaint = "Pick a numbered muzzle first." }
+  }
+}
+
+fn pick_hoof(giraffe: Size, peg: Peg) {
+  if not @bank.is_dry(peg) {
+    @complaint = words.fault(:wet_hoof(peg))
+  } else if @bank.rocks.has(peg) {
+    @complaint = words.fault(:covers_rock(peg))
+  } else if @first_hoof == peg {
+    @first_hoof = none
+  } else if @first_hoof is some(first) {
+    stance = Stance.joining(@bank.clues[giraffe].muzzle, first, peg) else {
+      @complaint = "Those three pegs are in line, so they make no triangle."
+      return
+    }
+
+    stand(giraffe, stance)
+  } else {
+    @first_hoof = peg
+  }
+}
+
+pub fn stand(giraffe: Size, stance: Stance) {
+  if @herd.refusal(giraffe, stance) is some(refusal) {
+    @complaint = words.refusal(refusal, stance)
+    return
+  }
+
+  _ = @herd.stand(giraffe, stance)
+  select(none)
+}
+
+pub fn lift() {
+  giraffe = @selected else return
+  @herd.lift(giraffe)
+  select(giraffe)
+}

@@ -1,0 +1,25 @@
+// What's beside the board: how the puzzle is going, and what to do next.
+import ./game
+import ./words
+
+pub view Status() {
+  <section class="status-card">
+    <h2>"{game.herd.drinking_count()} of {game.bank.clues.size} drinking"</h2>
+    <p role="status" class.complaint={game.complaint is not none}>{game.complaint else prompt()}</p>
+    if game.selected is some(i) and game.herd.standing[i] is not none {
+      <button on.click={game.lift()}>"Lift this giraffe"</button>
+    }
+  </section>
+}
+
+fn prompt() -> Text {
+  clue = game.clue else {
+    return if game.is_solved { "Every giraffe is drinking." } else { "Pick a numbered muzzle." }
+  }
+
+  if game.first_hoof is some(first) {
+    "One hoof is on {first.name()}. Pick another peg that's just as far from the muzzle."
+  } else {
+    "This giraffe's triangle needs an area of {words.area(clue.half_squares)}. Pick a dry peg for one hoof."
+  }
+}

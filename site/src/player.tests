@@ -1,0 +1,20 @@
+// What the page tests do and read, in a player's terms.
+import test_tabs { BrowserTab, css }
+import ./sketches { peg }
+
+pub fn target(name: Str) -> Text {
+  it = peg(name)
+  css("#peg-{it.x}-{it.y}")
+}
+
+// Presses some pegs in turn, such as "D4 A3 A5".
+pub fn pick(tab: BrowserTab, names: Str) {
+  for name in names.words() { tab.click(target(name)) }
+}
+
+pub fn status(tab: BrowserTab) -> Text { tab.texts(css(".status-card [role=status]")).join("") }
+
+pub fn tally(tab: BrowserTab) -> Text { tab.texts(css(".status-card h2")).join("") }
+
+// The corners of the one polygon that matches, in the drawing's units.
+pub fn points(tab: BrowserTab, selector: Str) -> Text? { tab.attribute(css(selector), "points") }
