@@ -50,7 +50,10 @@ view Trial(stance: Stance) {
   giraffe = game.selected else return
   middle = Point.of_peg(stance.left).toward(Point.of_peg(stance.right), 0.5)
 
-  <g class="trial" class.fits={game.herd.refusal(giraffe, stance) is none}>
+  is_allowed = game.bank.allows(game.bank.clues[giraffe], stance)
+  fits = is_allowed and (game.is_penciling or game.herd.obstacle(giraffe, stance) is none)
+
+  <g class="trial" class.fits={fits}>
     <polygon points={corners(stance)}/>
     <g transform="translate({middle.toward(Point.of_peg(stance.muzzle), 0.2).text()})">
       <rect x="-68" y="-23" width="136" height="46" rx="23"/>

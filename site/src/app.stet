@@ -1,12 +1,12 @@
 import ./board { Board }
-import ./panel { Status }
+import ./panel { Notebook, Status, Tools }
 
 view Page() {
   <div class="savanna light dawn">
     <header><h1>"Giraffes at the Waterhole"</h1></header>
     <main>
       <Board/>
-      <aside><Status/></aside>
+      <aside><Status/><Tools/><Notebook/></aside>
     </main>
   </div>
 }

@@ -3,6 +3,7 @@ import ./aim { Aim }
 import ./game
 import ./geometry { Peg }
 import ./giraffe { CoatPattern, Giraffe }
+import ./pencil { MarkCount, PencilLines }
 import ./point { at, step }
 import ./scenery { Muzzle, Scenery }
 import ./words
@@ -25,6 +26,7 @@ pub view Board() {
     for entry in game.herd.standing.filter_map(it => it) key words.corners(entry) {
       <Giraffe stance={entry} is_faint={game.clue?.muzzle == entry.muzzle}/>
     }
+    <PencilLines/>
     <Aim/>
     <Muzzles/>
     <Targets/>
@@ -38,6 +40,7 @@ view Muzzles() {
     if is_selected or game.herd.standing[i] is none {
       <g transform={at(clue.muzzle)} aria-hidden="true">
         <Muzzle label={words.area(clue.half_squares)} is_selected={is_selected}/>
+        <MarkCount giraffe={i}/>
       </g>
     }
   }

@@ -1,12 +1,13 @@
 // The puzzle that's being played, and what the player is in the middle of doing.
 import ./geometry { Peg, Stance }
-import ./herd { Herd }
 import ./levels { PuzzleId }
 import ./setter
+import ./sheet { Sheet }
 import ./words
 
 pub var puzzle = setter.set(PuzzleId { level: :dawn, number: 1 })
-pub var herd = Herd(@puzzle.bank)
+pub var sheet = Sheet(@puzzle.bank)
+pub var is_penciling = false
 
 // A stance is picked in three steps: the muzzle, one hoof, and then the other.
 pub var selected: Size? = none
@@ -19,6 +20,7 @@ pub var pointed: Peg? = none
 pub var complaint: Text? = none
 
 pub live bank = @puzzle.bank
+pub live herd = @sheet.herd
 pub live clue = @selected.map(giraffe => @bank.clues[giraffe])
 pub live is_solved = @herd.is_complete()
 
@@ -61,7 +63,7 @@ fn pick_hoof(giraffe: Size, peg: Peg) {
       return
     }
 
-    stand(giraffe, stance)
+    if @is_penciling { sketch(giraffe, stance) } else { stand(giraffe, stance) }
   } else {
     @first_hoof = peg
   }
@@ -73,12 +75,45 @@ pub fn stand(giraffe: Size, stance: Stance) {
     return
   }
 
-  _ = @herd.stand(giraffe, stance)
+  @sheet.stand(giraffe, stance)
   select(none)
 }
 
 pub fn lift() {
   giraffe = @selected else return
-  @herd.lift(giraffe)
+  @sheet.lift(giraffe)
   select(giraffe)
+}
+
+pub fn toggle_pencil() {
+  @is_penciling = not @is_penciling
+  @complaint = none
+}
+
+// Marks a stance, or erases it if it's marked already.
+fn sketch(giraffe: Size, stance: Stance) {
+  if @bank.fault_in(@bank.clues[giraffe], stance) is some(fault) {
+    @complaint = words.fault(fault)
+    return
+  }
+
+  if @sheet.has_mark(stance) { @sheet.erase(stance) } else { @sheet.pencil(stance) }
+  select(giraffe)
+}
+
+pub fn pencil_all() {
+  giraffe = @selected else return
+  @sheet.pencil_all(giraffe)
+  select(giraffe)
+}
+
+pub fn erase_marks() {
+  giraffe = @selected else return
+  @sheet.erase_all(giraffe)
+  select(giraffe)
+}
+
+pub fn set_crossed_out(stance: Stance, is_crossed_out: Bool) {
+  @sheet.set_crossed_out(stance, is_crossed_out)
+  select(@selected)
 }

@@ -1,5 +1,7 @@
 // What's beside the board: how the puzzle is going, and what to do next.
+import icons { Icon }
 import ./game
+import ./pencil { MarkList }
 import ./words
 
 pub view Status() {
@@ -22,4 +24,18 @@ fn prompt() -> Text {
   } else {
     "This giraffe's triangle needs an area of {words.area(clue.half_squares)}. Pick a dry peg for one hoof."
   }
+}
+
+pub view Tools() {
+  <div class="tools" role="group" aria-label="Tools">
+    <button aria-pressed={game.is_penciling} on.click={game.toggle_pencil()}>
+      <Icon name={icons.pencil}/>"Pencil"
+    </button>
+  </div>
+}
+
+pub view Notebook() {
+  giraffe = game.selected else return
+
+  <div class="notebook"><MarkList giraffe={giraffe}/></div>
 }
