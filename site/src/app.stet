@@ -1,8 +1,9 @@
 import ./board { Board }
+import ./commands
 import ./panel { Notebook, Status, Tools }
 
 view Page() {
-  <div class="savanna light dawn">
+  <div class="savanna light dawn" on.keydown={commands.hear(event)}>
     <header><h1>"Giraffes at the Waterhole"</h1></header>
     <main>
       <Board/>

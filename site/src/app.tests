@@ -92,3 +92,67 @@ test "the arrow keys and Enter stand a giraffe, and stop at the edges" {
   expect tab.is_visible("D4, giraffe of area 3, standing on A3 and A5")
   expect tab.is_focused(target("A5")) and tab.count(css(".target[tabindex='0']")) == 1
 }
+
+test "dragging joins pegs too" {
+  tab = open_tab("/")
+  tab.drag(target("E6"), target("D8"))
+  expect status(tab).starts_with("One hoof is on D8.")
+  tab.drag(target("D8"), target("F8"))
+  expect tab.is_visible("E6, giraffe of area 2, standing on D8 and F8")
+
+  // A drag from hoof to hoof takes the place of a hoof that was picked before.
+  pick(tab, "C6 A1")
+  tab.drag(target("B9"), target("D9"))
+  expect tally(tab) == "2 of 4 drinking"
+}
+
+test "a drag that ends off the board doesn't carry on when the pointer comes back" {
+  tab = open_tab("/")
+  pick(tab, "E6")
+  tab.drag(target("D8"), css("h1"))
+  pick(tab, "E6 D8")
+  tab.hover(target("F8"))
+  expect tally(tab) == "0 of 4 drinking" and status(tab).starts_with("One hoof is on D8.")
+}
+
+test "undo and redo step through stances, marks and clearing" {
+  tab = open_tab("/")
+  expect tab.is_disabled("Undo") and tab.is_disabled("Redo") and tab.is_disabled("Clear")
+  pick(tab, "E6 D8 F8 D4")
+  tab.click("Mark every stance")
+
+  // Neither of these changes anything, so they aren't steps.
+  tab.click("Mark every stance")
+  pick(tab, "A1 A2")
+
+  tab.click("Clear")
+  expect tally(tab) == "0 of 4 drinking" and tab.count(css(".mark-count")) == 0
+  tab.click("Undo")
+  expect tally(tab) == "1 of 4 drinking" and tab.count(css(".mark-count")) == 1
+  tab.click("Undo")
+  expect tally(tab) == "1 of 4 drinking" and tab.count(css(".mark-count")) == 0
+  tab.click("Undo")
+  expect tally(tab) == "0 of 4 drinking" and tab.is_disabled("Undo")
+  tab.click("Redo")
+  expect tally(tab) == "1 of 4 drinking"
+}
+
+test "each shortcut does its job" {
+  tab = open_tab("/")
+  pick(tab, "E6 D8 F8 E6")
+  tab.press("backspace")
+  expect tally(tab) == "0 of 4 drinking"
+  tab.press("ctrl+z")
+  expect tally(tab) == "1 of 4 drinking"
+  tab.press("ctrl+shift+z")
+  tab.press("m")
+  expect tab.texts(css(".mark-count")) == ["1"]
+  tab.press("p")
+  expect tab.attribute("Pencil", "aria-pressed") == "true"
+
+  pick(tab, "D8")
+  tab.press("escape")
+  expect tab.count(css(".first-hoof")) == 0 and tab.count(css(".muzzle.selected")) == 1
+  tab.press("escape")
+  expect tab.count(css(".muzzle.selected")) == 0
+}

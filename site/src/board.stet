@@ -11,6 +11,11 @@ import ./words
 // The room round the outermost pegs.
 const margin = 90
 
+// The peg where the mouse button went down, and whether the pointer has left it since.
+data Drag { from: Peg, has_moved: Bool = false }
+
+var drag: Drag? = none
+
 pub view Board() {
   live span = (game.bank.side - 1) * step + 2 * margin
 
@@ -19,7 +24,7 @@ pub view Board() {
     viewBox="{-margin} {-margin} {@span} {@span}"
     role="group"
     aria-label="The bank"
-    on.pointerleave={if not event.touch { game.point_at(none) }}
+    on.pointerleave={leave(event)}
   >
     <CoatPattern/>
     <Scenery bank={game.bank}/>
@@ -63,7 +68,10 @@ view Targets() {
       role="button"
       tabindex={if peg == @cursor { 0 } else { -1 }}
       aria-label={description(peg)}
-      on.pointerenter={game.point_at(peg)}
+      on.pointerdown={press(event, peg)}
+      on.pointerenter={enter(peg)}
+      on.pointerup={release(peg)}
+      on.pointercancel={@drag = none}
       on.click={game.pick(peg)}
       on.focus={
         @cursor = peg
@@ -72,6 +80,31 @@ view Targets() {
       on.keydown={press_key(event, peg)}
     />
   }
+}
+
+// A drag between two pegs picks them both. A finger only taps, so that it can still scroll the
+// page.
+fn press(event: PointerEvent, peg: Peg) {
+  @drag = if event.button == 0 and not event.touch { Drag { from: peg } } else { none }
+}
+
+fn enter(peg: Peg) {
+  if @drag is some(Drag { from, has_moved: false }) and from != peg {
+    @drag = if game.hold(from) { Drag { from, has_moved: true } } else { none }
+  }
+
+  game.point_at(peg)
+}
+
+fn release(peg: Peg) {
+  if @drag is some(Drag { from, has_moved: true }) and from != peg { game.pick(peg) }
+  @drag = none
+}
+
+// A finger leaves as soon as it's lifted, so what it last tried stays on show.
+fn leave(event: PointerEvent) {
+  @drag = none
+  if not event.touch { game.point_at(none) }
 }
 
 fn id_of(peg: Peg) -> HtmlName { "peg-{peg.x}-{peg.y}" }

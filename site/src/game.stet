@@ -1,4 +1,5 @@
 // The puzzle that's being played, and what the player is in the middle of doing.
+import extra/undo { History }
 import ./geometry { Peg, Stance }
 import ./levels { PuzzleId }
 import ./setter
@@ -7,6 +8,7 @@ import ./words
 
 pub var puzzle = setter.set(PuzzleId { level: :dawn, number: 1 })
 pub var sheet = Sheet(@puzzle.bank)
+var history = History<Sheet>.new(max_steps: 300)
 pub var is_penciling = false
 
 // A stance is picked in three steps: the muzzle, one hoof, and then the other.
@@ -23,6 +25,24 @@ pub live bank = @puzzle.bank
 pub live herd = @sheet.herd
 pub live clue = @selected.map(giraffe => @bank.clues[giraffe])
 pub live is_solved = @herd.is_complete()
+pub live can_undo = @history.can_undo()
+pub live can_redo = @history.can_redo()
+
+// Every change to the sheet goes through here, and is one step to undo.
+fn change(make_change: fn(edit Sheet)) { @history.change(edit @sheet, make_change) }
+
+pub fn undo() {
+  if @history.undo(edit @sheet) { select(@selected) }
+}
+
+pub fn redo() {
+  if @history.redo(edit @sheet) { select(@selected) }
+}
+
+pub fn start_over() {
+  change(it => it = Sheet(it.herd.bank))
+  select(none)
+}
 
 pub fn point_at(peg: Peg?) { @pointed = peg }
 
@@ -50,6 +70,18 @@ pub fn pick(peg: Peg) {
   }
 }
 
+// Begins a drag, from a muzzle or from a first hoof. Returns false if the peg can be neither.
+pub fn hold(peg: Peg) -> Bool {
+  if @bank.giraffe_at(peg) is some(giraffe) {
+    select(giraffe)
+    return true
+  }
+
+  @first_hoof = none
+  pick(peg)
+  @first_hoof is not none
+}
+
 fn pick_hoof(giraffe: Size, peg: Peg) {
   if not @bank.is_dry(peg) {
     @complaint = words.fault(:wet_hoof(peg))
@@ -75,13 +107,13 @@ pub fn stand(giraffe: Size, stance: Stance) {
     return
   }
 
-  @sheet.stand(giraffe, stance)
+  change(it => it.stand(giraffe, stance))
   select(none)
 }
 
 pub fn lift() {
   giraffe = @selected else return
-  @sheet.lift(giraffe)
+  change(it => it.lift(giraffe))
   select(giraffe)
 }
 
@@ -97,23 +129,23 @@ fn sketch(giraffe: Size, stance: Stance) {
     return
   }
 
-  if @sheet.has_mark(stance) { @sheet.erase(stance) } else { @sheet.pencil(stance) }
+  change(it => if it.has_mark(stance) { it.erase(stance) } else { it.pencil(stance) })
   select(giraffe)
 }
 
 pub fn pencil_all() {
   giraffe = @selected else return
-  @sheet.pencil_all(giraffe)
+  change(it => it.pencil_all(giraffe))
   select(giraffe)
 }
 
 pub fn erase_marks() {
   giraffe = @selected else return
-  @sheet.erase_all(giraffe)
+  change(it => it.erase_all(giraffe))
   select(giraffe)
 }
 
 pub fn set_crossed_out(stance: Stance, is_crossed_out: Bool) {
-  @sheet.set_crossed_out(stance, is_crossed_out)
+  change(it => it.set_crossed_out(stance, is_crossed_out))
   select(@selected)
 }

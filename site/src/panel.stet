@@ -31,6 +31,15 @@ pub view Tools() {
     <button aria-pressed={game.is_penciling} on.click={game.toggle_pencil()}>
       <Icon name={icons.pencil}/>"Pencil"
     </button>
+    <button disabled={not game.can_undo} on.click={game.undo()}>
+      <Icon name={icons.undo_2}/>"Undo"
+    </button>
+    <button disabled={not game.can_redo} on.click={game.redo()}>
+      <Icon name={icons.redo_2}/>"Redo"
+    </button>
+    <button disabled={game.sheet.is_blank()} on.click={game.start_over()}>
+      <Icon name={icons.rotate_ccw}/>"Clear"
+    </button>
   </div>
 }
 
