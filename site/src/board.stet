@@ -34,7 +34,7 @@ pub view Board() {
     <PencilLines/>
     <Aim/>
     <Muzzles/>
-    <Targets/>
+    <Targets key={game.id.title()}/>
   </svg>
 }
 

@@ -1,13 +1,19 @@
 // The puzzle that's being played, and what the player is in the middle of doing.
+import router
+import storage
 import extra/undo { History }
 import ./geometry { Peg, Stance }
-import ./levels { PuzzleId }
+import ./levels { Level, PuzzleId }
+import ./progress { Progress }
 import ./setter
 import ./sheet { Sheet }
 import ./words
 
-pub var puzzle = setter.set(PuzzleId { level: :dawn, number: 1 })
-pub var sheet = Sheet(@puzzle.bank)
+live saved = storage.slot("giraffes", Progress {}, on.outside_change: follow_other_tab())
+
+pub var id = linked_puzzle() else @saved.value.latest
+pub var puzzle = setter.set(@id)
+pub var sheet = @saved.value.restore(@id, @puzzle.bank)
 var history = History<Sheet>.new(max_steps: 300)
 pub var is_penciling = false
 
@@ -21,6 +27,7 @@ pub var pointed: Peg? = none
 // What was wrong with the last thing that the player tried.
 pub var complaint: Text? = none
 
+pub live progress = @saved.value
 pub live bank = @puzzle.bank
 pub live herd = @sheet.herd
 pub live clue = @selected.map(giraffe => @bank.clues[giraffe])
@@ -28,15 +35,55 @@ pub live is_solved = @herd.is_complete()
 pub live can_undo = @history.can_undo()
 pub live can_redo = @history.can_redo()
 
+fn linked_puzzle() -> PuzzleId? {
+  PuzzleId.parse(try router.query("level"), try router.query("puzzle"))
+}
+
+pub fn open(chosen: PuzzleId) {
+  if chosen == @id { return }
+  @id = chosen
+  @puzzle = setter.set(chosen)
+  @pointed = none
+  load_sheet()
+  @saved.change(it => it.latest = chosen)
+  router.replace("?level={chosen.level.name}&puzzle={chosen.number}")
+}
+
+pub fn open_level(level: Level) {
+  if level != @id.level { open(@progress.resume(level)) }
+}
+
+fn load_sheet() {
+  select(none)
+  @sheet = @progress.restore(@id, @bank)
+  @history.clear()
+}
+
+fn follow_other_tab() {
+  if @progress.restore(@id, @bank) != @sheet { load_sheet() }
+}
+
+fn save() {
+  (current, work) = (@id, @sheet)
+  @saved.change(it => it.record(current, work))
+}
+
 // Every change to the sheet goes through here, and is one step to undo.
-fn change(make_change: fn(edit Sheet)) { @history.change(edit @sheet, make_change) }
+fn change(make_change: fn(edit Sheet)) {
+  @history.change(edit @sheet, make_change)
+  save()
+}
 
 pub fn undo() {
-  if @history.undo(edit @sheet) { select(@selected) }
+  if not @history.undo(edit @sheet) { return }
+  save()
+  select(@selected)
 }
 
 pub fn redo() {
-  if @history.redo(edit @sheet) { select(@selected) }
+  if not @history.redo(edit @sheet) { return }
+  save()
+  select(@selected)
 }
 
 pub fn start_over() {

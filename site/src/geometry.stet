@@ -1,4 +1,5 @@
 // Pegs, and the triangles between them. Everything here is in whole numbers, so nothing is rounded.
+import json { Json }
 
 // No bank has more pegs than this along a side.
 pub const max_side = 16
@@ -6,7 +7,7 @@ pub const max_side = 16
 pub type Coordinate = Int where 0 <= it < max_side
 
 // x counts from the left, and y from the top.
-pub data Peg { x: Coordinate, y: Coordinate }
+pub data Peg is Json { x: Coordinate, y: Coordinate }
 
 // A peg's name on the map, such as "C4".
 pub fn Peg.name(self) -> Text { "{column_name(@x)}{@y + 1}" }
@@ -24,6 +25,7 @@ pub fn turn(a: Peg, b: Peg, c: Peg) -> Int { (b.x - a.x) * (c.y - a.y) - (b.y - 
 // The triangle that a giraffe covers. Its corners run clockwise, so each triangle on a muzzle can
 // be written in only one way.
 pub data Stance { muzzle: Peg, right: Peg, left: Peg } where turn(muzzle, right, left) > 0
+Stance is Json
 
 // Takes the hooves in either order. Returns none if the three pegs are in line.
 pub fn Stance.joining(muzzle: Peg, one: Peg, other: Peg) -> Stance? {

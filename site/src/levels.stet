@@ -1,14 +1,15 @@
 // The puzzles on offer. They get harder as the day goes on.
+import json { Json }
 import ./bank { Side }
 import ./landscape { Landscape }
 
 // `foresight` is how many of a neighbor's stances the player has to keep in mind at once.
 pub table Level | title: Str | side: Side | giraffes: Int | largest_area: Int | has_halves: Bool
-    | foresight: Int {
-  dawn  | "Dawn"  | 9  | 4 | 5 | false | 1
-  noon  | "Noon"  | 11 | 6 | 6 | false | 1
-  dusk  | "Dusk"  | 13 | 8 | 8 | true  | 2
-  night | "Night" | 14 | 9 | 8 | true  | 4
+    | foresight: Int | blurb: Str {
+  dawn  | "Dawn"  | 9  | 4 | 5 | false | 1 | "A small herd, and small triangles."
+  noon  | "Noon"  | 11 | 6 | 6 | false | 1 | "More giraffes, and more tilted stances."
+  dusk  | "Dusk"  | 13 | 8 | 8 | true  | 2 | "Half areas, and some looking ahead."
+  night | "Night" | 14 | 9 | 8 | true  | 4 | "A crowded shore. Bring your pencil."
 }
 
 pub const puzzles_per_level = 30
@@ -16,7 +17,15 @@ pub const puzzles_per_level = 30
 pub type Number = Int where 1 <= it <= puzzles_per_level
 
 // The same id always gives the same puzzle.
-pub data PuzzleId { level: Level, number: Number }
+pub data PuzzleId is Json { level: Level, number: Number }
+
+pub fn Level.puzzles(self) -> List<PuzzleId> {
+  List.filled_by(puzzles_per_level, i => PuzzleId { level: self, number: i + 1 })
+}
+
+pub fn PuzzleId.parse(level: Str, number: Str) -> PuzzleId? {
+  PuzzleId { level: try Level.from_name(level), number: try Number.of(try number.to_int()) }
+}
 
 pub fn PuzzleId.title(self) -> Text { "{@level.title} {@number}" }
 

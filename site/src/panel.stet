@@ -11,6 +11,9 @@ pub view Status() {
     if game.selected is some(i) and game.herd.standing[i] is not none {
       <button on.click={game.lift()}>"Lift this giraffe"</button>
     }
+    if game.is_solved and game.progress.next_after(game.id) is some(next) {
+      <button class="primary" on.click={game.open(next)}>"Next: {next.title()}"</button>
+    }
   </section>
 }
 

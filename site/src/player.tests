@@ -2,6 +2,9 @@
 import test_tabs { BrowserTab, css }
 import ./sketches { peg }
 
+// The solution to the first puzzle.
+pub const dawn_1 = "D4 A3 A5 G4 H1 D3 C6 B9 D9 E6 D8 F8"
+
 pub fn target(name: Str) -> Text {
   it = peg(name)
   css("#peg-{it.x}-{it.y}")

@@ -1,9 +1,10 @@
 // All of the player's work on one puzzle: the herd, and the pencil marks.
+import json { Json }
 import ./bank { Bank }
 import ./geometry { Stance }
 import ./herd { Herd }
 
-pub data Mark { stance: Stance, is_crossed_out: Bool = false }
+pub data Mark is Json { stance: Stance, is_crossed_out: Bool = false }
 
 pub type Sheet { pub readonly herd: Herd, pub readonly marks: List<Mark> = [] }
   // Each mark is a stance that some giraffe could take, if the others were out of its way.

@@ -1,0 +1,65 @@
+// The controls that open another puzzle.
+import icons { Icon }
+import widgets/dialog
+import ./game
+import ./levels { Level, puzzles_per_level }
+
+pub view Chooser() {
+  var is_listing = false
+
+  <nav aria-label="Puzzles">
+    <div class="segmented">
+      for level in Level.all {
+        <button aria-pressed={level == game.id.level} on.click={game.open_level(level)}>
+          <LevelIcon level={level}/>{level.title}
+        </button>
+      }
+    </div>
+    <button aria-label="No. {game.id.number}, choose a puzzle" on.click={@is_listing = true}>
+      "No. {game.id.number}"<Icon name={icons.chevron_down}/>
+    </button>
+  </nav>
+  if @is_listing {
+    <PuzzleList level={game.id.level} on.close={@is_listing = false}/>
+  }
+}
+
+view LevelIcon(level: Level) {
+  <Icon
+    name={match level {
+      :dawn => icons.sunrise
+      :noon => icons.sun
+      :dusk => icons.sunset
+      :night => icons.moon
+    }}
+  />
+}
+
+view PuzzleList(level: Level, on.close) {
+  <dialog.Dialog aria-label="Choose a puzzle" on.close={on.close()}>
+    <h2>"{level.title} puzzles"</h2>
+    <p class="muted">
+      "{level.blurb} You've solved {game.progress.solved_count(level)} of {puzzles_per_level}."
+    </p>
+    <div class="numbers">
+      for id in level.puzzles() key id.number {
+        stage = game.progress.stage(id)
+        <button
+          class="stage-{stage.name}"
+          aria-label={if stage == :fresh { id.title() } else { "{id.title()}, {stage.name}" }}
+          aria-current={if id == game.id { "true" }}
+          autofocus={id == game.id}
+          on.click={
+            game.open(id)
+            on.close()
+          }
+        >
+          {id.number}
+          if stage == :solved { <Icon name={icons.check}/> }
+          if stage == :begun { <Icon name={icons.pencil}/> }
+        </button>
+      }
+    </div>
+    <footer><button on.click={on.close()}>"Close"</button></footer>
+  </dialog.Dialog>
+}

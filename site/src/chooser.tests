@@ -1,0 +1,77 @@
+import test_tabs { css, open_tab }
+import ./player { dawn_1, pick, status, tally }
+
+with test_tabs
+
+test "each level opens its own puzzle, at an address that can be shared" {
+  tab = open_tab("/")
+  tab.click("Noon")
+  expect tab.texts(css(".board .muzzle")) == ["4", "4", "4", "2", "3", "4"]
+  tab.click("No. 1, choose a puzzle")
+  tab.click("Noon 2")
+  expect tally(tab) == "0 of 7 drinking" and tab.address() == "/?level=noon&puzzle=2"
+
+  friend = open_tab(tab.address(), browser: "friend")
+  expect friend.texts(css(".board .muzzle")) == tab.texts(css(".board .muzzle"))
+}
+
+test "an address that names no puzzle opens the first" {
+  tab = open_tab(each("/?level=noon&puzzle=31", "/?level=tea&puzzle=2", "/?level=dusk&puzzle=x"))
+  expect tab.texts(css(".board .muzzle")) == ["3", "5", "3", "2"]
+}
+
+test "giraffes and marks outlast a reload, and a visit to another puzzle" {
+  tab = open_tab("/")
+  pick(tab, "E6 D8 F8 D4")
+  tab.click("Mark every stance")
+  tab.click("Cross out C1 and E1")
+  tab.click("Night")
+  tab.visit("/")
+  expect tally(tab) == "0 of 9 drinking"
+  tab.click("Dawn")
+  expect tally(tab) == "1 of 4 drinking" and tab.texts(css(".mark-count")) == ["2"]
+}
+
+test "a half-made stance and the undo steps don't follow to another puzzle" {
+  tab = open_tab("/?level=night&puzzle=1")
+  pick(tab, "E5 B4 B6 I10 N14")
+  tab.click("Dawn")
+  expect status(tab) == "Pick a numbered muzzle." and tab.is_disabled("Undo")
+  expect tab.count(css(".target[tabindex='0']")) == 1
+}
+
+test "the list shows what's solved and what's begun, and a level resumes where it was left" {
+  tab = open_tab("/")
+  pick(tab, dawn_1)
+  tab.click("Next: Dawn 2")
+  tab.click("No. 2, choose a puzzle")
+  tab.click("Dawn 9")
+  tab.click(css(".target:nth-child(1 of [aria-label*=giraffe])"))
+  tab.click("Mark every stance")
+  tab.click("Noon")
+  tab.click("Dawn")
+  tab.click("No. 9, choose a puzzle")
+  expect tab.is_visible("Dawn 1, solved") and tab.is_visible("Dawn 9, begun")
+  expect tab.is_visible("Dawn 2") and tab.has_text(css("dialog"), "You've solved 1 of 30.")
+}
+
+test "two tabs on one puzzle keep in step, and neither undoes the other's work" {
+  (one, two) = (open_tab("/"), open_tab("/"))
+  pick(one, "E6 D8 F8")
+  pick(two, "C6 B9 D9")
+  expect tally(one) == "2 of 4 drinking" and one.is_disabled("Undo")
+
+  // Work on another puzzle is left alone.
+  one.click("Noon")
+  pick(one, "F4 E1 C3")
+  expect tally(two) == "2 of 4 drinking" and two.is_enabled("Undo")
+}
+
+test "play goes on if what's saved is damaged, or nothing more can be saved" {
+  tab = open_tab("/")
+  tab.store(:local, "giraffes", "\{oops")
+  tab.reload()
+  tab.set_storage_full(true)
+  pick(tab, "E6 D8 F8 C6 B9 D9")
+  expect tally(tab) == "2 of 4 drinking"
+}

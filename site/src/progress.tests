@@ -1,0 +1,51 @@
+import ./levels { Number }
+import ./sketches { cove, stance }
+
+fn dawn(number: Number) -> PuzzleId { PuzzleId { level: :dawn, number } }
+
+fn night(number: Number) -> PuzzleId { PuzzleId { level: :night, number } }
+
+type Choice = narrow | wide | neighbor
+type Move = stand(Choice) | lift(Choice) | pencil(Choice) | cross_out(Choice) | erase(Choice)
+
+table option(choice: Choice) -> (Size, Str) {
+  :narrow   => (0, "C2 B4 D4")
+  :wide     => (0, "C2 A3 E3")
+  :neighbor => (1, "E2 D3 F3")
+}
+
+test "any sheet comes back from storage as it was" (moves: List<Move>) {
+  var sheet = Sheet(cove), progress = Progress {}
+  for move in moves {
+    match move {
+      :stand(it) => sheet.stand(option(it).0, stance(option(it).1))
+      :lift(it) => sheet.lift(option(it).0)
+      :pencil(it) => sheet.pencil(stance(option(it).1))
+      :cross_out(it) => sheet.set_crossed_out(stance(option(it).1), true)
+      :erase(it) => sheet.erase(stance(option(it).1))
+    }
+
+    progress.record(dawn(2), sheet)
+  }
+
+  stored = json.decode<Progress>(json.encode(progress))
+  expect stored.restore(dawn(2), cove) == sheet
+  expect stored.restore(dawn(3), cove).is_blank()
+}
+
+test "saved moves that break the rules are left out" {
+  standing = ["A1 B4 D4", "C2 B5 D5", "C2 A3 E3", "E2 D3 F3"].map(it => stance(it))
+  marks: List<Mark> = [Mark { stance: stance("C2 B5 D5") }]
+  sheet = Progress { sheets: [SavedSheet { id: dawn(1), standing, marks }] }.restore(dawn(1), cove)
+  expect sheet.herd.standing == [some(stance("C2 A3 E3")), none] and sheet.marks.is_empty()
+}
+
+test "the next puzzle skips those that are solved, and goes round the day" {
+  progress = Progress { solved: [dawn(1), dawn(2), dawn(4), night(30)] }
+  expect progress.next_after(dawn(3)) == dawn(5)
+  expect progress.next_after(dawn(30)) == PuzzleId { level: :noon, number: 1 }
+  expect progress.next_after(night(29)) == dawn(3)
+  expect progress.resume(:dawn) == dawn(3)
+  all = Progress { solved: Level.all.flat_map(level => level.puzzles()) }
+  expect all.next_after(dawn(1)) is none and all.resume(:night) == night(1)
+}
