@@ -1,4 +1,5 @@
 // The bank, as the player sees it.
+import ./advice { HintLines }
 import ./aim { Aim }
 import ./game
 import ./geometry { Peg }
@@ -32,6 +33,7 @@ pub view Board() {
       <Giraffe stance={entry} is_faint={game.clue?.muzzle == entry.muzzle}/>
     }
     <PencilLines/>
+    <HintLines/>
     <Aim/>
     <Muzzles/>
     <Targets key={game.id.title()}/>

@@ -2,12 +2,13 @@
 import widgets/shortcuts { Command }
 import ./game
 
-pub type Action = pencil | mark_all | lift | back_out | undo | redo
+pub type Action = pencil | mark_all | lift | hint | back_out | undo | redo
 
 pub const commands: List<Command<Action>> = [
   Command { id: :pencil, label: "Pencil on or off", keys: "p" },
   Command { id: :mark_all, label: "Mark every stance", keys: "m" },
   Command { id: :lift, label: "Lift the giraffe", keys: "backspace" },
+  Command { id: :hint, label: "Hint", keys: "h" },
   Command { id: :back_out, label: "Let go of a hoof or a muzzle", keys: "escape" },
   Command { id: :undo, label: "Undo", keys: "mod+z" },
   Command { id: :redo, label: "Redo", keys: "mod+shift+z" },
@@ -20,6 +21,7 @@ pub fn hear(event: KeyEvent) {
     :pencil => game.toggle_pencil()
     :mark_all => game.pencil_all()
     :lift => game.lift()
+    :hint => game.ask_for_hint()
     :back_out => game.back_out()
     :undo => game.undo()
     :redo => game.redo()

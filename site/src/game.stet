@@ -3,6 +3,7 @@ import router
 import storage
 import extra/undo { History }
 import ./geometry { Peg, Stance }
+import ./hints { Hint }
 import ./levels { Level, PuzzleId }
 import ./progress { Progress }
 import ./setter
@@ -26,6 +27,9 @@ pub var pointed: Peg? = none
 
 // What was wrong with the last thing that the player tried.
 pub var complaint: Text? = none
+
+// A hint lasts only until the player's next move, so it's never out of date.
+pub var hint: Hint? = none
 
 pub live progress = @saved.value
 pub live bank = @puzzle.bank
@@ -87,7 +91,8 @@ pub fn redo() {
 }
 
 pub fn start_over() {
-  change(it => it = Sheet(it.herd.bank))
+  blank = Sheet(@bank)
+  change(it => it = copy blank)
   select(none)
 }
 
@@ -97,6 +102,7 @@ pub fn select(giraffe: Size?) {
   @selected = giraffe
   @first_hoof = none
   @complaint = none
+  @hint = none
 }
 
 // Takes back the latest step of a stance that's being picked.
@@ -106,6 +112,7 @@ pub fn back_out() {
 
 pub fn pick(peg: Peg) {
   @complaint = none
+  @hint = none
   @pointed = peg
   if @bank.giraffe_at(peg) is some(giraffe) {
     select(if @selected == giraffe and @first_hoof is none { none } else { giraffe })
@@ -151,6 +158,7 @@ fn pick_hoof(giraffe: Size, peg: Peg) {
 pub fn stand(giraffe: Size, stance: Stance) {
   if @herd.refusal(giraffe, stance) is some(refusal) {
     @complaint = words.refusal(refusal, stance)
+    @hint = none
     return
   }
 
@@ -195,4 +203,16 @@ pub fn erase_marks() {
 pub fn set_crossed_out(stance: Stance, is_crossed_out: Bool) {
   change(it => it.set_crossed_out(stance, is_crossed_out))
   select(@selected)
+}
+
+pub fn ask_for_hint() {
+  found = hints.next_hint(@puzzle, @sheet) else return
+  select(found.giraffe)
+  @hint = found
+}
+
+pub fn follow_hint() {
+  found = @hint else return
+  change(it => hints.follow(found, edit it))
+  select(if found.reason is :last_stance { none } else { found.giraffe })
 }

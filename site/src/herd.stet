@@ -18,7 +18,7 @@ pub type Herd { pub readonly bank: Bank, pub readonly standing: List<Stance?> }
 // Why a giraffe can't take a stance.
 pub type Refusal = faulty(Fault) | clashes_with(Stance)
 
-pub fn Herd.new(bank: Bank) -> Herd { Herd { bank, standing: bank.clues.map(_ => none) } }
+pub fn Herd.new(take bank: Bank) -> Herd { Herd { standing: bank.clues.map(_ => none), bank } }
 
 pub fn Herd.drinking_count(self) -> Int { @standing.count(stance => stance is not none) }
 

@@ -1,5 +1,6 @@
 // What's beside the board: how the puzzle is going, and what to do next.
 import icons { Icon }
+import ./advice
 import ./game
 import ./pencil { MarkList }
 import ./words
@@ -8,7 +9,9 @@ pub view Status() {
   <section class="status-card">
     <h2>"{game.herd.drinking_count()} of {game.bank.clues.size} drinking"</h2>
     <p role="status" class.complaint={game.complaint is not none}>{game.complaint else prompt()}</p>
-    if game.selected is some(i) and game.herd.standing[i] is not none {
+    if game.hint is some(hint) {
+      <button class="primary" on.click={game.follow_hint()}>{advice.remedy(hint.reason)}</button>
+    } else if game.selected is some(i) and game.herd.standing[i] is not none {
       <button on.click={game.lift()}>"Lift this giraffe"</button>
     }
     if game.is_solved and game.progress.next_after(game.id) is some(next) {
@@ -18,6 +21,7 @@ pub view Status() {
 }
 
 fn prompt() -> Text {
+  if game.hint is some(hint) { return advice.explanation(hint) }
   clue = game.clue else {
     return if game.is_solved { "Every giraffe is drinking." } else { "Pick a numbered muzzle." }
   }
@@ -33,6 +37,9 @@ pub view Tools() {
   <div class="tools" role="group" aria-label="Tools">
     <button aria-pressed={game.is_penciling} on.click={game.toggle_pencil()}>
       <Icon name={icons.pencil}/>"Pencil"
+    </button>
+    <button disabled={game.is_solved} on.click={game.ask_for_hint()}>
+      <Icon name={icons.lightbulb}/>"Hint"
     </button>
     <button disabled={not game.can_undo} on.click={game.undo()}>
       <Icon name={icons.undo_2}/>"Undo"

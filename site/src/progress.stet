@@ -51,8 +51,10 @@ pub fn Progress.solved_count(self, level: Level) -> Int { @solved.count(id => id
 
 // The level's puzzle that was last left unfinished, or else its first that's unsolved.
 pub fn Progress.resume(self, level: Level) -> PuzzleId {
-  unfinished = @sheets.last_where(it => it.id.level == level and not @solved.has(it.id))
-  if unfinished is some(saved) { return saved.id }
+  for saved in reverse @sheets {
+    if saved.id.level == level and not @solved.has(saved.id) { return saved.id }
+  }
+
   level.puzzles().first_where(id => not @solved.has(id)) else PuzzleId { level, number: 1 }
 }
 

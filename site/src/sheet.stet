@@ -15,7 +15,7 @@ pub type Sheet { pub readonly herd: Herd, pub readonly marks: List<Mark> = [] }
 // Where a pencil mark stands, as the game goes on.
 pub type Prospect = open | taken | crossed_out | blocked(Stance)
 
-pub fn Sheet.new(bank: Bank) -> Sheet { Sheet { herd: Herd(bank) } }
+pub fn Sheet.new(take bank: Bank) -> Sheet { Sheet { herd: Herd(bank) } }
 
 pub fn Sheet.is_blank(self) -> Bool { @herd.drinking_count() == 0 and @marks.is_empty() }
 
