@@ -156,3 +156,13 @@ test "each shortcut does its job" {
   tab.press("escape")
   expect tab.count(css(".muzzle.selected")) == 0
 }
+
+test "the field guide shows the shapes of the selected giraffe's area" {
+  tab = open_tab("/")
+  pick(tab, "E6")
+  expect tab.has_text(css(".field-guide h3"), "Shapes of area 2 ")
+  expect tab.texts(css(".field-guide li")) == ["2 by 1", "2 by 1", "2 by 0"]
+  expect points(tab, ".field-guide li:first-child polygon") == "200,0 0,100 400,100"
+  pick(tab, "G4")
+  expect tab.texts(css(".field-guide li")) == ["5 by 1", "3 by 1"]
+}

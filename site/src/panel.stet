@@ -1,6 +1,7 @@
 // What's beside the board: how the puzzle is going, and what to do next.
 import icons { Icon }
 import ./advice
+import ./field_guide { FieldGuide }
 import ./game
 import ./pencil { MarkList }
 import ./words
@@ -56,5 +57,8 @@ pub view Tools() {
 pub view Notebook() {
   giraffe = game.selected else return
 
-  <div class="notebook"><MarkList giraffe={giraffe}/></div>
+  <div class="notebook">
+    <FieldGuide half_squares={game.bank.clues[giraffe].half_squares} side={game.bank.side}/>
+    <MarkList giraffe={giraffe}/>
+  </div>
 }
