@@ -3,8 +3,15 @@
 @palette { color: #a34d16; gray: warm }
 
 :root {
-  --radius: 12px;
+  --radius: 10px;
   --font-heading: "Iowan Old Style", "Palatino Linotype", Palatino, Georgia, serif;
+  --aim: #6b3fa8;
+  --paper: #fffaf1;
+  --frame: rgb(255 255 255 / 0.45);
+  --veil: rgb(255 250 241 / 0.7);
+  --tile: white;
+  --complaint: #a82c22;
+  --hoof: #3d200d;
 
   /* A giraffe's colors are the same at any hour. */
   --coat: #f6c866;
@@ -12,28 +19,111 @@
   --outline: #5a3114;
 }
 
-.dawn {
-  --sky: linear-gradient(#f6d9d8, #fde6cf 55%, #fbd09c);
-  --sand: #f6e2bb;
+/* Each level has the light of its own hour. */
+.hour-dawn {
+  --sky: linear-gradient(#efd3dc, #fde3cd 55%, #fbcb92);
+  --horizon: #c98f6b;
+  --sand: #f8e7c4;
   --meadow: #b9c479;
   --grass: #8f9a45;
   --mud: #d8b684;
   --water: #56aebd;
   --shallows: #7ec5cb;
-  --peg: #86643c;
-  --aim: #6b3fa8;
+  --peg: #80603a;
+}
+
+.hour-noon {
+  --sky: linear-gradient(#a5d8ee, #dcf0ee 60%, #f8eec0);
+  --horizon: #a3a656;
+  --sand: #f9ecbd;
+  --meadow: #9cc35c;
+  --grass: #7d9c35;
+  --mud: #d9b872;
+  --water: #35a3d1;
+  --shallows: #6cc5e0;
+  --peg: #7a6230;
+}
+
+.hour-dusk {
+  --sky: linear-gradient(#c79bc4, #f2a08c 50%, #f9b257);
+  --horizon: #6e3345;
+  --sand: #f6d3ac;
+  --meadow: #b9a561;
+  --grass: #94803a;
+  --mud: #cf9c73;
+  --water: #6683bd;
+  --shallows: #91a2cf;
+  --peg: #7b4a33;
+}
+
+.hour-night {
+  --sky: linear-gradient(#0d1430, #1d2a55 65%, #3a3f72);
+  --horizon: #080c1e;
+  --paper: #252d52;
+  --frame: rgb(150 165 230 / 0.3);
+  --veil: #252d52;
+  --tile: #313a63;
+  --complaint: #ffb3a8;
+  --sand: #333a5c;
+  --meadow: #3c6a66;
+  --grass: #6d9a8c;
+  --mud: #262b49;
+  --water: #17507f;
+  --shallows: #246b9b;
+  --peg: #b4bbdb;
+  --aim: #8fe3ff;
+  --hoof: #f3dfb2;
+  --lead-lightness: 82%;
+  --ground-tint: rgb(255 214 130 / 0.2);
+  --ground-edge: #d9ae5e;
 }
 
 .savanna {
+  --board-size: clamp(26rem, 100dvh - 6.25rem, 62rem);
+  --aside-width: 23rem;
+
+  position: relative;
+  isolation: isolate;
+  display: grid;
+  grid-template-columns: minmax(0, calc(var(--board-size) + var(--aside-width) + 24px));
+  justify-content: center;
+  align-content: start;
   min-height: 100dvh;
-  padding: 0 20px;
+  padding: 0 20px 20px;
   background: var(--sky);
   color: var(--foreground);
 }
 
+.savanna::before {
+  content: "";
+  position: absolute;
+  inset: 0;
+  z-index: -1;
+  background: var(--horizon);
+  mask: url(/horizon.svg) right bottom / max(100%, 900px) no-repeat;
+}
+
+.masthead { display: flex; flex-wrap: wrap; align-items: center; gap: 8px; min-height: 4.75rem }
+.masthead h1 { margin: 0 auto 0 0; font-size: 1.9rem }
+.masthead :is(.segmented, nav > button, .help) { background: var(--veil) }
+.masthead i { font-weight: 400 }
+
+.savanna dialog { background: var(--paper) }
+
 main {
   display: grid;
-  grid-template-columns: minmax(0, 85dvh) 22rem;
-  gap: 28px;
-  justify-content: center;
+  grid-template-columns: minmax(0, 1fr) var(--aside-width);
+  gap: 24px;
+  align-items: start;
+}
+
+aside { display: flex; flex-direction: column; gap: 10px; max-height: var(--board-size) }
+
+@media (max-width: 820px) {
+  .savanna { grid-template-columns: minmax(0, 36rem); padding: 0 10px 120px }
+  .masthead { padding-block: 10px 14px }
+  .masthead h1 { flex: 1 0 70%; font-size: 1.4rem }
+  .masthead nav { order: 1; width: 100% }
+  main { grid-template-columns: minmax(0, 1fr); gap: 14px }
+  aside { max-height: none }
 }

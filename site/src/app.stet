@@ -1,14 +1,37 @@
+// A puzzle in which each drinking giraffe is a triangle of pegs.
+import icons { Icon }
 import ./board { Board }
 import ./chooser { Chooser }
 import ./commands
+import ./game
 import ./panel { Notebook, Status, Tools }
+import ./rules { Help }
 
 view Page() {
-  <div class="savanna light dawn" on.keydown={commands.hear(event)}>
-    <header><h1>"Giraffes at the Waterhole"</h1><Chooser/></header>
+  var is_helping = false
+
+  <div
+    class="savanna hour-{game.id.level.name}"
+    class.dark={game.id.level == :night}
+    class.light={game.id.level != :night}
+    on.keydown={commands.hear(event)}
+  >
+    <header class="masthead">
+      <h1>"Giraffes " <i>"at the"</i> " Waterhole"</h1>
+      <Chooser/>
+      <button
+        class="icon help"
+        aria-label="How to play"
+        title="How to play"
+        on.click={@is_helping = true}
+      >
+        <Icon name={icons.circle_help}/>
+      </button>
+    </header>
     <main>
       <Board/>
       <aside><Status/><Tools/><Notebook/></aside>
     </main>
+    if @is_helping { <Help on.close={@is_helping = false}/> }
   </div>
 }

@@ -1,6 +1,6 @@
 // These play Dawn 1, whose solution is D4 A3 A5, G4 H1 D3, C6 B9 D9 and E6 D8 F8. It has rocks on
 // F7 and F9.
-import test_tabs { css, open_tab }
+import test_tabs { css, open_blank_tab, open_tab }
 import ./player { pick, points, status, tally, target }
 
 with test_tabs
@@ -160,9 +160,50 @@ test "each shortcut does its job" {
 test "the field guide shows the shapes of the selected giraffe's area" {
   tab = open_tab("/")
   pick(tab, "E6")
-  expect tab.has_text(css(".field-guide h3"), "Shapes of area 2 ")
+  expect tab.texts(css(".field-guide h3")) == ["Shapes of area 2"]
   expect tab.texts(css(".field-guide li")) == ["2 by 1", "2 by 1", "2 by 0"]
   expect points(tab, ".field-guide li:first-child polygon") == "200,0 0,100 400,100"
   pick(tab, "G4")
   expect tab.texts(css(".field-guide li")) == ["5 by 1", "3 by 1"]
+}
+
+test "the help opens and closes, and shortcuts wait meanwhile" {
+  tab = open_tab("/")
+  tab.click("How to play")
+  tab.press("p")
+  tab.click("Back to the water")
+  expect tab.count(css("dialog")) == 0 and tab.attribute("Pencil", "aria-pressed") == "false"
+}
+
+test "the largest bank fits a small phone, and can be played by touch" {
+  tab = open_blank_tab()
+  tab.add_touch_screen()
+  tab.resize(340, 700)
+  tab.visit("/?level=night&puzzle=2")
+  for name in "N4 N1 K4 K9".words() { tab.tap(target(name)) }
+  tab.tap("Mark every stance")
+  expect tally(tab) == "1 of 11 drinking" and not tab.overflows_horizontally(css("html"))
+}
+
+test "the last giraffe solves the puzzle, and solving it again doesn't count twice" {
+  tab = open_tab("/")
+  pick(tab, "D4 A3 A5 G4 H1 D3 C6 B9 D9")
+  expect not tab.is_visible("Dawn 1 is solved!") and tab.count(css(".flock")) == 0
+  pick(tab, "E6 D8 F8")
+  expect tab.is_visible("Dawn 1 is solved!") and tab.count(css(".flock")) == 1
+  expect status(tab) == "Every giraffe is drinking." and tab.count(css(".drops .full")) == 4
+  tab.click("Undo")
+  expect not tab.is_visible("Dawn 1 is solved!") and tab.count(css(".drops .full")) == 3
+  tab.click("Redo")
+  expect tab.is_visible("That's 1 of the 30 Dawn puzzles.")
+  tab.click("Next: Dawn 2")
+  expect tally(tab) == "0 of 5 drinking"
+}
+
+test "nothing that's pressed at random breaks the page" {
+  set_time_limit(120s)
+  tab = open_tab("/")
+  pick(tab, "D4")
+  tab.click("Mark every stance")
+  tab.run_random_steps(120)
 }

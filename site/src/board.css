@@ -3,7 +3,7 @@
   width: 100%;
   border-radius: 22px;
   background: var(--sand);
-  box-shadow: 0 0 0 5px rgb(255 255 255 / 0.45), 0 18px 40px -12px rgb(70 30 10 / 0.45);
+  box-shadow: 0 0 0 5px var(--frame), 0 18px 40px -12px rgb(70 30 10 / 0.45);
   touch-action: manipulation;
   user-select: none;
   -webkit-tap-highlight-color: transparent;

@@ -1,6 +1,7 @@
 // The bank, as the player sees it.
 import ./advice { HintLines }
 import ./aim { Aim }
+import ./finale { Egrets }
 import ./game
 import ./geometry { Peg }
 import ./giraffe { CoatPattern, Giraffe }
@@ -36,6 +37,7 @@ pub view Board() {
     <HintLines/>
     <Aim/>
     <Muzzles/>
+    if game.is_solved { <Egrets key={game.id.title()} span={@span}/> }
     <Targets key={game.id.title()}/>
   </svg>
 }

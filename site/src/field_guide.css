@@ -1,10 +1,10 @@
-h3 small { font: 400 0.8rem var(--font-sans); letter-spacing: 0 }
+p { margin: 0; font-size: 0.8rem }
 
 ul {
   display: grid;
-  grid-template-columns: repeat(auto-fill, minmax(4.6rem, 1fr));
+  grid-template-columns: repeat(auto-fill, minmax(3.7rem, 1fr));
   gap: 6px;
-  margin: 4px 0 0;
+  margin: 8px 0 0;
   padding: 0;
   list-style: none;
 }

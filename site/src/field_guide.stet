@@ -6,12 +6,14 @@ import ./words
 
 pub view FieldGuide(half_squares: Int, side: Side) {
   <section class="field-guide">
-    <h3>
-      "Shapes of area {words.area(half_squares)} " <small class="muted">"turn or flip them"</small>
-    </h3>
+    <h3>"Shapes of area {words.area(half_squares)}"</h3>
+    <p class="muted">"With the steps from muzzle to hoof. Turn or flip them."</p>
     <ul>
       for i, shape in shapes.with_area(half_squares, side) key i {
-        <li><Diagram stance={shape}/><small>{shapes.strides(shape)}</small></li>
+        <li>
+          <Diagram stance={shape}/>
+          for stride in shapes.strides(shape) { <small>{stride}</small> }
+        </li>
       }
     </ul>
   </section>

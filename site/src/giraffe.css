@@ -24,7 +24,8 @@
 .limb-edge { stroke: var(--outline) }
 .thigh { stroke: url(#coat) }
 .shin { stroke: #fdeec6 }
-.hoof, .dark { fill: #3d200d }
+.hoof { fill: var(--hoof); stroke: var(--outline); stroke-width: 2 }
+.dark { fill: #3d200d }
 .nose { fill: #c98d55 }
 .blaze { fill: var(--patch) }
 .horn { stroke: #8a4a18; stroke-width: 6 }

@@ -16,7 +16,7 @@ fn Build.of_stance(stance: Stance) -> Build {
     degrees: (muzzle.x - middle.x).atan2(middle.y - muzzle.y) * 360.0 / tau,
     length,
     spread: left.distance(middle),
-    scale: (length / 290.0).clamp(0.42, 1.15),
+    scale: min(length / 170.0, (length / 290.0).clamp(0.66, 1.08)),
   }
 }
 

@@ -2,23 +2,39 @@
 import icons { Icon }
 import ./advice
 import ./field_guide { FieldGuide }
+import ./finale { Finale }
 import ./game
 import ./pencil { MarkList }
+import ./rules { Rules }
 import ./words
 
 pub view Status() {
-  <section class="status-card">
-    <h2>"{game.herd.drinking_count()} of {game.bank.clues.size} drinking"</h2>
+  <section class="status-card" tabindex="-1">
+    <header>
+      <h2>"{game.herd.drinking_count()} of {game.bank.clues.size} drinking"</h2>
+      <NextStep/>
+    </header>
     <p role="status" class.complaint={game.complaint is not none}>{game.complaint else prompt()}</p>
-    if game.hint is some(hint) {
-      <button class="primary" on.click={game.follow_hint()}>{advice.remedy(hint.reason)}</button>
-    } else if game.selected is some(i) and game.herd.standing[i] is not none {
-      <button on.click={game.lift()}>"Lift this giraffe"</button>
-    }
-    if game.is_solved and game.progress.next_after(game.id) is some(next) {
-      <button class="primary" on.click={game.open(next)}>"Next: {next.title()}"</button>
-    }
   </section>
+}
+
+// The one thing that it makes sense to offer now, or else a drop of water for each giraffe.
+view NextStep() {
+  if game.hint is some(hint) {
+    <button class="primary small" on.click={game.follow_hint()}>
+      {advice.remedy(hint.reason)}
+    </button>
+  } else if game.selected is some(i) and game.herd.standing[i] is not none {
+    <button class="small" on.click={game.lift()}>"Lift this giraffe"</button>
+  } else {
+    <div class="drops" aria-hidden="true">
+      for i in 0..game.bank.clues.size {
+        <svg viewBox="0 0 12 16" class.full={i < game.herd.drinking_count()}>
+          <path d="M6 1Q11 7 11 10A5 5 0 0 1 1 10Q1 7 6 1Z"/>
+        </svg>
+      }
+    </div>
+  }
 }
 
 fn prompt() -> Text {
@@ -29,6 +45,8 @@ fn prompt() -> Text {
 
   if game.first_hoof is some(first) {
     "One hoof is on {first.name()}. Pick another peg that's just as far from the muzzle."
+  } else if game.is_penciling {
+    "Pick two hooves to sketch a stance of area {words.area(clue.half_squares)}, or to erase one that's sketched already."
   } else {
     "This giraffe's triangle needs an area of {words.area(clue.half_squares)}. Pick a dry peg for one hoof."
   }
@@ -55,10 +73,14 @@ pub view Tools() {
 }
 
 pub view Notebook() {
-  giraffe = game.selected else return
-
   <div class="notebook">
-    <FieldGuide half_squares={game.bank.clues[giraffe].half_squares} side={game.bank.side}/>
-    <MarkList giraffe={giraffe}/>
+    if game.selected is some(giraffe) {
+      <FieldGuide half_squares={game.bank.clues[giraffe].half_squares} side={game.bank.side}/>
+      <MarkList giraffe={giraffe}/>
+    } else if game.is_solved {
+      <Finale/>
+    } else {
+      <Rules/>
+    }
   </div>
 }

@@ -25,14 +25,15 @@
 }
 
 .marks { outline: none }
-header { display: flex; align-items: center; gap: 4px }
-h3 { margin-inline-end: auto }
+header { display: flex; flex-wrap: wrap; align-items: center; gap: 4px }
+h3 { margin: 0 auto 0 0 }
+p { margin: 6px 0 0; font-size: 0.8rem }
 
 ul {
   display: grid;
-  grid-template-columns: repeat(auto-fill, minmax(4.6rem, 1fr));
-  gap: 6px;
-  margin: 8px 0 0;
+  grid-template-columns: repeat(auto-fill, minmax(4.4rem, 1fr));
+  gap: 9px 8px;
+  margin: 12px 0 0;
   padding: 0;
   list-style: none;
 }
@@ -43,7 +44,7 @@ li {
   padding-bottom: 3px;
   border: 1px solid var(--border);
   border-radius: 10px;
-  background: var(--background);
+  background: var(--tile);
   text-align: center;
 }
 
@@ -55,12 +56,15 @@ small { display: block; font-size: 0.68rem; white-space: nowrap }
 
 .cross {
   position: absolute;
-  top: 0;
-  right: 0;
+  top: -6px;
+  right: -5px;
   display: grid;
   place-items: center;
-  width: 26px;
-  height: 26px;
+  width: 24px;
+  height: 24px;
+  border: 1px solid var(--border);
+  border-radius: 50%;
+  background: var(--paper);
   color: var(--muted-foreground);
 }
 

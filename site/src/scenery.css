@@ -48,3 +48,7 @@
 }
 
 .muzzle text.long { font-size: 35px; letter-spacing: -1px }
+
+@media (max-width: 520px) {
+  .ruler { font-size: 34px }
+}

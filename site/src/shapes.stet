@@ -37,9 +37,9 @@ fn shape_along(across: Int, down: Int, half_squares: Int, side: Side) -> Stance?
 }
 
 // How to count from the muzzle to a hoof, such as "3 by 1". Both are given if they differ.
-pub fn strides(stance: Stance) -> Text {
+pub fn strides(stance: Stance) -> List<Text> {
   (left, right) = (stride(stance.muzzle, stance.left), stride(stance.muzzle, stance.right))
-  if left == right { left } else { "{left}, {right}" }
+  if left == right { [left] } else { [left, right] }
 }
 
 fn stride(from: Peg, to: Peg) -> Text {

@@ -2,8 +2,8 @@ import ./bank { Bank, Clue }
 import ./geometry { squared_distance }
 import ./sketches { stance }
 
-expect strides(stance("A1 D2 B4")) == "3 by 1"
-expect strides(stance("A1 F1 E4")) == "4 by 3, 5 by 0"
+expect strides(stance("A1 D2 B4")) == ["3 by 1"]
+expect strides(stance("A1 F1 E4")) == ["4 by 3", "5 by 0"]
 
 // Two stances are the same shape if their sides are the same, and count out in the same way.
 fn outline(it: Stance) -> (Int, List<Text>) {
