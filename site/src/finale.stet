@@ -41,7 +41,7 @@ pub view Egrets(span: Int) {
   <g class="flock" style.--span="{span}px" aria-hidden="true">
     for place in -3..=3 {
       <g
-        transform="translate({place * 85} {place.abs() * 80})"
+        transform="translate({place * 105} {place.abs() * 65})"
         style.--beat="{place * 130 - 400}ms"
       >
         <g class="shadow"><Egret/></g>

@@ -35,8 +35,8 @@ fn is_flooded(landscape: Landscape, meander: Meander, tilt: F64, x: F64, y: F64)
     :river => (y - 0.15 * meander.at(2.8 * x) - 0.5 * tilt * x).abs() < 0.125
     :twin_pools => {
       across = if tilt < 0.0 { -x } else { x }
-      is_in_pool(0.25, meander, across - 0.27, y - 0.27)
-        or is_in_pool(0.25, meander, across + 0.27, y + 0.27)
+      is_in_pool(0.35, meander, across - 0.38, y - 0.38)
+        or is_in_pool(0.35, meander, across + 0.38, y + 0.38)
     }
   }
 }

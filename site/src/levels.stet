@@ -4,12 +4,12 @@ import ./bank { Side }
 import ./landscape { Landscape }
 
 // `foresight` is how many of a neighbor's stances the player has to keep in mind at once.
-pub table Level | title: Str | side: Side | giraffes: Int | largest_area: Int | has_halves: Bool
-    | foresight: Int | blurb: Str {
-  dawn  | "Dawn"  | 9  | 4 | 5 | false | 1 | "A small herd, and small triangles."
-  noon  | "Noon"  | 11 | 6 | 6 | false | 1 | "More giraffes, and more tilted stances."
-  dusk  | "Dusk"  | 13 | 8 | 8 | true  | 2 | "Half areas, and some looking ahead."
-  night | "Night" | 14 | 9 | 8 | true  | 4 | "A crowded shore. Bring your pencil."
+pub table Level | title: Str | side: Side | largest_area: Int | has_halves: Bool | foresight: Int
+    | blurb: Str {
+  dawn  | "Dawn"  | 9  | 5 | false | 1 | "A small herd, and small triangles."
+  noon  | "Noon"  | 11 | 6 | false | 1 | "More giraffes, and more tilted stances."
+  dusk  | "Dusk"  | 13 | 8 | true  | 2 | "Half areas, and some looking ahead."
+  night | "Night" | 14 | 8 | true  | 4 | "A crowded shore. Bring your pencil."
 }
 
 pub const puzzles_per_level = 30
@@ -32,7 +32,18 @@ pub fn PuzzleId.title(self) -> Text { "{@level.title} {@number}" }
 // The landscapes take turns.
 pub fn PuzzleId.landscape(self) -> Landscape { Landscape.all[(@number - 1) % Landscape.all.size] }
 
-// A river has two shores, so more giraffes come to it.
-pub fn PuzzleId.herd_size(self) -> Int {
-  @level.giraffes + if @landscape() == :river { @level.side / 6 } else { 0 }
+pub fn PuzzleId.herd_size(self) -> Int { room_for(@level, @landscape()) }
+
+// A river has the most shore for giraffes to stand on, and twin pools have the least.
+table room_for(level: Level, landscape: Landscape) -> Int {
+  :dawn  | :river      => 5
+  :dawn  | _           => 4
+  :noon  | :river      => 7
+  :noon  | _           => 6
+  :dusk  | :river      => 10
+  :dusk  | :waterhole  => 8
+  :dusk  | :twin_pools => 7
+  :night | :river      => 11
+  :night | :waterhole  => 9
+  :night | :twin_pools => 8
 }

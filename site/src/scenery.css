@@ -16,7 +16,8 @@
 .peg.sunken { fill: white; opacity: 0.3; r: 4px }
 
 .ruler {
-  fill: var(--peg);
+  fill: var(--foreground);
+  opacity: 0.68;
   font-size: 25px;
   font-weight: 600;
   text-anchor: middle;
