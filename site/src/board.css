@@ -8,6 +8,3 @@
   user-select: none;
   -webkit-tap-highlight-color: transparent;
 }
-
-.target { fill: transparent; cursor: pointer; outline: none }
-.target:focus-visible { stroke: var(--aim); stroke-width: 5 }

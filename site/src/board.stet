@@ -3,20 +3,15 @@ import ./advice { HintLines }
 import ./aim { Aim }
 import ./finale { Egrets }
 import ./game
-import ./geometry { Peg }
 import ./giraffe { CoatPattern, Giraffe }
 import ./pencil { MarkCount, PencilLines }
 import ./point { at, step }
 import ./scenery { Muzzle, Scenery }
+import ./targets { Targets }
 import ./words
 
 // The room round the outermost pegs.
 const margin = 90
-
-// The peg where the mouse button went down, and whether the pointer has left it since.
-data Drag { from: Peg, has_moved: Bool = false }
-
-var drag: Drag? = none
 
 pub view Board() {
   live span = (game.bank.side - 1) * step + 2 * margin
@@ -26,7 +21,7 @@ pub view Board() {
     viewBox="{-margin} {-margin} {@span} {@span}"
     role="group"
     aria-label="The bank"
-    on.pointerleave={leave(event)}
+    on.pointerleave={targets.leave(event)}
   >
     <CoatPattern/>
     <Scenery bank={game.bank}/>
@@ -53,95 +48,4 @@ view Muzzles() {
       </g>
     }
   }
-}
-
-// Each peg has an unseen square round it, so that a press anywhere picks the nearest one. Tab
-// stops at just one of them, and the arrow keys move between them.
-view Targets() {
-  var cursor = Peg { x: 0, y: 0 }
-
-  for peg in game.bank.pegs() key peg.name() {
-    <rect
-      class="target"
-      id={id_of(peg)}
-      x={peg.x * step - step / 2}
-      y={peg.y * step - step / 2}
-      width={step}
-      height={step}
-      rx="14"
-      role="button"
-      tabindex={if peg == @cursor { 0 } else { -1 }}
-      aria-label={description(peg)}
-      on.pointerdown={press(event, peg)}
-      on.pointerenter={enter(peg)}
-      on.pointerup={release(peg)}
-      on.pointercancel={@drag = none}
-      on.click={game.pick(peg)}
-      on.focus={
-        @cursor = peg
-        game.point_at(peg)
-      }
-      on.keydown={press_key(event, peg)}
-    />
-  }
-}
-
-// A drag between two pegs picks them both. A finger only taps, so that it can still scroll the
-// page.
-fn press(event: PointerEvent, peg: Peg) {
-  @drag = if event.button == 0 and not event.touch { Drag { from: peg } } else { none }
-}
-
-fn enter(peg: Peg) {
-  if @drag is some(Drag { from, has_moved: false }) and from != peg {
-    @drag = if game.hold(from) { Drag { from, has_moved: true } } else { none }
-  }
-
-  game.point_at(peg)
-}
-
-fn release(peg: Peg) {
-  if @drag is some(Drag { from, has_moved: true }) and from != peg { game.pick(peg) }
-  @drag = none
-}
-
-// A finger leaves as soon as it's lifted, so what it last tried stays on show.
-fn leave(event: PointerEvent) {
-  @drag = none
-  if not event.touch { game.point_at(none) }
-}
-
-fn id_of(peg: Peg) -> HtmlName { "peg-{peg.x}-{peg.y}" }
-
-fn press_key(event: KeyEvent, peg: Peg) {
-  if event.alt or event.ctrl or event.meta { return }
-  match event.key {
-    "ArrowLeft" => focus(peg.x - 1, peg.y)
-    "ArrowRight" => focus(peg.x + 1, peg.y)
-    "ArrowUp" => focus(peg.x, peg.y - 1)
-    "ArrowDown" => focus(peg.x, peg.y + 1)
-    "Enter" | " " => if not event.repeat { game.pick(peg) }
-    else => return
-  }
-
-  event.prevent_default()
-}
-
-fn focus(x: Int, y: Int) {
-  if 0 <= min(x, y) and max(x, y) < game.bank.side { Window.focus(id_of(Peg { x, y })) }
-}
-
-fn description(peg: Peg) -> Text {
-  if game.bank.giraffe_at(peg) is some(i) {
-    state = if game.herd.standing[i] is some(stance) {
-      "standing on {words.hooves(stance)}"
-    } else {
-      "waiting"
-    }
-
-    return "{peg.name()}, giraffe of area {words.area(game.bank.clues[i].half_squares)}, {state}"
-  }
-
-  if game.bank.rocks.has(peg) { return "{peg.name()}, rock" }
-  if game.bank.is_dry(peg) { peg.name() } else { "{peg.name()}, water" }
 }

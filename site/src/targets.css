@@ -1,0 +1,2 @@
+.target { fill: transparent; cursor: pointer; outline: none }
+.target:focus-visible { stroke: var(--aim); stroke-width: 5 }
