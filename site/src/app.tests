@@ -1,6 +1,6 @@
 // These play Dawn 1, whose solution is D4 A3 A5, G4 H1 D3, C6 B9 D9 and E6 D8 F8. It has rocks on
 // F7 and F9.
-import test_tabs { css, open_blank_tab, open_tab }
+import test_tabs { BoundingBox, css, open_blank_tab, open_tab }
 import ./player { pick, points, status, tally, target }
 
 with test_tabs
@@ -206,4 +206,29 @@ test "nothing that's pressed at random breaks the page" {
   pick(tab, "D4")
   tab.click("Mark every stance")
   tab.run_random_steps(120)
+}
+
+test "a stray press on a solved bank isn't scolded" {
+  tab = open_tab("/")
+  pick(tab, "{player.dawn_1} I9")
+  expect status(tab) == "Every giraffe is drinking."
+}
+
+test "a tilted giraffe is drawn with its hooves on its pegs, and its nose at the muzzle" {
+  tab = open_tab("/")
+  tab.set_reduced_motion(true)
+  pick(tab, "G4 D3 H1")
+  hooves = tab.bounding_boxes(css(".board .giraffe .hoof"))
+  for (name, parts) in [
+    ("D3", hooves),
+    ("H1", hooves),
+    ("G4", tab.bounding_boxes(css(".board .nose"))),
+  ] {
+    square = tab.bounding_box(target(name))
+    expect parts.any(part => distance(part, square) < 3.0)
+  }
+}
+
+fn distance(a: BoundingBox, b: BoundingBox) -> F64 {
+  (a.x - b.x + (a.width - b.width) / 2.0).hypot(a.y - b.y + (a.height - b.height) / 2.0)
 }

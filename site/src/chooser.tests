@@ -75,3 +75,10 @@ test "play goes on if what's saved is damaged, or nothing more can be saved" {
   pick(tab, "E6 D8 F8 C6 B9 D9")
   expect tally(tab) == "2 of 4 drinking"
 }
+
+test "a tab that's reloaded keeps its own puzzle, whatever another has opened" {
+  (one, two) = (open_tab("/"), open_tab("/"))
+  two.click("Night")
+  one.reload()
+  expect tally(one) == "0 of 4 drinking" and one.address() == "/?level=dawn&puzzle=1"
+}

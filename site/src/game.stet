@@ -43,6 +43,13 @@ fn linked_puzzle() -> PuzzleId? {
   PuzzleId.parse(try router.query("level"), try router.query("puzzle"))
 }
 
+// The address always names the puzzle, so that it can be shared or reloaded.
+task keep_address {
+  restart on @id
+
+  router.replace("?level={@id.level.name}&puzzle={@id.number}")
+}
+
 pub fn open(chosen: PuzzleId) {
   if chosen == @id { return }
   @id = chosen
@@ -50,7 +57,6 @@ pub fn open(chosen: PuzzleId) {
   @pointed = none
   load_sheet()
   @saved.change(it => it.latest = chosen)
-  router.replace("?level={chosen.level.name}&puzzle={chosen.number}")
 }
 
 pub fn open_level(level: Level) {
@@ -120,7 +126,7 @@ pub fn pick(peg: Peg) {
     pick_hoof(giraffe, peg)
   } else {
     select(@herd.standing.find_where(entry => entry is some(stance) and stance.covers(peg)))
-    if @selected is none { @complaint = "Pick a numbered muzzle first." }
+    if @selected is none and not @is_solved { @complaint = "Pick a numbered muzzle first." }
   }
 }
 

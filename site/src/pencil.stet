@@ -50,6 +50,13 @@ pub view MarkCount(giraffe: Size) {
 pub view MarkList(giraffe: Size) {
   live marks = game.sheet.marks_of(giraffe)
 
+  // A card that's removed from under the pointer never hears it leave.
+  task forget_card {
+    restart on giraffe, @marks.size
+
+    @inspected = none
+  }
+
   <section class="marks" tabindex="-1">
     <header>
       <h3>"Pencil marks"</h3>

@@ -75,3 +75,14 @@ test "erasing one giraffe's marks leaves the others'" {
   tab.click("Erase these marks")
   expect captions(tab).is_empty() and tab.texts(css(".mark-count")) == ["3"]
 }
+
+test "a card that goes from under the pointer leaves no highlight behind" {
+  tab = open_tab("/")
+  pick(tab, "D4")
+  tab.press("m")
+  tab.hover("Stand on C7 and E7")
+  expect tab.count(css(".inspected")) == 1
+  tab.press("escape")
+  pick(tab, "D4")
+  expect tab.count(css(".inspected")) == 0
+}
