@@ -1,5 +1,6 @@
 // A puzzle in which each drinking giraffe is a triangle of pegs.
 import icons { Icon }
+import widgets/tooltips { Tooltips }
 import ./board { Board }
 import ./chooser { Chooser }
 import ./commands
@@ -22,7 +23,7 @@ view Page() {
       <button
         class="icon help"
         aria-label="How to play"
-        title="How to play"
+        data-tip="How to play"
         on.click={@is_helping = true}
       >
         <Icon name={icons.circle_help}/>
@@ -32,6 +33,7 @@ view Page() {
       <Board/>
       <aside><Status/><Tools/><Notebook/></aside>
     </main>
+    <Tooltips/>
     if @is_helping { <Help on.close={@is_helping = false}/> }
   </div>
 }

@@ -65,7 +65,7 @@ pub view MarkList(giraffe: Size) {
         <button
           class="small ghost icon"
           aria-label="Erase these marks"
-          title="Erase these marks"
+          data-tip="Erase these marks"
           on.click={game.erase_marks()}
         >
           <Icon name={icons.eraser}/>
@@ -109,6 +109,7 @@ view Card(giraffe: Size, mark: Mark) {
       <button
         class="plain cross"
         aria-label="Cross out {@hooves}"
+        data-tip={if mark.is_crossed_out { "Bring it back" } else { "Cross it out" }}
         aria-pressed={mark.is_crossed_out}
         on.click={game.set_crossed_out(mark.stance, not mark.is_crossed_out)}
       >
