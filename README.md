@@ -43,7 +43,7 @@ do. Pencil marks obey the bank, but may cross each other and the standing giraff
 
 - **Standing giraffes keep rules 1 to 4,** whatever the player does and whatever was saved. For
   overlaps, that means that no spot of ground, on or between the pegs, is inside two triangles.
-  A stance that the rules allow is always accepted. (`herd.stet`, `geometry.stet`)
+  The herd accepts any stance that passes the checks for those rules. (`herd.stet`, `geometry.stet`)
 - **Every puzzle has exactly one solution,** has its muzzles in the water, and has no idle rock:
   each one stops a stance that the water, the muzzles and the other rocks would all allow. The
   setter itself isn't proved. Each bank that it proposes goes through a proved check, and is thrown
@@ -51,7 +51,8 @@ do. Pencil marks obey the bank, but may cross each other and the standing giraff
 - **A full herd is that solution.** (`herd.stet`)
 - **Marking every stance misses none,** and no mark is one that the bank forbids. (`sheet.stet`)
 - **A hint never calls for a wrong stance,** or speaks against a right one. (`hints.stet`)
-- **Saving one puzzle's work** loses no other's, and no record of a solved puzzle. (`progress.stet`)
+- **Recording one puzzle's work** drops no other's, and forgets no solved puzzle. Getting that record
+  into the browser's storage and back is only tested. (`progress.stet`)
 
 ## What's only tested
 
@@ -60,6 +61,7 @@ do. Pencil marks obey the bank, but may cross each other and the standing giraff
 - For each of the 120 puzzles: that the setter finishes, that a separate search finds one solution,
   that hints alone solve it, that the solver's deductions fall short if any one rock is taken away,
   and that each peg is drawn on its own side of the shore.
+- That a rock or a muzzle counts as covered just when it's inside a triangle or on its edge.
 - That the list of shapes is complete, and that saved work comes back as it was.
 - All that the page shows and does: pressing, dragging, keys, touch, undo, its words, and two tabs
   at once. The colors and the animations have only been looked at, in still pictures.

@@ -66,8 +66,6 @@ pub fn Bank.pegs(self) -> List<Peg> {
 
   var pegs = List<Peg>()
   for y in 0..@side {
-    invariant every peg: Peg { pegs.has(peg) == (peg.x < @side and peg.y < y) }
-
     for x in 0..@side {
       invariant every peg: Peg {
         pegs.has(peg) == ((peg.x < @side and peg.y < y) or (peg.x < x and peg.y == y))

@@ -97,6 +97,7 @@ pub spec fn is_inside(spot: Spot, stance: Stance) -> Bool {
 pub proof fn shared_ground_is_overlap(a: Stance, b: Stance, spot: Spot) {
   claim if is_inside(spot, a) and is_inside(spot, b) { a.overlaps(b) }
 
+  // None of the six sides can separate the triangles, since the spot would then be beyond it.
   stays_beyond(b, a.muzzle, a.right, spot)
   stays_beyond(b, a.right, a.left, spot)
   stays_beyond(b, a.left, a.muzzle, spot)
