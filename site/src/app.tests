@@ -11,6 +11,10 @@ test "the first puzzle shows its muzzles, rocks and dry pegs" {
   expect tab.count(css(".board .peg")) == 81 and tab.count(css(".board .peg.sunken")) == 16
   expect tab.count(css(".board .rock")) == 2 and tab.is_visible("F7, rock")
   expect tally(tab) == "0 of 4 drinking"
+
+  // These are the rocks on F7 and F9, and the 5 on G4.
+  expect tab.count(css(".rock[transform^='translate(500 {each(600, 800)})']")) == 1
+  expect tab.texts(css("[transform='translate(600 300)'] > .muzzle")) == ["5"]
 }
 
 test "a muzzle and two hooves stand a giraffe on those pegs" {
@@ -71,6 +75,15 @@ test "the guides ring the pegs that are equally far, and measure the triangle" {
   tab.hover(target("F8"))
   expect tab.texts(css(".trial.fits")) == ["area 2"]
   expect points(tab, ".trial polygon") == "400,500 300,700 500,700"
+}
+
+test "a triangle that another giraffe blocks is shown as fit only for the pencil" {
+  tab = open_tab("/")
+  pick(tab, "G4 D3 H1 D4 C1")
+  tab.hover(target("E1"))
+  expect tab.texts(css(".trial")) == ["area 3"] and tab.count(css(".trial.fits")) == 0
+  tab.press("p")
+  expect tab.count(css(".trial.fits")) == 1
 }
 
 test "a giraffe can be moved, or pressed anywhere and lifted" {

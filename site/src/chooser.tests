@@ -82,3 +82,13 @@ test "a tab that's reloaded keeps its own puzzle, whatever another has opened" {
   one.reload()
   expect tally(one) == "0 of 4 drinking" and one.address() == "/?level=dawn&puzzle=1"
 }
+
+test "an undo or a redo is saved too" {
+  tab = open_tab("/")
+  pick(tab, "E6 D8 F8 C6 B9 D9")
+  tab.click("Undo")
+  is_redone = each(false, true)
+  if is_redone { tab.click("Redo") }
+  tab.reload()
+  expect tally(tab) == if is_redone { "2 of 4 drinking" } else { "1 of 4 drinking" }
+}

@@ -53,6 +53,7 @@ test "a card shows its stance, crosses it out, brings it back and stands in it" 
   tab.click("Mark every stance")
   tab.hover("Stand on C7 and E7")
   expect points(tab, ".inspected") == "300,300 200,600 400,600"
+  expect points(tab, ".marks li:last-child polygon") == "300,300 200,600 400,600"
   tab.click("Cross out A3 and A5")
   expect captions(tab)[2] == "crossed out" and tab.texts(css(".mark-count")) == ["3"]
   tab.click("Mark every stance")

@@ -45,6 +45,7 @@ test "the next puzzle skips those that are solved, and goes round the day" {
   expect progress.next_after(dawn(3)) == dawn(5)
   expect progress.next_after(dawn(30)) == PuzzleId { level: :noon, number: 1 }
   expect progress.next_after(night(29)) == dawn(3)
+  expect progress.solved_count(:dawn) == 3 and progress.solved_count(:noon) == 0
   expect progress.resume(:dawn) == dawn(3)
   all = Progress { solved: Level.all.flat_map(level => level.puzzles()) }
   expect all.next_after(dawn(1)) is none and all.resume(:night) == night(1)
