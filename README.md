@@ -79,7 +79,7 @@ It's all in site/src.
 | Round it | `app`, `panel`, `pencil`, `advice`, `field_guide`, `diagram`, `chooser`, `rules`, `finale`, `words` |
 
 A puzzle is set afresh from its level and number, so a change to the setter changes the puzzles that
-saved games and links refer to. A test pins four of them, to catch that.
+saved games and links refer to. published.txt pins all 120 of them, to catch that.
 
 Of Stet's own parts, the page uses the look, icons, dialog, shortcuts, tooltips and extra/undo. It
 leaves toasts, since a refusal should stay beside the board until the next move, and tabs, since the levels
