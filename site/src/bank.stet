@@ -15,6 +15,13 @@ pub fn Bank.is_dry(self, peg: Peg) -> Bool {
 
 pub fn Bank.giraffe_at(self, peg: Peg) -> Size? { @clues.find_where(clue => clue.muzzle == peg) }
 
+// A stance or a mark is told from another giraffe's by its muzzle, so no two can share one.
+pub fn Bank.has_separate_muzzles(self) -> Bool {
+  every i in 0..@clues.size {
+    every j in 0..@clues.size { i == j or @clues[i].muzzle != @clues[j].muzzle }
+  }
+}
+
 // Whether a stance would do if there were no rocks, and no other giraffe was standing.
 pub fn Bank.suits(self, clue: Clue, stance: Stance) -> Bool {
   stance.muzzle == clue.muzzle
@@ -30,6 +37,32 @@ pub fn Bank.allows(self, clue: Clue, stance: Stance) -> Bool {
   @suits(clue, stance) and not @rocks.any(rock => stance.covers(rock))
 }
 
+// The rules for one giraffe, spelled out without the helpers that enforce them.
+pub spec fn keeps_the_rules(bank: Bank, giraffe: Size, stance: Stance) -> Bool {
+  clue = bank.clues[giraffe]
+  (lx, ly) = (stance.left.x - clue.muzzle.x, stance.left.y - clue.muzzle.y)
+  (rx, ry) = (stance.right.x - clue.muzzle.x, stance.right.y - clue.muzzle.y)
+  stance.muzzle == clue.muzzle
+    and lx * lx + ly * ly == rx * rx + ry * ry
+    and (lx * ry - ly * rx).abs() == clue.half_squares
+    and (every hoof in [stance.left, stance.right] { hoof.x < bank.side and hoof.y < bank.side })
+    and (every wet in bank.water { wet != stance.left and wet != stance.right })
+    and (every rock in bank.rocks { not geometry.is_under(rock, stance) })
+    and every i in 0..bank.clues.size {
+      i == giraffe or not geometry.is_under(bank.clues[i].muzzle, stance)
+    }
+}
+
+// The bank refuses each stance that breaks those rules, and no other.
+pub proof fn allows_by_the_rules(bank: Bank, giraffe: Size, stance: Stance) {
+  require giraffe < bank.clues.size and bank.has_separate_muzzles()
+  claim bank.allows(bank.clues[giraffe], stance) == keeps_the_rules(bank, giraffe, stance)
+
+  prove every peg: Peg { stance.covers(peg) == geometry.is_under(peg, stance) } by {
+    geometry.covers_what_is_under(stance, peg)
+  }
+}
+
 // Why a bank doesn't allow a stance.
 pub type Fault =
   | wrong_muzzle
@@ -39,8 +72,24 @@ pub type Fault =
   | covers_rock(Peg)
   | covers_muzzle(Peg)
 
+spec fn is_guilty_of(bank: Bank, clue: Clue, stance: Stance, fault: Fault) -> Bool {
+  match fault {
+    :wrong_muzzle => stance.muzzle != clue.muzzle
+    :wet_hoof(peg) => stance.has_hoof(peg) and not bank.is_dry(peg)
+    :uneven(nearer, farther) => stance.has_hoof(nearer)
+      and stance.has_hoof(farther)
+      and squared_distance(clue.muzzle, nearer) < squared_distance(clue.muzzle, farther)
+    :wrong_area(found, needed) =>
+      found == stance.half_squares() and needed == clue.half_squares and found != needed
+    :covers_rock(peg) => bank.rocks.has(peg) and stance.covers(peg)
+    :covers_muzzle(peg) =>
+      peg != clue.muzzle and bank.clues.any(it => it.muzzle == peg) and stance.covers(peg)
+  }
+}
+
 pub fn Bank.fault_in(self, clue: Clue, stance: Stance) -> Fault? {
   claim (result is none) == @allows(clue, stance)
+  claim if result is some(fault) { is_guilty_of(self, clue, stance, fault) }
 
   if stance.muzzle != clue.muzzle { return :wrong_muzzle }
   if not @is_dry(stance.left) { return :wet_hoof(stance.left) }

@@ -1,4 +1,5 @@
 import ./sketches { peg, sketch, stance }
+import ./words
 
 const cove = sketch("""
   ~ ~ ~ ~ ~ ~
@@ -30,6 +31,7 @@ test "a rock is in the way inside a triangle, on its edge and under a hoof" {
 test "a giraffe can't stand over another's muzzle" {
   clue = Clue { muzzle: peg("C2"), half_squares: 9 }
   expect cove.fault_in(clue, stance("C2 F2 C5")) == :covers_muzzle(peg("E2"))
+  expect words.fault(:covers_muzzle(peg("E2"))) == "The muzzle at E2 is in the way."
 }
 
 test "a hoof can't go beyond the edge of the bank" {

@@ -79,6 +79,74 @@ fn Stance.is_beyond(self, from: Peg, to: Peg) -> Bool {
 // Whether two giraffes can't stand like this at the same time.
 pub fn Stance.clashes(self, other: Stance) -> Bool { @shares_hoof(other) or @overlaps(other) }
 
+// A triangle is made of the weighted averages of its corners. A weight of zero gives an edge.
+spec data Weights { muzzle: Int, right: Int, left: Int }
+
+spec fn is_average(peg: Peg, stance: Stance, weights: Weights) -> Bool {
+  (m, r, l) = (weights.muzzle, weights.right, weights.left)
+  m >= 0
+    and r >= 0
+    and l >= 0
+    and m + r + l > 0
+    and (m + r + l) * peg.x == m * stance.muzzle.x + r * stance.right.x + l * stance.left.x
+    and (m + r + l) * peg.y == m * stance.muzzle.y + r * stance.right.y + l * stance.left.y
+}
+
+// Whether a peg is inside a triangle, on an edge or at a corner.
+pub spec fn is_under(peg: Peg, stance: Stance) -> Bool {
+  any weights: Weights { is_average(peg, stance, weights) }
+}
+
+pub proof fn covers_what_is_under(stance: Stance, peg: Peg) {
+  claim stance.covers(peg) == is_under(peg, stance)
+
+  // Each corner's weight is the area that the peg makes with the other two.
+  spec areas = Weights {
+    muzzle: turn(stance.right, stance.left, peg),
+    right: turn(stance.left, stance.muzzle, peg),
+    left: turn(stance.muzzle, stance.right, peg),
+  }
+
+  prove if stance.covers(peg) { is_average(peg, stance, areas) }
+  prove every weights: Weights {
+    if is_average(peg, stance, weights) { stance.covers(peg) }
+  } by {
+    average_is_covered(stance, peg, weights)
+  }
+}
+
+proof fn average_is_covered(stance: Stance, peg: Peg, weights: Weights) {
+  claim if is_average(peg, stance, weights) { stance.covers(peg) }
+
+  if is_average(peg, stance, weights) {
+    average_keeps_side(stance, peg, weights, stance.muzzle, stance.right)
+    average_keeps_side(stance, peg, weights, stance.right, stance.left)
+    average_keeps_side(stance, peg, weights, stance.left, stance.muzzle)
+  }
+}
+
+// If no corner is beyond a line, then nor is any average of them.
+proof fn average_keeps_side(stance: Stance, peg: Peg, weights: Weights, from: Peg, to: Peg) {
+  spec m = turn(from, to, stance.muzzle)
+  spec r = turn(from, to, stance.right)
+  spec l = turn(from, to, stance.left)
+
+  require is_average(peg, stance, weights)
+
+  claim if m >= 0 and r >= 0 and l >= 0 { turn(from, to, peg) >= 0 }
+
+  average_keeps_sign(weights, m, r, l, turn(from, to, peg))
+}
+
+proof fn average_keeps_sign(weights: Weights, m: Int, r: Int, l: Int, average: Int) {
+  spec total = weights.muzzle + weights.right + weights.left
+
+  require weights.muzzle >= 0 and weights.right >= 0 and weights.left >= 0 and total > 0
+  require total * average == weights.muzzle * m + weights.right * r + weights.left * l
+
+  claim if m >= 0 and r >= 0 and l >= 0 { average >= 0 }
+}
+
 // A spot is anywhere on the ground, between the pegs too. It's at (x / scale, y / scale).
 pub data Spot { x: Int, y: Int, scale: Int } where scale > 0
 

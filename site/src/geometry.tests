@@ -75,3 +75,7 @@ test "on a small bank, every pair of triangles overlaps just when they share som
     for b in all { expect a.overlaps(b) == (shared_area(a, b) > 0.000001) }
   }
 }
+
+test "so does any pair on the largest bank" (a: Stance, b: Stance) {
+  expect a.overlaps(b) == (shared_area(a, b) > 0.000000001)
+}

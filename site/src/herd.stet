@@ -5,7 +5,7 @@ import ./puzzle { Puzzle }
 
 // `standing` has an entry for each of the bank's clues.
 pub type Herd { pub readonly bank: Bank, pub readonly standing: List<Stance?> }
-  claim @standing.size == @bank.clues.size
+  claim @standing.size == @bank.clues.size and @bank.has_separate_muzzles()
   claim every i in 0..@standing.size {
     if @standing[i] is some(stance) { @bank.allows(@bank.clues[i], stance) }
   }
@@ -18,7 +18,12 @@ pub type Herd { pub readonly bank: Bank, pub readonly standing: List<Stance?> }
 // Why a giraffe can't take a stance.
 pub type Refusal = faulty(Fault) | clashes_with(Stance)
 
-pub fn Herd.new(take bank: Bank) -> Herd { Herd { standing: bank.clues.map(_ => none), bank } }
+pub fn Herd.new(take bank: Bank) -> Herd {
+  require bank.has_separate_muzzles()
+  claim result.bank == bank and every entry in result.standing { entry is none }
+
+  Herd { standing: bank.clues.map(_ => none), bank }
+}
 
 pub fn Herd.drinking_count(self) -> Int { @standing.count(stance => stance is not none) }
 
@@ -64,23 +69,13 @@ pub fn Herd.lift(edit self, giraffe: Size) {
   @standing[giraffe] = none
 }
 
-// The brief's rules for one giraffe, spelled out without the helpers that enforce them.
+// A standing giraffe has even legs, the right area and dry hooves, and has no rock or other muzzle
+// inside its triangle or on its edge.
 pub proof fn stands_soundly(herd: Herd, giraffe: Size, stance: Stance) {
   require giraffe < herd.standing.size and herd.standing[giraffe] == stance
+  claim bank.keeps_the_rules(herd.bank, giraffe, stance)
 
-  spec clue = herd.bank.clues[giraffe]
-  spec lx = stance.left.x - clue.muzzle.x
-  spec ly = stance.left.y - clue.muzzle.y
-  spec rx = stance.right.x - clue.muzzle.x
-  spec ry = stance.right.y - clue.muzzle.y
-  claim lx * lx + ly * ly == rx * rx + ry * ry
-  claim (lx * ry - ly * rx).abs() == clue.half_squares
-  claim every wet in herd.bank.water { wet != stance.left and wet != stance.right }
-  claim every rock in herd.bank.rocks {
-    rock != stance.left
-      and rock != stance.right
-      and not geometry.is_inside(Spot { x: rock.x, y: rock.y, scale: 1 }, stance)
-  }
+  bank.allows_by_the_rules(herd.bank, giraffe, stance)
 }
 
 // No two giraffes have a hoof on the same peg, or any spot of ground inside both their triangles.

@@ -10,8 +10,9 @@ pub type Puzzle { pub readonly bank: Bank, pub readonly answer: List<Stance> }
   claim every other: List<Stance> {
     if @bank.is_solved_by(other) { other == @answer }
   }
-  // Every muzzle is in the water.
+  // Every muzzle is in the water, on a peg of its own.
   claim every clue in @bank.clues { @bank.water.has(clue.muzzle) }
+  claim @bank.has_separate_muzzles()
   // Each rock removes a rival stance, which nothing else on the bank would remove.
   claim every rock in @bank.rocks {
     any clue in @bank.clues {
@@ -28,6 +29,7 @@ pub fn Puzzle.from(bank: Bank, foresight: Int) -> Puzzle? {
   claim if result is some(puzzle) { puzzle.bank == bank }
 
   if not bank.clues.all(clue => bank.water.has(clue.muzzle)) { return none }
+  if not bank.has_separate_muzzles() { return none }
   if not bank.rocks.all(rock => removes_a_rival(rock, bank)) { return none }
   options = logic.narrowed(logic.options_on(bank), foresight)
   if not logic.is_settled(options) { return none }

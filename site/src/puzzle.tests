@@ -1,3 +1,4 @@
+import ./bank { Clue }
 import ./sketches { cove, peg, sketch, stance }
 
 const lone = sketch("""
@@ -34,4 +35,19 @@ test "a rock is refused if it removes nothing, or only what another removes" {
 test "a muzzle on dry land is refused" {
   dry = Bank { ..cove, water: cove.water.filter(it => it != peg("C2")) }
   expect Puzzle.from(dry, 9) is none
+}
+
+// Each of these has one stance, and the two triangles only touch, but both cover the other's
+// muzzle.
+test "two muzzles on one peg are refused" {
+  bank = sketch("""
+    ~ . ~ . ~
+    ~ ~ ~ ~ ~
+    ~ ~ 2 ~ ~
+    ~ . ~ . ~
+    ~ ~ ~ ~ ~
+    """)
+  twins = Bank { ..bank, clues: bank.clues + [Clue { muzzle: peg("C3"), half_squares: 2 }] }
+  expect twins.is_solved_by([stance("C3 B1 D1"), stance("C3 B4 D4")])
+  expect Puzzle.from(bank, 9) is not none and Puzzle.from(twins, 9) is none
 }
