@@ -29,10 +29,21 @@ pub fn Herd.drinking_count(self) -> Int { @standing.count(stance => stance is no
 
 pub fn Herd.is_complete(self) -> Bool { @standing.all(stance => stance is not none) }
 
+// Whether a giraffe could move to this stance, with the others standing where they are.
+pub spec fn Herd.has_room(self, giraffe: Size, stance: Stance) -> Bool {
+  @bank.allows(@bank.clues[giraffe], stance) and every i in 0..@standing.size {
+    if i != giraffe and @standing[i] is some(other) { not stance.clashes(other) }
+  }
+}
+
 // Finds another giraffe that's in the way of this stance.
 pub fn Herd.obstacle(self, giraffe: Size, stance: Stance) -> Stance? {
   claim (result is none) == every i in 0..@standing.size {
     if i != giraffe and @standing[i] is some(other) { not stance.clashes(other) }
+  }
+
+  claim if result is some(other) {
+    stance.clashes(other) and any i in 0..@standing.size { i != giraffe and @standing[i] == other }
   }
 
   for i, entry in @standing {
@@ -44,6 +55,7 @@ pub fn Herd.obstacle(self, giraffe: Size, stance: Stance) -> Stance? {
 
 pub fn Herd.refusal(self, giraffe: Size, stance: Stance) -> Refusal? {
   require giraffe < @standing.size
+  claim (result is none) == @has_room(giraffe, stance)
 
   if @bank.fault_in(@bank.clues[giraffe], stance) is some(fault) { return :faulty(fault) }
   :clashes_with(try @obstacle(giraffe, stance))
@@ -52,8 +64,7 @@ pub fn Herd.refusal(self, giraffe: Size, stance: Stance) -> Refusal? {
 // Stands a giraffe, or moves it if it's standing already. Returns false if that breaks a rule.
 pub fn Herd.stand(edit self, giraffe: Size, stance: Stance) -> Bool {
   require giraffe < @standing.size
-  claim result
-    == (@bank.allows(@bank.clues[giraffe], stance) and (old self).obstacle(giraffe, stance) is none)
+  claim result == (old self).has_room(giraffe, stance)
   claim if result { @standing[giraffe] == stance } else { identical(self, old self) }
   claim @bank == old @bank
   claim every i in 0..@standing.size { i == giraffe or @standing[i] == (old @standing)[i] }
@@ -65,6 +76,7 @@ pub fn Herd.stand(edit self, giraffe: Size, stance: Stance) -> Bool {
 
 pub fn Herd.lift(edit self, giraffe: Size) {
   require giraffe < @standing.size
+  claim @bank == old @bank and @standing == (old @standing).with_item_at(giraffe, none)
 
   @standing[giraffe] = none
 }

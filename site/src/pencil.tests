@@ -77,6 +77,30 @@ test "erasing one giraffe's marks leaves the others'" {
   expect captions(tab).is_empty() and tab.texts(css(".mark-count")) == ["3"]
 }
 
+test "that's so even if their muzzles are in the same row or column" {
+  tab = open_tab("/?level=noon&puzzle=1")
+
+  // H4 is above H6, and in line with F4.
+  for muzzle in ["H6", "F4", "H4"] {
+    pick(tab, muzzle)
+    tab.click("Mark every stance")
+  }
+
+  counts = tab.texts(css(".mark-count"))
+  tab.click("Erase these marks")
+  expect counts.size == 3 and tab.texts(css(".mark-count")) == [counts[0], counts[2]]
+}
+
+test "the card of a giraffe's own stance says so, and lifting the giraffe opens it again" {
+  tab = open_tab("/")
+  pick(tab, "D4 A3 A5 D4")
+  tab.click("Mark every stance")
+  expect captions(tab) == ["C1 and E1", "A3 and G3", "standing", "C7 and E7"]
+  expect tab.count(css(".lines polygon")) == 3 and not tab.is_visible("Cross out A3 and A5")
+  tab.click("Lift this giraffe")
+  expect captions(tab)[2] == "A3 and A5" and tab.is_visible("Cross out A3 and A5")
+}
+
 test "a card that goes from under the pointer leaves no highlight behind" {
   tab = open_tab("/")
   pick(tab, "D4")

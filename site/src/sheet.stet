@@ -11,17 +11,45 @@ pub type Sheet { pub readonly herd: Herd, pub readonly marks: List<Mark> = [] }
   claim every mark in @marks {
     @herd.bank.clues.any(clue => @herd.bank.allows(clue, mark.stance))
   }
+  // No stance is marked twice, so none is both open and crossed out.
+  claim @marks.all_distinct(mark => mark.stance)
 
 // Where a pencil mark stands, as the game goes on.
 pub type Prospect = open | taken | crossed_out | blocked(Stance)
 
-pub fn Sheet.new(take bank: Bank) -> Sheet { Sheet { herd: Herd(bank) } }
+pub fn Sheet.new(take bank: Bank) -> Sheet {
+  require bank.has_separate_muzzles()
+  claim result.herd.bank == bank and result.is_blank()
 
-pub fn Sheet.is_blank(self) -> Bool { @herd.drinking_count() == 0 and @marks.is_empty() }
+  Sheet { herd: Herd(bank) }
+}
 
-pub fn Sheet.stand(edit self, giraffe: Size, stance: Stance) { _ = @herd.stand(giraffe, stance) }
+pub fn Sheet.is_blank(self) -> Bool {
+  claim result == (@marks.is_empty() and every entry in @herd.standing { entry is none })
 
-pub fn Sheet.lift(edit self, giraffe: Size) { @herd.lift(giraffe) }
+  @herd.drinking_count() == 0 and @marks.is_empty()
+}
+
+// Does nothing if the giraffe has no room for that stance.
+pub fn Sheet.stand(edit self, giraffe: Size, stance: Stance) {
+  require giraffe < @herd.standing.size
+  claim @marks == old @marks and @herd.bank == old @herd.bank
+  claim if (old @herd).has_room(giraffe, stance) {
+    @herd.standing == (old @herd.standing).with_item_at(giraffe, stance)
+  } else {
+    @herd == old @herd
+  }
+
+  _ = @herd.stand(giraffe, stance)
+}
+
+pub fn Sheet.lift(edit self, giraffe: Size) {
+  require giraffe < @herd.standing.size
+  claim @marks == old @marks and @herd.bank == old @herd.bank
+  claim @herd.standing == (old @herd.standing).with_item_at(giraffe, none)
+
+  @herd.lift(giraffe)
+}
 
 pub fn Sheet.has_mark(self, stance: Stance) -> Bool { @marks.any(mark => mark.stance == stance) }
 
@@ -29,11 +57,36 @@ pub fn Sheet.is_crossed_out(self, stance: Stance) -> Bool {
   @marks.has(Mark { stance, is_crossed_out: true })
 }
 
+// A mark is a giraffe's if the bank allows it that stance. The code goes by the muzzle alone.
+spec fn Sheet.is_for(self, giraffe: Size, stance: Stance) -> Bool {
+  @herd.bank.allows(@herd.bank.clues[giraffe], stance)
+}
+
 pub fn Sheet.marks_of(self, giraffe: Size) -> List<Mark> {
+  require giraffe < @herd.standing.size
+  claim every mark: Mark {
+    result.has(mark) == (@marks.has(mark) and @is_for(giraffe, mark.stance))
+  }
+
   @marks.filter(mark => mark.stance.muzzle == @herd.bank.clues[giraffe].muzzle)
 }
 
 pub fn Sheet.prospect(self, giraffe: Size, mark: Mark) -> Prospect {
+  require giraffe < @herd.standing.size
+
+  spec is_taken = @herd.standing[giraffe] == mark.stance
+  claim if @is_for(giraffe, mark.stance) {
+    match result {
+      :open => not is_taken and not mark.is_crossed_out and @herd.has_room(giraffe, mark.stance)
+      :taken => is_taken
+      :crossed_out => not is_taken and mark.is_crossed_out
+      :blocked(other) => not is_taken
+        and not mark.is_crossed_out
+        and mark.stance.clashes(other)
+        and any i in 0..@herd.standing.size { i != giraffe and @herd.standing[i] == other }
+    }
+  }
+
   if @herd.standing[giraffe] == mark.stance { return :taken }
   if mark.is_crossed_out { return :crossed_out }
   if @herd.obstacle(giraffe, mark.stance) is some(other) { :blocked(other) } else { :open }
@@ -41,13 +94,31 @@ pub fn Sheet.prospect(self, giraffe: Size, mark: Mark) -> Prospect {
 
 // The marks that a giraffe could still move to.
 pub fn Sheet.open_marks(self, giraffe: Size) -> List<Stance> {
-  @marks_of(giraffe).filter(mark => @prospect(giraffe, mark) == :open).map(mark => mark.stance)
+  require giraffe < @herd.standing.size
+  claim every stance: Stance {
+    result.has(stance)
+      == (@marks.has(Mark { stance, is_crossed_out: false })
+        and @herd.standing[giraffe] != stance
+        and @herd.has_room(giraffe, stance))
+  }
+
+  open = @marks_of(giraffe).filter(mark => @prospect(giraffe, mark) == :open)
+  prove every mark in @marks {
+    if not mark.is_crossed_out
+        and @herd.standing[giraffe] != mark.stance
+        and @herd.has_room(giraffe, mark.stance) {
+      open.has(mark)
+    }
+  }
+
+  open.map(mark => mark.stance)
 }
 
 // Does nothing if the stance is marked already, or the bank doesn't allow it.
 pub fn Sheet.pencil(edit self, stance: Stance) {
   claim @herd == old @herd
   claim every mark in old @marks { @marks.has(mark) }
+  claim every mark in @marks { (old @marks).has(mark) or mark == Mark { stance } }
   claim @has_mark(stance) == @herd.bank.clues.any(clue => @herd.bank.allows(clue, stance))
 
   bank = @herd.bank
@@ -63,20 +134,46 @@ pub fn Sheet.pencil_all(edit self, giraffe: Size) {
     if @herd.bank.allows(@herd.bank.clues[giraffe], stance) { @has_mark(stance) }
   }
 
+  claim every mark in old @marks { @marks.has(mark) }
+  claim every mark in @marks {
+    (old @marks).has(mark) or (@is_for(giraffe, mark.stance) and not mark.is_crossed_out)
+  }
+
   stances = @herd.bank.stances(@herd.bank.clues[giraffe])
   for stance in stances { @pencil(stance) }
 }
 
+// Marks the stance first, if it isn't marked yet.
 pub fn Sheet.set_crossed_out(edit self, stance: Stance, is_crossed_out: Bool) {
+  claim @herd == old @herd
+  claim @marks.has(Mark { stance, is_crossed_out })
+    == @herd.bank.clues.any(clue => @herd.bank.allows(clue, stance))
+  claim every mark: Mark {
+    if mark.stance != stance { @marks.has(mark) == (old @marks).has(mark) }
+  }
+
   @pencil(stance)
   for edit mark in @marks {
     if mark.stance == stance { mark.is_crossed_out = is_crossed_out }
   }
 }
 
-pub fn Sheet.erase(edit self, stance: Stance) { @marks.retain(mark => mark.stance != stance) }
+pub fn Sheet.erase(edit self, stance: Stance) {
+  claim @herd == old @herd
+  claim every mark: Mark {
+    @marks.has(mark) == ((old @marks).has(mark) and mark.stance != stance)
+  }
+
+  @marks.retain(mark => mark.stance != stance)
+}
 
 pub fn Sheet.erase_all(edit self, giraffe: Size) {
+  require giraffe < @herd.standing.size
+  claim @herd == old @herd
+  claim every mark: Mark {
+    @marks.has(mark) == ((old @marks).has(mark) and not @is_for(giraffe, mark.stance))
+  }
+
   muzzle = @herd.bank.clues[giraffe].muzzle
   @marks.retain(mark => mark.stance.muzzle != muzzle)
 }
