@@ -55,6 +55,10 @@ test "a hint draws a stance over the neighbor's that it would block, and crosses
   expect status(tab)
     == "If the giraffe at J8 stood on I11 and M7, the one at I9 would have nowhere to stand."
   expect points(tab, ".crowding") == "900,700 800,1000 1200,600" and tab.count(css(".crowded")) == 2
+
+  // The 3 at I9 can stand on L10 and L8, or on H12 and J12.
+  expect points(tab, ".crowded:nth-child(1)") == "800,800 1100,900 1100,700"
+  expect points(tab, ".crowded:nth-child(2)") == "800,800 700,1100 900,1100"
   tab.click("Cross it out")
   expect tab.attribute("Cross out I11 and M7", "aria-pressed") == "true"
   expect tab.texts(css(".mark-count")) == ["7"] and tab.count(css(".crowding")) == 0

@@ -112,6 +112,7 @@ pub fn Bank.fault_in(self, clue: Clue, stance: Stance) -> Fault? {
 // Every peg, in reading order.
 pub fn Bank.pegs(self) -> List<Peg> {
   claim every peg: Peg { result.has(peg) == (peg.x < @side and peg.y < @side) }
+  claim result.all_distinct(peg => peg)
 
   var pegs = List<Peg>()
   for y in 0..@side {
@@ -127,9 +128,10 @@ pub fn Bank.pegs(self) -> List<Peg> {
   pegs
 }
 
-// Every stance that the bank allows this giraffe.
+// Every stance that the bank allows this giraffe, once each.
 pub fn Bank.stances(self, clue: Clue) -> List<Stance> {
   claim every stance: Stance { result.has(stance) == @allows(clue, stance) }
+  claim result.all_distinct(stance => stance)
 
   pegs = @pegs()
   var found = List<Stance>()

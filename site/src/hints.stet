@@ -23,6 +23,41 @@ spec fn is_true_of(puzzle: Puzzle, hint: Hint) -> Bool {
   hint.giraffe < puzzle.answer.size and (hint.stance == puzzle.answer[hint.giraffe]) == is_in_favor
 }
 
+// What a hint says about the player's sheet is so.
+spec fn gives_true_reason(sheet: Sheet, hint: Hint) -> Bool {
+  standing = sheet.herd.standing
+  match hint.reason {
+    :misplaced => standing[hint.giraffe] == hint.stance
+    :wrongly_crossed_out => standing[hint.giraffe] is none and sheet.is_crossed_out(hint.stance)
+    :last_stance => is_down_to(sheet, hint.giraffe, hint.stance)
+    :crowds_out(drawn) => standing[hint.giraffe] is none
+      and is_left(sheet, hint.giraffe, hint.stance)
+      and not drawn.is_empty()
+      and drawn.all(it => hint.stance.clashes(it))
+      and any neighbor in 0..standing.size {
+        neighbor != hint.giraffe
+          and standing[neighbor] is none
+          and lists_all_left(sheet, neighbor, drawn)
+      }
+  }
+}
+
+// Whether a giraffe is waiting, and has this stance left and no other.
+spec fn is_down_to(sheet: Sheet, giraffe: Size, last: Stance) -> Bool {
+  sheet.herd.standing[giraffe] is none
+    and every stance: Stance { is_left(sheet, giraffe, stance) == (stance == last) }
+}
+
+spec fn lists_all_left(sheet: Sheet, giraffe: Size, stances: [Stance]) -> Bool {
+  stances.all_distinct(stance => stance)
+    and every stance: Stance { stances.has(stance) == is_left(sheet, giraffe, stance) }
+}
+
+spec fn are_left(sheet: Sheet, options: Options) -> Bool {
+  options.size == sheet.herd.standing.size
+    and every i in 0..options.size { lists_all_left(sheet, i, options[i]) }
+}
+
 spec fn is_on_course(puzzle: Puzzle, sheet: Sheet) -> Bool {
   every giraffe in 0..puzzle.answer.size {
     right = puzzle.answer[giraffe]
@@ -38,24 +73,62 @@ spec fn is_on_course(puzzle: Puzzle, sheet: Sheet) -> Bool {
 pub fn next_hint(puzzle: Puzzle, sheet: Sheet) -> Hint? {
   require sheet.herd.bank == puzzle.bank
 
-  claim if result is some(hint) { is_true_of(puzzle, hint) }
+  claim if result is some(hint) { is_true_of(puzzle, hint) and gives_true_reason(sheet, hint) }
+
+  // No hint is given while there's an easier one.
+  claim (result?.reason is some(:misplaced | :wrongly_crossed_out))
+    == not is_on_course(puzzle, sheet)
+  claim if result?.reason is some(:crowds_out(drawn)) {
+    none_is_down_to_one(sheet) and logic.needs_foresight(options_left(sheet), drawn.size)
+  }
 
   if mistake(puzzle, sheet) is some(hint) { return hint }
   options = options_left(sheet)
-  prove every i in 0..options.size { is_left(sheet, i, puzzle.answer[i]) }
-  prove logic.is_picked_from(puzzle.answer, options)
-  for giraffe, stances in options {
-    if sheet.herd.standing[giraffe] is none and stances is [stance] {
-      return Hint { giraffe, stance, reason: :last_stance }
-    }
+  prove every i in 0..options.size { options[i].has(puzzle.answer[i]) } by {
+    answer_is_left(puzzle, sheet, i)
   }
 
-  easiest_crowding(options)
+  if last_stance(sheet, options) is some(hint) { return hint }
+  hint = try easiest_crowding(options)
+  proof crowding_is_true(puzzle, sheet, options, hint)
+  hint
+}
+
+proof fn answer_is_left(puzzle: Puzzle, sheet: Sheet, giraffe: Size) {
+  require sheet.herd.bank == puzzle.bank and is_on_course(puzzle, sheet)
+  require giraffe < puzzle.answer.size
+  claim is_left(sheet, giraffe, puzzle.answer[giraffe])
+
+  prove every i in 0..puzzle.answer.size {
+    if sheet.herd.standing[i] is some(other) { other == puzzle.answer[i] }
+  }
+}
+
+proof fn crowding_is_true(puzzle: Puzzle, sheet: Sheet, options: Options, hint: Hint) {
+  require sheet.herd.bank == puzzle.bank and are_left(sheet, options)
+  require logic.is_picked_from(puzzle.answer, options) and is_crowding(options, hint)
+  claim is_true_of(puzzle, hint) and gives_true_reason(sheet, hint)
+
+  prove every other in 0..options.size {
+    if logic.crowds(options, hint.giraffe, hint.stance, other) {
+      hint.stance != puzzle.answer[hint.giraffe]
+        and sheet.herd.standing[hint.giraffe] is none
+        and sheet.herd.standing[other] is none
+    }
+  } by {
+    logic.crowder_is_wrong(options, puzzle.answer, hint.giraffe, hint.stance, other)
+    prove is_left(sheet, hint.giraffe, hint.stance) and is_left(sheet, other, puzzle.answer[other])
+  }
 }
 
 fn mistake(puzzle: Puzzle, sheet: Sheet) -> Hint? {
   require sheet.herd.bank == puzzle.bank
-  claim if result is some(hint) { is_true_of(puzzle, hint) } else { is_on_course(puzzle, sheet) }
+  claim (result is none) == is_on_course(puzzle, sheet)
+  claim if result is some(hint) {
+    hint.reason is :misplaced | :wrongly_crossed_out
+      and is_true_of(puzzle, hint)
+      and gives_true_reason(sheet, hint)
+  }
 
   for giraffe, right in puzzle.answer {
     if sheet.herd.standing[giraffe] is some(stance) {
@@ -71,28 +144,19 @@ fn mistake(puzzle: Puzzle, sheet: Sheet) -> Hint? {
 spec fn is_left(sheet: Sheet, giraffe: Size, stance: Stance) -> Bool {
   herd = sheet.herd
   if herd.standing[giraffe] is some(standing) { return stance == standing }
-  herd.bank.allows(herd.bank.clues[giraffe], stance)
-    and not sheet.is_crossed_out(stance)
-    and every i in 0..herd.standing.size {
-      if i != giraffe and herd.standing[i] is some(other) { not stance.clashes(other) }
-    }
+  herd.has_room(giraffe, stance) and not sheet.is_crossed_out(stance)
 }
 
 // The stances that aren't crossed out, or blocked by a giraffe that's standing.
 fn options_left(sheet: Sheet) -> Options {
-  claim result.size == sheet.herd.standing.size
-  claim every i in 0..result.size {
-    every stance: Stance {
-      if is_left(sheet, i, stance) { result[i].has(stance) }
-    }
-  }
+  claim are_left(sheet, result)
 
   List.filled_by(sheet.herd.standing.size, giraffe => stances_left(sheet, giraffe))
 }
 
 fn stances_left(sheet: Sheet, giraffe: Size) -> List<Stance> {
   require giraffe < sheet.herd.standing.size
-  claim every stance: Stance { result.has(stance) == is_left(sheet, giraffe, stance) }
+  claim lists_all_left(sheet, giraffe, result)
 
   herd = sheet.herd
   if herd.standing[giraffe] is some(stance) { return [stance] }
@@ -100,17 +164,54 @@ fn stances_left(sheet: Sheet, giraffe: Size) -> List<Stance> {
     .filter(it => herd.obstacle(giraffe, it) is none and not sheet.is_crossed_out(it))
 }
 
-// Finds the stance that takes the least foresight to rule out.
-fn easiest_crowding(options: Options) -> Hint? {
+fn last_stance(sheet: Sheet, options: Options) -> Hint? {
+  proved require are_left(sheet, options)
   claim if result is some(hint) {
-    hint.reason is :crowds_out(_) and hint.giraffe < options.size and every answer: List<Stance> {
-      if bank.are_at_peace(answer) and logic.is_picked_from(answer, options) {
-        hint.stance != answer[hint.giraffe]
-      }
-    }
+    hint.reason is :last_stance
+      and hint.giraffe < options.size
+      and is_down_to(sheet, hint.giraffe, hint.stance)
+  } else {
+    none_is_down_to_one(sheet)
   }
 
+  for giraffe, stances in options {
+    invariant every i in 0..giraffe {
+      every stance: Stance { not is_down_to(sheet, i, stance) }
+    }
+
+    if sheet.herd.standing[giraffe] is none and stances is [stance] {
+      return Hint { giraffe, stance, reason: :last_stance }
+    }
+
+    prove if stances.size > 1 { stances[0] != stances[1] }
+  }
+
+  none
+}
+
+spec fn none_is_down_to_one(sheet: Sheet) -> Bool {
+  every giraffe in 0..sheet.herd.standing.size {
+    every stance: Stance { not is_down_to(sheet, giraffe, stance) }
+  }
+}
+
+spec fn is_crowding(options: Options, hint: Hint) -> Bool {
+  hint.giraffe < options.size
+    and hint.reason is :crowds_out(drawn)
+    and any other in 0..options.size {
+      drawn == options[other] and logic.crowds(options, hint.giraffe, hint.stance, other)
+    }
+}
+
+// Finds the stance that takes the least foresight to rule out.
+fn easiest_crowding(options: Options) -> Hint? {
+  proved require options.all(stances => not stances.is_empty())
+  claim if result is some(hint) { is_crowding(options, hint) }
+  claim if result?.reason is some(:crowds_out(drawn)) { logic.needs_foresight(options, drawn.size) }
+
   for foresight in 1..=(options.map(stances => stances.size).max() else 0) {
+    invariant logic.needs_foresight(options, foresight)
+
     for giraffe, stances in options {
       for stance in stances {
         other = logic.crowded_out(options, giraffe, stance, foresight) else continue

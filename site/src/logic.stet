@@ -14,7 +14,16 @@ pub fn is_settled(options: Options) -> Bool { options.all(stances => stances.siz
 // giraffe's stances the solver can keep in mind at once, which is what makes a puzzle hard.
 pub fn crowded_out(options: Options, giraffe: Int, stance: Stance, foresight: Int) -> Size? {
   claim if result is some(other) {
-    other < options.size and other != giraffe and options[other].all(it => stance.clashes(it))
+    other < options.size
+      and other != giraffe
+      and options[other].size <= foresight
+      and options[other].all(it => stance.clashes(it))
+  } else {
+    every other in 0..options.size {
+      other == giraffe
+        or options[other].size > foresight
+        or not options[other].all(it => stance.clashes(it))
+    }
   }
 
   for other, stances in options {
@@ -25,8 +34,39 @@ pub fn crowded_out(options: Options, giraffe: Int, stance: Stance, foresight: In
   none
 }
 
+// Whether one of a giraffe's stances clashes with all of another's.
+pub spec fn crowds(options: Options, giraffe: Int, stance: Stance, other: Int) -> Bool {
+  giraffe != other and options[giraffe].has(stance) and options[other].all(it => stance.clashes(it))
+}
+
+// Whether the deduction can rule nothing out without thinking of at least `count` stances at once.
+pub spec fn needs_foresight(options: Options, count: Int) -> Bool {
+  every giraffe in 0..options.size {
+    every stance in options[giraffe] {
+      every other in 0..options.size {
+        if crowds(options, giraffe, stance, other) { options[other].size >= count }
+      }
+    }
+  }
+}
+
 pub spec fn is_picked_from(answer: [Stance], options: Options) -> Bool {
   answer.size == options.size and every i in 0..answer.size { options[i].has(answer[i]) }
+}
+
+// A stance that crowds out another giraffe clashes with that one's answer, so it's in no solution.
+pub proof fn crowder_is_wrong(
+  options: Options,
+  answer: [Stance],
+  giraffe: Size,
+  stance: Stance,
+  other: Size,
+) {
+  require are_at_peace(answer) and is_picked_from(answer, options)
+  require giraffe < options.size and other < options.size
+  claim if crowds(options, giraffe, stance, other) {
+    stance.clashes(answer[other]) and stance != answer[giraffe]
+  }
 }
 
 // Whether every solution that `before` held is still in `after`.
