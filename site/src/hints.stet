@@ -1,8 +1,9 @@
 // Finds the next step that a player could reason out.
 import ./bank
 import ./geometry { Stance }
+import ./herd
 import ./logic { Options }
-import ./puzzle { Puzzle }
+import ./puzzle { Puzzle, are_allowed, has_only }
 import ./sheet { Sheet }
 
 pub type Reason =
@@ -74,12 +75,17 @@ pub fn next_hint(puzzle: Puzzle, sheet: Sheet) -> Hint? {
   require sheet.herd.bank == puzzle.bank
 
   claim if result is some(hint) { is_true_of(puzzle, hint) and gives_true_reason(sheet, hint) }
+  claim (result is none) == sheet.herd.is_complete()
 
   // No hint is given while there's an easier one.
   claim (result?.reason is some(:misplaced | :wrongly_crossed_out))
     == not is_on_course(puzzle, sheet)
   claim if result?.reason is some(:crowds_out(drawn)) {
     none_is_down_to_one(sheet) and logic.needs_foresight(options_left(sheet), drawn.size)
+  }
+
+  if sheet.herd.is_complete() {
+    proof herd.complete_herd_is_the_answer(sheet.herd, puzzle)
   }
 
   if mistake(puzzle, sheet) is some(hint) { return hint }
@@ -89,7 +95,11 @@ pub fn next_hint(puzzle: Puzzle, sheet: Sheet) -> Hint? {
   }
 
   if last_stance(sheet, options) is some(hint) { return hint }
-  hint = try easiest_crowding(options)
+  hint = easiest_crowding(options) else {
+    proof stuck_only_at_the_end(puzzle, sheet, options)
+    return none
+  }
+
   proof crowding_is_true(puzzle, sheet, options, hint)
   hint
 }
@@ -101,6 +111,19 @@ proof fn answer_is_left(puzzle: Puzzle, sheet: Sheet, giraffe: Size) {
 
   prove every i in 0..puzzle.answer.size {
     if sheet.herd.standing[i] is some(other) { other == puzzle.answer[i] }
+  }
+}
+
+proof fn stuck_only_at_the_end(puzzle: Puzzle, sheet: Sheet, options: Options) {
+  require sheet.herd.bank == puzzle.bank and are_left(sheet, options)
+  require logic.is_picked_from(puzzle.answer, options)
+  require logic.is_stuck(options) and none_is_down_to_one(sheet)
+  claim sheet.herd.is_complete()
+
+  prove are_allowed(puzzle.bank, options)
+  prove has_only(puzzle.answer, options)
+  prove every i in 0..options.size { sheet.herd.standing[i] is not none } by {
+    prove not is_down_to(sheet, i, puzzle.answer[i])
   }
 }
 
@@ -206,10 +229,11 @@ spec fn is_crowding(options: Options, hint: Hint) -> Bool {
 // Finds the stance that takes the least foresight to rule out.
 fn easiest_crowding(options: Options) -> Hint? {
   proved require options.all(stances => not stances.is_empty())
-  claim if result is some(hint) { is_crowding(options, hint) }
+  claim if result is some(hint) { is_crowding(options, hint) } else { logic.is_stuck(options) }
   claim if result?.reason is some(:crowds_out(drawn)) { logic.needs_foresight(options, drawn.size) }
 
-  for foresight in 1..=(options.map(stances => stances.size).max() else 0) {
+  most = options.map(stances => stances.size).max() else 0
+  for foresight in 1..most + 1 {
     invariant logic.needs_foresight(options, foresight)
 
     for giraffe, stances in options {
@@ -220,10 +244,31 @@ fn easiest_crowding(options: Options) -> Hint? {
     }
   }
 
+  prove every i in 0..options.size { options[i].size <= most }
   none
 }
 
+// Does what the hint says, and leaves the rest of the player's work alone.
 pub fn follow(hint: Hint, edit sheet: Sheet) {
+  require hint.giraffe < sheet.herd.standing.size
+
+  spec standing = old sheet.herd.standing
+  claim sheet.herd.bank == old sheet.herd.bank
+  claim every mark in old sheet.marks { mark.stance == hint.stance or sheet.marks.has(mark) }
+  claim every stance: Stance {
+    stance == hint.stance or sheet.is_crossed_out(stance) == (old sheet).is_crossed_out(stance)
+  }
+
+  claim if gives_true_reason(old sheet, hint) {
+    match hint.reason {
+      :misplaced => sheet.herd.standing == standing.with_item_at(hint.giraffe, none)
+      :wrongly_crossed_out =>
+        sheet.herd.standing == standing and not sheet.is_crossed_out(hint.stance)
+      :last_stance => sheet.herd.standing == standing.with_item_at(hint.giraffe, hint.stance)
+      :crowds_out(_) => sheet.herd.standing == standing and sheet.is_crossed_out(hint.stance)
+    }
+  }
+
   match hint.reason {
     :misplaced => sheet.lift(hint.giraffe)
     :wrongly_crossed_out => sheet.set_crossed_out(hint.stance, false)

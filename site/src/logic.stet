@@ -50,6 +50,21 @@ pub spec fn needs_foresight(options: Options, count: Int) -> Bool {
   }
 }
 
+// Whether the deduction can rule nothing out, with any amount of foresight.
+pub spec fn is_stuck(options: Options) -> Bool {
+  every giraffe in 0..options.size {
+    every stance in options[giraffe] {
+      every other in 0..options.size { not crowds(options, giraffe, stance, other) }
+    }
+  }
+}
+
+pub spec fn is_within(some_of: Options, all_of: Options) -> Bool {
+  some_of.size == all_of.size and every i in 0..some_of.size {
+    every stance in some_of[i] { all_of[i].has(stance) }
+  }
+}
+
 pub spec fn is_picked_from(answer: [Stance], options: Options) -> Bool {
   answer.size == options.size and every i in 0..answer.size { options[i].has(answer[i]) }
 }
@@ -76,19 +91,70 @@ pub spec fn keeps_solutions(before: Options, after: Options) -> Bool {
   }
 }
 
+// Whether every point in `before` at which a solver could get stuck is still in `after`.
+pub spec fn keeps_dead_ends(before: Options, after: Options) -> Bool {
+  every stuck: Options {
+    if is_stuck(stuck) and is_within(stuck, before) { is_within(stuck, after) }
+  }
+}
+
+// A stance that crowds out a giraffe still does once there are fewer options.
+proof fn dead_end_isnt_crowded(
+  stuck: Options,
+  options: Options,
+  giraffe: Size,
+  stance: Stance,
+  foresight: Int,
+) {
+  require is_stuck(stuck) and is_within(stuck, options)
+  require giraffe < stuck.size and stuck[giraffe].has(stance)
+  claim crowded_out(options, giraffe, stance, foresight) is none
+
+  if crowded_out(options, giraffe, stance, foresight) is some(other) {
+    prove crowds(stuck, giraffe, stance, other)
+  }
+}
+
 // Rules out stances until there's nothing more to deduce.
 pub fn narrowed(start: Options, foresight: Int) -> Options {
   claim keeps_solutions(start, result)
 
+  // Someone who takes the deductions in another order can't get stuck any sooner.
+  claim keeps_dead_ends(start, result)
+
   var options = start
   loop {
+    invariant keeps_solutions(start, options) and keeps_dead_ends(start, options)
+
     var has_changed = false
     for giraffe in 0..options.size {
-      kept = options[giraffe].filter(it => crowded_out(options, giraffe, it, foresight) is none)
+      invariant keeps_solutions(start, options) and keeps_dead_ends(start, options)
+
+      kept = survivors(options, giraffe, foresight)
       if kept.size < options[giraffe].size { has_changed = true }
       options[giraffe] = kept
     }
 
     if not has_changed { return options }
   }
+}
+
+// One giraffe's stances, less those that would crowd out another.
+fn survivors(options: Options, giraffe: Size, foresight: Int) -> List<Stance> {
+  require giraffe < options.size
+  claim keeps_solutions(options, options.with_item_at(giraffe, result))
+  claim keeps_dead_ends(options, options.with_item_at(giraffe, result))
+
+  kept = options[giraffe].filter(it => crowded_out(options, giraffe, it, foresight) is none)
+  prove every stuck: Options {
+    if is_stuck(stuck) and is_within(stuck, options) {
+      every stance in stuck[giraffe] { kept.has(stance) }
+    }
+  } by {
+    prove every stance in stuck[giraffe] { kept.has(stance) } by {
+      dead_end_isnt_crowded(stuck, options, giraffe, stance, foresight)
+    }
+  }
+
+  kept
 }

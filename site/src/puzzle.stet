@@ -2,13 +2,17 @@
 // a puzzle, so what's claimed here is true of every puzzle that's played.
 import ./bank { Bank }
 import ./geometry { Peg, Stance }
-import ./logic
+import ./logic { Options }
 
 pub type Puzzle { pub readonly bank: Bank, pub readonly answer: List<Stance> }
   // There's exactly one solution.
   claim @bank.is_solved_by(@answer)
   claim every other: List<Stance> {
     if @bank.is_solved_by(other) { other == @answer }
+  }
+  // There's no need to guess: while any wrong stance is left, the deduction can rule something out.
+  claim every options: Options {
+    if are_allowed(@bank, options) and logic.is_stuck(options) { has_only(@answer, options) }
   }
   // Every muzzle is in the water, on a peg of its own.
   claim every clue in @bank.clues { @bank.water.has(clue.muzzle) }
@@ -23,6 +27,18 @@ pub type Puzzle { pub readonly bank: Bank, pub readonly answer: List<Stance> }
       }
     }
   }
+
+pub spec fn are_allowed(bank: Bank, options: Options) -> Bool {
+  options.size == bank.clues.size and every i in 0..options.size {
+    every stance in options[i] { bank.allows(bank.clues[i], stance) }
+  }
+}
+
+pub spec fn has_only(answer: [Stance], options: Options) -> Bool {
+  every i in 0..options.size {
+    every stance in options[i] { stance == answer[i] }
+  }
+}
 
 // Returns none unless the bank can be solved with this much foresight, and has no idle rock.
 pub fn Puzzle.from(bank: Bank, foresight: Int) -> Puzzle? {
