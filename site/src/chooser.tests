@@ -1,4 +1,4 @@
-import test_tabs { css, open_tab }
+import test_tabs { BrowserTab, css, open_tab }
 import ./player { dawn_1, pick, status, tally }
 
 with test_tabs
@@ -53,6 +53,30 @@ test "the list shows what's solved and what's begun, and a level resumes where i
   tab.click("No. 9, choose a puzzle")
   expect tab.is_visible("Dawn 1, solved") and tab.is_visible("Dawn 9, begun")
   expect tab.is_visible("Dawn 2") and tab.has_text(css("dialog"), "You've solved 1 of 30.")
+}
+
+fn choose(tab: BrowserTab, title: Str) {
+  tab.click(css("button[aria-label$='choose a puzzle']"))
+  tab.click(css("dialog button[aria-label^='{title}']"))
+}
+
+test "of several puzzles that are begun, a level resumes the last that was left, even with no move" {
+  tab = open_tab("/")
+  for title in ["Dawn 5", "Dawn 9", "Dawn 7"] {
+    choose(tab, title)
+    tab.click(css(".target:nth-child(1 of [aria-label*=giraffe])"))
+    tab.click("Mark every stance")
+  }
+
+  tab.click("Noon")
+  tab.click("Dawn")
+  expect tab.address() == "/?level=dawn&puzzle=7"
+
+  choose(tab, "Dawn 9")
+  tab.click("Noon")
+  tab.reload()
+  tab.click("Dawn")
+  expect tab.address() == "/?level=dawn&puzzle=9"
 }
 
 test "two tabs on one puzzle keep in step, and neither undoes the other's work" {

@@ -52,11 +52,12 @@ task keep_address {
 
 pub fn open(chosen: PuzzleId) {
   if chosen == @id { return }
+  left = @id
   @id = chosen
   @puzzle = setter.set(chosen)
   @pointed = none
   load_sheet()
-  @saved.change(it => it.latest = chosen)
+  @saved.change(it => it.move_on(left, chosen))
 }
 
 pub fn open_level(level: Level) {

@@ -50,3 +50,19 @@ test "the next puzzle skips those that are solved, and goes round the day" {
   all = Progress { solved: Level.all.flat_map(level => level.puzzles()) }
   expect all.next_after(dawn(1)) is none and all.resume(:night) == night(1)
 }
+
+test "a level resumes at its last unfinished puzzle, past any that's solved or of another level" {
+  var sheet = Sheet(cove), progress = Progress { solved: [dawn(8)] }
+  sheet.pencil_all(0)
+  for id in [dawn(5), dawn(9), dawn(7), dawn(8), night(2)] { progress.record(id, sheet) }
+  expect progress.resume(:dawn) == dawn(7) and progress.resume(:night) == night(2)
+  progress.record(dawn(9), sheet)
+  expect progress.resume(:dawn) == dawn(9)
+  progress.move_on(dawn(5), night(2))
+  expect progress.resume(:dawn) == dawn(5)
+
+  // A puzzle with no work on it isn't begun, so leaving it changes nothing.
+  progress.record(dawn(5), Sheet(cove))
+  progress.move_on(dawn(5), night(2))
+  expect progress.resume(:dawn) == dawn(9) and progress.stage(dawn(5)) == :fresh
+}
