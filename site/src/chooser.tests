@@ -1,4 +1,4 @@
-import test_tabs { BrowserTab, css, open_tab }
+import test_tabs { BrowserTab, css, open_blank_tab, open_tab }
 import ./player { dawn_1, pick, status, tally }
 
 with test_tabs
@@ -115,4 +115,18 @@ test "an undo or a redo is saved too" {
   if is_redone { tab.click("Redo") }
   tab.reload()
   expect tally(tab) == if is_redone { "2 of 4 drinking" } else { "1 of 4 drinking" }
+}
+
+// A save in the first release's format. It has a giraffe standing on Dawn 1, and marks for another.
+const first_save: Str = embed "first_save.json"
+
+test "a game that the first release saved still loads" {
+  tab = open_blank_tab()
+  tab.store(:local, "giraffes", first_save)
+  tab.visit("/")
+  expect tab.is_visible("E6, giraffe of area 2, standing on D8 and F8")
+  pick(tab, "D4")
+  expect tab.texts(css(".marks li small")) == ["crossed out", "A3 and A5"]
+  tab.click("No. 1, choose a puzzle")
+  expect tab.is_visible("Dawn 3, solved") and tab.is_visible("Dawn 1, begun")
 }

@@ -2,16 +2,22 @@
 import json { Json }
 import ./bank { Bank }
 import ./geometry { Stance }
+import ./herd { Herd }
 import ./levels { Level, PuzzleId, puzzles_per_level }
 import ./sheet { Mark, Sheet }
 
 pub data SavedSheet is Json { id: PuzzleId, standing: List<Stance>, marks: List<Mark> }
 
-// `sheets` has the one that was last played or left at its end. A puzzle stays in `solved` even if it's cleared.
+// `sheets` has the one that was last played or left at its end. A puzzle stays in `solved` even if
+// it's cleared.
 pub data Progress is Json {
   latest: PuzzleId = PuzzleId { level: :dawn, number: 1 },
   sheets: List<SavedSheet> = [],
   solved: List<PuzzleId> = [],
+}
+
+spec fn is_record_of(saved: SavedSheet, sheet: Sheet) -> Bool {
+  saved.marks == sheet.marks and lists(saved.standing, sheet.herd)
 }
 
 pub fn Progress.record(edit self, id: PuzzleId, sheet: Sheet) {
@@ -20,6 +26,9 @@ pub fn Progress.record(edit self, id: PuzzleId, sheet: Sheet) {
   claim every other in old @sheets { other.id == id or @sheets.has(other) }
   claim every other in @solved { other == id or (old @solved).has(other) }
   claim if not sheet.is_blank() and not @solved.has(id) { @resume(id.level) == id }
+  claim @sheets.filter(it => it.id != id) == (old @sheets).filter(it => it.id != id)
+  claim @sheets.any(it => it.id == id) == not sheet.is_blank()
+  claim @restore(id, sheet.herd.bank) == sheet
 
   @latest = id
   @sheets.retain(saved => saved.id != id)
@@ -43,14 +52,71 @@ pub fn Progress.move_on(edit self, left: PuzzleId, opened: PuzzleId) {
 
 // Plays the saved moves again, so that any which break a rule are left out.
 pub fn Progress.restore(self, id: PuzzleId, bank: Bank) -> Sheet {
-  var sheet = Sheet(bank)
-  saved = @sheets.first_where(it => it.id == id) else return sheet
-  for stance in saved.standing {
-    sheet.stand(bank.giraffe_at(stance.muzzle) else continue, stance)
+  require bank.has_separate_muzzles()
+  claim result.herd.bank == bank
+  claim if @sheets.first_where(it => it.id == id) is some(saved) {
+    every original: Sheet {
+      if original.herd.bank == bank and is_record_of(saved, original) { result == original }
+    }
+  } else {
+    result.is_blank()
   }
 
-  for mark in saved.marks { sheet.set_crossed_out(mark.stance, mark.is_crossed_out) }
+  var sheet = Sheet(bank)
+  saved = @sheets.first_where(it => it.id == id) else return sheet
+  stand_all(edit sheet, saved.standing)
+  mark_all(edit sheet, saved.marks)
   sheet
+}
+
+fn stand_all(edit sheet: Sheet, stances: [Stance]) {
+  proved require sheet.is_blank()
+  claim sheet.herd.bank == old sheet.herd.bank and sheet.marks.is_empty()
+  claim every herd: Herd {
+    if herd.bank == sheet.herd.bank and lists(stances, herd) { sheet.herd == herd }
+  }
+
+  for at, stance in stances {
+    invariant sheet.herd.bank == old sheet.herd.bank and sheet.marks.is_empty()
+    invariant every herd: Herd {
+      if herd.bank == sheet.herd.bank and lists(stances, herd) {
+        is_part(sheet.herd, herd, stances[..at])
+      }
+    }
+
+    sheet.stand(sheet.herd.bank.giraffe_at(stance.muzzle) else continue, stance)
+  }
+}
+
+spec fn lists(stances: [Stance], herd: Herd) -> Bool {
+  every stance: Stance { stances.has(stance) == herd.standing.has(stance) }
+}
+
+// Whether `part` has just those of the whole herd's giraffes whose stances are done.
+spec fn is_part(part: Herd, whole: Herd, done: [Stance]) -> Bool {
+  every i in 0..whole.standing.size {
+    if whole.standing[i] is some(stance) and done.has(stance) {
+      part.standing[i] == stance
+    } else {
+      part.standing[i] is none
+    }
+  }
+}
+
+fn mark_all(edit sheet: Sheet, marks: [Mark]) {
+  proved require sheet.marks.is_empty()
+  spec bank = old sheet.herd.bank
+  spec are_sound = marks.all_distinct(mark => mark.stance)
+    and every mark in marks { bank.clues.any(clue => bank.allows(clue, mark.stance)) }
+  claim sheet.herd == old sheet.herd
+  claim if are_sound { sheet.marks == marks }
+
+  for at, mark in marks {
+    invariant sheet.herd == old sheet.herd
+    invariant if are_sound { sheet.marks == marks[..at] }
+
+    sheet.set_crossed_out(mark.stance, mark.is_crossed_out)
+  }
 }
 
 pub type Stage = fresh | begun | solved
@@ -64,12 +130,15 @@ pub fn Progress.solved_count(self, level: Level) -> Int { @solved.count(id => id
 // The level's puzzle that was last left unfinished, or else its first that's unsolved.
 pub fn Progress.resume(self, level: Level) -> PuzzleId {
   claim result.level == level
-  claim if @sheets.last_where(it => it.id.level == level and not @solved.has(it.id)) is some(saved) {
+  claim if @sheets.last_where(it => it.id.level == level and not @solved.has(it.id))
+      is some(saved) {
     result == saved.id
   } else if @solved.has(result) {
     result.number == 1 and every id: PuzzleId { id.level != level or @solved.has(id) }
   } else {
-    every id: PuzzleId { id.level != level or id.number >= result.number or @solved.has(id) }
+    every id: PuzzleId {
+      id.level != level or id.number >= result.number or @solved.has(id)
+    }
   }
 
   for saved in reverse @sheets {

@@ -152,6 +152,10 @@ pub fn Sheet.set_crossed_out(edit self, stance: Stance, is_crossed_out: Bool) {
     if mark.stance != stance { @marks.has(mark) == (old @marks).has(mark) }
   }
 
+  claim if @has_mark(stance) and not (old self).has_mark(stance) {
+    @marks == old @marks + [Mark { stance, is_crossed_out }]
+  }
+
   @pencil(stance)
   for edit mark in @marks {
     if mark.stance == stance { mark.is_crossed_out = is_crossed_out }
