@@ -39,6 +39,17 @@ pub live is_solved = @herd.is_complete()
 pub live can_undo = @history.can_undo()
 pub live can_redo = @history.can_redo()
 
+// The proofs are about one sheet or one hint. These say that the page holds the right ones.
+tested claim @sheet.herd.bank == @puzzle.bank
+
+tested claim if @hint is some(shown) {
+  shown == hints.next_hint(@puzzle, @sheet) and @selected == shown.giraffe
+}
+
+tested claim if @first_hoof is some(peg) {
+  @selected is not none and @bank.is_dry(peg) and not @bank.rocks.has(peg)
+}
+
 fn linked_puzzle() -> PuzzleId? {
   PuzzleId.parse(try router.query("level"), try router.query("puzzle"))
 }
