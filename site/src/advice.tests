@@ -10,6 +10,7 @@ test "a hint points to a giraffe, and only gives its stance away when asked" {
   expect tab.texts(css(".muzzle.selected")) == ["5"] and tab.count(css(".board polygon")) == 0
   tab.click("Show me")
   expect tab.is_visible("G4, giraffe of area 5, standing on D3 and H1")
+  expect status(tab) == "Pick a numbered muzzle."
   tab.click("Undo")
   expect tally(tab) == "0 of 4 drinking"
 }
@@ -23,6 +24,25 @@ test "a hint goes away once the player does something else" {
     1 => pick(tab, "E6")
     2 => tab.click("Noon")
     else => tab.click("Mark every stance")
+  }
+
+  expect not tab.is_visible("Show me")
+}
+
+test "a hint goes away once the sheet changes under it" {
+  tab = open_tab("/")
+  pick(tab, "G4")
+  tab.click("Mark every stance")
+  pick(tab, "E6 D8 F8 C6 B9 D9")
+  tab.click("Undo")
+  tab.press("h")
+  expect tab.is_visible("Show me")
+  match each(0..5) {
+    0 => tab.click("Undo")
+    1 => tab.click("Redo")
+    2 => tab.click("Cross out D3 and H1")
+    3 => tab.click("Clear")
+    else => pick(open_tab("/"), "G4 D3 H1")
   }
 
   expect not tab.is_visible("Show me")

@@ -1,7 +1,12 @@
 // These play Dawn 1, whose solution is D4 A3 A5, G4 H1 D3, C6 B9 D9 and E6 D8 F8. It has rocks on
 // F7 and F9.
 import test_tabs { BoundingBox, css, open_blank_tab, open_tab }
+import ./levels { PuzzleId }
 import ./player { pick, points, status, tally, target }
+import ./point
+import ./setter
+import ./shoreline
+import ./sketches
 
 with test_tabs
 
@@ -15,6 +20,35 @@ test "the first puzzle shows its muzzles, rocks and dry pegs" {
   // These are the rocks on F7 and F9, and the 5 on G4.
   expect tab.count(css(".rock[transform^='translate(500 {each(600, 800)})']")) == 1
   expect tab.texts(css("[transform='translate(600 300)'] > .muzzle")) == ["5"]
+}
+
+test "the wet pegs are the ones that are drawn sunken, and the rulers name the pegs" {
+  tab = open_tab("/")
+  for name in "E3 F3 D4 E4 F4 G4 C5 D5 E5 F5 G5 C6 D6 E6 F6 G6".words() {
+    expect tab.count(css(".peg.sunken[transform='{point.at(sketches.peg(name))}']")) == 1
+  }
+
+  bank = setter.set(PuzzleId { level: :dawn, number: 1 }).bank
+  expect tab.attribute(css(".board .water"), "d") == shoreline.path(bank)
+  expect tab.texts(css(".ruler[y='-58']")).join("") == "ABCDEFGHI"
+  expect tab.texts(css(".ruler[x='-58']")).join("") == "123456789"
+  expect tab.texts(css(".ruler[x='300'], .ruler[y='500']")) == ["D", "6"]
+}
+
+test "a half square is shown on a muzzle, and on its giraffe" {
+  tab = open_tab("/?level=dusk&puzzle=1")
+  expect tab.texts(css(".board .muzzle"))[2] == "7½"
+  answer = setter.set(PuzzleId { level: :dusk, number: 1 }).answer[2]
+  pick(tab, "E7 {answer.left.name()} {answer.right.name()}")
+  expect tab.texts(css(".board .giraffe")) == ["7½"]
+}
+
+test "pressing the selected muzzle lets go of its hoof, and then of the giraffe" {
+  tab = open_tab("/")
+  pick(tab, "E6 D8 E6")
+  expect tab.count(css(".first-hoof")) == 0 and tab.count(css(".muzzle.selected")) == 1
+  pick(tab, "E6")
+  expect tab.count(css(".muzzle.selected")) == 0
 }
 
 test "a muzzle and two hooves stand a giraffe on those pegs" {
@@ -75,6 +109,14 @@ test "the guides ring the pegs that are equally far, and measure the triangle" {
   tab.hover(target("F8"))
   expect tab.texts(css(".trial.fits")) == ["area 2"]
   expect points(tab, ".trial polygon") == "400,500 300,700 500,700"
+}
+
+test "the guides don't ring a rock" {
+  tab = open_tab("/")
+
+  // D7 is as far from E6 as the rock on F7 is. The other two such pegs are in the water.
+  pick(tab, "E6 D7")
+  expect tab.count(css(".first-hoof")) == 1 and tab.count(css(".twin")) == 0
 }
 
 test "a triangle that another giraffe blocks is shown as fit only for the pencil" {

@@ -15,6 +15,12 @@ test "each level opens its own puzzle, at an address that can be shared" {
   expect friend.texts(css(".board .muzzle")) == tab.texts(css(".board .muzzle"))
 }
 
+test "pressing the level that's open keeps its puzzle" {
+  tab = open_tab("/?level=noon&puzzle=7")
+  tab.click("Noon")
+  expect tab.address() == "/?level=noon&puzzle=7"
+}
+
 test "an address that names no puzzle opens the first" {
   tab = open_tab(each("/?level=noon&puzzle=31", "/?level=tea&puzzle=2", "/?level=dusk&puzzle=x"))
   expect tab.texts(css(".board .muzzle")) == ["3", "5", "3", "2"]

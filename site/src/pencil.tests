@@ -39,12 +39,13 @@ test "marks follow the other giraffes as they stand and are lifted" {
   pick(tab, "G4 D3 H1 D4")
   expect captions(tab) == ["G4 blocks it", "G4 blocks it", "A3 and A5", "C7 and E7"]
   expect tab.texts(css(".mark-count")) == ["2"] and tab.count(css(".lines polygon")) == 2
+  expect tab.texts(css(".marks li.out small")) == ["G4 blocks it", "G4 blocks it"]
   tab.click("Stand on C1 and E1")
   expect status(tab) == "That would overlap the giraffe at G4."
 
   pick(tab, "G4")
   tab.click("Lift this giraffe")
-  expect tab.texts(css(".mark-count")) == ["4"]
+  expect tab.texts(css(".mark-count")) == ["4"] and tab.count(css(".lines polygon")) == 4
 }
 
 test "a card shows its stance, crosses it out, brings it back and stands in it" {

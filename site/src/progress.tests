@@ -64,5 +64,7 @@ test "a level resumes at its last unfinished puzzle, past any that's solved or o
   // A puzzle with no work on it isn't begun, so leaving it changes nothing.
   progress.record(dawn(5), Sheet(cove))
   progress.move_on(dawn(5), night(2))
-  expect progress.resume(:dawn) == dawn(9) and progress.stage(dawn(5)) == :fresh
+  expect progress.resume(:dawn) == dawn(9)
+  expect [dawn(5), dawn(8), dawn(9), night(9)].map(id => progress.stage(id))
+    == [:fresh, :solved, :begun, :fresh]
 }
