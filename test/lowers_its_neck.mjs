@@ -11,7 +11,8 @@ import { tmpdir } from "node:os";
 import { extname, join } from "node:path";
 import { json } from "node:stream/consumers";
 
-// This runs in the page. It solves Dawn 1, and gives each giraffe's pose at every tenth of a second.
+// This runs in the page. It solves Dawn 1, moving the first giraffe once on the way, and gives the
+// pose in each stance at every tenth of a second.
 async function film() {
   const find = async (get) => {
     while (!get()) await new Promise((resume) => setTimeout(resume, 20));
@@ -29,7 +30,7 @@ async function film() {
   document.adoptedStyleSheets.push(style);
 
   const films = {}, seen = new Set();
-  for (const stance of ["D4 A3 A5", "G4 H1 D3", "C6 B9 D9", "E6 D8 F8"]) {
+  for (const stance of ["D4 C1 E1", "D4 A3 A5", "G4 H1 D3", "C6 B9 D9", "E6 D8 F8"]) {
     for (const name of stance.split(" ")) {
       (await peg(name)).dispatchEvent(new MouseEvent("click", { bubbles: true }));
     }
