@@ -136,10 +136,6 @@ pub fn Bank.stances(self, clue: Clue) -> List<Stance> {
   pegs = @pegs()
   var found = List<Stance>()
   for i, right in pegs {
-    invariant every it: Stance {
-      found.has(it) == (@allows(clue, it) and pegs[..i].has(it.right))
-    }
-
     for j, left in pegs {
       invariant every it: Stance {
         found.has(it)

@@ -169,6 +169,8 @@ pub proof fn shared_ground_is_overlap(a: Stance, b: Stance, spot: Spot) {
   stays_beyond(b, a.muzzle, a.right, spot)
   stays_beyond(b, a.right, a.left, spot)
   stays_beyond(b, a.left, a.muzzle, spot)
+
+  // The same goes for the other triangle's three.
   stays_beyond(a, b.muzzle, b.right, spot)
   stays_beyond(a, b.right, b.left, spot)
   stays_beyond(a, b.left, b.muzzle, spot)

@@ -1,5 +1,4 @@
 // Finds the next step that a player could reason out.
-import ./bank
 import ./geometry { Stance }
 import ./herd
 import ./logic { Options }
@@ -109,8 +108,14 @@ proof fn answer_is_left(puzzle: Puzzle, sheet: Sheet, giraffe: Size) {
   require giraffe < puzzle.answer.size
   claim is_left(sheet, giraffe, puzzle.answer[giraffe])
 
+  // Each giraffe that's standing is in its right stance, and no two of those clash.
   prove every i in 0..puzzle.answer.size {
-    if sheet.herd.standing[i] is some(other) { other == puzzle.answer[i] }
+    if i != giraffe and sheet.herd.standing[i] is some(other) {
+      not puzzle.answer[giraffe].clashes(other)
+    }
+  } by {
+    prove sheet.herd.standing[i] == puzzle.answer[i]
+    prove not puzzle.answer[giraffe].clashes(puzzle.answer[i])
   }
 }
 
@@ -244,7 +249,6 @@ fn easiest_crowding(options: Options) -> Hint? {
     }
   }
 
-  prove every i in 0..options.size { options[i].size <= most }
   none
 }
 

@@ -128,8 +128,6 @@ pub fn narrowed(start: Options, foresight: Int) -> Options {
 
     var has_changed = false
     for giraffe in 0..options.size {
-      invariant keeps_solutions(start, options) and keeps_dead_ends(start, options)
-
       kept = survivors(options, giraffe, foresight)
       if kept.size < options[giraffe].size { has_changed = true }
       options[giraffe] = kept

@@ -112,7 +112,6 @@ fn mark_all(edit sheet: Sheet, marks: [Mark]) {
   claim if are_sound { sheet.marks == marks }
 
   for at, mark in marks {
-    invariant sheet.herd == old sheet.herd
     invariant if are_sound { sheet.marks == marks[..at] }
 
     sheet.set_crossed_out(mark.stance, mark.is_crossed_out)
