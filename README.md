@@ -10,6 +10,7 @@ It's written in Stet, whose pages are experimental. It has only been tried in Ch
 
     stet run --watch    # serves it at http://127.0.0.1:8080
     stet test           # checks the code and runs its tests
+    stet test --scripts # also watches the necks, which needs node and Chromium
     stet prove          # proves its claims
     stet release        # writes the site to site/dist
 
@@ -22,7 +23,8 @@ It's written in Stet, whose pages are experimental. It has only been tried in Ch
   the bank allows that giraffe. Marks can be crossed out, and drop out by themselves while another
   giraffe blocks them.
 - **Hint** gives one deduction at a time, or points out a mistake.
-- The browser keeps your work, and the address names the puzzle, so it can be shared.
+- The browser keeps your work, and the address names the puzzle, so it can be shared. A level
+  resumes at the puzzle that you last left with some work on it, unless you've solved that before.
 
 ## The rules
 
@@ -41,30 +43,54 @@ do. Pencil marks obey the bank, but may cross each other and the standing giraff
 
 ## What's proved
 
-- **Standing giraffes keep rules 1 to 4,** whatever the player does and whatever was saved. For
-  overlaps, that means that no spot of ground, on or between the pegs, is inside two triangles.
-  The herd accepts any stance that passes the checks for those rules. (`herd.stet`, `geometry.stet`)
-- **Every puzzle has exactly one solution,** has its muzzles in the water, and has no idle rock:
-  each one stops a stance that the water, the muzzles and the other rocks would all allow. The
-  setter itself isn't proved. Each bank that it proposes goes through a proved check, and is thrown
-  away if it fails. (`puzzle.stet`, `logic.stet`)
+The proofs are about banks, herds, sheets of work and hints. They stop short of the page: which of
+those functions a press calls, and what's drawn from the answer, is only tested.
+
+- **Standing giraffes keep rules 1 to 4,** whatever the player does and whatever was saved. No spot
+  of ground, on or between the pegs, is inside two triangles. No rock and no other muzzle is inside
+  a triangle, on its edge or at its corner. (`herd.stet`, `bank.stet`, `geometry.stet`)
+- **A stance is refused only** if it breaks a rule for one giraffe, and then the fault that's named
+  is real, or if it clashes with another giraffe that's standing. That a clash is never found where
+  there's none is only tested. (`bank.stet`, `herd.stet`)
+- **Every puzzle has exactly one solution, and needs no guess:** while a wrong stance is left, some
+  stance can be ruled out for leaving a neighbor nowhere to stand. Each muzzle has a peg of its own
+  in the water. No rock is idle: each stops a stance that the water, the muzzles and the other rocks
+  would all allow. The setter itself isn't proved. Each bank that it proposes is checked as it's
+  made, and is thrown away if it fails. It's that check that's proved. (`puzzle.stet`, `logic.stet`)
 - **A full herd is that solution.** (`herd.stet`)
-- **Marking every stance misses none,** and no mark is one that the bank forbids. (`sheet.stet`)
-- **A hint never calls for a wrong stance,** or speaks against a right one. (`hints.stet`)
-- **Recording one puzzle's work** drops no other's, and forgets no solved puzzle. Getting that record
-  into the browser's storage and back is only tested. (`progress.stet`)
+- **Each move leaves the rest of the work alone.** Standing or lifting a giraffe changes no other,
+  and no mark. Sketching, crossing out and erasing move no giraffe, and change only the marks of
+  that stance or that giraffe. (`sheet.stet`)
+- **Marking every stance misses none.** No mark is one that the bank forbids, and none is there
+  twice. A mark is open just when it isn't crossed out and its giraffe could move there, and one
+  that's blocked names a giraffe that's in its way. (`sheet.stet`)
+- **There's a hint until the puzzle is solved, and it's true.** It never calls for a wrong stance,
+  or speaks against a right one. A giraffe that's said to have one stance left has just that one.
+  The neighbor's stances that a hint gives are all that the neighbor has left, and are all blocked.
+  Following a hint does what it says, and loses no other work. (`hints.stet`)
+- **A hint is the easiest there is:** a mistake, then a giraffe's last stance, and then the stance
+  whose neighbor has the fewest left to think about. (`hints.stet`)
+- **Work that's recorded is restored just as it was.** Recording it changes no other puzzle's, and
+  forgets no solved puzzle. A level resumes at the begun puzzle that was last played or left, or
+  else at its first that's unsolved. (`progress.stet`)
 
 ## What's only tested
 
 - That triangles which are refused as overlapping really do share some area. This is compared with
-  polygon clipping, for every pair on a small bank.
-- For each of the 120 puzzles: that the setter finishes, that a separate search finds one solution,
-  that hints alone solve it, that the solver's deductions fall short if any one rock is taken away,
-  and that each peg is drawn on its own side of the shore.
-- That a rock or a muzzle counts as covered just when it's inside a triangle or on its edge.
-- That the list of shapes is complete, and that saved work comes back as it was.
+  polygon clipping, for every pair on a small bank and for random pairs on the largest.
+- For each of the 120 puzzles: that the setter finishes, that it gives the same water, rocks and
+  muzzles as ever, that a separate search finds one solution, that following hints comes to an end,
+  that the solver's deductions fall short if any one rock is taken away, and that each peg is drawn
+  on its own side of the shore.
+- That the list of shapes is complete, and which puzzle is offered next.
+- Getting the record into the browser's storage and back, and loading a save in the first format.
+- That the page's sheet is for the open puzzle, and that the hint on show is never out of date.
+  These are checked after every event of every page test. (`game.stet`)
 - All that the page shows and does: pressing, dragging, keys, touch, undo, its words, and two tabs
-  at once. The colors and the animations have only been looked at, in still pictures.
+  that take turns. If two tabs save within a few milliseconds, one's move may be lost.
+- That each giraffe lowers its neck as it takes a stance, or drinks at once if motion is reduced.
+  test/lowers_its_neck.mjs measures that in Chromium. The colors and the other animations have only
+  been looked at, in still pictures.
 
 ## The code
 
