@@ -85,7 +85,7 @@ those functions a press calls, and what's drawn from the answer, is only tested.
 - That the list of shapes is complete, and which puzzle is offered next.
 - Getting the record into the browser's storage and back, and loading a save in the first format.
 - That the page's sheet is for the open puzzle, and that the hint on show is never out of date.
-  These are checked after every event of every page test. (`game.stet`)
+  These are checked after each event in the page tests. (`game.stet`)
 - All that the page shows and does: pressing, dragging, keys, touch, undo, its words, and two tabs
   that take turns. If two tabs save within a few milliseconds, one's move may be lost.
 - That each giraffe lowers its neck as it takes a stance, or drinks at once if motion is reduced.

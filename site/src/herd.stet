@@ -56,6 +56,8 @@ pub fn Herd.obstacle(self, giraffe: Size, stance: Stance) -> Stance? {
 pub fn Herd.refusal(self, giraffe: Size, stance: Stance) -> Refusal? {
   require giraffe < @standing.size
   claim (result is none) == @has_room(giraffe, stance)
+  claim if result is some(:faulty(fault)) { @bank.fault_in(@bank.clues[giraffe], stance) == fault }
+  claim if result is some(:clashes_with(other)) { @obstacle(giraffe, stance) == other }
 
   if @bank.fault_in(@bank.clues[giraffe], stance) is some(fault) { return :faulty(fault) }
   :clashes_with(try @obstacle(giraffe, stance))

@@ -44,6 +44,7 @@ pub fn Progress.record(edit self, id: PuzzleId, sheet: Sheet) {
 pub fn Progress.move_on(edit self, left: PuzzleId, opened: PuzzleId) {
   claim @latest == opened and @solved == old @solved
   claim every saved: SavedSheet { @sheets.has(saved) == (old @sheets).has(saved) }
+  claim @sheets.filter(it => it.id != left) == (old @sheets).filter(it => it.id != left)
   claim if @stage(left) == :begun { @resume(left.level) == left }
 
   @latest = opened
