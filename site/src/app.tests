@@ -170,6 +170,17 @@ test "a drag that ends off the board doesn't carry on when the pointer comes bac
   expect tally(tab) == "0 of 4 drinking" and status(tab).starts_with("One hoof is on D8.")
 }
 
+test "nor does one that ends in the board's margin, among the rulers" {
+  tab = open_tab("/")
+  pick(tab, "D4 A5")
+  tab.hover(target("A3"))
+  tab.pointer_down()
+  tab.point_at(css(".board"), -70.0, 200.0)
+  tab.pointer_up()
+  tab.hover(target("B2"))
+  expect status(tab).starts_with("One hoof is on A5.")
+}
+
 test "undo and redo step through stances, marks and clearing" {
   tab = open_tab("/")
   expect tab.is_disabled("Undo") and tab.is_disabled("Redo") and tab.is_disabled("Clear")
