@@ -181,6 +181,25 @@ test "nor does one that ends in the board's margin, among the rulers" {
   expect status(tab).starts_with("One hoof is on A5.")
 }
 
+test "wherever the button goes down and comes up, the pointer picks nothing afterward" {
+  set_time_limit(120s)
+
+  // A muzzle, a dry peg, a wet one, the gap where four pegs' squares meet, and the margin.
+  spots = [(300.0, 300.0), (0.0, 200.0), (500.0, 400.0), (150.0, 150.0), (-70.0, 200.0)]
+  (down, tab) = (spots[each(0..spots.size)], open_tab("/"))
+  off_the_board = (-110.0, 200.0)
+  for up in spots[..] + [off_the_board] {
+    pick(tab, "E6 D4 A5")
+    tab.point_at(css(".board"), down.0, down.1)
+    tab.pointer_down()
+    tab.point_at(css(".board"), up.0, up.1)
+    tab.pointer_up()
+    before = (tally(tab), status(tab))
+    tab.hover(target("H8"))
+    expect (tally(tab), status(tab)) == before
+  }
+}
+
 test "undo and redo step through stances, marks and clearing" {
   tab = open_tab("/")
   expect tab.is_disabled("Undo") and tab.is_disabled("Redo") and tab.is_disabled("Clear")
