@@ -21,6 +21,8 @@ pub view Board() {
     viewBox="{-margin} {-margin} {@span} {@span}"
     role="group"
     aria-label="The bank"
+    on.pointerup={targets.end_drag()}
+    on.pointercancel={targets.end_drag()}
     on.pointerleave={targets.leave(event)}
   >
     <CoatPattern/>

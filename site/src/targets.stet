@@ -29,7 +29,6 @@ pub view Targets() {
       on.pointerdown={press(event, peg)}
       on.pointerenter={enter(peg)}
       on.pointerup={release(peg)}
-      on.pointercancel={@drag = none}
       on.click={game.pick(peg)}
       on.focus={
         @cursor = peg
@@ -56,12 +55,14 @@ fn enter(peg: Peg) {
 
 fn release(peg: Peg) {
   if @drag is some(Drag { from, has_moved: true }) and from != peg { game.pick(peg) }
-  @drag = none
 }
+
+// The whole board listens for a drag's end, since that may come between the squares or beside them.
+pub fn end_drag() { @drag = none }
 
 // A finger leaves as soon as it's lifted, so what it last tried stays on show.
 pub fn leave(event: PointerEvent) {
-  @drag = none
+  end_drag()
   if not event.touch { game.point_at(none) }
 }
 
