@@ -66,14 +66,15 @@ fn choose(tab: BrowserTab, title: Str) {
   tab.click(css("dialog button[aria-label^='{title}']"))
 }
 
+fn begin(tab: BrowserTab, title: Str) {
+  choose(tab, title)
+  tab.click(css(".target:nth-child(1 of [aria-label*=giraffe])"))
+  tab.click("Mark every stance")
+}
+
 test "of several puzzles that are begun, a level resumes the last that was left, even with no move" {
   tab = open_tab("/")
-  for title in ["Dawn 5", "Dawn 9", "Dawn 7"] {
-    choose(tab, title)
-    tab.click(css(".target:nth-child(1 of [aria-label*=giraffe])"))
-    tab.click("Mark every stance")
-  }
-
+  for title in ["Dawn 5", "Dawn 9", "Dawn 7"] { begin(tab, title) }
   tab.click("Noon")
   tab.click("Dawn")
   expect tab.address() == "/?level=dawn&puzzle=7"
@@ -83,6 +84,15 @@ test "of several puzzles that are begun, a level resumes the last that was left,
   tab.reload()
   tab.click("Dawn")
   expect tab.address() == "/?level=dawn&puzzle=9"
+}
+
+test "a puzzle that's left by following a link is resumed too" {
+  tab = open_tab("/")
+  for title in ["Dawn 5", "Dawn 9"] { begin(tab, title) }
+  choose(tab, "Dawn 5")
+  tab.visit("/?level=noon&puzzle=3")
+  tab.click("Dawn")
+  expect tab.address() == "/?level=dawn&puzzle=5"
 }
 
 test "two tabs on one puzzle keep in step, and neither undoes the other's work" {
