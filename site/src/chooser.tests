@@ -95,6 +95,30 @@ test "a puzzle that's left by following a link is resumed too" {
   expect tab.address() == "/?level=dawn&puzzle=5"
 }
 
+type Arrival = by_the_list | by_a_link
+type Exit = by_a_level | by_a_link | by_closing_the_tab
+
+test "however a begun puzzle is reached and left, its level resumes there" {
+  var tab = open_tab("/")
+  for title in ["Dawn 5", "Dawn 9"] { begin(tab, title) }
+  match Arrival.all[each(0..Arrival.all.size)] {
+    :by_the_list => choose(tab, "Dawn 5")
+    :by_a_link => tab.visit("/?level=dawn&puzzle=5")
+  }
+
+  match Exit.all[each(0..Exit.all.size)] {
+    :by_a_level => tab.click("Noon")
+    :by_a_link => tab.visit("/?level=noon&puzzle=3")
+    :by_closing_the_tab => {
+      tab.close()
+      tab = open_tab("/?level=noon&puzzle=3")
+    }
+  }
+
+  tab.click("Dawn")
+  expect tab.address() == "/?level=dawn&puzzle=5"
+}
+
 test "two tabs on one puzzle keep in step, and neither undoes the other's work" {
   (one, two) = (open_tab("/"), open_tab("/"))
   pick(one, "E6 D8 F8")
