@@ -61,6 +61,15 @@ task keep_address {
   router.replace("?level={@id.level.name}&puzzle={@id.number}")
 }
 
+// Following a link or closing the tab leaves the puzzle too.
+task note_leaving {
+  loop {
+    await Window.wait_for(["pagehide"])
+    left = @id
+    if @progress.stage(left) == :begun { @saved.change(it => it.move_on(left, left)) }
+  }
+}
+
 pub fn open(chosen: PuzzleId) {
   if chosen == @id { return }
   left = @id
