@@ -131,6 +131,23 @@ test "two tabs on one puzzle keep in step, and neither undoes the other's work" 
   expect tally(two) == "2 of 4 drinking" and two.is_enabled("Undo")
 }
 
+// Saves work on Dawn 1 as another tab would, while this one is frozen and hears nothing.
+fn save_unheard(tab: BrowserTab, pegs: Str) {
+  other = open_blank_tab(browser: "other")
+  other.store(:local, "giraffes", tab.stored(:local, "giraffes"))
+  other.visit("/")
+  pick(other, pegs)
+  tab.store(:local, "giraffes", other.stored(:local, "giraffes"), is_heard: false)
+}
+
+test "a tab that missed another's move doesn't save over it" {
+  tab = open_tab("/")
+  save_unheard(tab, "C6 B9 D9")
+  pick(tab, "E6 D8 F8")
+  tab.reload()
+  expect tally(tab) == "2 of 4 drinking"
+}
+
 test "play goes on if what's saved is damaged, or nothing more can be saved" {
   tab = open_tab("/")
   tab.store(:local, "giraffes", "\{oops")
