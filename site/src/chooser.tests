@@ -148,6 +148,42 @@ test "a tab that missed another's move doesn't save over it" {
   expect tally(tab) == "2 of 4 drinking"
 }
 
+test "whatever such a tab does next, it keeps the other's giraffe, and shows what's saved" {
+  tab = open_tab("/")
+
+  // This leaves something for each control to do.
+  pick(tab, "E6 D8 F8 E6")
+  tab.click("Mark every stance")
+  pick(tab, "D4")
+  tab.click("Mark every stance")
+  tab.click("Cross out C1 and E1")
+  tab.click("Undo")
+  tab.click("Hint")
+  save_unheard(tab, "C6 B9 D9")
+
+  (pegs, controls) = each(
+    ("D3 H1", ""),
+    ("", "Mark every stance"),
+    ("", "Show me"),
+    ("", "Undo"),
+    ("", "Redo"),
+    ("", "Clear, Undo"),
+    ("", "Noon, Dawn"),
+    ("E6", "Lift this giraffe"),
+    ("D4", "Erase these marks"),
+    ("D4", "Cross out C7 and E7"),
+    ("D4", "Stand on A3 and A5"),
+  )
+  pick(tab, pegs)
+  for control in controls.split_text(", ") {
+    if not control.is_empty() { tab.click(control) }
+  }
+
+  fresh = open_tab("/")
+  expect fresh.is_visible("C6, giraffe of area 3, standing on B9 and D9")
+  expect tally(fresh) == tally(tab)
+}
+
 test "play goes on if what's saved is damaged, or nothing more can be saved" {
   tab = open_tab("/")
   tab.store(:local, "giraffes", "\{oops")
