@@ -1,4 +1,4 @@
-import test_tabs { BrowserTab, css, open_blank_tab, open_tab }
+import test_tabs { BrowserTab, css, open_blank_tab, open_tab, role }
 import ./player { dawn_1, pick, status, tally }
 
 with test_tabs
@@ -171,7 +171,7 @@ test "whatever such a tab does next, it keeps the other's giraffe, and shows wha
     ("", "Noon, Dawn"),
     ("E6", "Lift this giraffe"),
     ("D4", "Erase these marks"),
-    ("D4", "Cross out C7 and E7"),
+    ("D4", "Cross out A3 and A5"),
     ("D4", "Stand on A3 and A5"),
   )
   pick(tab, pegs)
@@ -182,6 +182,27 @@ test "whatever such a tab does next, it keeps the other's giraffe, and shows wha
   fresh = open_tab("/")
   expect fresh.is_visible("C6, giraffe of area 3, standing on B9 and D9")
   expect tally(fresh) == tally(tab)
+}
+
+test "it says so if the giraffe that it missed is in the way" {
+  tab = open_tab("/")
+  save_unheard(tab, "G4 D3 H1")
+  pick(tab, "D4 C1 E1")
+  expect status(tab) == "That would overlap the giraffe at G4." and tally(tab) == "1 of 4 drinking"
+}
+
+test "work that can't be saved is held, with its undo steps, until there's room" {
+  tab = open_tab("/")
+  pick(tab, "E6 D8 F8")
+  tab.set_storage_full(true)
+  pick(tab, "C6 B9 D9 G4 D3 H1")
+  tab.click("Undo")
+  expect tally(tab) == "2 of 4 drinking" and tab.has_text(role(:alert), "couldn't be saved")
+  tab.click("Noon")
+  tab.set_storage_full(false)
+  tab.click("Dawn")
+  tab.reload()
+  expect tally(tab) == "2 of 4 drinking"
 }
 
 test "play goes on if what's saved is damaged, or nothing more can be saved" {

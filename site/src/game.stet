@@ -94,6 +94,12 @@ fn follow_other_tab() {
   if @progress.restore(@id, @bank) != @sheet { load_sheet() }
 }
 
+// A tab that was frozen may have missed another's moves, and mustn't save over them.
+fn catch_up() {
+  @saved.read_again()
+  follow_other_tab()
+}
+
 fn save() {
   (current, work) = (@id, @sheet)
   @saved.change(it => it.record(current, work))
@@ -101,17 +107,20 @@ fn save() {
 
 // Every change to the sheet goes through here, and is one step to undo.
 fn change(make_change: fn(edit Sheet)) {
+  catch_up()
   @history.change(edit @sheet, make_change)
   save()
 }
 
 pub fn undo() {
+  catch_up()
   if not @history.undo(edit @sheet) { return }
   save()
   select(@selected)
 }
 
 pub fn redo() {
+  catch_up()
   if not @history.redo(edit @sheet) { return }
   save()
   select(@selected)
@@ -183,6 +192,7 @@ fn pick_hoof(giraffe: Size, peg: Peg) {
 }
 
 pub fn stand(giraffe: Size, stance: Stance) {
+  catch_up()
   if @herd.refusal(giraffe, stance) is some(refusal) {
     @complaint = words.refusal(refusal, stance)
     @hint = none
