@@ -3,22 +3,11 @@
 // steps finishes the animations. So this plays the built site in Chromium, and winds each giraffe's
 // animations through by hand, which makes the measurements the same on a slow machine.
 import assert from "node:assert/strict";
-import { spawn } from "node:child_process";
-import { once } from "node:events";
-import { mkdtempSync, readFileSync, rmSync } from "node:fs";
-import { createServer } from "node:http";
-import { tmpdir } from "node:os";
-import { extname, join } from "node:path";
-import { json } from "node:stream/consumers";
+import { playInChromium } from "./support/chromium.mjs";
 
 // This runs in the page. It solves Dawn 1, moving the first giraffe once on the way, and gives the
 // pose in each stance at every tenth of a second.
-async function film() {
-  const find = async (get) => {
-    while (!get()) await new Promise((resume) => setTimeout(resume, 20));
-    return get();
-  };
-  const peg = (name) => find(() => document.querySelector(`.target[aria-label^="${name}"]`));
+async function film({ find, peg, pick }) {
   const middle = (element) => {
     const box = element.getBoundingClientRect();
     return [box.x + box.width / 2, box.y + box.height / 2];
@@ -31,10 +20,7 @@ async function film() {
 
   const films = {}, seen = new Set();
   for (const stance of ["D4 C1 E1", "D4 A3 A5", "G4 H1 D3", "C6 B9 D9", "E6 D8 F8"]) {
-    for (const name of stance.split(" ")) {
-      (await peg(name)).dispatchEvent(new MouseEvent("click", { bubbles: true }));
-    }
-
+    await pick(stance);
     const giraffe = await find(() =>
       [...document.querySelectorAll(".board .giraffe")].find((it) => !seen.has(it)));
     seen.add(giraffe);
@@ -55,47 +41,9 @@ async function film() {
   return films;
 }
 
-const types = { ".html": "text/html", ".js": "text/javascript", ".css": "text/css" };
-const report = `fetch("/films", { method: "POST", body: JSON.stringify(await (${film})()) })`;
-
-function contents(path) {
-  if (path === "/film.js") return report;
-  const file = readFileSync(join(process.env.SITE, path));
-  return path === "/index.html" ? `${file}<script type="module" src="/film.js"></script>` : file;
-}
-
 async function filmInChromium(...flags) {
-  const server = createServer(async (request, response) => {
-    const path = new URL(request.url, "http://site").pathname.replace(/^\/$/, "/index.html");
-    if (path === "/films") server.emit("films", await json(request));
-    try {
-      response.setHeader("content-type", types[extname(path)] ?? "application/octet-stream");
-      response.end(contents(path));
-    } catch {
-      response.writeHead(404).end();
-    }
-  });
-  await once(server.listen(0, "127.0.0.1"), "listening");
-
-  // Chromium's own sandbox won't start as root, and it's given only this site to load.
-  const profile = mkdtempSync(join(tmpdir(), "giraffes-"));
-  const chromium = spawn(
-    process.env.CHROME_PATH ?? process.env.CHROME ?? "chromium",
-    ["--headless", "--no-sandbox", "--disable-background-networking", "--window-size=1280,900",
-      "--remote-debugging-pipe", `--user-data-dir=${profile}`, ...flags,
-      `http://127.0.0.1:${server.address().port}/`],
-    { stdio: ["ignore", "ignore", "ignore", "pipe", "pipe"] },
-  );
-  const exit = once(chromium, "exit");
-  try {
-    const [films] = await once(server, "films", { signal: AbortSignal.timeout(120_000) });
-    return Object.entries(films);
-  } finally {
-    chromium.kill();
-    await exit;
-    server.close().closeAllConnections();
-    rmSync(profile, { recursive: true, force: true, maxRetries: 10 });
-  }
+  const [films] = await playInChromium([film], ...flags);
+  return Object.entries(films);
 }
 
 // Lengths are in steps from peg to peg.
