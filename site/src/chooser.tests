@@ -133,11 +133,10 @@ test "two tabs on one puzzle keep in step, and neither undoes the other's work" 
 
 // Saves work on Dawn 1 as another tab would, while this one is frozen and hears nothing.
 fn save_unheard(tab: BrowserTab, pegs: Str) {
-  other = open_blank_tab(browser: "other")
-  other.store(:local, "giraffes", tab.stored(:local, "giraffes"))
-  other.visit("/")
+  other = open_tab("/", browser: "other")
+  other.store(:unsent, "giraffes", tab.stored(:unsent, "giraffes"))
   pick(other, pegs)
-  tab.store(:local, "giraffes", other.stored(:local, "giraffes"), is_heard: false)
+  tab.store(:unsent, "giraffes", other.stored(:unsent, "giraffes"), is_heard: false)
 }
 
 test "a tab that missed another's move doesn't save over it" {
@@ -207,7 +206,7 @@ test "work that can't be saved is held, with its undo steps, until there's room"
 
 test "play goes on if what's saved is damaged, or nothing more can be saved" {
   tab = open_tab("/")
-  tab.store(:local, "giraffes", "\{oops")
+  tab.store(:unsent, "giraffes", "\{oops")
   tab.reload()
   tab.set_storage_full(true)
   pick(tab, "E6 D8 F8 C6 B9 D9")
@@ -243,4 +242,19 @@ test "a game that the first release saved still loads" {
   expect tab.texts(css(".marks li small")) == ["crossed out", "A3 and A5"]
   tab.click("No. 1, choose a puzzle")
   expect tab.is_visible("Dawn 3, solved") and tab.is_visible("Dawn 1, begun")
+}
+
+test "play goes on from that save, and leaves it as it was for a rollback" {
+  tab = open_blank_tab()
+  tab.store(:local, "giraffes", first_save)
+  tab.visit("/")
+  pick(tab, "C6 B9 D9")
+  tab.reload()
+  expect tally(tab) == "2 of 4 drinking" and tab.stored(:local, "giraffes") == first_save
+
+  // Work that's cleared doesn't come back from it.
+  tab.click("Clear")
+  tab.reload()
+  tab.click("No. 1, choose a puzzle")
+  expect tab.is_visible("Dawn 3, solved") and tab.is_visible("Dawn 1")
 }

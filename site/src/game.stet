@@ -10,7 +10,12 @@ import ./setter
 import ./sheet { Sheet }
 import ./words
 
-live saved = storage.slot("giraffes", Progress {}, on.outside_change: follow_other_tab())
+// The first release saved here. It's only read, to start from until there's a newer save.
+live first_saved = storage.slot("giraffes", Progress {})
+
+// This area outlasts a crash. What one took comes back just as another tab's move would.
+live saved =
+  storage.slot("giraffes", @first_saved.value, area: :unsent, on.outside_change: follow_other_tab())
 
 pub var id = linked_puzzle() else @saved.value.latest
 pub var puzzle = setter.set(@id)
