@@ -26,6 +26,14 @@ test "an address that names no puzzle opens the first" {
   expect tab.texts(css(".board .muzzle")) == ["3", "5", "3", "2"]
 }
 
+test "the address still names the puzzle after Back" {
+  tab = open_tab("/")
+  tab.visit("/?level=dawn&puzzle=1#top")
+  tab.click("Noon")
+  tab.back()
+  expect tab.address() == "/?level=noon&puzzle=1" and tally(tab) == "0 of 6 drinking"
+}
+
 test "giraffes and marks outlast a reload, and a visit to another puzzle" {
   tab = open_tab("/")
   pick(tab, "E6 D8 F8 D4")
