@@ -34,6 +34,20 @@ test "the address still names the puzzle after Back" {
   expect tab.address() == "/?level=noon&puzzle=1" and tally(tab) == "0 of 6 drinking"
 }
 
+test "anywhere in the tab's history, the address gives a friend the puzzle that's on show" {
+  tab = open_tab("/")
+  for level in ["Noon", "Dusk"] {
+    tab.visit("{tab.address()}#top")
+    tab.click(level)
+  }
+
+  for is_back in [true, true, false, false] {
+    if is_back { tab.back() } else { tab.forward() }
+    friend = open_tab(tab.address(), browser: "friend")
+    expect friend.texts(css(".board .muzzle")) == tab.texts(css(".board .muzzle"))
+  }
+}
+
 test "giraffes and marks outlast a reload, and a visit to another puzzle" {
   tab = open_tab("/")
   pick(tab, "E6 D8 F8 D4")
