@@ -61,7 +61,7 @@ fn linked_puzzle() -> PuzzleId? {
 
 // The address always names the puzzle, so that it can be shared or reloaded.
 task keep_address {
-  restart on @id
+  restart on @id, router.url
 
   router.replace("?level={@id.level.name}&puzzle={@id.number}")
 }
