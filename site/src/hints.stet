@@ -263,11 +263,21 @@ pub fn follow(hint: Hint, edit sheet: Sheet) {
     stance == hint.stance or sheet.is_crossed_out(stance) == (old sheet).is_crossed_out(stance)
   }
 
+  claim if hint.reason is :misplaced | :last_stance { sheet.marks == old sheet.marks }
+
+  // Crossing a stance out also sketches the rest of that giraffe's, but no other's.
+  claim every mark in sheet.marks {
+    (old sheet.marks).has(mark)
+      or mark.stance == hint.stance
+      or sheet.herd.bank.allows(sheet.herd.bank.clues[hint.giraffe], mark.stance)
+  }
+
   claim if gives_true_reason(old sheet, hint) {
     match hint.reason {
       :misplaced => sheet.herd.standing == standing.with_item_at(hint.giraffe, none)
-      :wrongly_crossed_out =>
-        sheet.herd.standing == standing and not sheet.is_crossed_out(hint.stance)
+      :wrongly_crossed_out => sheet.herd.standing == standing
+        and sheet.has_mark(hint.stance)
+        and not sheet.is_crossed_out(hint.stance)
       :last_stance => sheet.herd.standing == standing.with_item_at(hint.giraffe, hint.stance)
       :crowds_out(_) => sheet.herd.standing == standing and sheet.is_crossed_out(hint.stance)
     }

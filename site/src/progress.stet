@@ -21,6 +21,7 @@ spec fn is_record_of(saved: SavedSheet, sheet: Sheet) -> Bool {
 }
 
 pub fn Progress.record(edit self, id: PuzzleId, sheet: Sheet) {
+  claim @latest == id
   claim every other in old @solved { @solved.has(other) }
   claim @solved.has(id) == ((old @solved).has(id) or sheet.herd.is_complete())
   claim every other in old @sheets { other.id == id or @sheets.has(other) }
