@@ -1,3 +1,6 @@
+import ./levels { Level, PuzzleId }
+import ./logic
+import ./setter
 import ./sketches { peg, stance }
 
 expect Peg { x: 2, y: 3 }.name() == "C4"
@@ -78,4 +81,17 @@ test "on a small bank, every pair of triangles overlaps just when they share som
 
 test "so does any pair on the largest bank" (a: Stance, b: Stance) {
   expect a.overlaps(b) == (shared_area(a, b) > 0.000000001)
+}
+
+// The proofs take `clashes` on trust when it refuses a pair, so a puzzle's one solution rests on
+// this. These are all the pairs that a player can bring together.
+test "in every puzzle, two giraffes clash just when they share a hoof or some area" {
+  id = PuzzleId { level: Level.all[each(0..4)], number: each(1..=levels.puzzles_per_level) }
+  stances = logic.options_on(setter.set(id).bank).flat_map(it => it)
+  for a in stances {
+    for b in stances {
+      hooves = Set.of([a.left, a.right, b.left, b.right])
+      expect a.clashes(b) == (hooves.size < 4 or shared_area(a, b) > 0.000000001)
+    }
+  }
 }
