@@ -11,7 +11,7 @@ pub fn explanation(hint: Hint) -> Text {
     :wrongly_crossed_out => "The giraffe at {here} needs a stance that you've crossed out."
     :last_stance => "The giraffe at {here} has only one stance left. Can you find it?"
     :crowds_out(stances) => {
-      neighbor = stances.first()?.muzzle.name() else "its side"
+      neighbor = stances[0].muzzle.name()
       "If the giraffe at {here} stood on {words.hooves(hint.stance)}, the one at {neighbor} would have nowhere to stand."
     }
   }
