@@ -10,7 +10,7 @@ It's written in Stet, whose pages are experimental. It has only been tried in Ch
 
     stet run --watch    # serves it at http://127.0.0.1:8080
     stet test           # checks the code and runs its tests
-    stet test --scripts # also watches the necks, which needs node and Chromium
+    stet test --scripts # also watches the necks and a crash, which needs node and Chromium
     stet prove          # proves its claims
     stet release        # writes the site to site/dist
 
@@ -22,9 +22,27 @@ It's written in Stet, whose pages are experimental. It has only been tried in Ch
 - **Pencil** sketches a stance without standing in it, and **Mark every stance** sketches all that
   the bank allows that giraffe. Marks can be crossed out, and drop out by themselves while another
   giraffe blocks them.
-- **Hint** gives one deduction at a time, or points out a mistake.
-- The browser keeps your work, and the address names the puzzle, so it can be shared. A level
-  resumes at the puzzle that you last left with some work on it, unless you've solved that before.
+- **Hint** gives one deduction at a time, or points out a mistake. Its **Cross it out** also marks
+  the rest of that giraffe's stances.
+- The browser keeps your work, even through a crash. Undo's steps last until you leave the puzzle, or
+  another tab changes it.
+- The address names the puzzle, so it can be shared. A level resumes at the puzzle that you last left
+  with some work on it, by a button, a link or closing the tab, unless you've solved that before.
+
+## Questions for the owner
+
+The brief doesn't settle these.
+
+- **Should Clear ask first?** It doesn't, and Undo can't bring the work back once you've left the
+  puzzle or reloaded.
+- **Should a level resume at a solved puzzle that's being played again?** It doesn't, though the
+  work is kept and the list still opens it.
+- **Should a damaged save be partly rescued, or the player be told?** If any part can't be read, all
+  of it is set aside without a word, and its text is kept under "giraffes.unread". The page doesn't
+  write such a save, but a later version with more puzzles might.
+- **Does it matter if two tabs save at once?** Within a few milliseconds, one's move is lost, which
+  is faster than a person can change tabs. A record for each puzzle would narrow that to tabs on the
+  same puzzle, but changes the save's format.
 
 ## The rules
 
@@ -51,7 +69,8 @@ those functions a press calls, and what's drawn from the answer, is only tested.
   a triangle, on its edge or at its corner. (`herd.stet`, `bank.stet`, `geometry.stet`)
 - **A stance is refused only** if it breaks a rule for one giraffe, and then the fault that's named
   is real, or if it clashes with another giraffe that's standing. That a clash is never found where
-  there's none is only tested. (`bank.stet`, `herd.stet`)
+  there's none is only tested, and what's said below of solutions, marks and hints relies on it.
+  (`bank.stet`, `herd.stet`)
 - **Every puzzle has exactly one solution, and needs no guess:** while a wrong stance is left, some
   stance can be ruled out for leaving a neighbor nowhere to stand. Each muzzle has a peg of its own
   in the water. No rock is idle: each stops a stance that the water, the muzzles and the other rocks
@@ -77,17 +96,21 @@ those functions a press calls, and what's drawn from the answer, is only tested.
 ## What's only tested
 
 - That triangles which are refused as overlapping really do share some area. This is compared with
-  polygon clipping, for every pair on a small bank and for random pairs on the largest.
+  polygon clipping, for every pair of stances in each of the 120 puzzles, every pair on a small bank
+  and random pairs on the largest.
 - For each of the 120 puzzles: that the setter finishes, that it gives the same water, rocks and
   muzzles as ever, that a separate search finds one solution, that following hints comes to an end,
   that the solver's deductions fall short if any one rock is taken away, and that each peg is drawn
   on its own side of the shore.
 - That the list of shapes is complete, and which puzzle is offered next.
-- Getting the record into the browser's storage and back, and loading a save in the first format.
+- Getting the record into the browser's storage and back, and that leaving a puzzle is noted.
+  test/outlasts_a_crash.mjs kills Chromium, and looks for the work afterward.
+- Going on from the first release's save. That's left as it was, so a rollback to that release shows
+  none of the later work.
 - That the page's sheet is for the open puzzle, and that the hint on show is never out of date.
   These are checked after each event in the page tests. (`game.stet`)
 - All that the page shows and does: pressing, dragging, keys, touch, undo, its words, and two tabs
-  that take turns. If two tabs save within a few milliseconds, one's move may be lost.
+  that take turns, even if one misses the other's saves.
 - That each giraffe lowers its neck as it takes a stance, or drinks at once if motion is reduced.
   test/lowers_its_neck.mjs measures that in Chromium. The colors and the other animations have only
   been looked at, in still pictures.
