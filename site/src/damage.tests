@@ -1,6 +1,11 @@
 // What the page makes of a save that's damaged.
+import json { Tree }
 import test_tabs { BrowserTab, css, open_blank_tab, open_tab }
+import ./levels { PuzzleId }
 import ./player { dawn_1, pick, tally }
+import ./progress { Progress, SavedSheet }
+import ./sheet { Mark }
+import ./sketches { stance }
 
 with test_tabs
 
@@ -79,4 +84,89 @@ test "the first release's save is rescued too, and is never changed" {
   tab.click("No. 1, choose a puzzle")
   expect tab.is_visible("Dawn 3, solved")
   expect tab.stored(:local, "giraffes") == damaged and tab.stored_keys(:local) == ["giraffes"]
+}
+
+const noon_1 = PuzzleId { level: :noon, number: 1 }
+const dawn_2 = PuzzleId { level: :dawn, number: 2 }
+
+const sound = Progress {
+  latest: dawn_2,
+  sheets: [
+    SavedSheet { id: noon_1, standing: [stance("H6 J5 J7")], marks: [] },
+    SavedSheet { id: dawn_2, standing: [], marks: [Mark { stance: stance("A5 C3 C7") }] },
+  ],
+  solved: [noon_1, PuzzleId { level: :dusk, number: 4 }],
+}
+
+// The path to each value that's inside this one, at any depth.
+fn paths_in(tree: Tree) -> List<List<Text>> {
+  var parts = List<(Text, Tree)>(), paths = List<List<Text>>()
+  match tree {
+    :list(items) => for i, item in items { parts.push(("{i}", item)) }
+    :object(fields) => for i, name in fields.names { parts.push((name, fields.values[i])) }
+    else => {}
+  }
+
+  for (step, part) in parts {
+    paths.push([step])
+    for rest in paths_in(part) { paths.push([step][..] + rest) }
+  }
+
+  paths
+}
+
+// The items of a list in the save, without those that damage at this path is in.
+fn spared<T: Copy>(items: List<T>, name: Str, path: [Text]) -> List<T> {
+  var rest = List<T>()
+  for i, item in items {
+    if path[0] != name or (path.size > 1 and path[1] != "{i}") { rest.push(item) }
+  }
+
+  rest
+}
+
+test "wherever the damage is, the player is told, and the next move saves all the other parts" {
+  set_time_limit(120s)
+  whole = json.parse(json.encode(sound)).tree()
+  paths = paths_in(whole)
+  path = paths[each(0..paths.size)]
+  var tree = copy whole
+  expect tree.put_at(path.map(step => step[..]), json.from_text("HERE"))
+
+  // The last is a peg with a name that's repeated, which a strict reader of JSON refuses.
+  damaged = tree.json().replace(`"HERE"`, each("55", `"teatime"`, `{"x":1,"x":1}`))
+  tab = open_tab("/")
+  tab.store(:unsent, "giraffes", damaged, is_heard: false)
+  pick(tab, "E6 D8 F8")
+
+  saved = json.decode<Progress>(tab.stored(:unsent, "giraffes") else "")
+  expect saved.sheets[..saved.sheets.size - 1] == spared(sound.sheets, "sheets", path)
+  expect saved.solved == spared(sound.solved, "solved", path)
+  expect tab.is_visible(warning) and tab.stored(:unsent, "giraffes.unread") == damaged
+}
+
+type Discovery = on_opening | heard | unheard
+type NextSave = a_move | another_puzzle | leaving
+
+test "however the page meets the damage, and whatever it saves next, the rest is kept" {
+  set_time_limit(120s)
+  damaged = json.encode(sound).replace(`"dusk"`, `"teatime"`)
+  tab = open_tab("/")
+  pick(tab, "E6 D8 F8")
+  discovery = Discovery.all[each(0..Discovery.all.size)]
+  tab.store(:unsent, "giraffes", damaged, is_heard: discovery != :unheard)
+  if discovery == :on_opening { tab.visit("/?level=dawn&puzzle=1") }
+  expect tab.is_visible(warning) == (discovery != :unheard)
+
+  match NextSave.all[each(0..NextSave.all.size)] {
+    :a_move => pick(tab, "C6 B9 D9")
+    :another_puzzle => tab.click("Noon")
+    :leaving => tab.visit("/?level=dawn&puzzle=3")
+  }
+
+  expect tab.count(css(".toast")) == 1 and tab.is_visible(warning)
+  expect tally_of(tab, "dawn", 2) == "0 of 5 drinking" and tab.texts(css(".mark-count")) == ["1"]
+  expect tally_of(tab, "noon", 1) == "1 of 6 drinking"
+  tab.click("No. 1, choose a puzzle")
+  expect tab.is_visible("Noon 1, solved")
 }
