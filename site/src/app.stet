@@ -1,5 +1,6 @@
 // A puzzle in which each drinking giraffe is a triangle of pegs.
 import icons { Icon }
+import widgets/toasts { ToastList }
 import widgets/tooltips { Tooltips }
 import ./board { Board }
 import ./chooser { Chooser }
@@ -34,6 +35,7 @@ view Page() {
       <aside><Status/><Tools/><Notebook/></aside>
     </main>
     <Tooltips/>
+    <ToastList/>
     if @is_helping { <Help on.close={@is_helping = false}/> }
   </div>
 }

@@ -1,6 +1,6 @@
 // What the page makes of a save that's damaged.
 import json { Tree }
-import test_tabs { BrowserTab, css, open_blank_tab, open_tab }
+import test_tabs { BrowserTab, TabStorageArea, css, open_blank_tab, open_tab, wait }
 import ./levels { PuzzleId }
 import ./player { dawn_1, pick, tally }
 import ./progress { Progress, SavedSheet }
@@ -169,4 +169,76 @@ test "however the page meets the damage, and whatever it saves next, the rest is
   expect tally_of(tab, "noon", 1) == "1 of 6 drinking"
   tab.click("No. 1, choose a puzzle")
   expect tab.is_visible("Noon 1, solved")
+}
+
+// Opens the page in a browser that has this save.
+fn open_with(area: TabStorageArea, save: Str) -> BrowserTab {
+  tab = open_tab("/")
+  tab.store(area, "giraffes", save, is_heard: false)
+  tab.visit("/")
+  tab
+}
+
+test "the warning outlasts time, a move and another puzzle, and goes for good when it's dismissed" {
+  tab = open_with(each(TabStorageArea.unsent, TabStorageArea.local), `{oops`)
+  wait(10m)
+  tab.click("Noon")
+  tab.reload()
+  if each(false, true) { pick(tab, "H6 J5 J7") }
+  expect tab.is_visible(warning)
+  tab.click(each("OK", "Dismiss"))
+  expect not tab.is_visible(warning)
+  tab.reload()
+  expect not tab.is_visible(warning)
+}
+
+test "a puzzle that's left before the damaged text is replaced is still noted" {
+  tab = open_with(
+    :unsent,
+    json.encode(sound)
+      .replace(`"dusk"`, `"teatime"`)
+      .replace(`"latest":{"level":"dawn"`, `"latest":{"level":"night"`),
+  )
+  tab.visit("/?level=dawn&puzzle=2")
+  tab.visit("/")
+  expect tab.address() == "/?level=dawn&puzzle=2" and tab.is_visible(warning)
+}
+
+test "damaged text isn't replaced while there's no room to keep it aside" {
+  damaged = json.encode(sound).replace(`"dusk"`, `"teatime"`)
+  tab = open_with(:unsent, damaged)
+  tab.set_storage_full(true)
+  pick(tab, "A5 C3 C7")
+  tab.click("OK")
+  tab.click("Noon")
+  expect not tab.is_visible(warning)
+  expect tab.stored(:unsent, "giraffes") == damaged
+
+  tab.set_storage_full(false)
+  tab.click("Dawn")
+  tab.reload()
+  expect tally(tab) == "1 of 5 drinking" and tab.stored(:unsent, "giraffes.unread") == damaged
+}
+
+test "damaged text is kept aside once, and never in place of an earlier one" {
+  tab = open_with(:unsent, `{oops`)
+  pick(tab, "E6 D8 F8")
+  for text in [`{oops`, `[again`] {
+    tab.store(:unsent, "giraffes", text)
+    pick(tab, "C6 B9 D9 E6 D8 F8")
+  }
+
+  expect tab.stored(:unsent, "giraffes.unread") == `{oops`
+  expect tab.stored(:unsent, "giraffes.unread.2") == `[again`
+  expect tab.stored(:unsent, "giraffes.unread.3") is none
+}
+
+test "a sound save opens with no warning, even beside a damaged one of the first release's" {
+  tab = open_with(each(TabStorageArea.unsent, TabStorageArea.local), first_save)
+  expect tally(tab) == "1 of 4 drinking" and not tab.is_visible(warning)
+  pick(tab, "C6 B9 D9")
+  tab.store(:local, "giraffes", `{oops`)
+  tab.reload()
+  expect tally(tab) == "2 of 4 drinking" and not tab.is_visible(warning)
+  expect tab.stored(:unsent, "giraffes.unread") is none
 }

@@ -9,11 +9,48 @@ import ./sheet { Mark, Sheet }
 pub data SavedSheet is Json { id: PuzzleId, standing: List<Stance>, marks: List<Mark> }
 
 // `sheets` has the one that was last played or left at its end. A puzzle stays in `solved` even if
-// it's cleared.
+// it's cleared. `is_rescued` means that part of a save was lost, and the player has neither made a
+// move nor dismissed the warning since.
 pub data Progress is Json {
   latest: PuzzleId = PuzzleId { level: :dawn, number: 1 },
   sheets: List<SavedSheet> = [],
   solved: List<PuzzleId> = [],
+  is_rescued: Bool = false,
+}
+
+// Reads a save. If it's damaged, this keeps each sheet, tick and note that can be read by itself.
+pub fn Progress.rescue(text: Str) -> Progress {
+  claim if json.try_decode<Progress>(text) is some(sound) {
+    result == sound
+  } else {
+    result.is_rescued
+  }
+
+  if json.try_decode<Progress>(text) is some(sound) { return sound }
+  var progress = Progress { is_rescued: true }
+
+  // A repeated name or deep nesting should spoil only the part that it's in.
+  options = json.Options { allow_duplicates: true, keep_deeper_raw: true }
+  doc = json.parse_with(text, options) catch _ { return progress }
+  for part in doc.root().as_object() else json.no_members {
+    match part.name {
+      "latest" => progress.latest = json.try_decode<PuzzleId>(part.value.json()) else continue
+      "sheets" => progress.sheets += readable_items<SavedSheet>(part.value)
+      "solved" => progress.solved += readable_items<PuzzleId>(part.value)
+      else => {}
+    }
+  }
+
+  progress
+}
+
+fn readable_items<T: Json + Owned>(list: json.Node) -> List<T> {
+  var items = List<T>()
+  for item in list.as_list() else json.no_items {
+    items.push(json.try_decode<T>(item.json()) else continue)
+  }
+
+  items
 }
 
 spec fn is_record_of(saved: SavedSheet, sheet: Sheet) -> Bool {
@@ -21,7 +58,7 @@ spec fn is_record_of(saved: SavedSheet, sheet: Sheet) -> Bool {
 }
 
 pub fn Progress.record(edit self, id: PuzzleId, sheet: Sheet) {
-  claim @latest == id
+  claim @latest == id and not @is_rescued
   claim every other in old @solved { @solved.has(other) }
   claim @solved.has(id) == ((old @solved).has(id) or sheet.herd.is_complete())
   claim every other in old @sheets { other.id == id or @sheets.has(other) }
@@ -32,6 +69,7 @@ pub fn Progress.record(edit self, id: PuzzleId, sheet: Sheet) {
   claim @restore(id, sheet.herd.bank) == sheet
 
   @latest = id
+  @is_rescued = false
   @sheets.retain(saved => saved.id != id)
   if not sheet.is_blank() {
     standing = sheet.herd.standing.filter_map(it => it)
@@ -43,7 +81,7 @@ pub fn Progress.record(edit self, id: PuzzleId, sheet: Sheet) {
 
 // Notes that the player has left one puzzle for another, whether or not they made a move on it.
 pub fn Progress.move_on(edit self, left: PuzzleId, opened: PuzzleId) {
-  claim @latest == opened and @solved == old @solved
+  claim @latest == opened and @solved == old @solved and @is_rescued == old @is_rescued
   claim every saved: SavedSheet { @sheets.has(saved) == (old @sheets).has(saved) }
   claim @sheets.filter(it => it.id != left) == (old @sheets).filter(it => it.id != left)
   claim if @stage(left) == :begun { @resume(left.level) == left }

@@ -68,3 +68,30 @@ test "a level resumes at its last unfinished puzzle, past any that's solved or o
   expect [dawn(5), dawn(8), dawn(9), night(9)].map(id => progress.stage(id))
     == [:fresh, :solved, :begun, :fresh]
 }
+
+test "a rescue keeps the parts on each side of any value, and gives any text some progress" (
+  sample: json.Sample,
+  text: Text,
+) {
+  var sheet = Sheet(cove), whole = Progress { solved: [night(3)] }
+  sheet.pencil_all(0)
+  whole.record(dawn(2), sheet)
+  stray = sample.tree().json()
+  damaged = json.encode(whole)
+    .replace(`"sheets":[`, "\"sheets\":[{stray},")
+    .replace(`],"is_rescued"`, ",{stray}],\"is_rescued\"")
+  expect Progress.rescue(damaged) == Progress { ..whole, is_rescued: true }
+  expect Progress.rescue("\{{text}").sheets.is_empty()
+}
+
+test "values that are legal JSON but odd spoil only their own part" {
+  odd = each(`1e999`, `"\ud800"`, `{"a":1,"a":2}`, `null`, "[".repeat(20_000) + "]".repeat(20_000))
+  tick = json.encode(night(3))
+  expect Progress.rescue(
+    `{"latest":` + odd + `,"sheets":[` + odd + `],"solved":[` + odd + ",{tick}]}"
+  ) == Progress { solved: [night(3)], is_rescued: true }
+}
+
+test "JSON that's no save at all starts play afresh" {
+  expect Progress.rescue(each("", "null", "[]", "7", `"giraffes"`)) == Progress { is_rescued: true }
+}
