@@ -242,3 +242,13 @@ test "a sound save opens with no warning, even beside a damaged one of the first
   expect tally(tab) == "2 of 4 drinking" and not tab.is_visible(warning)
   expect tab.stored(:unsent, "giraffes.unread") is none
 }
+
+test "work that's damaged into naming another puzzle doesn't displace that puzzle's own" {
+  tab = open_tab("/")
+  damaged =
+    play_three(tab).replace(`"id":{"level":"dawn","number":1}`, `"id":{"level":"dawn","number":2}`)
+  tab.store(:unsent, "giraffes", damaged)
+  expect tally_of(tab, "dawn", 2) == "1 of 5 drinking"
+  pick(tab, "E5 D3 F3")
+  expect tally_of(tab, "dawn", 2) == "2 of 5 drinking"
+}
