@@ -2,8 +2,8 @@
 import json
 import router
 import storage
-import widgets/toasts
 import extra/undo { History }
+import widgets/toasts
 import ./geometry { Peg, Stance }
 import ./hints { Hint }
 import ./levels { Level, PuzzleId }

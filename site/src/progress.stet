@@ -57,6 +57,12 @@ spec fn is_record_of(saved: SavedSheet, sheet: Sheet) -> Bool {
   saved.marks == sheet.marks and lists(saved.standing, sheet.herd)
 }
 
+// Whether this could be work on that bank.
+fn SavedSheet.fits(self, bank: Bank) -> Bool {
+  @standing.all(stance => bank.clues.any(clue => bank.allows(clue, stance)))
+    and @marks.all(mark => bank.clues.any(clue => bank.allows(clue, mark.stance)))
+}
+
 pub fn Progress.record(edit self, id: PuzzleId, sheet: Sheet) {
   claim @latest == id and not @is_rescued
   claim every other in old @solved { @solved.has(other) }
@@ -100,6 +106,18 @@ pub fn Progress.restore(self, id: PuzzleId, bank: Bank) -> Sheet {
     }
   } else {
     result.is_blank()
+  }
+
+  // Work that belongs on another bank never takes the place of this puzzle's own.
+  claim every own in @sheets {
+    every original: Sheet {
+      if own.id == id
+          and original.herd.bank == bank
+          and is_record_of(own, original)
+          and @sheets.all(other => other == own or other.id != id or not other.fits(bank)) {
+        result == original
+      }
+    }
   }
 
   var sheet = Sheet(bank)
