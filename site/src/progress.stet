@@ -120,8 +120,18 @@ pub fn Progress.restore(self, id: PuzzleId, bank: Bank) -> Sheet {
     }
   }
 
+  // A true record always fits its bank.
+  prove every own in @sheets {
+    every original: Sheet {
+      if original.herd.bank == bank and is_record_of(own, original) { own.fits(bank) }
+    }
+  }
+
   var sheet = Sheet(bank)
-  saved = @sheets.first_where(it => it.id == id) else return sheet
+  first = @sheets.first_where(it => it.id == id) else return sheet
+
+  // Damage can give another puzzle's work this one's id.
+  saved = @sheets.first_where(it => it.id == id and it.fits(bank)) else first
   stand_all(edit sheet, saved.standing)
   mark_all(edit sheet, saved.marks)
   sheet
