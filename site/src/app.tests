@@ -1,6 +1,6 @@
 // These play Dawn 1, whose solution is D4 A3 A5, G4 H1 D3, C6 B9 D9 and E6 D8 F8. It has rocks on
 // F7 and F9.
-import test_tabs { BoundingBox, css, open_blank_tab, open_tab }
+import test_tabs { BoundingBox, BrowserTab, css, open_blank_tab, open_tab }
 import ./levels { PuzzleId }
 import ./player { pick, points, status, tally, target }
 import ./point
@@ -198,6 +198,27 @@ test "wherever the button goes down and comes up, the pointer picks nothing afte
     tab.hover(target("H8"))
     expect (tally(tab), status(tab)) == before
   }
+}
+
+// Presses the mouse on a peg, moves it over some other things and back, and lets go.
+fn wobble(tab: BrowserTab, name: Str, detour: [Text]) {
+  tab.hover(target(name))
+  tab.pointer_down()
+  for place in detour { tab.hover(place) }
+  tab.hover(target(name))
+  tab.pointer_up()
+}
+
+test "a click that slips onto the next peg and back keeps the picks before it" {
+  tab = open_tab("/")
+  pick(tab, "D4 A5")
+  wobble(tab, "A3", [target("A2")])
+  expect tally(tab) == "1 of 4 drinking"
+  tab.click("Undo")
+  expect tally(tab) == "0 of 4 drinking" and tab.is_disabled("Undo")
+
+  wobble(tab, "D4", [target("D3")])
+  expect tab.texts(css("[transform='translate(300 300)'] > .muzzle.selected")) == ["3"]
 }
 
 test "undo and redo step through stances, marks and clearing" {
