@@ -221,6 +221,29 @@ test "a click that slips onto the next peg and back keeps the picks before it" {
   expect tab.texts(css("[transform='translate(300 300)'] > .muzzle.selected")) == ["3"]
 }
 
+test "a press that comes up on the peg where it went down ends just as a plain click does" {
+  set_time_limit(120s)
+
+  // Nothing, a muzzle, a hoof too, and a giraffe that's drinking.
+  picked = each("", "D4", "D4 A5", "G4")
+  farthest = each(target("H8"), css("h1"))
+  (plain, wobbly) = (open_tab("/"), open_tab("/", browser: "wobbly"))
+  for tab in [plain, wobbly] { pick(tab, "G4 D3 H1") }
+
+  // A muzzle, the hoof, a rock, water, a peg that's under G4, and the hoof that completes a stance.
+  for name in "D4 A5 F7 E5 G2 A3".words() {
+    for tab in [plain, wobbly] {
+      for _ in 0..2 { tab.press("escape") }
+      pick(tab, picked)
+    }
+
+    pick(plain, name)
+    wobble(wobbly, name, [target("E6"), farthest])
+    expect wobbly.screen() == plain.screen()
+    expect wobbly.count(css(".first-hoof")) == plain.count(css(".first-hoof"))
+  }
+}
+
 test "undo and redo step through stances, marks and clearing" {
   tab = open_tab("/")
   expect tab.is_disabled("Undo") and tab.is_disabled("Redo") and tab.is_disabled("Clear")
