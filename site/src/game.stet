@@ -220,6 +220,16 @@ pub fn pick(peg: Peg) {
   }
 }
 
+// How far the picking of a stance has got.
+pub type Picks { selected: Size?, first_hoof: Peg? }
+
+pub fn picks() -> Picks { Picks { selected: @selected, first_hoof: @first_hoof } }
+
+pub fn put_back(earlier: Picks) {
+  select(earlier.selected)
+  @first_hoof = earlier.first_hoof
+}
+
 // Begins a drag, from a muzzle or from a first hoof. Returns false if the peg can be neither.
 pub fn hold(peg: Peg) -> Bool {
   if @bank.giraffe_at(peg) is some(giraffe) {

@@ -9,6 +9,9 @@ data Drag { from: Peg, has_moved: Bool = false }
 
 var drag: Drag? = none
 
+// What was picked before the latest press became a drag, if it did.
+var before_drag: game.Picks? = none
+
 // Each peg has an unseen square round it, so that a press anywhere picks the nearest one. Tab
 // stops at just one of them, and the arrow keys move between them.
 pub view Targets() {
@@ -29,7 +32,7 @@ pub view Targets() {
       on.pointerdown={press(event, peg)}
       on.pointerenter={enter(peg)}
       on.pointerup={release(peg)}
-      on.click={game.pick(peg)}
+      on.click={click(event, peg)}
       on.focus={
         @cursor = peg
         game.point_at(peg)
@@ -43,10 +46,12 @@ pub view Targets() {
 // page.
 fn press(event: PointerEvent, peg: Peg) {
   @drag = if event.button == 0 and not event.touch { Drag { from: peg } } else { none }
+  @before_drag = none
 }
 
 fn enter(peg: Peg) {
   if @drag is some(Drag { from, has_moved: false }) and from != peg {
+    @before_drag = game.picks()
     @drag = if game.hold(from) { Drag { from, has_moved: true } } else { none }
   }
 
@@ -55,6 +60,13 @@ fn enter(peg: Peg) {
 
 fn release(peg: Peg) {
   if @drag is some(Drag { from, has_moved: true }) and from != peg { game.pick(peg) }
+}
+
+// A press that comes up where it went down was no drag, wherever it went between. A click that has
+// no count is a screen reader's, and didn't come from that press.
+fn click(event: PointerEvent, peg: Peg) {
+  if @before_drag.take() is some(picks) and event.click_count > 0 { game.put_back(picks) }
+  game.pick(peg)
 }
 
 // The whole board listens for a drag's end, since that may come between the squares or beside them.
