@@ -1,6 +1,6 @@
 // In Dawn 1, the 3 at D4 has four stances: C1 E1, A3 G3, A3 A5 and C7 E7.
 import test_tabs { BrowserTab, css, open_tab }
-import ./player { pick, points, status, tally }
+import ./player { pick, points, status, tally, target }
 
 with test_tabs
 
@@ -111,4 +111,24 @@ test "a card that goes from under the pointer leaves no highlight behind" {
   tab.press("escape")
   pick(tab, "D4")
   expect tab.count(css(".inspected")) == 0
+}
+
+test "a card that stands a giraffe gives the focus to its muzzle" {
+  tab = open_tab("/")
+  pick(tab, "D4")
+  tab.click("Mark every stance")
+  tab.press_in("Stand on A3 and A5", each("enter", "space"))
+  expect tally(tab) == "1 of 4 drinking" and tab.is_focused(target("D4"))
+  expect status(tab) == "Pick a numbered muzzle."
+  tab.press("right")
+  expect tab.is_focused(target("E4"))
+}
+
+test "a card whose stance is refused keeps the focus" {
+  tab = open_tab("/")
+  pick(tab, "G4 D3 H1 D4")
+  tab.click("Mark every stance")
+  tab.press_in("Stand on C1 and E1", "enter")
+  expect status(tab) == "That would overlap the giraffe at G4."
+  expect tab.is_focused("Stand on C1 and E1")
 }
