@@ -148,6 +148,31 @@ test "the arrow keys and Enter stand a giraffe, and stop at the edges" {
   expect tab.is_focused(target("A5")) and tab.count(css(".target[tabindex='0']")) == 1
 }
 
+test "no control beside the bank sends the keyboard back to the top of the page" {
+  (pegs, keys, control, key) = each(
+    ("D4", "m", "Stand on A3 and A5", "enter"),
+    ("D4", "m", "Stand on A3 and A5", "escape"),
+    ("D4", "m", "Stand on A3 and A5", "h"),
+    ("D4", "m", "Cross out A3 and A5", "enter"),
+    ("D4", "m", "Cross out A3 and A5", "ctrl+z"),
+    ("D4", "m", "Erase these marks", "enter"),
+    ("D4", "", "Mark every stance", "enter"),
+    ("D4", "", "Mark every stance", "escape"),
+    ("D4 A3 A5 D4", "", "Lift this giraffe", "enter"),
+    ("", "h", "Show me", "enter"),
+    ("D4 A3 A5", "", "Undo", "enter"),
+    ("D4 A3 A5", "ctrl+z", "Redo", "enter"),
+    ("D4 A3 A5", "", "Clear", "enter"),
+    (player.dawn_1, "", "Next: Dawn 2", "enter"),
+  )
+  tab = open_tab("/")
+  pick(tab, pegs)
+  for it in keys.words() { tab.press(it) }
+  tab.press_in(control, key)
+  tab.press("tab")
+  expect not tab.is_focused("Dawn")
+}
+
 test "dragging joins pegs too" {
   tab = open_tab("/")
   tab.drag(target("E6"), target("D8"))
