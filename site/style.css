@@ -117,7 +117,7 @@ main {
   align-items: start;
 }
 
-aside { display: flex; flex-direction: column; gap: 10px; max-height: var(--board-size) }
+aside { display: flex; flex-direction: column; gap: 10px; max-height: var(--board-size); outline: none }
 
 @media (max-width: 820px) {
   .savanna { grid-template-columns: minmax(0, 36rem); padding: 0 10px 120px }

@@ -32,7 +32,8 @@ view Page() {
     </header>
     <main>
       <Board/>
-      <aside><Status/><Tools/><Notebook/></aside>
+      // This takes the focus from a control that goes, so that Tab carries on from here.
+      <aside tabindex="-1"><Status/><Tools/><Notebook/></aside>
     </main>
     <Tooltips/>
     <ToastList/>

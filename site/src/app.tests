@@ -162,7 +162,6 @@ test "no control beside the bank sends the keyboard back to the top of the page"
     ("", "h", "Show me", "enter"),
     ("D4 A3 A5", "", "Undo", "enter"),
     ("D4 A3 A5", "ctrl+z", "Redo", "enter"),
-    ("D4 A3 A5", "", "Clear", "enter"),
     (player.dawn_1, "", "Next: Dawn 2", "enter"),
   )
   tab = open_tab("/")
@@ -171,6 +170,14 @@ test "no control beside the bank sends the keyboard back to the top of the page"
   tab.press_in(control, key)
   tab.press("tab")
   expect not tab.is_focused("Dawn")
+}
+
+test "nor does Clear, though it's the last control, and Tab from there goes round" {
+  tab = open_tab("/")
+  pick(tab, "D4 A3 A5")
+  tab.press_in("Clear", "enter")
+  tab.press("shift+tab")
+  expect tab.is_focused("Undo")
 }
 
 test "dragging joins pegs too" {

@@ -255,22 +255,24 @@ fn pick_hoof(giraffe: Size, peg: Peg) {
       return
     }
 
-    if @is_penciling { sketch(giraffe, stance) } else { stand(giraffe, stance) }
+    if @is_penciling { sketch(giraffe, stance) } else { _ = stand(giraffe, stance) }
   } else {
     @first_hoof = peg
   }
 }
 
-pub fn stand(giraffe: Size, stance: Stance) {
+// Returns false if the stance is refused.
+pub fn stand(giraffe: Size, stance: Stance) -> Bool {
   catch_up()
   if @herd.refusal(giraffe, stance) is some(refusal) {
     @complaint = words.refusal(refusal, stance)
     @hint = none
-    return
+    return false
   }
 
   change(it => it.stand(giraffe, stance))
   select(none)
+  true
 }
 
 pub fn lift() {

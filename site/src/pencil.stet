@@ -5,6 +5,7 @@ import ./game
 import ./geometry { Stance }
 import ./point { corners }
 import ./sheet { Mark, Prospect }
+import ./targets
 import ./words
 
 // The card that the pointer or the focus is on.
@@ -99,7 +100,7 @@ view Card(giraffe: Size, mark: Mark) {
       aria-label="Stand on {@hooves}"
       on.click={
         @inspected = none
-        game.stand(giraffe, mark.stance)
+        if game.stand(giraffe, mark.stance) { targets.focus(mark.stance.muzzle) }
       }
     >
       <Diagram stance={mark.stance}/>

@@ -83,10 +83,10 @@ fn id_of(peg: Peg) -> HtmlName { "peg-{peg.x}-{peg.y}" }
 fn press_key(event: KeyEvent, peg: Peg) {
   if event.alt or event.ctrl or event.meta { return }
   match event.key {
-    "ArrowLeft" => focus(peg.x - 1, peg.y)
-    "ArrowRight" => focus(peg.x + 1, peg.y)
-    "ArrowUp" => focus(peg.x, peg.y - 1)
-    "ArrowDown" => focus(peg.x, peg.y + 1)
+    "ArrowLeft" => step_to(peg.x - 1, peg.y)
+    "ArrowRight" => step_to(peg.x + 1, peg.y)
+    "ArrowUp" => step_to(peg.x, peg.y - 1)
+    "ArrowDown" => step_to(peg.x, peg.y + 1)
     "Enter" | " " => if not event.repeat { game.pick(peg) }
     else => return
   }
@@ -94,9 +94,11 @@ fn press_key(event: KeyEvent, peg: Peg) {
   event.prevent_default()
 }
 
-fn focus(x: Int, y: Int) {
-  if 0 <= min(x, y) and max(x, y) < game.bank.side { Window.focus(id_of(Peg { x, y })) }
+fn step_to(x: Int, y: Int) {
+  if 0 <= min(x, y) and max(x, y) < game.bank.side { focus(Peg { x, y }) }
 }
+
+pub fn focus(peg: Peg) { Window.focus(id_of(peg)) }
 
 fn description(peg: Peg) -> Text {
   if game.bank.giraffe_at(peg) is some(i) {
