@@ -137,6 +137,14 @@ test "a giraffe can be moved, or pressed anywhere and lifted" {
   expect tally(tab) == "0 of 4 drinking" and tab.count(css(".board .giraffe")) == 0
 }
 
+test "a selected giraffe is said to be drinking until it's lifted" {
+  tab = open_tab("/")
+  pick(tab, "D4 A3 A5 D4")
+  expect status(tab) == "This giraffe is drinking on A3 and A5. Pick two pegs to move it."
+  tab.click("Lift this giraffe")
+  expect status(tab) == "This giraffe's triangle needs an area of 3. Pick a dry peg for one hoof."
+}
+
 test "the arrow keys and Enter stand a giraffe, and stop at the edges" {
   tab = open_tab("/")
   tab.focus(target("A1"))
