@@ -145,6 +145,20 @@ test "a selected giraffe is said to be drinking until it's lifted" {
   expect status(tab) == "This giraffe's triangle needs an area of 3. Pick a dry peg for one hoof."
 }
 
+test "the prompt suits the selected giraffe, whether it's drinking, the pencil's on or a hoof is picked" {
+  (is_drinking, is_penciling) = (each(false, true), each(false, true))
+  tab = open_tab("/")
+
+  // Another giraffe is drinking either way. G2 is under G4's.
+  pick(tab, if is_drinking { "E6 D8 F8 G4 H1 D3 {each("G4", "G2")}" } else { "E6 D8 F8 G4" })
+  if is_penciling { tab.click("Pencil") }
+  expect status(tab).contains("is drinking on D3 and H1.") == (is_drinking and not is_penciling)
+  expect status(tab).contains("needs an area of 5.") == (not is_drinking and not is_penciling)
+  expect status(tab).contains("sketch a stance of area 5,") == is_penciling
+  pick(tab, "A1")
+  expect status(tab).starts_with("One hoof is on A1.")
+}
+
 test "the arrow keys and Enter stand a giraffe, and stop at the edges" {
   tab = open_tab("/")
   tab.focus(target("A1"))
