@@ -1,0 +1,43 @@
+// What's in view in windows of several sizes. These run in Chromium.
+import test_tabs { BoundingBox, BrowserTab, css, open_blank_tab }
+
+with test_tabs
+
+data Screen { width: Int, height: Int }
+
+const desktop = Screen { width: 1280, height: 800 }
+const upright = Screen { width: 390, height: 700 }
+const sideways = Screen { width: 844, height: 390 }
+
+fn Screen.open(self, address: Str) -> BrowserTab {
+  tab = open_blank_tab()
+  tab.resize(@width, @height)
+  tab.visit(address)
+  tab
+}
+
+fn Screen.shows(self, box: BoundingBox) -> Bool {
+  min(box.x, box.y) >= 0.0 and box.x + box.width <= F64(@width) and bottom(box) <= F64(@height)
+}
+
+fn bottom(box: BoundingBox) -> F64 { box.y + box.height }
+
+// Whether the help's button is in view, and all else in the help ends above it.
+fn has_own_strip(tab: BrowserTab, screen: Screen) -> Bool {
+  button = tab.bounding_box("Back to the water")
+  screen.shows(button)
+    and tab.bounding_boxes(css("dialog > :not(footer)")).all(box => bottom(box) <= button.y)
+}
+
+test "the help's button has a strip of its own, and the last key can be read above it" {
+  screen = each(desktop, upright)
+  tab = screen.open("/")
+  tab.click("How to play")
+  expect has_own_strip(tab, screen)
+  tab.scroll_by(css("dialog"), 0.0, 5000.0)
+  expect has_own_strip(tab, screen)
+
+  key = tab.bounding_boxes(css("dialog kbd")).last() else panic("the help lists the keys")
+  words = tab.bounding_box(css("dialog > :has(kbd)"))
+  expect words.y <= key.y and bottom(key) <= bottom(words)
+}
