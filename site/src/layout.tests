@@ -41,3 +41,19 @@ test "the help's button has a strip of its own, and the last key can be read abo
   words = tab.bounding_box(css("dialog > :has(kbd)"))
   expect words.y <= key.y and bottom(key) <= bottom(words)
 }
+
+test "no dialog has words beside or under its button, at any size or scroll" {
+  set_time_limit(120s)
+  screen = each(desktop, upright, sideways, Screen { width: 320, height: 480 })
+  tab = screen.open("/")
+  for opener in ["How to play", "No. 1, choose a puzzle"] {
+    tab.click(opener)
+    for _ in 0..4 {
+      button = tab.bounding_box(css("dialog footer button"))
+      expect tab.bounding_boxes(css("dialog > :not(footer)")).all(box => bottom(box) <= button.y)
+      tab.scroll_by(css("dialog"), 0.0, 200.0)
+    }
+
+    tab.press("escape")
+  }
+}
