@@ -22,11 +22,13 @@ fn Screen.shows(self, box: BoundingBox) -> Bool {
 
 fn bottom(box: BoundingBox) -> F64 { box.y + box.height }
 
+// The list of toasts moves into an open dialog, even while it's empty.
+const dialog_words = "dialog > :not(footer, .toasts)"
+
 // Whether the help's button is in view, and all else in the help ends above it.
 fn has_own_strip(tab: BrowserTab, screen: Screen) -> Bool {
   button = tab.bounding_box("Back to the water")
-  screen.shows(button)
-    and tab.bounding_boxes(css("dialog > :not(footer)")).all(box => bottom(box) <= button.y)
+  screen.shows(button) and tab.bounding_boxes(css(dialog_words)).all(box => bottom(box) <= button.y)
 }
 
 test "the help's button has a strip of its own, and the last key can be read above it" {
@@ -34,7 +36,7 @@ test "the help's button has a strip of its own, and the last key can be read abo
   tab = screen.open("/")
   tab.click("How to play")
   expect has_own_strip(tab, screen)
-  tab.scroll_by(css("dialog"), 0.0, 5000.0)
+  tab.scroll_by(css("dialog .words"), 0.0, 5000.0)
   expect has_own_strip(tab, screen)
 
   key = tab.bounding_boxes(css("dialog kbd")).last() else panic("the help lists the keys")
@@ -50,8 +52,8 @@ test "no dialog has words beside or under its button, at any size or scroll" {
     tab.click(opener)
     for _ in 0..4 {
       button = tab.bounding_box(css("dialog footer button"))
-      expect tab.bounding_boxes(css("dialog > :not(footer)")).all(box => bottom(box) <= button.y)
-      tab.scroll_by(css("dialog"), 0.0, 200.0)
+      expect tab.bounding_boxes(css(dialog_words)).all(box => bottom(box) <= button.y)
+      tab.scroll_by(css("dialog :is(.words, .numbers)"), 0.0, 200.0)
     }
 
     tab.press("escape")

@@ -44,22 +44,24 @@ view Example() {
 }
 
 pub view Help(on.close) {
-  <dialog.Dialog aria-label="How to play" on.close={on.close()}>
-    <h2 tabindex="-1" autofocus>"How to play"</h2>
-    <Rules/>
-    <h3>"Finding the stances"</h3>
-    <p>
-      "Press a muzzle and then two pegs, or drag from one to the next. A triangle's area is half its "
-      "length times its width, and it may be tilted. Triangles may touch, but a rock or a muzzle on "
-      "an edge is in the way."
-    </p>
-    <p>
-      "Each puzzle has one solution, and needs no guessing. Look for a giraffe that has only one "
-      "stance, or for a stance that would leave a neighbor with none. Pencil marks keep track."
-    </p>
-    <h3>"Keys"</h3>
-    <p>"On the bank, the arrow keys move, and Enter picks a peg."</p>
-    <shortcuts.Sheet commands={commands.commands}/>
+  <dialog.Dialog class="how-to-play" aria-label="How to play" on.close={on.close()}>
+    <div class="words">
+      <h2 tabindex="-1" autofocus>"How to play"</h2>
+      <Rules/>
+      <h3>"Finding the stances"</h3>
+      <p>
+        "Press a muzzle and then two pegs, or drag from one to the next. A triangle's area is half "
+        "its length times its width, and it may be tilted. Triangles may touch, but a rock or a "
+        "muzzle on an edge is in the way."
+      </p>
+      <p>
+        "Each puzzle has one solution, and needs no guessing. Look for a giraffe that has only one "
+        "stance, or for a stance that would leave a neighbor with none. Pencil marks keep track."
+      </p>
+      <h3>"Keys"</h3>
+      <p>"On the bank, the arrow keys move, and Enter picks a peg."</p>
+      <shortcuts.Sheet commands={commands.commands}/>
+    </div>
     <footer><button class="primary" on.click={on.close()}>"Back to the water"</button></footer>
   </dialog.Dialog>
 }
