@@ -1,5 +1,6 @@
 // What's in view in windows of several sizes. These run in Chromium.
 import test_tabs { BoundingBox, BrowserTab, css, open_blank_tab }
+import ./player { pick }
 
 with test_tabs
 
@@ -58,4 +59,24 @@ test "no dialog has words beside or under its button, at any size or scroll" {
 
     tab.press("escape")
   }
+}
+
+fn shows_every_peg(tab: BrowserTab, screen: Screen) -> Bool {
+  tab.bounding_boxes(css(".target")).all(square => screen.shows(square))
+}
+
+test "on a phone, every peg is in view on opening, and while the last card is crossed out" {
+  screen = each(upright, sideways)
+  tab = screen.open("/?level=night&puzzle=1")
+  expect tab.count(css(".target")) == 14 * 14 and shows_every_peg(tab, screen)
+  if screen == upright { expect tab.bounding_box(css(".board")).width == 370.0 }
+  pick(tab, "I10")
+  tab.click("Mark every stance")
+  expect tab.count(css(".marks li")) == 7
+
+  tab.scroll_by(css(".marks"), 0.0, 5000.0)
+  cross = css(".marks li:last-child .cross")
+  expect screen.shows(tab.bounding_box(cross)) and shows_every_peg(tab, screen)
+  tab.tap(cross)
+  expect tab.texts(css(".marks li small"))[6] == "crossed out" and shows_every_peg(tab, screen)
 }
