@@ -80,3 +80,37 @@ test "on a phone, every peg is in view on opening, and while the last card is cr
   tab.tap(cross)
   expect tab.texts(css(".marks li small"))[6] == "crossed out" and shows_every_peg(tab, screen)
 }
+
+test "in any window, each card comes into view with every peg, and with what's said of it" {
+  set_time_limit(120s)
+  (width, height) = each(
+    (390, 700),
+    (320, 480),
+    (375, 553),
+    (600, 620),
+    (768, 1024),
+    (568, 320),
+    (667, 375),
+    (844, 390),
+    (800, 600),
+    (1024, 520),
+    (1280, 800),
+  )
+  screen = Screen { width, height }
+  tab = screen.open("/?level=night&puzzle=1")
+  expect shows_every_peg(tab, screen) and not tab.overflows_horizontally(css("html"))
+  pick(tab, "I10")
+  tab.press("m")
+
+  // The keyboard goes down the cards and back up, and the page scrolls to follow it.
+  tab.focus("Erase these marks")
+  for key in List.filled(14, "tab") + List.filled(13, "shift+tab") {
+    tab.press(key)
+    control = tab.bounding_box(css(".marks li :focus"))
+    (bank, words) = (tab.bounding_box(css(".board")), tab.bounding_box(css(".status-card p")))
+    expect screen.shows(control) and screen.shows(bank) and screen.shows(words)
+    expect not control.overlaps(bank)
+      and not control.overlaps(tab.bounding_box(css(".status-card")))
+    expect not words.overlaps(bank)
+  }
+}
