@@ -3,6 +3,8 @@
 @palette { color: #a34d16; gray: warm }
 
 :root {
+  --board-size: clamp(26rem, 100dvh - 6.25rem, 62rem);
+  --aside-width: 23rem;
   --radius: 10px;
   --font-heading: "Iowan Old Style", "Palatino Linotype", Palatino, Georgia, serif;
   --aim: #6b3fa8;
@@ -79,9 +81,6 @@
 }
 
 .savanna {
-  --board-size: clamp(26rem, 100dvh - 6.25rem, 62rem);
-  --aside-width: 23rem;
-
   position: relative;
   isolation: isolate;
   display: grid;
@@ -119,11 +118,42 @@ main {
 
 aside { display: flex; flex-direction: column; gap: 10px; max-height: var(--board-size); outline: none }
 
-@media (max-width: 820px) {
+@media (max-width: 820px), (max-height: 32.25rem) {
   .savanna { grid-template-columns: minmax(0, 36rem); padding: 0 10px 120px }
   .masthead { padding-block: 10px 14px }
   .masthead h1 { flex: 1 0 70%; font-size: 1.4rem }
   .masthead nav { order: 1; width: 100% }
-  main { grid-template-columns: minmax(0, 1fr); gap: 14px }
+  main { display: flex; flex-direction: column; align-items: stretch; gap: 14px }
   aside { max-height: none }
+}
+
+/* As such a page scrolls, the bank and the status stay in view, unless there's no room at all. */
+@media (max-width: 820px) and (min-height: 28rem), (max-height: 32.25rem) and (min-width: 34rem) {
+  :root {
+    --board-size: min(100vw - 20px, 36rem, 100svh - 12rem);
+
+    /* Where room is short, the status's heading slides under the bank. */
+    --status-top: min(var(--board-size), 100svh - 15rem);
+  }
+
+  /* A control that takes the focus is scrolled clear of them. A peg is in view already. */
+  :root:not(:has(.board :focus-visible)) { scroll-padding-block: calc(var(--status-top) + 8.5rem) 1.5rem }
+
+  .savanna { padding-bottom: clamp(10px, 100svh - var(--board-size) - 19rem, 120px) }
+  main > .board { position: sticky; top: 0; z-index: 2; max-width: var(--board-size); margin-inline: auto }
+  aside > .status-card { position: sticky; top: var(--status-top); z-index: 1; border-bottom: 1px solid var(--border) }
+}
+
+/* A phone on its side gives the bank its whole height, and has all the rest beside it. */
+@media (max-height: 32.25rem) and (min-width: 34rem) and (min-aspect-ratio: 3 / 2) {
+  :root { --board-size: min(100svh - 20px, 100vw - 21rem); --status-top: 0px }
+
+  .savanna {
+    grid-template: auto 1fr / var(--board-size) minmax(0, 28rem);
+    column-gap: 16px;
+    padding-bottom: 10px;
+  }
+
+  main { display: contents }
+  main > .board { grid-area: 1 / 1 / 3; align-self: start; top: 10px; margin-top: 10px }
 }

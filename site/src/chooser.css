@@ -5,7 +5,7 @@ nav { display: flex; align-items: center; gap: 8px }
 .numbers .stage-solved { background: var(--coat); color: #3d200d }
 .numbers [aria-current] { box-shadow: 0 0 0 2px var(--aim) }
 
-@media (max-width: 480px) {
+@media (max-width: 480px), (max-height: 32.25rem) {
   .segmented { flex: 1 }
   .segmented button { flex: 1; padding-inline: 6px }
   .segmented :global(svg) { display: none }

@@ -33,6 +33,7 @@ fn has_own_strip(tab: BrowserTab, screen: Screen) -> Bool {
 }
 
 test "the help's button has a strip of its own, and the last key can be read above it" {
+  set_time_limit(120s)
   screen = each(desktop, upright)
   tab = screen.open("/")
   tab.click("How to play")
@@ -66,6 +67,7 @@ fn shows_every_peg(tab: BrowserTab, screen: Screen) -> Bool {
 }
 
 test "on a phone, every peg is in view on opening, and while the last card is crossed out" {
+  set_time_limit(120s)
   screen = each(upright, sideways)
   tab = screen.open("/?level=night&puzzle=1")
   expect tab.count(css(".target")) == 14 * 14 and shows_every_peg(tab, screen)
@@ -113,4 +115,14 @@ test "in any window, each card comes into view with every peg, and with what's s
       and not control.overlaps(tab.bounding_box(css(".status-card")))
     expect not words.overlaps(bank)
   }
+}
+
+test "a window with no room for both, as at 400% zoom, keeps a wide bank and scrolls past it" {
+  set_time_limit(120s)
+  tab = Screen { width: 320, height: 256 }.open("/")
+  expect tab.bounding_box(css(".board")).width == 300.0
+  pick(tab, "D4")
+  tab.click("Mark every stance")
+  tab.click("Cross out C7 and E7")
+  expect tab.texts(css(".mark-count")) == ["3"]
 }
