@@ -252,3 +252,16 @@ test "work that's damaged into naming another puzzle doesn't displace that puzzl
   pick(tab, "E5 D3 F3")
   expect tally_of(tab, "dawn", 2) == "2 of 5 drinking"
 }
+
+test "a whole part of the save that's null or misnamed is damage too" {
+  name = each("latest", "sheets", "solved")
+  spoiled = each("\"{name}x\":", "\"{name}\":null,\"stray\":")
+  damaged = json.encode(sound).replace("\"{name}\":", spoiled)
+  tab = open_with(:unsent, damaged)
+  expect tab.is_visible(warning)
+  tab.click("OK")
+  saved = json.decode<Progress>(tab.stored(:unsent, "giraffes") else "")
+  expect saved.sheets == spared(sound.sheets, "sheets", [name])
+  expect saved.solved == spared(sound.solved, "solved", [name])
+  expect tab.stored(:unsent, "giraffes.unread") == damaged
+}
