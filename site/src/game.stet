@@ -1,5 +1,4 @@
 // The puzzle that's being played, and what the player is in the middle of doing.
-import json
 import router
 import storage
 import extra/undo { History }
@@ -76,7 +75,7 @@ fn change_save(make_change: pure fn(edit Progress)) {
 fn damaged_text() -> Text? {
   if not @progress.is_rescued and not @saved.has_failed { return none }
   text = try Storage.get(:unsent, "giraffes")
-  if json.try_decode<Progress>(text) is none { text } else { none }
+  if Progress.if_sound(text) is none { text } else { none }
 }
 
 // A slot does this only for text that it gets nothing from. Earlier copies are kept.

@@ -18,15 +18,24 @@ pub data Progress is Json {
   is_rescued: Bool = false,
 }
 
+// Every release has written all of these, so a save that lacks one is damaged.
+data Outline is Json {
+  latest: json.RawJson,
+  sheets: List<json.RawJson>,
+  solved: List<json.RawJson>,
+}
+
+pub fn Progress.if_sound(text: Str) -> Progress? {
+  _ = try json.try_decode<Outline>(text)
+  json.try_decode<Progress>(text)
+}
+
 // Reads a save. If it's damaged, this keeps each sheet, tick and note that can be read by itself.
 pub fn Progress.rescue(text: Str) -> Progress {
-  claim if json.try_decode<Progress>(text) is some(sound) {
-    result == sound
-  } else {
-    result.is_rescued
-  }
+  claim result.is_rescued or json.try_decode<Progress>(text) == result
+  claim if Progress.if_sound(text) is some(sound) { result == sound } else { result.is_rescued }
 
-  if json.try_decode<Progress>(text) is some(sound) { return sound }
+  if Progress.if_sound(text) is some(sound) { return sound }
   var progress = Progress { is_rescued: true }
 
   // A repeated name or deep nesting should spoil only the part that it's in.

@@ -28,7 +28,8 @@ test "any sheet comes back from storage as it was" (moves: List<Move>) {
     progress.record(dawn(2), sheet)
   }
 
-  stored = json.decode<Progress>(json.encode(progress))
+  stored = Progress.rescue(json.encode(progress))
+  expect stored == progress
   expect stored.restore(dawn(2), cove) == sheet
   expect stored.restore(dawn(3), cove).is_blank()
 }
@@ -93,5 +94,13 @@ test "values that are legal JSON but odd spoil only their own part" {
 }
 
 test "JSON that's no save at all starts play afresh" {
-  expect Progress.rescue(each("", "null", "[]", "7", `"giraffes"`)) == Progress { is_rescued: true }
+  expect Progress.rescue(each("", "null", "[]", "7", `"giraffes"`, `{}`))
+    == Progress { is_rescued: true }
+}
+
+test "whatever progress is saved reads back as sound, even with a later version's field" (
+  progress: Progress,
+) {
+  expect Progress.if_sound(json.encode(progress)) == progress
+  expect Progress.if_sound(`{"later":[1],` + json.encode(progress)[1..]) == progress
 }
