@@ -17,32 +17,40 @@ It's written in Stet, whose pages are experimental. It has only been tried in Ch
 ## Playing
 
 - Press a muzzle and then two pegs, or drag from one to the next with a mouse. The arrow keys and
-  Enter work too. A stance that breaks a rule is refused, with the reason.
+  Enter work too. A press that comes up on the peg where it went down is a plain click. A stance that
+  breaks a rule is refused, with the reason.
 - While a giraffe is selected, the page shows each shape that has its area.
 - **Pencil** sketches a stance without standing in it, and **Mark every stance** sketches all that
   the bank allows that giraffe. Marks can be crossed out, and drop out by themselves while another
-  giraffe blocks them.
+  giraffe blocks them. A mark's card can stand its giraffe, and the focus then goes to the muzzle.
 - **Hint** gives one deduction at a time, or points out a mistake. Its **Cross it out** also marks
   the rest of that giraffe's stances.
+- **Clear** doesn't ask first. Undo brings the work back, until you leave the puzzle or reload.
+- On a phone, upright or on its side, the bank and the status stay in view while the cards scroll.
+  A window with no room for that, as at 400% zoom, scrolls as a whole.
 - The browser keeps your work, even through a crash. Undo's steps last until you leave the puzzle, or
   another tab changes it.
 - The address names the puzzle, so it can be shared. A level resumes at the puzzle that you last left
-  with some work on it, by a button, a link or closing the tab, unless you've solved that before.
+  with some work on it, by a button, a link or closing the tab. It doesn't resume at one that
+  was solved before, though that work is kept and the list still opens it.
 
-## Questions for the owner
+## A damaged save
 
-The brief doesn't settle these.
+Damage costs only the part that it's in, in the first release's save too.
 
-- **Should Clear ask first?** It doesn't, and Undo can't bring the work back once you've left the
-  puzzle or reloaded.
-- **Should a level resume at a solved puzzle that's being played again?** It doesn't, though the
-  work is kept and the list still opens it.
-- **Should a damaged save be partly rescued, or the player be told?** If any part can't be read, all
-  of it is set aside without a word, and its text is kept under "giraffes.unread". The page doesn't
-  write such a save, but a later version with more puzzles might.
-- **Does it matter if two tabs save at once?** Within a few milliseconds, one's move is lost, which
-  is faster than a person can change tabs. A record for each puzzle would narrow that to tabs on the
-  same puzzle, but changes the save's format.
+- A puzzle whose work can't be read opens blank, and keeps its solved tick. A tick that can't be
+  read is dropped. If the note of the latest puzzle can't be read, the bare address opens Dawn 1.
+- If the text isn't JSON at all, as when it's cut short, play starts afresh.
+- The page says "Some of your saved work couldn't be read." until that's dismissed. It's said on each
+  visit until then, or until a move has been saved.
+- Before it's replaced, the damaged text is copied to "giraffes.unread" if there's room, or to
+  "giraffes.unread.2" and so on if that's taken. The first release's save is never changed.
+
+## Limits
+
+- Damage that leaves a value which can be read, such as one peg for another, brings no warning. A
+  stance or a mark that then breaks a rule is left out.
+- If two tabs save within a few milliseconds, one's move may be lost.
 
 ## The rules
 
@@ -92,6 +100,9 @@ those functions a press calls, and what's drawn from the answer, is only tested.
 - **Work that's recorded is restored just as it was.** Recording it changes no other puzzle's, and
   forgets no solved puzzle. A level resumes at the begun puzzle that was last played or left, or
   else at its first that's unsolved. (`progress.stet`)
+- **A save is either read whole, or marked as rescued.** A move clears that mark, and leaving a
+  puzzle doesn't. Work that's saved under a puzzle's name but doesn't fit its bank never takes the
+  place of that puzzle's own. What a rescue keeps is only tested. (`progress.stet`)
 
 ## What's only tested
 
@@ -105,12 +116,16 @@ those functions a press calls, and what's drawn from the answer, is only tested.
 - That the list of shapes is complete, and which puzzle is offered next.
 - Getting the record into the browser's storage and back, and that leaving a puzzle is noted.
   test/outlasts_a_crash.mjs kills Chromium, and looks for the work afterward.
+- That a rescue keeps all the other parts, with damage tried at every place in a small save. Also the
+  warning, that a sound save gets none, and the copy that's kept aside.
 - Going on from the first release's save. That's left as it was, so a rollback to that release shows
   none of the later work.
 - That the page's sheet is for the open puzzle, and that the hint on show is never out of date.
   These are checked after each event in the page tests. (`game.stet`)
 - All that the page shows and does: pressing, dragging, keys, touch, undo, its words, and two tabs
   that take turns, even if one misses the other's saves.
+- That every peg stays in view with each card, in eleven sizes of window, and that the help's button
+  covers no words. These are measured in Chromium, and haven't been tried on a real phone.
 - That each giraffe lowers its neck as it takes a stance, or drinks at once if motion is reduced.
   test/lowers_its_neck.mjs measures that in Chromium. The colors and the other animations have only
   been looked at, in still pictures.
@@ -130,7 +145,7 @@ It's all in site/src.
 A puzzle is set afresh from its level and number, so a change to the setter changes the puzzles that
 saved games and links refer to. published.txt pins all 120 of them, to catch that.
 
-Of Stet's own parts, the page uses the look, icons, dialog, shortcuts, tooltips and extra/undo. It
-leaves toasts, since a refusal should stay beside the board until the next move, and tabs, since the levels
-open a puzzle rather than switch a panel. It leaves list_keys, which moves along one axis where the
-pegs have two.
+Of Stet's own parts, the page uses the look, icons, dialog, shortcuts, tooltips and extra/undo, and a
+toast for a damaged save. A refusal isn't a toast, since it should stay beside the board until the
+next move. It leaves tabs, since the levels open a puzzle rather than switch a panel, and list_keys,
+which moves along one axis where the pegs have two.
