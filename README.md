@@ -19,7 +19,8 @@ It's written in Stet, whose pages are experimental. It has only been tried in Ch
 - Press a muzzle and then two pegs, or drag from one to the next with a mouse. The arrow keys and
   Enter work too. A press that comes up on the peg where it went down is a plain click. A stance that
   breaks a rule is refused, with the reason.
-- While a giraffe is selected, the page shows each shape that has its area.
+- While a giraffe is selected, the page shows each shape that has its area, with the steps from
+  muzzle to hoof and from hoof to hoof.
 - **Pencil** sketches a stance without standing in it, and **Mark every stance** sketches all that
   the bank allows that giraffe. Marks can be crossed out, and drop out by themselves while another
   giraffe blocks them. A mark's card can stand its giraffe, and the focus then goes to the muzzle.
@@ -34,13 +35,60 @@ It's written in Stet, whose pages are experimental. It has only been tried in Ch
   with some work on it, by a button, a link or closing the tab. It doesn't resume at one that
   was solved before, though that work is kept and the list still opens it.
 
+## Setting your own
+
+**Set your own** opens your one draft, which is at first 9 by 9 dry pegs. It's saved as other work is.
+
+- **Side** is from 5 to 14. Pegs come and go at the right and bottom, and new ones are dry.
+- **Water**, **Land** and **Rock** make a peg that. A mouse drag changes each peg on its way that it
+  may, and passes over the rest.
+- With **Giraffe**, pick a peg in the water and two hooves. Its number is the area that it covers, up
+  to 12. There are 12 giraffes at most, and no two muzzles are exactly one step apart, though they
+  may be diagonal neighbors.
+- Pick a standing giraffe and two pegs to move its hooves. **Move muzzle** lets you stand it anywhere
+  else, and **Remove** takes it away.
+- **Start afresh** blanks the draft. **Start from this puzzle**, on one whose whole herd is drinking,
+  puts its bank and herd in the draft's place. Neither asks first, since Undo takes them back.
+- A change is refused, with the reason, if it would pass those limits, or leave a giraffe off the
+  bank, out of the water or breaking rules 1 to 4.
+- Each change, or drag, is one step to undo. The steps last until you reload, or another tab changes
+  the draft.
+
+After each change, the page says the first of these that's true.
+
+1. "Stand a giraffe."
+2. "There's another solution." The bank shows where one such differs from yours.
+3. "There's one solution, but it needs a guess." The hints' deduction gets stuck, however far it looks.
+4. "The rock on I1 removes no rival stance." That's the first rock, in reading order, that stops no
+   stance which the water, the muzzles and the other rocks would all allow.
+5. "Ready to play." This may be so with no rocks.
+
+**Place the rocks** replaces all the rocks, so that the draft is ready and wouldn't be without any one
+of them. It puts them on dry land, and never changes the water. If no rocks there could do it, it says
+"No rocks can make this herd a puzzle." and changes nothing.
+
+## Sharing
+
+- A ready draft offers **Copy link** and **Play it**. The link holds the bank, without the answer, in
+  at most 300 characters after the site's address. One bank has one link.
+- If a link is unreadable or cut short, or no ready draft could have its bank, the page says "That
+  link isn't a sound puzzle." and opens what the bare address would.
+- A link opens as "Shared puzzle", and plays like any other. It counts toward no level, and changing
+  the draft never changes it.
+- The bare address resumes it, if it's the latest. As with the 120, a puzzle that's opened by a link
+  becomes the latest once there's work on it. The bare address never opens the draft.
+- **Shared puzzles** lists those that you've begun or solved, latest first. Forgetting one drops its
+  work and its tick, without asking. If it's open, it stays open and goes blank.
+
 ## A damaged save
 
 Damage costs only the part that it's in, in the first release's save too.
 
 - A puzzle whose work can't be read opens blank, and keeps its solved tick. A tick that can't be
   read is dropped. If the note of the latest puzzle can't be read, the bare address opens Dawn 1.
-- If the text isn't JSON at all, as when it's cut short, play starts afresh.
+- If the text for the 120 puzzles isn't JSON at all, as when it's cut short, they all start afresh.
+- A draft that can't be read, or that breaks a rule, opens blank. Damage to one shared puzzle's work
+  costs only that work.
 - The page says "Some of your saved work couldn't be read." until that's dismissed. It's said on each
   visit until then, or until a move has been saved.
 - Before it's replaced, the damaged text is copied to "giraffes.unread" if there's room, or to
