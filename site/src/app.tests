@@ -344,10 +344,11 @@ test "the field guide shows the shapes of the selected giraffe's area" {
   tab = open_tab("/")
   pick(tab, "E6")
   expect tab.texts(css(".field-guide h3")) == ["Shapes of area 2"]
-  expect tab.texts(css(".field-guide li")) == ["2 by 1", "2 by 1", "2 by 0"]
+  expect tab.texts(css(".field-guide small"))
+    == ["2 by 1", "4 by 0 apart", "2 by 1", "2 by 0 apart", "2 by 0", "2 by 2 apart"]
   expect points(tab, ".field-guide li:first-child polygon") == "200,0 0,100 400,100"
   pick(tab, "G4")
-  expect tab.texts(css(".field-guide li")) == ["5 by 1", "3 by 1"]
+  expect tab.texts(css(".field-guide small")) == ["5 by 1", "2 by 0 apart", "3 by 1", "4 by 2 apart"]
 }
 
 test "the help opens and closes, and shortcuts wait meanwhile" {

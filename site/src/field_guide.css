@@ -2,7 +2,7 @@ p { margin: 0; font-size: 0.8rem }
 
 ul {
   display: grid;
-  grid-template-columns: repeat(auto-fill, minmax(3.7rem, 1fr));
+  grid-template-columns: repeat(auto-fill, minmax(4.4rem, 1fr));
   gap: 6px;
   margin: 8px 0 0;
   padding: 0;

@@ -36,8 +36,14 @@ fn shape_along(across: Int, down: Int, half_squares: Int, side: Side) -> Stance?
   }
 }
 
+// The lines under a shape in the guide. Two shapes can have the same strides, but not the same gap
+// between their hooves too.
+pub fn caption(stance: Stance) -> List<Text> {
+  strides(stance) + ["{stride(stance.left, stance.right)} apart"]
+}
+
 // How to count from the muzzle to a hoof, such as "3 by 1". Both are given if they differ.
-pub fn strides(stance: Stance) -> List<Text> {
+fn strides(stance: Stance) -> List<Text> {
   (left, right) = (stride(stance.muzzle, stance.left), stride(stance.muzzle, stance.right))
   if left == right { [left] } else { [left, right] }
 }
