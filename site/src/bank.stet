@@ -9,6 +9,8 @@ pub data Clue { muzzle: Peg, half_squares: Int }
 // A square of pegs. A giraffe is known by the position of its clue.
 pub data Bank { side: Side, water: List<Peg>, rocks: List<Peg> = [], clues: List<Clue> = [] }
 
+pub fn Bank.has_peg(self, peg: Peg) -> Bool { peg.x < @side and peg.y < @side }
+
 pub fn Bank.is_dry(self, peg: Peg) -> Bool {
   peg.x < @side and peg.y < @side and not @water.has(peg)
 }

@@ -1,5 +1,6 @@
 // How the page puts things.
 import ./bank { Fault }
+import ./draft { Objection, most_giraffes, most_half_squares }
 import ./geometry { Stance }
 import ./herd { Refusal }
 
@@ -48,3 +49,26 @@ pub fn refusal(refusal: Refusal, stance: Stance) -> Text {
     }
   }
 }
+
+// This says what would be wrong, since any kind of change to a draft may be the cause.
+pub fn objection(objection: Objection) -> Text {
+  match objection {
+    :too_many => "A herd has {most_giraffes} giraffes at most."
+    :too_large(it) =>
+      "That triangle has an area of {area(it.half_squares())}, and {area(most_half_squares)} is the most."
+    :off_the_bank(it) => "{giraffe(it)} would be off the bank."
+    :dry_muzzle(it) => "{giraffe(it)} would have its muzzle out of the water."
+    :faulty(it, :wet_hoof(peg)) => "{giraffe(it)} would have a hoof in the water, on {peg.name()}."
+    :faulty(it, :covers_rock(peg)) => "{giraffe(it)} would cover a rock, on {peg.name()}."
+    :faulty(it, :covers_muzzle(peg)) => "{giraffe(it)} would cover the muzzle at {peg.name()}."
+    :faulty(_, other) => fault(other)
+    :too_close(a, b) =>
+      "The muzzles at {a.muzzle.name()} and {b.muzzle.name()} would be only one step apart."
+    :clash(a, b) => {
+      both = "The giraffes at {a.muzzle.name()} and {b.muzzle.name()}"
+      if a.shares_hoof(b) { "{both} would share a hoof." } else { "{both} would overlap." }
+    }
+  }
+}
+
+fn giraffe(stance: Stance) -> Text { "The giraffe at {stance.muzzle.name()}" }
