@@ -6,6 +6,9 @@ import ./geometry { Stance }
 // For each giraffe, the stances that haven't been ruled out.
 pub type Options = List<List<Stance>>
 
+// No giraffe can have more stances than this, so with it the deduction looks as far as the hints do.
+pub const full_foresight = Size.max_items()
+
 pub fn options_on(bank: Bank) -> Options { bank.clues.map(clue => bank.stances(clue)) }
 
 pub fn is_settled(options: Options) -> Bool { options.all(stances => stances.size == 1) }
@@ -121,6 +124,8 @@ pub fn narrowed(start: Options, foresight: Int) -> Options {
 
   // Someone who takes the deductions in another order can't get stuck any sooner.
   claim keeps_dead_ends(start, result)
+  claim is_within(result, start)
+  claim if foresight == full_foresight { is_stuck(result) }
 
   var options = start
   loop {

@@ -7,26 +7,36 @@ import ./logic { Options }
 pub type Puzzle { pub readonly bank: Bank, pub readonly answer: List<Stance> }
   // There's exactly one solution.
   claim @bank.is_solved_by(@answer)
-  claim every other: List<Stance> {
-    if @bank.is_solved_by(other) { other == @answer }
-  }
+  claim has_no_other_solution(@bank, @answer)
   // There's no need to guess: while any wrong stance is left, the deduction can rule something out.
-  claim every options: Options {
-    if are_allowed(@bank, options) and logic.is_stuck(options) { has_only(@answer, options) }
-  }
+  claim needs_no_guess(@bank, @answer)
   // Every muzzle is in the water, on a peg of its own.
   claim every clue in @bank.clues { @bank.water.has(clue.muzzle) }
   claim @bank.has_separate_muzzles()
-  // Each rock removes a rival stance, which nothing else on the bank would remove.
-  claim every rock in @bank.rocks {
-    any clue in @bank.clues {
-      any rival: Stance {
-        @bank.suits(clue, rival)
-          and rival.covers(rock)
-          and every other in @bank.rocks { other == rock or not rival.covers(other) }
-      }
+  claim every rock in @bank.rocks { removes_a_rival(rock, @bank) }
+
+pub spec fn has_no_other_solution(bank: Bank, answer: [Stance]) -> Bool {
+  every other: List<Stance> {
+    if bank.is_solved_by(other) { other == answer }
+  }
+}
+
+pub spec fn needs_no_guess(bank: Bank, answer: [Stance]) -> Bool {
+  every options: Options {
+    if are_allowed(bank, options) and logic.is_stuck(options) { has_only(answer, options) }
+  }
+}
+
+// Whether a rock removes a rival stance, which nothing else on the bank would remove.
+pub spec fn removes_a_rival(rock: Peg, bank: Bank) -> Bool {
+  any clue in bank.clues {
+    any rival: Stance {
+      bank.suits(clue, rival)
+        and rival.covers(rock)
+        and every other in bank.rocks { other == rock or not rival.covers(other) }
     }
   }
+}
 
 pub spec fn are_allowed(bank: Bank, options: Options) -> Bool {
   options.size == bank.clues.size and every i in 0..options.size {
@@ -46,7 +56,7 @@ pub fn Puzzle.from(bank: Bank, foresight: Int) -> Puzzle? {
 
   if not bank.clues.all(clue => bank.water.has(clue.muzzle)) { return none }
   if not bank.has_separate_muzzles() { return none }
-  if not bank.rocks.all(rock => removes_a_rival(rock, bank)) { return none }
+  if not idle_rocks(bank).is_empty() { return none }
   options = logic.narrowed(logic.options_on(bank), foresight)
   if not logic.is_settled(options) { return none }
   answer = options.map(stances => stances[0])
@@ -54,9 +64,15 @@ pub fn Puzzle.from(bank: Bank, foresight: Int) -> Puzzle? {
   Puzzle { bank, answer }
 }
 
-fn removes_a_rival(rock: Peg, bank: Bank) -> Bool {
-  bare = Bank { ..bank, rocks: [] }
-  bank.clues.any(clue => bare.stances(clue).any(rival => is_stopped_only_by(rock, rival, bank)))
+pub fn idle_rocks(bank: Bank) -> List<Peg> {
+  claim every rock: Peg {
+    result.has(rock) == (bank.rocks.has(rock) and not removes_a_rival(rock, bank))
+  }
+
+  options = logic.options_on(Bank { ..bank, rocks: [] })
+  bank.rocks.filter(
+    rock => not options.any(rivals => rivals.any(rival => is_stopped_only_by(rock, rival, bank)))
+  )
 }
 
 fn is_stopped_only_by(rock: Peg, stance: Stance, bank: Bank) -> Bool {

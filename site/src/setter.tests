@@ -1,47 +1,5 @@
+import ./model { count_solutions, plain_stances }
 import ./sketches { peg }
-
-// The next four functions are a slow model, written from the rules and apart from the
-// solver. It shares only the test for a clash, which geometry.tests checks in another way.
-fn twice_area(a: Peg, b: Peg, c: Peg) -> Int {
-  (a.x * (b.y - c.y) + b.x * (c.y - a.y) + c.x * (a.y - b.y)).abs()
-}
-
-fn holds(m: Peg, a: Peg, b: Peg, it: Peg) -> Bool {
-  twice_area(m, a, it) + twice_area(a, b, it) + twice_area(b, m, it) == twice_area(m, a, b)
-}
-
-fn plain_stances(bank: Bank, clue: Clue) -> List<Stance> {
-  m = clue.muzzle
-  land = bank.pegs().filter(it => not bank.water.has(it))
-  obstacles = bank.rocks + bank.clues.map(it => it.muzzle).filter(it => it != m)
-  var found = List<Stance>()
-  for i, a in land {
-    for b in land[..i] {
-      if twice_area(m, a, b) != clue.half_squares { continue }
-      if (a.x - m.x).pow(2) + (a.y - m.y).pow(2) != (b.x - m.x).pow(2) + (b.y - m.y).pow(2) {
-        continue
-      }
-
-      if obstacles.any(it => holds(m, a, b, it)) { continue }
-      found.push(Stance.joining(m, a, b) else continue)
-    }
-  }
-
-  found
-}
-
-fn count_solutions(options: [List<Stance>], edit standing: List<Stance>) -> Int {
-  if standing.size == options.size { return 1 }
-  var total = 0
-  for stance in options[standing.size] {
-    if standing.any(other => other.clashes(stance)) { continue }
-    standing.push(stance)
-    total += count_solutions(options, edit standing)
-    _ = standing.pop()
-  }
-
-  total
-}
 
 test "every puzzle on offer gets made, and a plain search finds its one solution" {
   id = PuzzleId { level: Level.all[each(0..4)], number: each(1..=levels.puzzles_per_level) }

@@ -3,6 +3,7 @@ import ./bank { Fault }
 import ./draft { Objection, most_giraffes, most_half_squares }
 import ./geometry { Stance }
 import ./herd { Refusal }
+import ./verdict { Verdict }
 
 // An area, such as "4" or "2½".
 pub fn area(half_squares: Int) -> Text {
@@ -72,3 +73,13 @@ pub fn objection(objection: Objection) -> Text {
 }
 
 fn giraffe(stance: Stance) -> Text { "The giraffe at {stance.muzzle.name()}" }
+
+pub fn verdict(verdict: Verdict) -> Text {
+  match verdict {
+    :no_giraffe => "Stand a giraffe."
+    :another_solution(_) => "There's another solution."
+    :needs_a_guess => "There's one solution, but it needs a guess."
+    :idle_rock(peg) => "The rock on {peg.name()} removes no rival stance."
+    :ready => "Ready to play."
+  }
+}
