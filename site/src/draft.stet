@@ -194,6 +194,17 @@ pub fn Draft.replacing(self, muzzle: Peg, stance: Stance?) -> Draft fails Object
   Draft.from(plan)
 }
 
+pub fn Draft.has_room_for_rock(self, peg: Peg) -> Bool {
+  @bank.is_dry(peg) and not @herd.any(stance => stance.covers(peg))
+}
+
+pub fn Draft.with_rocks(self, rocks: [Peg]) -> Draft {
+  require rocks.all(rock => @has_room_for_rock(rock))
+  claim result.herd == @herd and result.bank == Bank { ..@bank, rocks }
+
+  Draft { bank: Bank { ..@bank, rocks }, herd: @herd }
+}
+
 // Each of a draft's giraffes has even legs, its number's area and dry hooves, and has no rock or
 // other muzzle inside its triangle or on its edge.
 pub proof fn stands_soundly(draft: Draft, giraffe: Size) {

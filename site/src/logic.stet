@@ -1,7 +1,7 @@
 // The one deduction that these puzzles need: a stance is out if it would leave some other giraffe
 // nowhere to stand. The setter and the hints both reason this way.
 import ./bank { Bank, are_at_peace }
-import ./geometry { Stance }
+import ./geometry { Peg, Stance }
 
 // For each giraffe, the stances that haven't been ruled out.
 pub type Options = List<List<Stance>>
@@ -10,6 +10,10 @@ pub type Options = List<List<Stance>>
 pub const full_foresight = Size.max_items()
 
 pub fn options_on(bank: Bank) -> Options { bank.clues.map(clue => bank.stances(clue)) }
+
+pub fn clear_of(rocks: [Peg], options: Options) -> Options {
+  options.map(stances => stances.filter(stance => not rocks.any(rock => stance.covers(rock))))
+}
 
 pub fn is_settled(options: Options) -> Bool { options.all(stances => stances.size == 1) }
 

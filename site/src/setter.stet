@@ -5,7 +5,7 @@ import ./bank { Bank, Clue }
 import ./geometry { Peg, Stance, squared_distance, turn }
 import ./landscape
 import ./levels { Level, PuzzleId }
-import ./logic { Options }
+import ./logic { Options, clear_of }
 import ./puzzle { Puzzle }
 
 // How many puzzles are made, to choose one from.
@@ -111,7 +111,7 @@ fn is_clear_of(a: Stance, b: Stance) -> Bool {
 
 // Whether a peg is within about a third of a step of the triangle. A rock or a muzzle that's drawn
 // there would seem to be in the way, even if it isn't, so the solution keeps further off.
-fn brushes(stance: Stance, peg: Peg) -> Bool {
+pub fn brushes(stance: Stance, peg: Peg) -> Bool {
   is_near_side(stance.muzzle, stance.right, peg)
     and is_near_side(stance.right, stance.left, peg)
     and is_near_side(stance.left, stance.muzzle, peg)
@@ -154,8 +154,4 @@ fn needed_rocks(rocks: [Peg], options: Options, foresight: Int) -> List<Peg> {
 
 fn is_solvable(options: Options, rocks: [Peg], foresight: Int) -> Bool {
   logic.is_settled(logic.narrowed(clear_of(rocks, options), foresight))
-}
-
-fn clear_of(rocks: [Peg], options: Options) -> Options {
-  options.map(stances => stances.filter(stance => not rocks.any(rock => stance.covers(rock))))
 }
