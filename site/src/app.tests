@@ -348,7 +348,8 @@ test "the field guide shows the shapes of the selected giraffe's area" {
     == ["2 by 1", "4 by 0 apart", "2 by 1", "2 by 0 apart", "2 by 0", "2 by 2 apart"]
   expect points(tab, ".field-guide li:first-child polygon") == "200,0 0,100 400,100"
   pick(tab, "G4")
-  expect tab.texts(css(".field-guide small")) == ["5 by 1", "2 by 0 apart", "3 by 1", "4 by 2 apart"]
+  expect tab.texts(css(".field-guide small"))
+    == ["5 by 1", "2 by 0 apart", "3 by 1", "4 by 2 apart"]
 }
 
 test "the help opens and closes, and shortcuts wait meanwhile" {

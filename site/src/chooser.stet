@@ -3,6 +3,7 @@ import icons { Icon }
 import widgets/dialog
 import ./game
 import ./levels { Level, puzzles_per_level }
+import ./saves
 
 pub view Chooser() {
   var is_listing = false
@@ -39,11 +40,11 @@ view PuzzleList(level: Level, on.close) {
   <dialog.Dialog aria-label="Choose a puzzle" on.close={on.close()}>
     <h2>"{level.title} puzzles"</h2>
     <p class="muted">
-      "{level.blurb} You've solved {game.progress.solved_count(level)} of {puzzles_per_level}."
+      "{level.blurb} You've solved {saves.progress.solved_count(level)} of {puzzles_per_level}."
     </p>
     <div class="numbers">
       for id in level.puzzles() key id.number {
-        stage = game.progress.stage(id)
+        stage = saves.progress.stage(id)
         <button
           class="stage-{stage.name}"
           aria-label={if stage == :fresh { id.title() } else { "{id.title()}, {stage.name}" }}

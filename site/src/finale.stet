@@ -2,6 +2,7 @@
 import icons { Icon }
 import ./game
 import ./levels { puzzles_per_level }
+import ./saves
 
 const facts: List<Text> = [
   "A giraffe's neck is too short to reach the ground, which is why it spreads its legs to drink.",
@@ -23,10 +24,10 @@ pub view Finale() {
   <section class="finale">
     <h2>"{game.id.title()} is solved!"</h2>
     <p class="muted">
-      "That's {game.progress.solved_count(@level)} of the {puzzles_per_level} {@level.title} puzzles."
+      "That's {saves.progress.solved_count(@level)} of the {puzzles_per_level} {@level.title} puzzles."
     </p>
     <blockquote>{facts[(game.id.number - 1 + 3 * Int(@level)) % facts.size]}</blockquote>
-    if game.progress.next_after(game.id) is some(next) {
+    if saves.progress.next_after(game.id) is some(next) {
       <button class="primary" on.click={game.open(next)}>
         "Next: {next.title()}"<Icon name={icons.arrow_right}/>
       </button>

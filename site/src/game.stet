@@ -1,31 +1,17 @@
 // The puzzle that's being played, and what the player is in the middle of doing.
 import router
-import storage
 import extra/undo { History }
-import widgets/toasts
 import ./geometry { Peg, Stance }
 import ./hints { Hint }
 import ./levels { Level, PuzzleId }
-import ./progress { Progress }
+import ./saves
 import ./setter
 import ./sheet { Sheet }
 import ./words
 
-// The first release saved here. It's only read, to start from until there's a newer save.
-live first_saved = storage.slot("giraffes", Progress {}, from_text: read_save)
-
-// This area outlasts a crash. What one took comes back just as another tab's move would.
-live saved = storage.slot(
-  "giraffes",
-  @first_saved.value,
-  from_text: read_save,
-  area: :unsent,
-  on.outside_change: follow_other_tab(),
-)
-
-pub var id = linked_puzzle() else @saved.value.latest
+pub var id = linked_puzzle() else saves.progress.latest
 pub var puzzle = setter.set(@id)
-pub var sheet = @saved.value.restore(@id, @puzzle.bank)
+pub var sheet = saves.progress.restore(@id, @puzzle.bank)
 var history = History<Sheet>.new(max_steps: 300)
 pub var is_penciling = false
 
@@ -42,7 +28,6 @@ pub var complaint: Text? = none
 // A hint lasts only until the player's next move, so it's never out of date.
 pub var hint: Hint? = none
 
-pub live progress = @saved.value
 pub live bank = @puzzle.bank
 pub live herd = @sheet.herd
 pub live clue = @selected.map(giraffe => @bank.clues[giraffe])
@@ -61,49 +46,6 @@ tested claim if @first_hoof is some(peg) {
   @selected is not none and @bank.is_dry(peg) and not @bank.rocks.has(peg)
 }
 
-fn read_save(text: Str) -> Progress? { Progress.rescue(text) }
-
-// Every change to the save goes through here, so that none replaces damaged text unnoticed.
-fn change_save(make_change: pure fn(edit Progress)) {
-  @saved.read_again()
-  if @progress.is_rescued { warn_of_damage() }
-  if damaged_text() is some(text) { keep_aside(text) }
-  @saved.change(make_change)
-}
-
-// It's there until a change to the save succeeds.
-fn damaged_text() -> Text? {
-  if not @progress.is_rescued and not @saved.has_failed { return none }
-  text = try Storage.get(:unsent, "giraffes")
-  if Progress.if_sound(text) is none { text } else { none }
-}
-
-// A slot does this only for text that it gets nothing from. Earlier copies are kept.
-fn keep_aside(text: Str) {
-  var key = "giraffes.unread", count = 1
-  while Storage.get(:unsent, key) is some(earlier) and earlier != text {
-    count += 1
-    key = "giraffes.unread.{count}"
-  }
-
-  // If there's no room for the copy, the player's move matters more.
-  _ = Storage.set(:unsent, key, text)
-}
-
-task notice_damage {
-  run while @progress.is_rescued
-
-  warn_of_damage()
-}
-
-action warn_of_damage() {
-  skip if running
-
-  warning = "Some of your saved work couldn't be read."
-  _ = await toasts.show_with_button(warning, "OK", kind: :warning, duration: 0s)
-  change_save(it => it.is_rescued = false)
-}
-
 fn linked_puzzle() -> PuzzleId? {
   PuzzleId.parse(try router.query("level"), try router.query("puzzle"))
 }
@@ -117,15 +59,15 @@ task keep_address {
 
 // Following a link or closing the tab leaves the puzzle too.
 task note_leaving {
-  opened_with = damaged_text()
+  opened_with = saves.damaged_text()
   loop {
     await Window.wait_for(["pagehide"])
 
     // Damage that came while the page was open is left as it is, for the next page to find.
-    @saved.read_again()
-    if damaged_text() is some(text) and text != opened_with { continue }
+    saves.read_again()
+    if saves.damaged_text() is some(text) and text != opened_with { continue }
     left = @id
-    if @progress.stage(left) == :begun { change_save(it => it.move_on(left, left)) }
+    if saves.progress.stage(left) == :begun { saves.change_progress(it => it.move_on(left, left)) }
   }
 }
 
@@ -136,32 +78,32 @@ pub fn open(chosen: PuzzleId) {
   @puzzle = setter.set(chosen)
   @pointed = none
   load_sheet()
-  change_save(it => it.move_on(left, chosen))
+  saves.change_progress(it => it.move_on(left, chosen))
 }
 
 pub fn open_level(level: Level) {
-  if level != @id.level { open(@progress.resume(level)) }
+  if level != @id.level { open(saves.progress.resume(level)) }
 }
 
 fn load_sheet() {
   select(none)
-  @sheet = @progress.restore(@id, @bank)
+  @sheet = saves.progress.restore(@id, @bank)
   @history.clear()
 }
 
-fn follow_other_tab() {
-  if @progress.restore(@id, @bank) != @sheet { load_sheet() }
+pub fn follow_other_tab() {
+  if saves.progress.restore(@id, @bank) != @sheet { load_sheet() }
 }
 
 // A tab that was frozen may have missed another's moves, and mustn't save over them.
 fn catch_up() {
-  @saved.read_again()
+  saves.read_again()
   follow_other_tab()
 }
 
 fn save() {
   (current, work) = (@id, @sheet)
-  change_save(it => it.record(current, work))
+  saves.change_progress(it => it.record(current, work))
 }
 
 // Every change to the sheet goes through here, and is one step to undo.

@@ -45,7 +45,8 @@ pub const cove = sketch("""
 
 pub fn pegs(names: Str) -> List<Peg> { names.words().list().map(peg) }
 
-// A draft in which each muzzle is in a pool of its own. The herd is written as "A1 C1 A3, E5 D7 F7".
+// A draft in which each muzzle is in a pool of its own. The herd is written as "A1 C1 A3, E5 D7
+// F7".
 pub fn pools(side: DraftSide, giraffes: Str, rocks: Str = "") -> Draft {
   herd = giraffes.split_text(", ").list().map(stance)
   Draft.from(Plan { side, water: herd.map(it => it.muzzle), rocks: pegs(rocks), herd })

@@ -55,8 +55,7 @@ pub fn refusal(refusal: Refusal, stance: Stance) -> Text {
 pub fn objection(objection: Objection) -> Text {
   match objection {
     :too_many => "A herd has {most_giraffes} giraffes at most."
-    :too_large(it) =>
-      "That triangle has an area of {area(it.half_squares())}, and {area(most_half_squares)} is the most."
+    :too_large(it) => "That triangle has an area of {area(it.half_squares())}, and {area(most_half_squares)} is the most."
     :off_the_bank(it) => "{giraffe(it)} would be off the bank."
     :dry_muzzle(it) => "{giraffe(it)} would have its muzzle out of the water."
     :faulty(it, :wet_hoof(peg)) => "{giraffe(it)} would have a hoof in the water, on {peg.name()}."
