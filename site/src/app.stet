@@ -8,14 +8,17 @@ import ./commands
 import ./game
 import ./panel { Notebook, Status, Tools }
 import ./rules { Help }
+import ./workbench { DraftStatus, DraftTools }
 
 view Page() {
   var is_helping = false
+  live hour = game.level else :noon
 
   <div
-    class="savanna hour-{game.id.level.name}"
-    class.dark={game.id.level == :night}
-    class.light={game.id.level != :night}
+    class="savanna hour-{@hour.name}"
+    class.dark={@hour == :night}
+    class.light={@hour != :night}
+    class.setting={game.is_setting}
     on.keydown={commands.hear(event)}
   >
     <header class="masthead">
@@ -33,7 +36,9 @@ view Page() {
     <main>
       <Board/>
       // This takes the focus from a control that goes, so that Tab carries on from here.
-      <aside tabindex="-1"><Status/><Tools/><Notebook/></aside>
+      <aside tabindex="-1">
+        if game.is_setting { <DraftStatus/><DraftTools/> } else { <Status/><Tools/><Notebook/> }
+      </aside>
     </main>
     <Tooltips/>
     <ToastList/>

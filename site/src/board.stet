@@ -14,7 +14,7 @@ import ./words
 const margin = 90
 
 pub view Board() {
-  live span = (game.bank.side - 1) * step + 2 * margin
+  live span = (targets.bank.side - 1) * step + 2 * margin
 
   <svg
     class="board"
@@ -26,17 +26,21 @@ pub view Board() {
     on.pointerleave={targets.leave(event)}
   >
     <CoatPattern/>
-    <Scenery bank={game.bank}/>
-    for entry in game.herd.standing.filter_map(it => it) key words.corners(entry) {
-      <Giraffe stance={entry} is_faint={game.clue?.muzzle == entry.muzzle}/>
-    }
-    <PencilLines/>
-    <HintLines/>
-    <Aim/>
-    <Muzzles/>
-    if game.is_solved { <Egrets key={game.id.title()} span={@span}/> }
+    <Scenery bank={targets.bank}/>
+    if not game.is_setting { <PuzzlePieces span={@span}/> }
     <Targets key={game.id.title()}/>
   </svg>
+}
+
+view PuzzlePieces(span: Int) {
+  for entry in game.herd.standing.filter_map(it => it) key words.corners(entry) {
+    <Giraffe stance={entry} is_faint={game.clue?.muzzle == entry.muzzle}/>
+  }
+  <PencilLines/>
+  <HintLines/>
+  <Aim/>
+  <Muzzles/>
+  if game.is_solved { <Egrets key={game.id.title()} span={span}/> }
 }
 
 // A giraffe that's drinking shows its number again while it's selected.

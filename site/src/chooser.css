@@ -1,4 +1,5 @@
 nav { display: flex; align-items: center; gap: 8px }
+.place { padding-inline: 6px; white-space: nowrap }
 .numbers { display: grid; grid-template-columns: repeat(6, 1fr); gap: 6px; margin-block: 14px }
 .numbers button { position: relative; min-width: 0; height: 3rem; padding: 0; font-size: 1.05rem }
 .numbers :global(svg) { position: absolute; top: 3px; right: 3px; width: 12px; height: 12px }

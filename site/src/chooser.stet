@@ -11,15 +11,22 @@ pub view Chooser() {
   <nav aria-label="Puzzles">
     <div class="segmented">
       for level in Level.all {
-        <button aria-pressed={level == game.id.level} on.click={game.open_level(level)}>
+        <button aria-pressed={level == game.level} on.click={game.open_level(level)}>
           <LevelIcon level={level}/>{level.title}
         </button>
       }
     </div>
-    <button aria-label="No. {game.id.number}, choose a puzzle" on.click={@is_listing = true}>
-      "No. {game.id.number}"<Icon name={icons.chevron_down}/>
-    </button>
+    if game.is_setting {
+      <b class="place">"Your draft"</b>
+    } else {
+      <button aria-label="No. {game.id.number}, choose a puzzle" on.click={@is_listing = true}>
+        "No. {game.id.number}"<Icon name={icons.chevron_down}/>
+      </button>
+    }
   </nav>
+  <button class="own" aria-pressed={game.is_setting} on.click={game.open_draft()}>
+    "Set your own"
+  </button>
   if @is_listing {
     <PuzzleList level={game.id.level} on.close={@is_listing = false}/>
   }

@@ -1,5 +1,6 @@
 // The keyboard shortcuts.
 import widgets/shortcuts { Command }
+import ./editor { Tool }
 import ./game
 
 pub type Action = pencil | mark_all | lift | hint | back_out | undo | redo
@@ -14,9 +15,31 @@ pub const commands: List<Command<Action>> = [
   Command { id: :redo, label: "Redo", keys: "mod+shift+z" },
 ]
 
+pub type DraftAction = take_up(Tool) | undo | redo
+
+pub const draft_commands: List<Command<DraftAction>> = [
+  Command { id: :take_up(:paint(:water)), label: "Water", keys: "w" },
+  Command { id: :take_up(:paint(:land)), label: "Land", keys: "l" },
+  Command { id: :take_up(:paint(:rock)), label: "Rock", keys: "r" },
+  Command { id: :undo, label: "Undo", keys: "mod+z" },
+  Command { id: :redo, label: "Redo", keys: "mod+shift+z" },
+]
+
 var listener = shortcuts.Listener()
 
 pub fn hear(event: KeyEvent) {
+  if game.is_setting { hear_for_draft(event) } else { hear_for_puzzle(event) }
+}
+
+fn hear_for_draft(event: KeyEvent) {
+  match (@listener.press(event, draft_commands) else return) {
+    :take_up(tool) => editor.take_up(tool)
+    :undo => editor.undo()
+    :redo => editor.redo()
+  }
+}
+
+fn hear_for_puzzle(event: KeyEvent) {
   match (@listener.press(event, commands) else return) {
     :pencil => game.toggle_pencil()
     :mark_all => game.pencil_all()

@@ -131,6 +131,17 @@ pub fn Draft.copying(puzzle: Puzzle) -> Draft fails Objection {
   Draft.from(Plan { side: bank.side, water: bank.water, rocks: bank.rocks, herd: puzzle.answer })
 }
 
+// Returns none if the text is damaged, which includes a plan that no draft would have saved.
+pub fn Plan.if_sound(text: Str) -> Plan? {
+  plan = try json.try_decode<Plan>(text)
+  ground = (Draft.from(plan) catch _ { return none }).bank
+  if ground.water.size == plan.water.size and ground.rocks.size == plan.rocks.size {
+    plan
+  } else {
+    none
+  }
+}
+
 pub fn Draft.plan(self) -> Plan {
   Plan { side: @bank.side, water: @bank.water, rocks: @bank.rocks, herd: @herd }
 }

@@ -1,6 +1,7 @@
 // The puzzle that's being played, and what the player is in the middle of doing.
 import router
 import extra/undo { History }
+import ./editor
 import ./geometry { Peg, Stance }
 import ./hints { Hint }
 import ./levels { Level, PuzzleId }
@@ -15,6 +16,9 @@ pub var sheet = saves.progress.restore(@id, @puzzle.bank)
 var history = History<Sheet>.new(max_steps: 300)
 pub var is_penciling = false
 
+// Whether the draft is on show, in place of the puzzle.
+pub var is_setting = router.query("draft") is not none
+
 // A stance is picked in three steps: the muzzle, one hoof, and then the other.
 pub var selected: Size? = none
 pub var first_hoof: Peg? = none
@@ -28,6 +32,7 @@ pub var complaint: Text? = none
 // A hint lasts only until the player's next move, so it's never out of date.
 pub var hint: Hint? = none
 
+pub live level = if @is_setting { none } else { some(@id.level) }
 pub live bank = @puzzle.bank
 pub live herd = @sheet.herd
 pub live clue = @selected.map(giraffe => @bank.clues[giraffe])
@@ -52,9 +57,9 @@ fn linked_puzzle() -> PuzzleId? {
 
 // The address always names the puzzle, so that it can be shared or reloaded.
 task keep_address {
-  restart on @id, router.url
+  restart on @id, @is_setting, router.url
 
-  router.replace("?level={@id.level.name}&puzzle={@id.number}")
+  router.replace(if @is_setting { "?draft" } else { "?level={@id.level.name}&puzzle={@id.number}" })
 }
 
 // Following a link or closing the tab leaves the puzzle too.
@@ -66,14 +71,28 @@ task note_leaving {
     // Damage that came while the page was open is left as it is, for the next page to find.
     saves.read_again()
     if saves.damaged_text() is some(text) and text != opened_with { continue }
-    left = @id
-    if saves.progress.stage(left) == :begun { saves.change_progress(it => it.move_on(left, left)) }
+    leave()
   }
 }
 
-pub fn open(chosen: PuzzleId) {
-  if chosen == @id { return }
+fn leave() {
   left = @id
+  if @is_setting or saves.progress.stage(left) != :begun { return }
+  saves.change_progress(it => it.move_on(left, left))
+}
+
+pub fn open_draft() {
+  leave()
+  @is_setting = true
+  @pointed = none
+  select(none)
+  editor.let_go()
+}
+
+pub fn open(chosen: PuzzleId) {
+  if chosen == @id and not @is_setting { return }
+  left = if @is_setting { chosen } else { @id }
+  @is_setting = false
   @id = chosen
   @puzzle = setter.set(chosen)
   @pointed = none
@@ -82,7 +101,7 @@ pub fn open(chosen: PuzzleId) {
 }
 
 pub fn open_level(level: Level) {
-  if level != @id.level { open(saves.progress.resume(level)) }
+  if level != @level { open(saves.progress.resume(level)) }
 }
 
 fn load_sheet() {

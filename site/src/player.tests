@@ -21,3 +21,20 @@ pub fn tally(tab: BrowserTab) -> Text { tab.texts(css(".status-card h2")).join("
 
 // The corners of the one polygon that matches, in the drawing's units.
 pub fn points(tab: BrowserTab, selector: Str) -> Text? { tab.attribute(css(selector), "points") }
+
+pub fn verdict(tab: BrowserTab) -> Text { tab.texts(css(".verdict")).join("") }
+
+// Takes up one of the draft's tools, and presses some pegs with it.
+pub fn use(tab: BrowserTab, tool: Str, names: Str) {
+  tab.click(tool)
+  pick(tab, names)
+}
+
+// The names of the pegs on show that have a label such as ", water", in reading order.
+pub fn pegs_with(tab: BrowserTab, label: Str) -> Text {
+  selector = ".target[aria-label*='{label}']"
+  List.filled_by(tab.count(css(selector)), i => {
+    found = tab.attribute(css(".target:nth-child({i + 1} of {selector})"), "aria-label")
+    Text((found else panic("each peg has a label")).cut(',').0)
+  }).join(" ")
+}

@@ -1,6 +1,8 @@
 // Keeps the player's work in the browser's storage, and says so if any of it is damaged.
 import storage
 import widgets/toasts
+import ./draft { Draft, Plan, blank_plan }
+import ./editor
 import ./game
 import ./progress { Progress }
 
@@ -16,18 +18,53 @@ live saved = storage.slot(
   on.outside_change: game.follow_other_tab(),
 )
 
-pub live progress = @saved.value
+// The draft has a key of its own, so that no damage to it can reach the rest, and so that a tab
+// which is still running an earlier release doesn't save over it.
+live saved_draft = storage.slot(
+  "giraffes.draft",
+  blank_plan,
+  from_text: read_plan,
+  area: :unsent,
+  on.outside_change: editor.follow_other_tab(),
+)
 
-pub fn read_again() { @saved.read_again() }
+pub live progress = @saved.value
+live is_damaged = @progress.is_rescued or @saved_draft.is_unreadable
+
+pub fn read_again() {
+  @saved.read_again()
+  @saved_draft.read_again()
+}
+
+pub fn stored_draft() -> Draft {
+  Draft.from(@saved_draft.value) catch _ { panic("only a sound plan is read or saved") }
+}
+
+pub fn store_draft(draft: Draft) {
+  deal_with_damage()
+  @saved_draft.set(draft.plan())
+  if @progress.is_rescued { @saved.change(it => it.is_rescued = false) }
+}
+
+fn read_plan(text: Str) -> Plan? { Plan.if_sound(text) }
 
 fn read_save(text: Str) -> Progress? { Progress.rescue(text) }
 
-// Every change to the save goes through here, so that none replaces damaged text unnoticed.
 pub fn change_progress(make_change: pure fn(edit Progress)) {
-  @saved.read_again()
-  if @progress.is_rescued { warn_of_damage() }
-  if damaged_text() is some(text) { keep_aside(text) }
+  deal_with_damage()
   @saved.change(make_change)
+}
+
+// Every change to a save begins here, so that none replaces damaged text unnoticed. From then on,
+// it's the progress that remembers the warning.
+fn deal_with_damage() {
+  read_again()
+  if @is_damaged { warn_of_damage() }
+  if damaged_text() is some(text) { keep_aside(text) }
+  if @saved_draft.is_unreadable {
+    @saved.change(it => it.is_rescued = true)
+    @saved_draft.set(blank_plan)
+  }
 }
 
 // It's there until a change to the save succeeds.
@@ -50,7 +87,7 @@ fn keep_aside(text: Str) {
 }
 
 task notice_damage {
-  run while @progress.is_rescued
+  run while @is_damaged
 
   warn_of_damage()
 }

@@ -1,4 +1,5 @@
-// Turns presses, drags and keys on the board into picks of pegs.
+// Turns presses, drags and keys on the board into picks of pegs, for the puzzle or the draft.
+import ./editor
 import ./game
 import ./geometry { Peg }
 import ./point { step }
@@ -6,6 +7,9 @@ import ./words
 
 // The peg where the mouse button went down, and whether the pointer has left it since.
 data Drag { from: Peg, has_moved: Bool = false }
+
+// The bank that's on show.
+pub live bank = if game.is_setting { editor.bank } else { game.bank }
 
 var drag: Drag? = none
 
@@ -17,7 +21,10 @@ var before_drag: game.Picks? = none
 pub view Targets() {
   var cursor = Peg { x: 0, y: 0 }
 
-  for peg in game.bank.pegs() key peg.name() {
+  // A draft can shrink from under the cursor.
+  live stop = Peg { x: min(@cursor.x, @bank.side - 1), y: min(@cursor.y, @bank.side - 1) }
+
+  for peg in @bank.pegs() key peg.name() {
     <rect
       class="target"
       id={id_of(peg)}
@@ -27,7 +34,7 @@ pub view Targets() {
       height={step}
       rx="14"
       role="button"
-      tabindex={if peg == @cursor { 0 } else { -1 }}
+      tabindex={if peg == @stop { 0 } else { -1 }}
       aria-label={description(peg)}
       on.pointerdown={press(event, peg)}
       on.pointerenter={enter(peg)}
@@ -42,11 +49,17 @@ pub view Targets() {
   }
 }
 
-// A drag between two pegs picks them both. A finger only taps, so that it can still scroll the
-// page.
+fn pick(peg: Peg) {
+  if game.is_setting { editor.pick(peg) } else { game.pick(peg) }
+}
+
+// A drag between two pegs picks them both, unless it's painting the draft's ground. A finger only
+// taps, so that it can still scroll the page.
 fn press(event: PointerEvent, peg: Peg) {
-  @drag = if event.button == 0 and not event.touch { Drag { from: peg } } else { none }
+  @drag = none
   @before_drag = none
+  if event.button != 0 or event.touch { return }
+  if game.is_setting { editor.begin_stroke(peg) } else { @drag = Drag { from: peg } }
 }
 
 fn enter(peg: Peg) {
@@ -55,18 +68,19 @@ fn enter(peg: Peg) {
     @drag = if game.hold(from) { Drag { from, has_moved: true } } else { none }
   }
 
+  editor.sweep_to(peg)
   game.point_at(peg)
 }
 
 fn release(peg: Peg) {
-  if @drag is some(Drag { from, has_moved: true }) and from != peg { game.pick(peg) }
+  if @drag is some(Drag { from, has_moved: true }) and from != peg { pick(peg) }
 }
 
 // A press that comes up where it went down was no drag, wherever it went between. A click that has
 // no count is a screen reader's, and didn't come from that press.
 fn click(event: PointerEvent, peg: Peg) {
   if @before_drag.take() is some(picks) and event.click_count > 0 { game.put_back(picks) }
-  game.pick(peg)
+  pick(peg)
 }
 
 // The whole board listens for a drag's end, since that may come between the squares or beside them.
@@ -75,6 +89,7 @@ pub fn end_drag() { @drag = none }
 // A finger leaves as soon as it's lifted, so what it last tried stays on show.
 pub fn leave(event: PointerEvent) {
   end_drag()
+  editor.pause_stroke()
   if not event.touch { game.point_at(none) }
 }
 
@@ -87,7 +102,7 @@ fn press_key(event: KeyEvent, peg: Peg) {
     "ArrowRight" => step_to(peg.x + 1, peg.y)
     "ArrowUp" => step_to(peg.x, peg.y - 1)
     "ArrowDown" => step_to(peg.x, peg.y + 1)
-    "Enter" | " " => if not event.repeat { game.pick(peg) }
+    "Enter" | " " => if not event.repeat { pick(peg) }
     else => return
   }
 
@@ -95,22 +110,22 @@ fn press_key(event: KeyEvent, peg: Peg) {
 }
 
 fn step_to(x: Int, y: Int) {
-  if 0 <= min(x, y) and max(x, y) < game.bank.side { focus(Peg { x, y }) }
+  if 0 <= min(x, y) and max(x, y) < @bank.side { focus(Peg { x, y }) }
 }
 
 pub fn focus(peg: Peg) { Window.focus(id_of(peg)) }
 
 fn description(peg: Peg) -> Text {
-  if game.bank.giraffe_at(peg) is some(i) {
+  if @bank.giraffe_at(peg) is some(i) {
     state = if game.herd.standing[i] is some(stance) {
       "standing on {words.hooves(stance)}"
     } else {
       "waiting"
     }
 
-    return "{peg.name()}, giraffe of area {words.area(game.bank.clues[i].half_squares)}, {state}"
+    return "{peg.name()}, giraffe of area {words.area(@bank.clues[i].half_squares)}, {state}"
   }
 
-  if game.bank.rocks.has(peg) { return "{peg.name()}, rock" }
-  if game.bank.is_dry(peg) { peg.name() } else { "{peg.name()}, water" }
+  if @bank.rocks.has(peg) { return "{peg.name()}, rock" }
+  if @bank.is_dry(peg) { peg.name() } else { "{peg.name()}, water" }
 }

@@ -1,0 +1,130 @@
+// The draft that's being set, and what the player is in the middle of doing to it.
+import extra/undo { History }
+import ./draft { Draft, DraftSide, Ground, Objection }
+import ./geometry { Peg }
+import ./saves
+import ./verdict { judge }
+import ./words
+
+pub type Tool = paint(Ground)
+
+// A drag of the mouse that's painting. `last` is none while the pointer is off the board.
+data Stroke { last: Peg?, has_changed_draft: Bool = false }
+
+pub var draft = saves.stored_draft()
+var history = History<Draft>.new(max_steps: 300)
+pub var tool = Tool.paint(:water)
+var stroke: Stroke? = none
+
+// What was wrong with the last thing that the player tried.
+pub var complaint: Text? = none
+
+pub live bank = @draft.bank
+pub live verdict = judge(@draft)
+pub live can_undo = @history.can_undo()
+pub live can_redo = @history.can_redo()
+
+pub fn follow_other_tab() {
+  stored = saves.stored_draft()
+  if stored == @draft { return }
+  @draft = stored
+  @history.clear()
+  let_go()
+}
+
+// A tab that was frozen may have missed another's changes, and mustn't save over them.
+fn catch_up() {
+  saves.read_again()
+  follow_other_tab()
+}
+
+// Every change to the draft goes through here, and is one step to undo, as is a whole stroke.
+// Returns false if it's refused.
+fn change(propose: fn(Draft) -> Draft fails Objection) -> ignorable Bool {
+  catch_up()
+  changed = propose(@draft) catch objection {
+    @complaint = words.objection(objection)
+    return false
+  }
+
+  if changed == @draft { return true }
+  if @stroke?.has_changed_draft != true { @history.record(@draft) }
+  if edit @stroke is some(stroke) { stroke.has_changed_draft = true }
+  @draft = changed
+  saves.store_draft(@draft)
+  true
+}
+
+pub fn undo() {
+  catch_up()
+  let_go()
+  if @history.undo(edit @draft) { saves.store_draft(@draft) }
+}
+
+pub fn redo() {
+  catch_up()
+  let_go()
+  if @history.redo(edit @draft) { saves.store_draft(@draft) }
+}
+
+pub fn let_go() {
+  @stroke = none
+  @complaint = none
+}
+
+pub fn take_up(chosen: Tool) {
+  let_go()
+  @tool = chosen
+}
+
+pub fn resize(side: DraftSide) {
+  let_go()
+  change(it => it.resized(side))
+}
+
+pub fn start_afresh() {
+  let_go()
+  change(_ => Draft.blank())
+}
+
+pub fn pick(peg: Peg) {
+  @complaint = none
+  match @tool {
+    :paint(ground) => change(it => it.painted(peg, ground))
+  }
+}
+
+pub fn begin_stroke(peg: Peg) {
+  let_go()
+  @stroke = Stroke { last: peg }
+  pick(peg)
+}
+
+// A quick pointer skips pegs, so this paints those between too.
+pub fn sweep_to(peg: Peg) {
+  :paint(ground) = @tool
+  from = (@stroke else return).last else peg
+  for it in line(from, peg) { change(before => before.painted(it, ground)) }
+  if edit @stroke is some(stroke) { stroke.last = peg }
+}
+
+pub fn pause_stroke() {
+  if edit @stroke is some(stroke) { stroke.last = none }
+}
+
+// The button may come up anywhere, even outside the window.
+task end_stroke {
+  run while @stroke is not none
+
+  await Window.wait_for(["pointerup", "pointercancel", "blur"])
+  @stroke = none
+}
+
+// The pegs nearest to a straight line, up to its end but without its start.
+fn line(from: Peg, to: Peg) -> List<Peg> {
+  steps = max(1, max((to.x - from.x).abs(), (to.y - from.y).abs()))
+  List.filled_by(steps, i => Peg {
+    x: (from.x * (steps - i - 1) + to.x * (i + 1) + steps / 2) / steps,
+    y: (from.y * (steps - i - 1) + to.y * (i + 1) + steps / 2) / steps,
+  })
+}

@@ -1,0 +1,18 @@
+/* There's room for two lines, so that the tools don't jump as the verdict changes. */
+.status-card header { min-height: 2.6rem }
+.status-card .verdict { font-size: 1.05rem; line-height: 1.2; white-space: normal }
+.verdict.ready { color: #21753d }
+
+.tools.for-draft { grid-template-columns: repeat(4, 1fr) }
+
+label {
+  justify-items: center;
+  gap: 0;
+  margin: 0;
+  padding: 3px 0 5px;
+  border-radius: 12px;
+  background: var(--paper);
+  font-size: 0.8rem;
+}
+
+select { width: 4rem; height: 1.6rem; min-height: 0; padding-block: 0 }
