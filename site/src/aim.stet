@@ -1,29 +1,30 @@
 // The guides that are drawn while a stance is being picked.
+import ./editor
 import ./game
 import ./geometry { Peg, Stance, squared_distance }
 import ./point { Point, at, corners }
+import ./targets
 import ./words
 
-pub view Aim() {
-  clue = game.clue else return
+pub view Aim(muzzle: Peg, first_hoof: Peg?) {
   target = if game.pointed is some(peg) and is_free(peg) { some(peg) } else { none }
 
   <g class="aim" aria-hidden="true">
-    if game.first_hoof is some(first) {
-      <Compass muzzle={clue.muzzle} hoof={first}/>
-      <Reach from={clue.muzzle} to={first}/>
-      if target is some(second) and Stance.joining(clue.muzzle, first, second) is some(stance) {
+    if first_hoof is some(first) {
+      <Compass muzzle={muzzle} hoof={first}/>
+      <Reach from={muzzle} to={first}/>
+      if target is some(second) and Stance.joining(muzzle, first, second) is some(stance) {
         <Trial stance={stance}/>
       }
       <circle class="first-hoof" r="16" transform={at(first)}/>
     } else if target is some(peg) {
-      <Reach from={clue.muzzle} to={peg}/>
+      <Reach from={muzzle} to={peg}/>
       <circle class="next-hoof" r="15" transform={at(peg)}/>
     }
   </g>
 }
 
-fn is_free(peg: Peg) -> Bool { game.bank.is_dry(peg) and not game.bank.rocks.has(peg) }
+fn is_free(peg: Peg) -> Bool { targets.bank.is_dry(peg) and not targets.bank.rocks.has(peg) }
 
 view Reach(from: Peg, to: Peg) {
   <path class="reach" d="M{Point.of_peg(from).text()} {Point.of_peg(to).text()}"/>
@@ -31,7 +32,7 @@ view Reach(from: Peg, to: Peg) {
 
 // A circle through the first hoof, with a ring on each peg that's just as far from the muzzle.
 view Compass(muzzle: Peg, hoof: Peg) {
-  live twins = game.bank.pegs().filter(
+  live twins = targets.bank.pegs().filter(
     peg => peg != hoof
       and squared_distance(muzzle, peg) == squared_distance(muzzle, hoof)
       and is_free(peg)
@@ -47,13 +48,9 @@ view Compass(muzzle: Peg, hoof: Peg) {
 
 // The triangle that a press would make, with its measure.
 view Trial(stance: Stance) {
-  giraffe = game.selected else return
   middle = Point.of_peg(stance.left).toward(Point.of_peg(stance.right), 0.5)
 
-  is_allowed = game.bank.allows(game.bank.clues[giraffe], stance)
-  fits = is_allowed and (game.is_penciling or game.herd.obstacle(giraffe, stance) is none)
-
-  <g class="trial" class.fits={fits}>
+  <g class="trial" class.fits={fits(stance)}>
     <polygon points={corners(stance)}/>
     <g transform="translate({middle.toward(Point.of_peg(stance.muzzle), 0.2).text()})">
       <rect x="-68" y="-23" width="136" height="46" rx="23"/>
@@ -62,4 +59,11 @@ view Trial(stance: Stance) {
       </text>
     </g>
   </g>
+}
+
+fn fits(stance: Stance) -> Bool {
+  if game.is_setting { return editor.has_room_for(stance) }
+  giraffe = game.selected else return false
+  is_allowed = game.bank.allows(game.bank.clues[giraffe], stance)
+  is_allowed and (game.is_penciling or game.herd.obstacle(giraffe, stance) is none)
 }

@@ -1,6 +1,7 @@
 // The bank, as the player sees it.
 import ./advice { HintLines }
 import ./aim { Aim }
+import ./editor
 import ./finale { Egrets }
 import ./game
 import ./giraffe { CoatPattern, Giraffe }
@@ -27,7 +28,7 @@ pub view Board() {
   >
     <CoatPattern/>
     <Scenery bank={targets.bank}/>
-    if not game.is_setting { <PuzzlePieces span={@span}/> }
+    if game.is_setting { <DraftPieces/> } else { <PuzzlePieces span={@span}/> }
     <Targets key={game.id.title()}/>
   </svg>
 }
@@ -38,7 +39,7 @@ view PuzzlePieces(span: Int) {
   }
   <PencilLines/>
   <HintLines/>
-  <Aim/>
+  if game.clue is some(clue) { <Aim muzzle={clue.muzzle} first_hoof={game.first_hoof}/> }
   <Muzzles/>
   if game.is_solved { <Egrets key={game.id.title()} span={span}/> }
 }
@@ -53,5 +54,23 @@ view Muzzles() {
         <MarkCount giraffe={i}/>
       </g>
     }
+  }
+}
+
+// Each muzzle shows its number, as a player will see it.
+view DraftPieces() {
+  live picked = editor.picks.muzzle
+
+  for stance in editor.draft.herd key words.corners(stance) {
+    <Giraffe stance={stance} is_faint={editor.selected == stance}/>
+  }
+  if @picked is some(muzzle) { <Aim muzzle={muzzle} first_hoof={editor.picks.first_hoof}/> }
+  for clue in editor.bank.clues key clue.muzzle.name() {
+    <g transform={at(clue.muzzle)} aria-hidden="true">
+      <Muzzle label={words.area(clue.half_squares)} is_selected={@picked == clue.muzzle}/>
+    </g>
+  }
+  if @picked is some(muzzle) and editor.bank.giraffe_at(muzzle) is none {
+    <g transform={at(muzzle)} aria-hidden="true"><Muzzle label="?" is_selected={true}/></g>
   }
 }

@@ -15,12 +15,16 @@ pub const commands: List<Command<Action>> = [
   Command { id: :redo, label: "Redo", keys: "mod+shift+z" },
 ]
 
-pub type DraftAction = take_up(Tool) | undo | redo
+pub type DraftAction = take_up(Tool) | move_muzzle | remove | back_out | undo | redo
 
 pub const draft_commands: List<Command<DraftAction>> = [
   Command { id: :take_up(:paint(:water)), label: "Water", keys: "w" },
   Command { id: :take_up(:paint(:land)), label: "Land", keys: "l" },
   Command { id: :take_up(:paint(:rock)), label: "Rock", keys: "r" },
+  Command { id: :take_up(:giraffe), label: "Giraffe", keys: "g" },
+  Command { id: :move_muzzle, label: "Move the muzzle", keys: "m" },
+  Command { id: :remove, label: "Remove the giraffe", keys: "backspace" },
+  Command { id: :back_out, label: "Let go of a hoof or a muzzle", keys: "escape" },
   Command { id: :undo, label: "Undo", keys: "mod+z" },
   Command { id: :redo, label: "Redo", keys: "mod+shift+z" },
 ]
@@ -34,6 +38,9 @@ pub fn hear(event: KeyEvent) {
 fn hear_for_draft(event: KeyEvent) {
   match (@listener.press(event, draft_commands) else return) {
     :take_up(tool) => editor.take_up(tool)
+    :move_muzzle => editor.move_muzzle()
+    :remove => editor.remove()
+    :back_out => editor.back_out()
     :undo => editor.undo()
     :redo => editor.redo()
   }

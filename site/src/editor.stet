@@ -1,12 +1,16 @@
 // The draft that's being set, and what the player is in the middle of doing to it.
 import extra/undo { History }
 import ./draft { Draft, DraftSide, Ground, Objection }
-import ./geometry { Peg }
+import ./game
+import ./geometry { Peg, Stance }
 import ./saves
 import ./verdict { judge }
 import ./words
 
-pub type Tool = paint(Ground)
+pub type Tool = paint(Ground) | giraffe
+
+// A giraffe is picked in three steps, as in play. `moving` is the muzzle of one that it's to replace.
+pub data Picks { muzzle: Peg? = none, first_hoof: Peg? = none, moving: Peg? = none }
 
 // A drag of the mouse that's painting. `last` is none while the pointer is off the board.
 data Stroke { last: Peg?, has_changed_draft: Bool = false }
@@ -15,6 +19,7 @@ pub var draft = saves.stored_draft()
 var history = History<Draft>.new(max_steps: 300)
 pub var tool = Tool.paint(:water)
 var stroke: Stroke? = none
+pub var picks = Picks {}
 
 // What was wrong with the last thing that the player tried.
 pub var complaint: Text? = none
@@ -23,6 +28,11 @@ pub live bank = @draft.bank
 pub live verdict = judge(@draft)
 pub live can_undo = @history.can_undo()
 pub live can_redo = @history.can_redo()
+
+// The standing giraffe that's been picked, if any.
+pub live selected = @draft.herd.first_where(it => it.muzzle == @picks.moving or it.muzzle == @picks.muzzle)
+
+tested claim if @picks.muzzle is some(peg) { @bank.water.has(peg) and @tool == :giraffe }
 
 pub fn follow_other_tab() {
   stored = saves.stored_draft()
@@ -69,6 +79,7 @@ pub fn redo() {
 
 pub fn let_go() {
   @stroke = none
+  @picks = Picks {}
   @complaint = none
 }
 
@@ -91,7 +102,91 @@ pub fn pick(peg: Peg) {
   @complaint = none
   match @tool {
     :paint(ground) => change(it => it.painted(peg, ground))
+    :giraffe => pick_corner(peg)
   }
+}
+
+fn pick_corner(peg: Peg) {
+  game.point_at(peg)
+  if @bank.water.has(peg) {
+    pick_muzzle(peg)
+  } else if @picks.muzzle is some(muzzle) {
+    pick_hoof(muzzle, peg)
+  } else if @picks.moving is none and @draft.herd.first_where(it => it.covers(peg)) is some(stance) {
+    @picks.muzzle = stance.muzzle
+  } else {
+    @complaint = "Pick a peg in the water first, for the muzzle."
+  }
+}
+
+fn pick_muzzle(peg: Peg) {
+  if @picks.muzzle == peg {
+    back_out()
+  } else if @bank.giraffe_at(peg) is not none {
+    @picks = Picks { muzzle: peg }
+  } else {
+    if @picks.first_hoof is not none {
+      @complaint = "{words.fault(:wet_hoof(peg))} It's the muzzle now."
+    }
+
+    @picks = Picks { muzzle: peg, moving: @picks.moving }
+  }
+}
+
+fn pick_hoof(muzzle: Peg, peg: Peg) {
+  if @bank.rocks.has(peg) {
+    @complaint = words.fault(:covers_rock(peg))
+  } else if @picks.first_hoof == peg {
+    @picks.first_hoof = none
+  } else if @picks.first_hoof is some(first) {
+    stance = Stance.joining(muzzle, first, peg) else {
+      @complaint = words.in_line
+      return
+    }
+
+    replaced = @picks.moving else muzzle
+    if change(it => it.replacing(replaced, stance)) { let_go() }
+  } else {
+    @picks.first_hoof = peg
+  }
+}
+
+pub fn has_room_for(stance: Stance) -> Bool {
+  _ = @draft.replacing(@picks.moving else stance.muzzle, stance) catch _ { return false }
+  true
+}
+
+// Takes back the latest step of a giraffe that's being picked.
+pub fn back_out() {
+  @complaint = none
+  if @picks.first_hoof is not none {
+    @picks.first_hoof = none
+  } else if @picks.muzzle is not none {
+    @picks.muzzle = none
+  } else {
+    @picks.moving = none
+  }
+}
+
+pub fn put_back(earlier: Picks) { @picks = earlier }
+
+// Begins a drag, from a muzzle or from a first hoof. Returns false if the peg can be neither.
+pub fn hold(peg: Peg) -> Bool {
+  @picks.first_hoof = none
+  if @picks.muzzle != peg { pick(peg) }
+  @picks.muzzle == peg or @picks.first_hoof == peg
+}
+
+pub fn move_muzzle() {
+  muzzle = (@selected else return).muzzle
+  let_go()
+  @picks.moving = muzzle
+}
+
+pub fn remove() {
+  muzzle = (@selected else return).muzzle
+  let_go()
+  change(it => it.replacing(muzzle, none))
 }
 
 pub fn begin_stroke(peg: Peg) {
@@ -102,7 +197,7 @@ pub fn begin_stroke(peg: Peg) {
 
 // A quick pointer skips pegs, so this paints those between too.
 pub fn sweep_to(peg: Peg) {
-  :paint(ground) = @tool
+  :paint(ground) = @tool else return
   from = (@stroke else return).last else peg
   for it in line(from, peg) { change(before => before.painted(it, ground)) }
   if edit @stroke is some(stroke) { stroke.last = peg }

@@ -211,7 +211,7 @@ fn pick_hoof(giraffe: Size, peg: Peg) {
     @first_hoof = none
   } else if @first_hoof is some(first) {
     stance = Stance.joining(@bank.clues[giraffe].muzzle, first, peg) else {
-      @complaint = "Those three pegs are in line, so they make no triangle."
+      @complaint = words.in_line
       return
     }
 

@@ -44,11 +44,11 @@ fn prompt() -> Text {
   }
 
   if game.first_hoof is some(first) {
-    "One hoof is on {first.name()}. Pick another peg that's just as far from the muzzle."
+    words.second_hoof(first)
   } else if game.is_penciling {
     "Pick two hooves to sketch a stance of area {words.area(clue.half_squares)}, or to erase one that's sketched already."
   } else if game.selected is some(i) and game.herd.standing[i] is some(stance) {
-    "This giraffe is drinking on {words.hooves(stance)}. Pick two pegs to move it."
+    words.drinking_on(stance)
   } else {
     "This giraffe's triangle needs an area of {words.area(clue.half_squares)}. Pick a dry peg for one hoof."
   }

@@ -38,3 +38,9 @@ pub fn pegs_with(tab: BrowserTab, label: Str) -> Text {
     Text((found else panic("each peg has a label")).cut(',').0)
   }).join(" ")
 }
+
+// Stands giraffes in the draft, each in a pool of its own. They're written as "A1 C1 A3, E5 D7 F7".
+pub fn stand_in_pools(tab: BrowserTab, giraffes: Str) {
+  use(tab, "Water", giraffes.split_text(", ").list().map(it => it.cut(' ').0).join(" "))
+  use(tab, "Giraffe", giraffes.replace(",", ""))
+}

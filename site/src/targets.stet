@@ -8,13 +8,15 @@ import ./words
 // The peg where the mouse button went down, and whether the pointer has left it since.
 data Drag { from: Peg, has_moved: Bool = false }
 
+type Picks = in_play(game.Picks) | in_draft(editor.Picks)
+
 // The bank that's on show.
 pub live bank = if game.is_setting { editor.bank } else { game.bank }
 
 var drag: Drag? = none
 
 // What was picked before the latest press became a drag, if it did.
-var before_drag: game.Picks? = none
+var before_drag: Picks? = none
 
 // Each peg has an unseen square round it, so that a press anywhere picks the nearest one. Tab
 // stops at just one of them, and the arrow keys move between them.
@@ -59,13 +61,15 @@ fn press(event: PointerEvent, peg: Peg) {
   @drag = none
   @before_drag = none
   if event.button != 0 or event.touch { return }
-  if game.is_setting { editor.begin_stroke(peg) } else { @drag = Drag { from: peg } }
+  is_painting = game.is_setting and editor.tool is :paint(_)
+  if is_painting { editor.begin_stroke(peg) } else { @drag = Drag { from: peg } }
 }
 
 fn enter(peg: Peg) {
   if @drag is some(Drag { from, has_moved: false }) and from != peg {
-    @before_drag = game.picks()
-    @drag = if game.hold(from) { Drag { from, has_moved: true } } else { none }
+    @before_drag = if game.is_setting { :in_draft(editor.picks) } else { :in_play(game.picks()) }
+    is_held = if game.is_setting { editor.hold(from) } else { game.hold(from) }
+    @drag = if is_held { Drag { from, has_moved: true } } else { none }
   }
 
   editor.sweep_to(peg)
@@ -79,7 +83,13 @@ fn release(peg: Peg) {
 // A press that comes up where it went down was no drag, wherever it went between. A click that has
 // no count is a screen reader's, and didn't come from that press.
 fn click(event: PointerEvent, peg: Peg) {
-  if @before_drag.take() is some(picks) and event.click_count > 0 { game.put_back(picks) }
+  if @before_drag.take() is some(picks) and event.click_count > 0 {
+    match picks {
+      :in_play(it) => game.put_back(it)
+      :in_draft(it) => editor.put_back(it)
+    }
+  }
+
   pick(peg)
 }
 
@@ -117,7 +127,8 @@ pub fn focus(peg: Peg) { Window.focus(id_of(peg)) }
 
 fn description(peg: Peg) -> Text {
   if @bank.giraffe_at(peg) is some(i) {
-    state = if game.herd.standing[i] is some(stance) {
+    standing = if game.is_setting { some(editor.draft.herd[i]) } else { game.herd.standing[i] }
+    state = if standing is some(stance) {
       "standing on {words.hooves(stance)}"
     } else {
       "waiting"

@@ -1,7 +1,7 @@
 // How the page puts things.
 import ./bank { Fault }
 import ./draft { Objection, most_giraffes, most_half_squares }
-import ./geometry { Stance }
+import ./geometry { Peg, Stance }
 import ./herd { Refusal }
 import ./verdict { Verdict }
 
@@ -23,6 +23,16 @@ pub fn hooves(stance: Stance) -> Text {
 }
 
 pub fn corners(stance: Stance) -> Text { "{stance.muzzle.name()}, {hooves(stance)}" }
+
+pub fn second_hoof(first: Peg) -> Text {
+  "One hoof is on {first.name()}. Pick another peg that's just as far from the muzzle."
+}
+
+pub fn drinking_on(stance: Stance) -> Text {
+  "This giraffe is drinking on {hooves(stance)}. Pick two pegs to move it."
+}
+
+pub const in_line = "Those three pegs are in line, so they make no triangle."
 
 pub fn fault(fault: Fault) -> Text {
   match fault {

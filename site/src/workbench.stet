@@ -22,6 +22,21 @@ fn prompt() -> Text {
     :paint(:water) => "Pick the pegs that are to be water."
     :paint(:land) => "Pick the pegs that are to be dry land."
     :paint(:rock) => "Pick the pegs that are to have a rock."
+    :giraffe => giraffe_prompt(editor.picks)
+  }
+}
+
+fn giraffe_prompt(picks: editor.Picks) -> Text {
+  if picks.first_hoof is some(first) { return words.second_hoof(first) }
+  muzzle = picks.muzzle else {
+    moving = picks.moving else return "Pick a peg in the water for a muzzle, or pick a giraffe."
+    return "Pick a peg in the water, to move the giraffe at {moving.name()} there."
+  }
+
+  if editor.draft.stance_at(muzzle) is some(stance) {
+    words.drinking_on(stance)
+  } else {
+    "The muzzle is on {muzzle.name()}. Pick a dry peg for one hoof."
   }
 }
 
@@ -30,6 +45,13 @@ pub view DraftTools() {
     <ToolButton tool={:paint(:water)} icon={icons.droplet} label="Water"/>
     <ToolButton tool={:paint(:land)} icon={icons.sprout} label="Land"/>
     <ToolButton tool={:paint(:rock)} icon={icons.mountain} label="Rock"/>
+    <ToolButton tool={:giraffe} icon={icons.triangle} label="Giraffe"/>
+    <button disabled={editor.selected is none} on.click={editor.move_muzzle()}>
+      <Icon name={icons.move}/>"Move muzzle"
+    </button>
+    <button disabled={editor.selected is none} on.click={editor.remove()}>
+      <Icon name={icons.trash_2}/>"Remove"
+    </button>
     <button disabled={not editor.can_undo} on.click={editor.undo()}>
       <Icon name={icons.undo_2}/>"Undo"
     </button>

@@ -1,6 +1,6 @@
-// Setting the draft's ground.
+// Setting a draft in the page.
 import test_tabs { BrowserTab, css, open_tab }
-import ./player { pegs_with, pick, status, tally, target, use, verdict }
+import ./player { pegs_with, pick, points, stand_in_pools, status, tally, target, use, verdict }
 
 with test_tabs
 
@@ -101,4 +101,99 @@ test "a draft that can't be saved is held until there's room" {
   pick(tab, "C1")
   tab.reload()
   expect pegs_with(tab, "water") == "A1 B1 C1"
+}
+
+test "a peg in the water and two hooves stand a giraffe, numbered with its area" {
+  tab = open_tab("/?draft")
+  use(tab, "Water", "D1")
+  use(tab, "Giraffe", "D1 A5")
+  expect tab.texts(css(".board .muzzle.selected")) == ["?"] and tab.count(css(".twin")) == 4
+  tab.hover(target("I1"))
+  expect tab.texts(css(".trial.fits")) == ["area 10"]
+  pick(tab, "G5")
+  expect tab.is_visible("D1, giraffe of area 12, standing on A5 and G5")
+  expect points(tab, ".board .giraffe polygon") == "300,0 0,400 600,400"
+  expect tab.texts(css(".board .muzzle")) == ["12"] and tab.count(css(".muzzle.selected")) == 0
+}
+
+test "a giraffe that's refused gets the reason, and leaves nothing to undo" {
+  (first, second, reason) = each(
+    ("E5 D7 F7", "F5 H4 H6", "The muzzles at E5 and F5 would be only one step apart."),
+    ("E5 D7 F7", "E7 D9 F9", "The giraffe at E5 would cover the muzzle at E7."),
+    ("E7 D9 F9", "E5 D7 F7", "The giraffe at E5 would cover the muzzle at E7."),
+    ("E5 D7 F7", "A1 F1 A6", "That triangle has an area of 12½, and 12 is the most."),
+    ("E5 D7 F7", "A1 B1 C1", "Those three pegs are in line, so they make no triangle."),
+    ("E5 D7 F7", "A1 I9", "The rock on I9 is in the way."),
+    (
+      "E5 D7 F7",
+      "A1 B1 F5",
+      "F5 is in the water, and hooves stay on dry land. It's the muzzle now.",
+    ),
+    ("E5 D7 F7", "B1", "Pick a peg in the water first, for the muzzle."),
+    (
+      "E5 D7 F7",
+      "A1 B1 A3",
+      "The muzzle has to be equally far from both hooves, and A3 is farther than B1.",
+    ),
+  )
+  tab = open_tab("/?draft")
+  use(tab, "Water", "A1 E5 F5 E7")
+  use(tab, "Rock", "I9")
+  use(tab, "Giraffe", "{first} {second}")
+  expect status(tab) == reason and tab.count(css(".board .giraffe")) == 1
+  expect tab.count(css(".trial.fits")) == 0
+  tab.click("Undo")
+  expect tab.count(css(".board .giraffe")) == 0
+}
+
+test "a giraffe's hooves or muzzle can be moved, or it can be removed, each in one step" {
+  tab = open_tab("/?draft")
+  use(tab, "Water", "F5")
+  stand_in_pools(tab, "A1 C1 A3, E5 D7 F7")
+  expect tab.is_disabled("Move muzzle") and tab.is_disabled("Remove")
+  pick(tab, "E5 C4 C6")
+  expect tab.is_visible("E5, giraffe of area 2, standing on C4 and C6")
+
+  // D5 is under it. Its own muzzle is no longer a step away, once it has moved.
+  pick(tab, "D5")
+  tab.click("Move muzzle")
+  expect status(tab) == "Pick a peg in the water, to move the giraffe at E5 there."
+  pick(tab, "F5 I4 I6")
+  expect tab.is_visible("F5, giraffe of area 3, standing on I4 and I6")
+  expect pegs_with(tab, "giraffe") == "A1 F5" and pegs_with(tab, "water") == "E5"
+  pick(tab, "A1")
+  tab.click("Remove")
+  expect pegs_with(tab, "giraffe") == "F5" and pegs_with(tab, "water") == "A1 E5"
+  for _ in 0..2 { tab.click("Undo") }
+  expect pegs_with(tab, "giraffe") == "A1 E5" and pegs_with(tab, "C4 and C6") == "E5"
+}
+
+test "keys move and remove a giraffe, and a move that's given up changes nothing" {
+  tab = open_tab("/?draft")
+  use(tab, "Water", "E5")
+  stand_in_pools(tab, "A1 C1 A3")
+  pick(tab, "A1")
+  tab.press("m")
+  pick(tab, "E5 D7")
+  for _ in 0..3 { tab.press("escape") }
+  pick(tab, "E5 D7 F7")
+  expect pegs_with(tab, "giraffe") == "A1 E5"
+  for key in "w g".words() { tab.press(key) }
+  tab.press_in(target("A1"), "enter")
+  tab.press("backspace")
+  expect pegs_with(tab, "giraffe") == "E5"
+}
+
+test "dragging stands a giraffe, and a drag of the ground passes over what it may not change" {
+  tab = open_tab("/?draft")
+  use(tab, "Water", "E5")
+  tab.click("Giraffe")
+  tab.drag(target("E5"), target("D7"))
+  drag_over(tab, ["F7", "G7", "F7"].map(target))
+  expect tab.is_visible("E5, giraffe of area 2, standing on D7 and F7")
+  tab.click("Water")
+  tab.drag(target("D7"), target("H7"))
+  expect pegs_with(tab, "water") == "E7 G7 H7"
+  tab.click("Undo")
+  expect pegs_with(tab, "water") == "" and pegs_with(tab, "giraffe") == "E5"
 }
