@@ -8,7 +8,7 @@ import ./commands
 import ./game
 import ./panel { Notebook, Status, Tools }
 import ./rules { Help }
-import ./workbench { DraftStatus, DraftTools }
+import ./workbench { DraftNotes, DraftStatus, DraftTools }
 
 view Page() {
   var is_helping = false
@@ -37,7 +37,7 @@ view Page() {
       <Board/>
       // This takes the focus from a control that goes, so that Tab carries on from here.
       <aside tabindex="-1">
-        if game.is_setting { <DraftStatus/><DraftTools/> } else { <Status/><Tools/><Notebook/> }
+        if game.is_setting { <DraftStatus/><DraftTools/><DraftNotes/> } else { <Status/><Tools/><Notebook/> }
       </aside>
     </main>
     <Tooltips/>

@@ -185,6 +185,7 @@ test "no control beside the bank sends the keyboard back to the top of the page"
     ("D4 A3 A5", "", "Undo", "enter"),
     ("D4 A3 A5", "ctrl+z", "Redo", "enter"),
     (player.dawn_1, "", "Next: Dawn 2", "enter"),
+    (player.dawn_1, "", "Start from this puzzle", "enter"),
   )
   tab = open_tab("/")
   pick(tab, pegs)

@@ -8,3 +8,12 @@
   user-select: none;
   -webkit-tap-highlight-color: transparent;
 }
+
+.rival {
+  fill: #d8432f;
+  fill-opacity: 0.18;
+  stroke: #d8432f;
+  stroke-width: 7;
+  stroke-dasharray: 20 12;
+  stroke-linejoin: round;
+}

@@ -6,7 +6,7 @@ import ./finale { Egrets }
 import ./game
 import ./giraffe { CoatPattern, Giraffe }
 import ./pencil { MarkCount, PencilLines }
-import ./point { at, step }
+import ./point { at, corners, step }
 import ./scenery { Muzzle, Scenery }
 import ./targets { Targets }
 import ./words
@@ -63,6 +63,9 @@ view DraftPieces() {
 
   for stance in editor.draft.herd key words.corners(stance) {
     <Giraffe stance={stance} is_faint={editor.selected == stance}/>
+  }
+  for stance in editor.rivals key words.corners(stance) {
+    <polygon class="rival" points={corners(stance)} aria-hidden="true"/>
   }
   if @picked is some(muzzle) { <Aim muzzle={muzzle} first_hoof={editor.picks.first_hoof}/> }
   for clue in editor.bank.clues key clue.muzzle.name() {

@@ -3,6 +3,8 @@ import extra/undo { History }
 import ./draft { Draft, DraftSide, Ground, Objection }
 import ./game
 import ./geometry { Peg, Stance }
+import ./puzzle { Puzzle }
+import ./rocks
 import ./saves
 import ./verdict { judge }
 import ./words
@@ -28,6 +30,13 @@ pub live bank = @draft.bank
 pub live verdict = judge(@draft)
 pub live can_undo = @history.can_undo()
 pub live can_redo = @history.can_redo()
+
+// The stances of another solution that aren't the draft's own.
+pub live rivals: List<Stance> = if @verdict is :another_solution(other) {
+  other.filter(stance => not @draft.herd.has(stance))
+} else {
+  []
+}
 
 // The standing giraffe that's been picked, if any.
 pub live selected = @draft.herd.first_where(it => it.muzzle == @picks.moving or it.muzzle == @picks.muzzle)
@@ -96,6 +105,21 @@ pub fn resize(side: DraftSide) {
 pub fn start_afresh() {
   let_go()
   change(_ => Draft.blank())
+}
+
+pub fn start_from(solved: Puzzle) {
+  game.open_draft()
+  change(_ => Draft.copying(solved))
+}
+
+pub fn place_rocks() {
+  catch_up()
+  let_go()
+  if rocks.place(@draft) is some(placed) {
+    change(_ => placed)
+  } else {
+    @complaint = "No rocks can make this herd a puzzle."
+  }
 }
 
 pub fn pick(peg: Peg) {

@@ -1,6 +1,7 @@
 // What's beside the board: how the puzzle is going, and what to do next.
 import icons { Icon }
 import ./advice
+import ./editor
 import ./field_guide { FieldGuide }
 import ./finale { Finale }
 import ./game
@@ -83,6 +84,9 @@ pub view Notebook() {
       <Finale/>
     } else {
       <Rules/>
+    }
+    if game.is_solved {
+      <button on.click={editor.start_from(game.puzzle)}>"Start from this puzzle"</button>
     }
   </div>
 }

@@ -4,6 +4,9 @@
 .verdict.ready { color: #21753d }
 
 .tools.for-draft { grid-template-columns: repeat(4, 1fr) }
+.place-rocks { grid-column: span 2 }
+.notebook { gap: 6px }
+.notebook :is(p, ul, li) { margin: 0 }
 
 label {
   justify-items: center;

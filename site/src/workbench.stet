@@ -59,6 +59,9 @@ pub view DraftTools() {
       <Icon name={icons.redo_2}/>"Redo"
     </button>
     <SideChooser/>
+    <button class="place-rocks" on.click={editor.place_rocks()}>
+      <Icon name={icons.wand_sparkles}/>"Place the rocks"
+    </button>
     <button disabled={editor.draft == Draft.blank()} on.click={editor.start_afresh()}>
       <Icon name={icons.rotate_ccw}/>"Start afresh"
     </button>
@@ -80,4 +83,30 @@ view SideChooser() {
     </select>
     "Side"
   </label>
+}
+
+// What the verdict means, and what might be done about it.
+pub view DraftNotes() {
+  <div class="notebook">
+    match editor.verdict {
+      :no_giraffe => <p>
+        "Make some water. Then take up Giraffe, and pick a peg in the water and two hooves."
+      </p>
+      :another_solution(_) => {
+        <p>
+          "It differs from yours by what's dashed on the bank. A rock there might stop it."
+        </p>
+        <ul class="rivals">
+          for stance in editor.rivals key words.corners(stance) {
+            <li>"{stance.muzzle.name()} could stand on {words.hooves(stance)}."</li>
+          }
+        </ul>
+      }
+      :needs_a_guess => <p>"The hints would get stuck. Try another rock, or some more water."</p>
+      :idle_rock(_) => <p>
+        "Each rock has to stop a stance that nothing else stops. Make that peg dry land."
+      </p>
+      :ready => <p>"It has one solution, which needs no guess."</p>
+    }
+  </div>
 }

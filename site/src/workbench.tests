@@ -1,6 +1,9 @@
 // Setting a draft in the page.
 import test_tabs { BrowserTab, css, open_tab }
-import ./player { pegs_with, pick, points, stand_in_pools, status, tally, target, use, verdict }
+import ./player {
+  dawn_1, pegs_with, pick, points, stand_in_pools, status, tally, target, use, verdict,
+}
+import ./sketches { trio }
 
 with test_tabs
 
@@ -196,4 +199,96 @@ test "dragging stands a giraffe, and a drag of the ground passes over what it ma
   expect pegs_with(tab, "water") == "E7 G7 H7"
   tab.click("Undo")
   expect pegs_with(tab, "water") == "" and pegs_with(tab, "giraffe") == "E5"
+}
+
+test "placing the rocks makes a draft ready, and is one step" {
+  tab = open_tab("/?draft")
+  stand_in_pools(tab, "A1 C1 A3")
+  expect tab.texts(css(".board .muzzle")) == ["2"] and verdict(tab) == "Ready to play."
+  stand_in_pools(tab, "E5 D7 F7")
+  expect verdict(tab) == "There's another solution."
+  tab.click("Place the rocks")
+  expect verdict(tab) == "Ready to play." and tab.count(css(".board .rock")) > 1
+  tab.click("Place the rocks")
+  tab.click("Undo")
+  expect tab.count(css(".board .rock")) == 0 and pegs_with(tab, "giraffe") == "A1 E5"
+  tab.click("Undo")
+  tab.reload()
+  expect pegs_with(tab, "water") == "E5" and pegs_with(tab, "giraffe") == "A1"
+}
+
+fn copy_dawn_1(tab: BrowserTab) {
+  expect not tab.is_visible("Start from this puzzle")
+  pick(tab, dawn_1)
+  tab.click("Start from this puzzle")
+}
+
+test "a solved puzzle can be copied and changed, and stays as it was" {
+  tab = open_tab("/")
+  copy_dawn_1(tab)
+  expect verdict(tab) == "Ready to play." and tab.count(css(".rival")) == 0
+  use(tab, "Land", "F7")
+  expect verdict(tab) == "There's another solution."
+  expect points(tab, ".rival") == "600,300 300,200 500,600"
+  expect tab.texts(css(".rivals li")) == ["G4 could stand on D3 and F7."]
+  tab.click("Undo")
+  use(tab, "Rock", "C1")
+  expect verdict(tab) == "Ready to play."
+  pick(tab, "A9 I1")
+  expect verdict(tab) == "The rock on I1 removes no rival stance."
+
+  tab.visit("/")
+  expect pegs_with(tab, "rock") == "F7 F9" and tally(tab) == "4 of 4 drinking"
+  tab.click("No. 1, choose a puzzle")
+  expect tab.is_visible("Dawn 1, solved")
+}
+
+test "a puzzle can be copied just while its whole herd is drinking" {
+  tab = open_tab("/")
+  pick(tab, "{dawn_1} D4")
+  expect tab.is_visible("Start from this puzzle")
+  tab.click("Lift this giraffe")
+  expect not tab.is_visible("Start from this puzzle")
+}
+
+test "a refused change to a copy isn't a step, so Undo brings back the draft before it" {
+  tab = open_tab("/?draft")
+  pick(tab, "I9")
+  tab.click("Dawn")
+  copy_dawn_1(tab)
+  for (tool, name, reason) in [
+    ("Water", "A3", "The giraffe at D4 would have a hoof in the water, on A3."),
+    ("Land", "D4", "The giraffe at D4 would have its muzzle out of the water."),
+    ("Rock", "B4", "The giraffe at D4 would cover a rock, on B4."),
+  ] {
+    use(tab, tool, name)
+    expect status(tab) == reason and verdict(tab) == "Ready to play."
+  }
+
+  tab.type("Side", "8")
+  expect status(tab) == "The giraffe at C6 would be off the bank." and tab.value("Side") == "9"
+  tab.press("ctrl+z")
+  expect pegs_with(tab, "water") == "I9" and verdict(tab) == "Stand a giraffe."
+}
+
+test "a draft with one solution may need a guess, or have an idle rock" {
+  tab = open_tab("/?draft")
+  tab.type("Side", "5")
+  stand_in_pools(tab, trio)
+  expect verdict(tab) == "There's one solution, but it needs a guess."
+  use(tab, "Rock", "A1")
+  expect verdict(tab) == "There's one solution, but it needs a guess."
+  pick(tab, "B4")
+  expect verdict(tab) == "The rock on A1 removes no rival stance."
+  use(tab, "Land", "A1")
+  expect verdict(tab) == "Ready to play."
+}
+
+test "if no rocks will do, the draft keeps the ones that it has" {
+  tab = open_tab("/?draft")
+  tab.type("Side", "5")
+  stand_in_pools(tab, "A3 C1 C5, E3 D1 D5")
+  use(tab, "Rock", "A1")
+  tab.click("Place the rocks")
+  expect status(tab) == "No rocks can make this herd a puzzle." and pegs_with(tab, "rock") == "A1"
 }
