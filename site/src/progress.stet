@@ -136,13 +136,25 @@ pub fn Progress.restore(self, id: PuzzleId, bank: Bank) -> Sheet {
     }
   }
 
-  var sheet = Sheet(bank)
-  first = @sheets.first_where(it => it.id == id) else return sheet
+  first = @sheets.first_where(it => it.id == id) else return Sheet(bank)
 
   // Damage can give another puzzle's work this one's id.
   saved = @sheets.first_where(it => it.id == id and it.fits(bank)) else first
-  stand_all(edit sheet, saved.standing)
-  mark_all(edit sheet, saved.marks)
+  replay(saved.standing, saved.marks, bank)
+}
+
+pub fn replay(standing: [Stance], marks: [Mark], bank: Bank) -> Sheet {
+  require bank.has_separate_muzzles()
+  claim result.herd.bank == bank
+  claim every original: Sheet {
+    if original.herd.bank == bank and original.marks == marks and lists(standing, original.herd) {
+      result == original
+    }
+  }
+
+  var sheet = Sheet(bank)
+  stand_all(edit sheet, standing)
+  mark_all(edit sheet, marks)
   sheet
 }
 

@@ -1,0 +1,87 @@
+// What the browser remembers of shared puzzles. Each is known by its link's code.
+import json { Json }
+import ./bank { Bank }
+import ./geometry { Stance }
+import ./link
+import ./progress
+import ./sheet { Mark, Sheet }
+
+pub data Work is Json { standing: List<Stance>, marks: List<Mark> }
+pub data Entry is Json { code: Text, is_solved: Bool, work: Work }
+
+// The puzzles that are begun or solved, latest first. `is_rescued` means that this was read from
+// damaged text, and isn't saved.
+pub data Shelf is Json { entries: List<Entry> = [], is_rescued: Bool = false }
+
+const no_work = Work { standing: [], marks: [] }
+
+// Each puzzle has a line, with its code, its tick and its work. So unlike in one piece of JSON,
+// even a lost bracket spoils only the part that it's in.
+pub fn Shelf.text(self) -> Text {
+  @entries.map(it => "{it.code} {it.is_solved} {json.encode(it.work)}\n").join("")
+}
+
+pub fn Shelf.rescue(text: Str) -> Shelf {
+  claim result.entries.all_distinct(it => it.code)
+
+  var shelf = Shelf {}
+  for line in text.lines() {
+    (code, rest) = line.cut(' ')
+    if link.bank_in(code) is none or shelf.find(code) is not none {
+      shelf.is_rescued = true
+      continue
+    }
+
+    (tick, last) = (rest else "").cut(' ')
+    work = json.try_decode<Work>(last else "")
+    if work is none or tick is not "true" | "false" { shelf.is_rescued = true }
+    shelf.entries.push(Entry { code, is_solved: tick == "true", work: work else no_work })
+  }
+
+  shelf
+}
+
+pub fn Shelf.find(self, code: Str) -> Entry? { @entries.first_where(it => it.code == code) }
+
+spec fn Shelf.others(self, code: Str) -> [Entry] { @entries.filter(it => it.code != code) }
+
+pub fn Shelf.record(edit self, code: Str, sheet: Sheet) {
+  spec has_tick = sheet.herd.is_complete() or (old self).find(code)?.is_solved == true
+  claim @others(code) == (old self).others(code)
+  claim if has_tick or not sheet.is_blank() {
+    @entries.first() is some(first) and first.code == code and first.is_solved == has_tick
+  } else {
+    @find(code) is none
+  }
+
+  claim @restore(code, sheet.herd.bank) == sheet
+
+  is_solved = sheet.herd.is_complete() or @find(code)?.is_solved == true
+  @forget(code)
+  if is_solved or not sheet.is_blank() {
+    work = Work { standing: sheet.herd.standing.filter_map(it => it), marks: sheet.marks }
+    @entries.insert(0, Entry { code, is_solved, work })
+  }
+}
+
+pub fn Shelf.restore(self, code: Str, bank: Bank) -> Sheet {
+  require bank.has_separate_muzzles()
+
+  work = @find(code)?.work else return Sheet(bank)
+  progress.replay(work.standing, work.marks, bank)
+}
+
+// Makes a puzzle the latest, if it's here.
+pub fn Shelf.bring_forward(edit self, code: Str) {
+  claim every entry: Entry { @entries.has(entry) == (old @entries).has(entry) }
+  claim @others(code) == (old self).others(code)
+  claim if @find(code) is some(entry) { @entries.first() == entry }
+
+  @entries = @entries.filter(it => it.code == code) + @entries.filter(it => it.code != code)
+}
+
+pub fn Shelf.forget(edit self, code: Str) {
+  claim @entries == (old self).others(code)
+
+  @entries.retain(it => it.code != code)
+}

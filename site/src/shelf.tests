@@ -1,0 +1,63 @@
+import ./sketches { pools, stance, trio }
+
+const drafts = [pools(5, trio, rocks: "B4"), pools(9, "A1 C1 A3"), pools(5, "A1 C1 A3")]
+const codes = drafts[..].map(it => link.code_for(it))
+
+// The first has a giraffe and some marks, the second is solved, and the third has only marks.
+fn stocked() -> Shelf {
+  var shelf = Shelf {}
+  for i, draft in reverse drafts {
+    var sheet = Sheet(draft.bank)
+    if i < 2 { sheet.stand(0, draft.herd[0]) }
+    if i != 1 { sheet.pencil_all(draft.herd.size - 1) }
+    shelf.record(codes[i], sheet)
+    expect Shelf.rescue(shelf.text()).restore(codes[i], draft.bank) == sheet
+  }
+
+  shelf
+}
+
+test "a shelf reads back as it was, latest first" {
+  shelf = stocked()
+  expect Shelf.rescue(shelf.text()) == shelf and Shelf.rescue("") == Shelf {}
+  expect shelf.entries.map(it => it.code) == codes
+  expect shelf.entries.map(it => it.is_solved) == [false, true, false]
+}
+
+test "a puzzle that's cleared stays only if it was solved" {
+  var shelf = stocked()
+  for i in 0..2 { shelf.record(codes[i], Sheet(drafts[i].bank)) }
+  expect shelf.entries.map(it => (it.code, it.is_solved)) == [(codes[1], true), (codes[2], false)]
+}
+
+test "whatever byte of one puzzle's work is damaged or lost, all the rest is kept" {
+  (shelf, stray, i) = (stocked(), each("", "?", "\"", " ", "]", "\n"), each(0..3))
+  lines = shelf.text().lines()
+  for at in (lines[i].find('{') else panic("it has work"))..lines[i].size {
+    var damaged = lines.map(line => Text(line))
+    damaged[i] = "{lines[i][..at]}{stray}{lines[i][at + 1..]}"
+    rescued = Shelf.rescue(damaged.join("\n"))
+
+    var expected = Shelf { ..shelf, is_rescued: true }
+    expected.entries[i].work = no_work
+    if not rescued.is_rescued {
+      // A mark has a field that it can do without.
+      expect rescued == shelf
+    } else {
+      expect rescued == expected
+    }
+  }
+}
+
+test "a bad tick costs no work, and a bad or repeated code costs only its line" {
+  shelf = stocked()
+  unticked = Shelf.rescue(shelf.text().replace(" true ", " maybe "))
+  expect unticked.is_rescued and unticked.entries.all(it => not it.is_solved)
+  expect unticked.entries.map(it => it.work) == shelf.entries.map(it => it.work)
+  expect Shelf.rescue(shelf.text().replace(codes[2], each("e?", codes[0])))
+    == Shelf { entries: shelf.entries[..2], is_rescued: true }
+}
+
+test "any line leaves the others alone" (text: Text) {
+  expect Shelf.rescue("{text}\n{stocked().text()}").entries == stocked().entries
+}
