@@ -37,7 +37,11 @@ view Page() {
       <Board/>
       // This takes the focus from a control that goes, so that Tab carries on from here.
       <aside tabindex="-1">
-        if game.is_setting { <DraftStatus/><DraftTools/><DraftNotes/> } else { <Status/><Tools/><Notebook/> }
+        if game.is_setting {
+          <DraftStatus/><DraftTools/><DraftNotes/>
+        } else {
+          <Status/><Tools/><Notebook/>
+        }
       </aside>
     </main>
     <Tooltips/>

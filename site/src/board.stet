@@ -29,7 +29,7 @@ pub view Board() {
     <CoatPattern/>
     <Scenery bank={targets.bank}/>
     if game.is_setting { <DraftPieces/> } else { <PuzzlePieces span={@span}/> }
-    <Targets key={game.id.title()}/>
+    <Targets key={game.source}/>
   </svg>
 }
 
@@ -41,7 +41,7 @@ view PuzzlePieces(span: Int) {
   <HintLines/>
   if game.clue is some(clue) { <Aim muzzle={clue.muzzle} first_hoof={game.first_hoof}/> }
   <Muzzles/>
-  if game.is_solved { <Egrets key={game.id.title()} span={span}/> }
+  if game.is_solved { <Egrets key={game.source} span={span}/> }
 }
 
 // A giraffe that's drinking shows its number again while it's selected.
@@ -67,7 +67,9 @@ view DraftPieces() {
   for stance in editor.rivals key words.corners(stance) {
     <polygon class="rival" points={corners(stance)} aria-hidden="true"/>
   }
-  if @picked is some(muzzle) { <Aim muzzle={muzzle} first_hoof={editor.picks.first_hoof}/> }
+  if @picked is some(muzzle) {
+    <Aim muzzle={muzzle} first_hoof={editor.picks.first_hoof}/>
+  }
   for clue in editor.bank.clues key clue.muzzle.name() {
     <g transform={at(clue.muzzle)} aria-hidden="true">
       <Muzzle label={words.area(clue.half_squares)} is_selected={@picked == clue.muzzle}/>

@@ -16,19 +16,21 @@ pub view Chooser() {
         </button>
       }
     </div>
-    if game.is_setting {
-      <b class="place">"Your draft"</b>
-    } else {
-      <button aria-label="No. {game.id.number}, choose a puzzle" on.click={@is_listing = true}>
-        "No. {game.id.number}"<Icon name={icons.chevron_down}/>
+    if game.id is some(id) {
+      <button aria-label="No. {id.number}, choose a puzzle" on.click={@is_listing = true}>
+        "No. {id.number}"<Icon name={icons.chevron_down}/>
       </button>
+    } else {
+      <b class="place">
+        if game.is_setting { "Your draft" } else { "Shared puzzle" }
+      </b>
     }
   </nav>
   <button class="own" aria-pressed={game.is_setting} on.click={game.open_draft()}>
     "Set your own"
   </button>
-  if @is_listing {
-    <PuzzleList level={game.id.level} on.close={@is_listing = false}/>
+  if @is_listing and game.level is some(level) {
+    <PuzzleList level={level} on.close={@is_listing = false}/>
   }
 }
 

@@ -11,7 +11,8 @@ import ./words
 
 pub type Tool = paint(Ground) | giraffe
 
-// A giraffe is picked in three steps, as in play. `moving` is the muzzle of one that it's to replace.
+// A giraffe is picked in three steps, as in play. `moving` is the muzzle of one that it's to
+// replace.
 pub data Picks { muzzle: Peg? = none, first_hoof: Peg? = none, moving: Peg? = none }
 
 // A drag of the mouse that's painting. `last` is none while the pointer is off the board.
@@ -39,7 +40,8 @@ pub live rivals: List<Stance> = if @verdict is :another_solution(other) {
 }
 
 // The standing giraffe that's been picked, if any.
-pub live selected = @draft.herd.first_where(it => it.muzzle == @picks.moving or it.muzzle == @picks.muzzle)
+pub live selected =
+  @draft.herd.first_where(it => it.muzzle == @picks.moving or it.muzzle == @picks.muzzle)
 
 tested claim if @picks.muzzle is some(peg) { @bank.water.has(peg) and @tool == :giraffe }
 
@@ -136,7 +138,8 @@ fn pick_corner(peg: Peg) {
     pick_muzzle(peg)
   } else if @picks.muzzle is some(muzzle) {
     pick_hoof(muzzle, peg)
-  } else if @picks.moving is none and @draft.herd.first_where(it => it.covers(peg)) is some(stance) {
+  } else if @picks.moving is none
+      and @draft.herd.first_where(it => it.covers(peg)) is some(stance) {
     @picks.muzzle = stance.muzzle
   } else {
     @complaint = "Pick a peg in the water first, for the muzzle."

@@ -1,7 +1,7 @@
 // What a solved puzzle earns: a flight of egrets, and something to know about giraffes.
 import icons { Icon }
 import ./game
-import ./levels { puzzles_per_level }
+import ./levels { PuzzleId, puzzles_per_level }
 import ./saves
 
 const facts: List<Text> = [
@@ -19,22 +19,31 @@ const facts: List<Text> = [
 ]
 
 pub view Finale() {
-  live level = game.id.level
-
   <section class="finale">
-    <h2>"{game.id.title()} is solved!"</h2>
-    <p class="muted">
-      "That's {saves.progress.solved_count(@level)} of the {puzzles_per_level} {@level.title} puzzles."
-    </p>
-    <blockquote>{facts[(game.id.number - 1 + 3 * Int(@level)) % facts.size]}</blockquote>
-    if saves.progress.next_after(game.id) is some(next) {
-      <button class="primary" on.click={game.open(next)}>
-        "Next: {next.title()}"<Icon name={icons.arrow_right}/>
-      </button>
+    if game.id is some(id) {
+      <LevelFinale id={id}/>
     } else {
-      <p>"You've solved every puzzle, from dawn to night."</p>
+      <h2>"Shared puzzle is solved!"</h2>
+      <blockquote>{facts[game.bank.water.size % facts.size]}</blockquote>
     }
   </section>
+}
+
+view LevelFinale(id: PuzzleId) {
+  live level = id.level
+
+  <h2>"{id.title()} is solved!"</h2>
+  <p class="muted">
+    "That's {saves.progress.solved_count(@level)} of the {puzzles_per_level} {@level.title} puzzles."
+  </p>
+  <blockquote>{facts[(id.number - 1 + 3 * Int(@level)) % facts.size]}</blockquote>
+  if saves.progress.next_after(id) is some(next) {
+    <button class="primary" on.click={game.open(next)}>
+      "Next: {next.title()}"<Icon name={icons.arrow_right}/>
+    </button>
+  } else {
+    <p>"You've solved every puzzle, from dawn to night."</p>
+  }
 }
 
 // They cross a board of this size once, in a V.

@@ -1,23 +1,36 @@
 // The puzzle that's being played, and what the player is in the middle of doing.
 import router
 import extra/undo { History }
+import widgets/toasts
 import ./editor
 import ./geometry { Peg, Stance }
 import ./hints { Hint }
 import ./levels { Level, PuzzleId }
+import ./link
+import ./puzzle { Puzzle }
 import ./saves
 import ./setter
 import ./sheet { Sheet }
 import ./words
 
-pub var id = linked_puzzle() else saves.progress.latest
-pub var puzzle = setter.set(@id)
-pub var sheet = saves.progress.restore(@id, @puzzle.bank)
+// One of the 120, or a link's code.
+pub type Source = numbered(PuzzleId) | shared(Text)
+
+var has_unsound_link = router.query("b") is some(code) and link.puzzle_in(code) is none
+
+pub var source = if @has_unsound_link {
+  latest_puzzle()
+} else {
+  linked_puzzle() else latest_puzzle()
+}
+
+pub var puzzle = puzzle_from(@source)
+pub var sheet = saved_sheet()
 var history = History<Sheet>.new(max_steps: 300)
 pub var is_penciling = false
 
 // Whether the draft is on show, in place of the puzzle.
-pub var is_setting = router.query("draft") is not none
+pub var is_setting = router.query("draft") is not none and router.query("b") is none
 
 // A stance is picked in three steps: the muzzle, one hoof, and then the other.
 pub var selected: Size? = none
@@ -32,7 +45,10 @@ pub var complaint: Text? = none
 // A hint lasts only until the player's next move, so it's never out of date.
 pub var hint: Hint? = none
 
-pub live level = if @is_setting { none } else { some(@id.level) }
+// This is none while the draft or a shared puzzle is on show.
+pub live id = if not @is_setting and @source is :numbered(it) { some(it) } else { none }
+
+pub live level = @id?.level
 pub live bank = @puzzle.bank
 pub live herd = @sheet.herd
 pub live clue = @selected.map(giraffe => @bank.clues[giraffe])
@@ -51,15 +67,46 @@ tested claim if @first_hoof is some(peg) {
   @selected is not none and @bank.is_dry(peg) and not @bank.rocks.has(peg)
 }
 
-fn linked_puzzle() -> PuzzleId? {
-  PuzzleId.parse(try router.query("level"), try router.query("puzzle"))
+// The name has one letter, so that a link which is cut short anywhere still has it.
+pub fn address_of(source: Source) -> Href {
+  match source {
+    :numbered(it) => "?level={it.level.name}&puzzle={it.number}"
+    :shared(code) => "?b={code}"
+  }
+}
+
+fn linked_puzzle() -> Source? {
+  if router.query("b") is some(code) { return :shared(code) }
+  :numbered(try PuzzleId.parse(try router.query("level"), try router.query("puzzle")))
+}
+
+fn latest_puzzle() -> Source {
+  if saves.progress.latest_shared is some(code) and link.puzzle_in(code) is not none {
+    :shared(code)
+  } else {
+    :numbered(saves.progress.latest)
+  }
+}
+
+fn puzzle_from(source: Source) -> Puzzle {
+  match source {
+    :numbered(it) => setter.set(it)
+    :shared(code) => link.puzzle_in(code) else panic("a code is checked before it's opened")
+  }
+}
+
+task notice_unsound_link {
+  run while @has_unsound_link
+
+  toasts.show("That link isn't a sound puzzle.", kind: :warning, duration: 0s)
+  @has_unsound_link = false
 }
 
 // The address always names the puzzle, so that it can be shared or reloaded.
 task keep_address {
-  restart on @id, @is_setting, router.url
+  restart on @source, @is_setting, router.url
 
-  router.replace(if @is_setting { "?draft" } else { "?level={@id.level.name}&puzzle={@id.number}" })
+  router.replace(if @is_setting { "?draft" } else { address_of(@source) })
 }
 
 // Following a link or closing the tab leaves the puzzle too.
@@ -76,9 +123,23 @@ task note_leaving {
 }
 
 fn leave() {
-  left = @id
-  if @is_setting or saves.progress.stage(left) != :begun { return }
-  saves.change_progress(it => it.move_on(left, left))
+  if @is_setting { return }
+  is_begun = match @source {
+    :numbered(it) => saves.progress.stage(it) == :begun
+    :shared(code) => saves.shelf.find(code)?.is_solved == false
+  }
+
+  if is_begun { make_latest(@source) }
+}
+
+fn make_latest(source: Source) {
+  match source {
+    :numbered(id) => saves.change_progress(it => it.move_on(id, id))
+    :shared(code) => {
+      saves.change_shelf(it => it.bring_forward(code))
+      saves.change_progress(it => it.latest_shared = copy code)
+    }
+  }
 }
 
 pub fn open_draft() {
@@ -90,28 +151,56 @@ pub fn open_draft() {
 }
 
 pub fn open(chosen: PuzzleId) {
-  if chosen == @id and not @is_setting { return }
-  left = if @is_setting { chosen } else { @id }
-  @is_setting = false
-  @id = chosen
-  @puzzle = setter.set(chosen)
-  @pointed = none
-  load_sheet()
-  saves.change_progress(it => it.move_on(left, chosen))
+  if @id is some(left) {
+    if chosen == left { return }
+    show(:numbered(chosen))
+    saves.change_progress(it => it.move_on(left, chosen))
+  } else {
+    switch_to(:numbered(chosen))
+  }
 }
 
 pub fn open_level(level: Level) {
   if level != @level { open(saves.progress.resume(level)) }
 }
 
+pub fn open_shared(code: Str) {
+  if link.puzzle_in(code) is none {
+    @has_unsound_link = true
+  } else if @is_setting or @source != :shared(code) {
+    switch_to(:shared(code))
+  }
+}
+
+fn switch_to(chosen: Source) {
+  leave()
+  show(chosen)
+  make_latest(chosen)
+}
+
+fn show(chosen: Source) {
+  @is_setting = false
+  @source = chosen
+  @puzzle = puzzle_from(chosen)
+  @pointed = none
+  load_sheet()
+}
+
+fn saved_sheet() -> Sheet {
+  match @source {
+    :numbered(it) => saves.progress.restore(it, @puzzle.bank)
+    :shared(code) => saves.shelf.restore(code, @puzzle.bank)
+  }
+}
+
 fn load_sheet() {
   select(none)
-  @sheet = saves.progress.restore(@id, @bank)
+  @sheet = saved_sheet()
   @history.clear()
 }
 
 pub fn follow_other_tab() {
-  if saves.progress.restore(@id, @bank) != @sheet { load_sheet() }
+  if saved_sheet() != @sheet { load_sheet() }
 }
 
 // A tab that was frozen may have missed another's moves, and mustn't save over them.
@@ -121,8 +210,17 @@ fn catch_up() {
 }
 
 fn save() {
-  (current, work) = (@id, @sheet)
-  saves.change_progress(it => it.record(current, work))
+  (current, work) = (@source, @sheet)
+  match current {
+    :numbered(id) => saves.change_progress(it => it.record(id, work))
+    :shared(code) => {
+      saves.change_shelf(it => it.record(code, work))
+      saves.change_progress(it => {
+        it.latest_shared = copy code
+        it.is_rescued = false
+      })
+    }
+  }
 }
 
 // Every change to the sheet goes through here, and is one step to undo.

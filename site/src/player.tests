@@ -33,10 +33,12 @@ pub fn use(tab: BrowserTab, tool: Str, names: Str) {
 // The names of the pegs on show that have a label such as ", water", in reading order.
 pub fn pegs_with(tab: BrowserTab, label: Str) -> Text {
   selector = ".target[aria-label*='{label}']"
-  List.filled_by(tab.count(css(selector)), i => {
-    found = tab.attribute(css(".target:nth-child({i + 1} of {selector})"), "aria-label")
-    Text((found else panic("each peg has a label")).cut(',').0)
-  }).join(" ")
+  List
+    .filled_by(tab.count(css(selector)), i => {
+      found = tab.attribute(css(".target:nth-child({i + 1} of {selector})"), "aria-label")
+      Text((found else panic("each peg has a label")).cut(',').0)
+    })
+    .join(" ")
 }
 
 // Stands giraffes in the draft, each in a pool of its own. They're written as "A1 C1 A3, E5 D7 F7".

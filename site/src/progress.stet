@@ -10,12 +10,14 @@ pub data SavedSheet is Json { id: PuzzleId, standing: List<Stance>, marks: List<
 
 // `sheets` has the one that was last played or left at its end. A puzzle stays in `solved` even if
 // it's cleared. `is_rescued` means that part of a save was lost, and the player has neither made a
-// move nor dismissed the warning since.
+// move nor dismissed the warning since. `latest_shared` is the code of a shared puzzle that's even
+// later than `latest`.
 pub data Progress is Json {
   latest: PuzzleId = PuzzleId { level: :dawn, number: 1 },
   sheets: List<SavedSheet> = [],
   solved: List<PuzzleId> = [],
   is_rescued: Bool = false,
+  latest_shared: Text? = none,
 }
 
 // Every release has written all of these, so a save that lacks one is damaged.
@@ -44,6 +46,7 @@ pub fn Progress.rescue(text: Str) -> Progress {
   for part in doc.root().as_object() else json.no_members {
     match part.name {
       "latest" => progress.latest = json.try_decode<PuzzleId>(part.value.json()) else continue
+      "latest_shared" => progress.latest_shared = json.try_decode<Text>(part.value.json())
       "sheets" => progress.sheets += readable_items<SavedSheet>(part.value)
       "solved" => progress.solved += readable_items<PuzzleId>(part.value)
       else => {}
@@ -73,7 +76,7 @@ fn SavedSheet.fits(self, bank: Bank) -> Bool {
 }
 
 pub fn Progress.record(edit self, id: PuzzleId, sheet: Sheet) {
-  claim @latest == id and not @is_rescued
+  claim @latest == id and @latest_shared is none and not @is_rescued
   claim every other in old @solved { @solved.has(other) }
   claim @solved.has(id) == ((old @solved).has(id) or sheet.herd.is_complete())
   claim every other in old @sheets { other.id == id or @sheets.has(other) }
@@ -84,6 +87,7 @@ pub fn Progress.record(edit self, id: PuzzleId, sheet: Sheet) {
   claim @restore(id, sheet.herd.bank) == sheet
 
   @latest = id
+  @latest_shared = none
   @is_rescued = false
   @sheets.retain(saved => saved.id != id)
   if not sheet.is_blank() {
@@ -96,12 +100,14 @@ pub fn Progress.record(edit self, id: PuzzleId, sheet: Sheet) {
 
 // Notes that the player has left one puzzle for another, whether or not they made a move on it.
 pub fn Progress.move_on(edit self, left: PuzzleId, opened: PuzzleId) {
-  claim @latest == opened and @solved == old @solved and @is_rescued == old @is_rescued
+  claim @latest == opened and @latest_shared is none
+  claim @solved == old @solved and @is_rescued == old @is_rescued
   claim every saved: SavedSheet { @sheets.has(saved) == (old @sheets).has(saved) }
   claim @sheets.filter(it => it.id != left) == (old @sheets).filter(it => it.id != left)
   claim if @stage(left) == :begun { @resume(left.level) == left }
 
   @latest = opened
+  @latest_shared = none
   @sheets = @sheets.filter(saved => saved.id != left) + @sheets.filter(saved => saved.id == left)
 }
 

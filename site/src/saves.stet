@@ -5,6 +5,7 @@ import ./draft { Draft, Plan, blank_plan }
 import ./editor
 import ./game
 import ./progress { Progress }
+import ./shelf { Shelf }
 
 // The first release saved here. It's only read, to start from until there's a newer save.
 live first_saved = storage.slot("giraffes", Progress {}, from_text: read_save)
@@ -18,8 +19,8 @@ live saved = storage.slot(
   on.outside_change: game.follow_other_tab(),
 )
 
-// The draft has a key of its own, so that no damage to it can reach the rest, and so that a tab
-// which is still running an earlier release doesn't save over it.
+// The draft and the shared puzzles have keys of their own, so that no damage to them can reach the
+// rest, and so that a tab which is still running an earlier release doesn't save over them.
 live saved_draft = storage.slot(
   "giraffes.draft",
   blank_plan,
@@ -28,12 +29,23 @@ live saved_draft = storage.slot(
   on.outside_change: editor.follow_other_tab(),
 )
 
+live saved_shelf = storage.slot(
+  "giraffes.shared",
+  Shelf {},
+  from_text: read_shelf,
+  to_text: write_shelf,
+  area: :unsent,
+  on.outside_change: game.follow_other_tab(),
+)
+
 pub live progress = @saved.value
-live is_damaged = @progress.is_rescued or @saved_draft.is_unreadable
+pub live shelf = @saved_shelf.value
+live is_damaged = @progress.is_rescued or @saved_draft.is_unreadable or @shelf.is_rescued
 
 pub fn read_again() {
   @saved.read_again()
   @saved_draft.read_again()
+  @saved_shelf.read_again()
 }
 
 pub fn stored_draft() -> Draft {
@@ -48,6 +60,10 @@ pub fn store_draft(draft: Draft) {
 
 fn read_plan(text: Str) -> Plan? { Plan.if_sound(text) }
 
+fn read_shelf(text: Str) -> Shelf? { Shelf.rescue(text) }
+
+fn write_shelf(shelf: Shelf) -> Text { shelf.text() }
+
 fn read_save(text: Str) -> Progress? { Progress.rescue(text) }
 
 pub fn change_progress(make_change: pure fn(edit Progress)) {
@@ -55,15 +71,26 @@ pub fn change_progress(make_change: pure fn(edit Progress)) {
   @saved.change(make_change)
 }
 
+pub fn change_shelf(make_change: pure fn(edit Shelf)) {
+  deal_with_damage()
+  @saved_shelf.change(make_change)
+}
+
 // Every change to a save begins here, so that none replaces damaged text unnoticed. From then on,
 // it's the progress that remembers the warning.
 fn deal_with_damage() {
   read_again()
   if @is_damaged { warn_of_damage() }
-  if damaged_text() is some(text) { keep_aside(text) }
+  if damaged_text() is some(text) { keep_aside("giraffes", text) }
   if @saved_draft.is_unreadable {
     @saved.change(it => it.is_rescued = true)
     @saved_draft.set(blank_plan)
+  }
+
+  if @shelf.is_rescued {
+    if Storage.get(:unsent, "giraffes.shared") is some(text) { keep_aside("giraffes.shared", text) }
+    @saved.change(it => it.is_rescued = true)
+    @saved_shelf.change(it => it.is_rescued = false)
   }
 }
 
@@ -75,11 +102,11 @@ pub fn damaged_text() -> Text? {
 }
 
 // A slot does this only for text that it gets nothing from. Earlier copies are kept.
-fn keep_aside(text: Str) {
-  var key = "giraffes.unread", count = 1
+fn keep_aside(name: Str, text: Str) {
+  var key = "{name}.unread", count = 1
   while Storage.get(:unsent, key) is some(earlier) and earlier != text {
     count += 1
-    key = "giraffes.unread.{count}"
+    key = "{name}.unread.{count}"
   }
 
   // If there's no room for the copy, the player's move matters more.

@@ -128,11 +128,7 @@ pub fn focus(peg: Peg) { Window.focus(id_of(peg)) }
 fn description(peg: Peg) -> Text {
   if @bank.giraffe_at(peg) is some(i) {
     standing = if game.is_setting { some(editor.draft.herd[i]) } else { game.herd.standing[i] }
-    state = if standing is some(stance) {
-      "standing on {words.hooves(stance)}"
-    } else {
-      "waiting"
-    }
+    state = if standing is some(stance) { "standing on {words.hooves(stance)}" } else { "waiting" }
 
     return "{peg.name()}, giraffe of area {words.area(@bank.clues[i].half_squares)}, {state}"
   }

@@ -2,6 +2,7 @@
 .status-card header { min-height: 2.6rem }
 .status-card .verdict { font-size: 1.05rem; line-height: 1.2; white-space: normal }
 .verdict.ready { color: #21753d }
+.sharing { display: flex; gap: 6px }
 
 .tools.for-draft { grid-template-columns: repeat(4, 1fr) }
 .place-rocks { grid-column: span 2 }

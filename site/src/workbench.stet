@@ -1,7 +1,11 @@
 // What's beside the board while a puzzle is being set: the verdict, and the tools.
+import browser
 import icons { Icon }
+import widgets/toasts
 import ./draft { Draft, DraftSide, largest_side, smallest_side }
 import ./editor { Tool }
+import ./game
+import ./link
 import ./words
 
 pub view DraftStatus() {
@@ -10,11 +14,31 @@ pub view DraftStatus() {
       <h2 class="verdict" class.ready={editor.verdict == :ready} aria-live="polite">
         {words.verdict(editor.verdict)}
       </h2>
+      if editor.verdict == :ready {
+        <div class="sharing">
+          <button class="small" on.click={await copy_link()}>"Copy link"</button>
+          <button class="primary small" on.click={game.open_shared(link.code_for(editor.draft))}>
+            "Play it"
+          </button>
+        </div>
+      }
     </header>
     <p role="status" class.complaint={editor.complaint is not none}>
       {editor.complaint else prompt()}
     </p>
   </section>
+}
+
+fn whole_link() -> Text {
+  "{window.origin}/{game.address_of(:shared(link.code_for(editor.draft)))}"
+}
+
+fn copy_link() {
+  if await Clipboard.write(whole_link()) {
+    toasts.show("The link is copied.", kind: :success)
+  } else {
+    toasts.show("This browser wouldn't copy it. The link is below the tools.", kind: :warning)
+  }
 }
 
 fn prompt() -> Text {
@@ -93,9 +117,7 @@ pub view DraftNotes() {
         "Make some water. Then take up Giraffe, and pick a peg in the water and two hooves."
       </p>
       :another_solution(_) => {
-        <p>
-          "It differs from yours by what's dashed on the bank. A rock there might stop it."
-        </p>
+        <p>"It differs from yours by what's dashed on the bank. A rock there might stop it."</p>
         <ul class="rivals">
           for stance in editor.rivals key words.corners(stance) {
             <li>"{stance.muzzle.name()} could stand on {words.hooves(stance)}."</li>
@@ -106,7 +128,12 @@ pub view DraftNotes() {
       :idle_rock(_) => <p>
         "Each rock has to stop a stance that nothing else stops. Make that peg dry land."
       </p>
-      :ready => <p>"It has one solution, which needs no guess."</p>
+      :ready => {
+        <p>
+          "It has one solution, which needs no guess. This link holds the bank, but not the answer."
+        </p>
+        <input readonly aria-label="Link" value={whole_link()}/>
+      }
     }
   </div>
 }

@@ -1,0 +1,139 @@
+// Sending a draft to a friend, and playing what's sent.
+import test_tabs { BrowserTab, css, open_tab }
+import ./player { pegs_with, pick, stand_in_pools, tally, use, verdict }
+import ./sketches { trio }
+
+with test_tabs
+
+const unsound = "That link isn't a sound puzzle."
+
+pub const trio_link = "/?b=e000000000ec0d000200000000"
+
+pub fn set_trio(tab: BrowserTab, giraffes: Str = trio) {
+  tab.click("Set your own")
+  tab.type("Side", "5")
+  stand_in_pools(tab, giraffes)
+  use(tab, "Rock", "B4")
+}
+
+pub fn solve_by_hints(tab: BrowserTab) {
+  while tab.is_enabled("Hint") {
+    tab.click("Hint")
+    tab.click(css(".status-card .primary"))
+  }
+}
+
+fn offers_link(tab: BrowserTab) -> Bool {
+  expect tab.is_visible("Play it") == tab.is_visible("Copy link")
+  expect tab.is_visible("Link") == tab.is_visible("Copy link")
+  tab.is_visible("Copy link")
+}
+
+test "only a ready draft offers its link" {
+  tab = open_tab("/?draft")
+  expect not offers_link(tab)
+  set_trio(tab)
+  expect offers_link(tab)
+  for (tool, name, said) in [("Rock", "A1", "The rock"), ("Land", "B4", "There's one solution")] {
+    use(tab, tool, name)
+    expect verdict(tab).starts_with(said) and not offers_link(tab)
+  }
+
+  tab.type("Side", "9")
+  expect verdict(tab) == "There's another solution." and not offers_link(tab)
+}
+
+test "a bank has one link, in whatever order it's built" {
+  tab = open_tab("/")
+  set_trio(tab, giraffes: each(trio, "E2 D4 C1, A3 C2 B1, C3 D5 B5"))
+  tab.click("Copy link")
+  expect tab.copied() == tab.value("Link") and tab.is_visible("The link is copied.")
+  expect tab.value("Link").split('/').list()[3..] == [trio_link[1..]]
+}
+
+test "a friend's link opens the bank without its answer, and counts toward no level" {
+  tab = open_tab(trio_link)
+  expect tab.is_visible("Shared puzzle") and not tab.is_visible(unsound)
+  expect tally(tab) == "0 of 3 drinking" and tab.count(css(".target")) == 25
+  for muzzle in ["A3, giraffe of area 1½", "C3, giraffe of area 2", "E2, giraffe of area 2½"] {
+    expect tab.is_visible("{muzzle}, waiting")
+  }
+
+  expect pegs_with(tab, "rock") == "B4" and pegs_with(tab, "water") == ""
+  solve_by_hints(tab)
+  expect tab.is_visible("Shared puzzle is solved!") and tab.address() == trio_link
+  for level in ["Dawn", "Noon", "Dusk", "Night"] {
+    tab.click(level)
+    tab.click("No. 1, choose a puzzle")
+    expect tab.has_text(css("dialog"), "You've solved 0 of 30.")
+    tab.click("Close")
+  }
+}
+
+test "an unsound link says so, and opens what the bare address would" {
+  address = each(
+    Text(trio_link[..trio_link.size - 1]),
+    trio_link.replace("2", "0"),
+    "/?b",
+    "/?b=%ff%zz",
+    "/?b=e&level=dusk&puzzle=3&draft",
+  )
+  tab = open_tab("/")
+  tab.click("Noon")
+  tab.visit(address)
+  expect tab.is_visible(unsound) and tab.address() == "/?level=noon&puzzle=1"
+  expect tally(tab) == "0 of 6 drinking"
+}
+
+test "a shared puzzle has pencil marks, undo and saved work, which two tabs share" {
+  (one, two) = (open_tab(trio_link), open_tab(trio_link))
+  pick(one, "C3 B5 D5 A3")
+  one.click("Mark every stance")
+  pick(two, "E2 C1 D4")
+  two.click("Undo")
+  expect tally(one) == "1 of 3 drinking" and one.is_disabled("Undo")
+  two.reload()
+  expect tally(two) == "1 of 3 drinking" and two.count(css(".mark-count")) == 1
+}
+
+test "the bare address resumes a shared puzzle just while it's the latest" {
+  tab = open_tab("/")
+  set_trio(tab)
+  tab.click("Play it")
+  pick(tab, "C3 B5 D5")
+  tab.visit("/")
+  expect tally(tab) == "1 of 3 drinking" and tab.address() == trio_link
+
+  tab.click("Set your own")
+  tab.click("Start afresh")
+  pick(tab, "A1")
+  tab.visit("/")
+  expect tally(tab) == "1 of 3 drinking" and pegs_with(tab, "giraffe") == "E2 A3 C3"
+  expect pegs_with(tab, "rock") == "B4" and pegs_with(tab, "water") == ""
+
+  tab.click("Dawn")
+  tab.visit("/")
+  expect tally(tab) == "0 of 4 drinking"
+}
+
+test "a level resumes at the puzzle that was left for the draft or a shared one" {
+  tab = open_tab("/")
+  for number in [5, 9] {
+    tab.visit("/?level=dawn&puzzle={number}")
+    tab.click("Hint")
+    tab.click(css(".status-card .primary"))
+  }
+
+  tab.visit("/?level=dawn&puzzle=5")
+  set_trio(tab)
+  if each(false, true) { tab.click("Play it") }
+  tab.click("Dawn")
+  expect tab.address() == "/?level=dawn&puzzle=5"
+}
+
+test "a solved shared puzzle can start a draft, which has the same link" {
+  tab = open_tab(trio_link)
+  pick(tab, trio.replace(",", ""))
+  tab.click("Start from this puzzle")
+  expect tab.value("Link").ends_with(trio_link)
+}
