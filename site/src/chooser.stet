@@ -4,9 +4,11 @@ import widgets/dialog
 import ./game
 import ./levels { Level, puzzles_per_level }
 import ./saves
+import ./shared_list { SharedList }
 
 pub view Chooser() {
   var is_listing = false
+  var is_listing_shared = false
 
   <nav aria-label="Puzzles">
     <div class="segmented">
@@ -29,6 +31,8 @@ pub view Chooser() {
   <button class="own" aria-pressed={game.is_setting} on.click={game.open_draft()}>
     "Set your own"
   </button>
+  <button class="own" on.click={@is_listing_shared = true}>"Shared puzzles"</button>
+  if @is_listing_shared { <SharedList on.close={@is_listing_shared = false}/> }
   if @is_listing and game.level is some(level) {
     <PuzzleList level={level} on.close={@is_listing = false}/>
   }

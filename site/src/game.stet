@@ -172,6 +172,12 @@ pub fn open_shared(code: Str) {
   }
 }
 
+pub fn forget(code: Str) {
+  saves.change_shelf(it => it.forget(code))
+  if saves.progress.latest_shared == code { saves.change_progress(it => it.latest_shared = none) }
+  if @source == :shared(code) { load_sheet() }
+}
+
 fn switch_to(chosen: Source) {
   leave()
   show(chosen)
