@@ -105,6 +105,7 @@
 .masthead { display: flex; flex-wrap: wrap; align-items: center; gap: 8px; min-height: 4.75rem }
 .masthead h1 { margin: 0 auto 0 0; font-size: 1.9rem }
 .masthead :is(.segmented, nav > button, .own, .help) { background: var(--veil) }
+.masthead .own[aria-pressed=true] { background: var(--aim); color: var(--background) }
 .masthead i { font-weight: 400 }
 
 .savanna dialog { background: var(--paper) }
@@ -151,10 +152,16 @@ aside { display: flex; flex-direction: column; gap: 10px; max-height: var(--boar
 
 .notebook { display: grid; gap: 14px; min-height: 0; overflow-y: auto; font-size: 0.92rem }
 
+/* Where the masthead is narrow, these two take two lines each, so that it needs no more rows. */
+@media (max-width: 1120px), (max-height: 49rem) {
+  .masthead h1 { flex: 1 0 0; font-size: 1.6rem; line-height: 1.05 }
+  .masthead .own { width: 3.75rem; padding: 0 4px; font-size: 0.72rem; line-height: 1.1; white-space: normal }
+}
+
 @media (max-width: 820px), (max-height: 32.25rem) {
   .savanna { grid-template-columns: minmax(0, 36rem); padding: 0 10px 120px }
   .masthead { padding-block: 10px 14px }
-  .masthead h1 { flex: 1 0 70%; font-size: 1.4rem }
+  .masthead h1 { font-size: clamp(1rem, 4.4vmin, 1.4rem) }
   .masthead nav { order: 1; width: 100% }
   main { display: flex; flex-direction: column; align-items: stretch; gap: 14px }
   aside { max-height: none }
@@ -169,6 +176,9 @@ aside { display: flex; flex-direction: column; gap: 10px; max-height: var(--boar
     --status-top: min(var(--board-size), 100svh - 15rem);
   }
 
+  /* A draft's heading is its verdict, so there the bank gives way instead. */
+  :root:has(.setting) { --board-size: min(100vw - 20px, 36rem, 100svh - 15rem) }
+
   /* A control that takes the focus is scrolled clear of them. A peg is in view already. */
   :root:not(:has(.board :focus-visible)) { scroll-padding-block: calc(var(--status-top) + 8.5rem) 1.5rem }
 
@@ -179,7 +189,7 @@ aside { display: flex; flex-direction: column; gap: 10px; max-height: var(--boar
 
 /* A phone on its side gives the bank its whole height, and has all the rest beside it. */
 @media (max-height: 32.25rem) and (min-width: 34rem) and (min-aspect-ratio: 3 / 2) {
-  :root { --board-size: min(100svh - 20px, 100vw - 21rem); --status-top: 0px }
+  :root, :root:has(.setting) { --board-size: min(100svh - 20px, 100vw - 21rem); --status-top: 0px }
 
   .savanna {
     grid-template: auto 1fr / var(--board-size) minmax(0, 28rem);

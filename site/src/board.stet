@@ -57,25 +57,16 @@ view Muzzles() {
   }
 }
 
-// Each muzzle shows its number, as a player will see it.
 view DraftPieces() {
-  live picked = editor.picks.muzzle
-
   for stance in editor.draft.herd key words.corners(stance) {
-    <Giraffe stance={stance} is_faint={editor.selected == stance}/>
+    <Giraffe stance={stance} is_faint={editor.selected == stance} least_tag_scale={1.15}/>
   }
   for stance in editor.rivals key words.corners(stance) {
     <polygon class="rival" points={corners(stance)} aria-hidden="true"/>
   }
-  if @picked is some(muzzle) {
+  if editor.picks.muzzle is some(muzzle) {
+    number = editor.draft.stance_at(muzzle).map(stance => words.area(stance.half_squares()))
     <Aim muzzle={muzzle} first_hoof={editor.picks.first_hoof}/>
-  }
-  for clue in editor.bank.clues key clue.muzzle.name() {
-    <g transform={at(clue.muzzle)} aria-hidden="true">
-      <Muzzle label={words.area(clue.half_squares)} is_selected={@picked == clue.muzzle}/>
-    </g>
-  }
-  if @picked is some(muzzle) and editor.bank.giraffe_at(muzzle) is none {
-    <g transform={at(muzzle)} aria-hidden="true"><Muzzle label="?" is_selected={true}/></g>
+    <g transform={at(muzzle)} aria-hidden="true"><Muzzle label={number else "?"} is_selected={true}/></g>
   }
 }

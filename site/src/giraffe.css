@@ -39,6 +39,8 @@ text {
   dominant-baseline: central;
 }
 
+text.long { font-size: 21px; letter-spacing: -1px }
+
 /* A giraffe arrives with its head high, which from above looks large and near its shoulders. */
 .neck { animation: stretch 1.1s 0.25s ease-in-out backwards }
 .head { animation: lower 1.1s 0.25s ease-in-out backwards }

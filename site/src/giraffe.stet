@@ -22,8 +22,11 @@ fn Build.of_stance(stance: Stance) -> Build {
 
 fn Build.shoulders(self) -> F64 { @length - 66.0 * @scale }
 
-pub view Giraffe(stance: Stance, is_faint: Bool = false) {
+// However small the giraffe, its number is drawn at `least_tag_scale` or more.
+pub view Giraffe(stance: Stance, is_faint: Bool = false, least_tag_scale: F64 = 0.66) {
   live build = Build.of_stance(stance)
+  live number = words.area(stance.half_squares())
+  live tag_scale = max(1.0, least_tag_scale / @build.scale)
 
   <g class="giraffe" class.faint={is_faint} aria-hidden="true">
     <polygon class="ground" points={corners(stance)}/>
@@ -35,9 +38,9 @@ pub view Giraffe(stance: Stance, is_faint: Bool = false) {
         <g transform="translate(0 {@build.shoulders()}) scale({@build.scale})">
           <Body/>
           <Neck length={@build.shoulders() / @build.scale}/>
-          <g transform="translate(0 46) rotate({-@build.degrees})">
+          <g transform="translate(0 46) rotate({-@build.degrees}) scale({@tag_scale})">
             <circle class="tag" r="23"/>
-            <text>{words.area(stance.half_squares())}</text>
+            <text class.long={@number.char_count() > 2}>{@number}</text>
           </g>
         </g>
       </g>

@@ -1,6 +1,7 @@
 // What's in view in windows of several sizes. These run in Chromium.
 import test_tabs { BoundingBox, BrowserTab, css, open_blank_tab }
-import ./player { pick }
+import ./player { pick, stand_in_pools, status, target, use, verdict }
+import ./sketches { dozen }
 
 with test_tabs
 
@@ -9,6 +10,20 @@ data Screen { width: Int, height: Int }
 const desktop = Screen { width: 1280, height: 800 }
 const upright = Screen { width: 390, height: 700 }
 const sideways = Screen { width: 844, height: 390 }
+
+const windows = [
+  (390, 700),
+  (320, 480),
+  (375, 553),
+  (600, 620),
+  (768, 1024),
+  (568, 320),
+  (667, 375),
+  (844, 390),
+  (800, 600),
+  (1024, 520),
+  (1280, 800),
+][..].map(((width, height)) => Screen { width, height })
 
 fn Screen.open(self, address: Str) -> BrowserTab {
   tab = open_blank_tab()
@@ -85,20 +100,7 @@ test "on a phone, every peg is in view on opening, and while the last card is cr
 
 test "in any window, each card comes into view with every peg, and with what's said of it" {
   set_time_limit(120s)
-  (width, height) = each(
-    (390, 700),
-    (320, 480),
-    (375, 553),
-    (600, 620),
-    (768, 1024),
-    (568, 320),
-    (667, 375),
-    (844, 390),
-    (800, 600),
-    (1024, 520),
-    (1280, 800),
-  )
-  screen = Screen { width, height }
+  screen = windows[each(0..windows.size)]
   tab = screen.open("/?level=night&puzzle=1")
   expect shows_every_peg(tab, screen) and not tab.overflows_horizontally(css("html"))
   pick(tab, "I10")
@@ -125,4 +127,60 @@ test "a window with no room for both, as at 400% zoom, keeps a wide bank and scr
   tab.click("Mark every stance")
   tab.click("Cross out C7 and E7")
   expect tab.texts(css(".mark-count")) == ["3"]
+}
+
+// Whether the verdict is in view with every peg, and neither covers the other.
+fn shows_the_draft(tab: BrowserTab, screen: Screen) -> Bool {
+  (bank, said) = (tab.bounding_box(css(".board")), tab.bounding_box(css(".verdict")))
+  screen.shows(bank) and screen.shows(said) and not said.overlaps(bank)
+}
+
+test "on a phone, every peg and the verdict stay in view while any of the draft's tools is pressed" {
+  set_time_limit(120s)
+  (screen, tab) = (each(upright, sideways), open_blank_tab())
+  tab.add_touch_screen()
+  tab.resize(screen.width, screen.height)
+  tab.visit("/")
+  tab.tap("Set your own")
+  tab.type("Side", "14")
+  stand_in_pools(tab, dozen)
+  expect verdict(tab) == "There's another solution." and shows_the_draft(tab, screen)
+  for (name, tool) in [
+    ("", "Water"),
+    ("A1", "Land"),
+    ("", "Rock"),
+    ("", "Place the rocks"),
+    ("", "Copy link"),
+    ("", "Giraffe"),
+    ("C2", "Move muzzle"),
+    ("", "Remove"),
+    ("", "Undo"),
+    ("", "Redo"),
+    ("", "Start afresh"),
+  ] {
+    if not name.is_empty() { tab.tap(target(name)) }
+    tab.tap(tool)
+    expect shows_the_draft(tab, screen) and shows_every_peg(tab, screen)
+  }
+}
+
+test "in any window, each of the draft's tools comes into view with the bank and the verdict" {
+  set_time_limit(120s)
+  screen = windows[each(0..windows.size)]
+  tab = screen.open("/?draft")
+  tab.type("Side", "5")
+  stand_in_pools(tab, sketches.trio)
+  use(tab, "Water", "B5")
+  expect status(tab).starts_with("The giraffe at C3") and verdict(tab).ends_with("needs a guess.")
+  expect not tab.overflows_horizontally(css("html"))
+  tab.focus("Water")
+  for key in List.filled(7, "tab") + List.filled(7, "shift+tab") {
+    tab.press(key)
+    control = tab.bounding_box(css(".tools :focus"))
+    expect screen.shows(control) and shows_the_draft(tab, screen)
+    expect not control.overlaps(tab.bounding_box(css(".status-card")))
+  }
+
+  tab.scroll_by(css(".tools"), 0.0, 5000.0)
+  expect shows_the_draft(tab, screen)
 }

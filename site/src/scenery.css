@@ -49,6 +49,7 @@
 }
 
 .muzzle text.long { font-size: 35px; letter-spacing: -1px }
+.muzzle text.longest { font-size: 29px }
 
 @media (max-width: 520px) {
   .ruler { font-size: 34px }

@@ -72,6 +72,6 @@ pub view Muzzle(label: Str, is_selected: Bool) {
       </g>
     }
     <circle class="face" r="35"/>
-    <text class.long={label.char_count() > 1}>{label}</text>
+    <text class.long={label.char_count() > 1} class.longest={label.char_count() > 2}>{label}</text>
   </g>
 }

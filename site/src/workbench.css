@@ -1,4 +1,5 @@
 /* There's room for two lines, so that the tools don't jump as the verdict changes. */
+.status-card { min-height: 7.25rem }
 .status-card header { min-height: 2.6rem }
 .status-card .verdict { font-size: 1.05rem; line-height: 1.2; white-space: normal }
 .verdict.ready { color: #21753d }

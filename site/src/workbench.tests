@@ -12,7 +12,7 @@ test "the first draft is 9 by 9 dry pegs, and a reload stays on it" {
   tab.click("Set your own")
   tab.reload()
   expect tab.count(css(".board .peg")) == 81 and tab.count(css(".board .peg.sunken")) == 0
-  expect verdict(tab) == "Stand a giraffe." and tab.count(css(".board .rock, .board .muzzle")) == 0
+  expect verdict(tab) == "Stand a giraffe." and tab.count(css(".board .rock, .board .giraffe")) == 0
   expect tab.is_disabled("Undo") and tab.is_disabled("Start afresh")
   tab.click("Dawn")
   expect tally(tab) == "0 of 4 drinking" and tab.address() == "/?level=dawn&puzzle=1"
@@ -116,7 +116,7 @@ test "a peg in the water and two hooves stand a giraffe, numbered with its area"
   pick(tab, "G5")
   expect tab.is_visible("D1, giraffe of area 12, standing on A5 and G5")
   expect points(tab, ".board .giraffe polygon") == "300,0 0,400 600,400"
-  expect tab.texts(css(".board .muzzle")) == ["12"] and tab.count(css(".muzzle.selected")) == 0
+  expect tab.texts(css(".board .giraffe")) == ["12"] and tab.count(css(".muzzle.selected")) == 0
 }
 
 test "a giraffe that's refused gets the reason, and leaves nothing to undo" {
@@ -204,7 +204,7 @@ test "dragging stands a giraffe, and a drag of the ground passes over what it ma
 test "placing the rocks makes a draft ready, and is one step" {
   tab = open_tab("/?draft")
   stand_in_pools(tab, "A1 C1 A3")
-  expect tab.texts(css(".board .muzzle")) == ["2"] and verdict(tab) == "Ready to play."
+  expect tab.texts(css(".board .giraffe")) == ["2"] and verdict(tab) == "Ready to play."
   stand_in_pools(tab, "E5 D7 F7")
   expect verdict(tab) == "There's another solution."
   tab.click("Place the rocks")
