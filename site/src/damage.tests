@@ -2,8 +2,9 @@
 import json { Tree }
 import test_tabs { BrowserTab, TabStorageArea, css, open_blank_tab, open_tab, wait }
 import ./levels { PuzzleId }
-import ./player { dawn_1, pick, tally }
+import ./player { dawn_1, pegs_with, pick, tally, verdict }
 import ./progress { Progress, SavedSheet }
+import ./sharing { set_trio, solve_by_hints, trio_link }
 import ./sheet { Mark }
 import ./sketches { stance }
 
@@ -264,4 +265,134 @@ test "a whole part of the save that's null or misnamed is damage too" {
   expect saved.sheets == spared(sound.sheets, "sheets", [name])
   expect saved.solved == spared(sound.solved, "solved", [name])
   expect tab.stored(:unsent, "giraffes.unread") == damaged
+}
+
+// Solves Dawn 1, begins a shared puzzle, and leaves a draft that has just A1 as water.
+fn set_and_play(tab: BrowserTab) {
+  pick(tab, dawn_1)
+  set_trio(tab)
+  tab.click("Play it")
+  pick(tab, "C3 B5 D5")
+  tab.click("Set your own")
+  tab.click("Start afresh")
+  player.use(tab, "Water", "A1")
+}
+
+fn spoil(tab: BrowserTab, key: Str, sound_part: Str, spoiled: Str, is_heard: Bool) -> Text {
+  text = tab.stored(:unsent, key) else panic("it was saved")
+  expect text.contains(sound_part)
+  damaged = text.replace(sound_part, spoiled)
+  tab.store(:unsent, key, damaged, is_heard: is_heard)
+  damaged
+}
+
+fn has_dawn_1_tick(tab: BrowserTab) -> Bool {
+  tab.visit("/?level=dawn&puzzle=1")
+  tab.click("No. 1, choose a puzzle")
+  tally(tab) == "4 of 4 drinking" and tab.is_visible("Dawn 1, solved")
+}
+
+test "damage to the draft costs only the draft, and the shared puzzle can then be forgotten" {
+  set_time_limit(120s)
+  tab = open_tab("/")
+  set_and_play(tab)
+  (sound_part, spoiled) = each(
+    (`"x":0`, `"x":55`),
+    (`"x":0`, `"x":oops`),
+    (`"x":0`, `"x":12`),
+    (`"water"`, `"wader"`),
+    (`"rocks":[]`, `"rocks":null`),
+    (`"herd":[]`, `"herd":[` + json.encode(stance("A1 B1 A3")) + "]"),
+  )
+  damaged = spoil(tab, "giraffes.draft", sound_part, spoiled, each(false, true))
+  tab.reload()
+  expect tab.is_visible(warning) and pegs_with(tab, "water") == ""
+  expect verdict(tab) == "Stand a giraffe."
+  tab.visit("/")
+  expect tally(tab) == "1 of 3 drinking" and tab.is_visible(warning)
+
+  tab.click("Shared puzzles")
+  tab.click("Forget puzzle 1")
+  expect tab.count(css("dialog li")) == 0
+    and tab.stored(:unsent, "giraffes.draft.unread") == damaged
+  tab.visit(trio_link)
+  expect tally(tab) == "0 of 3 drinking" and tab.is_visible(warning) and has_dawn_1_tick(tab)
+}
+
+test "damage to one shared puzzle's work costs only that work" {
+  set_time_limit(120s)
+  tab = open_tab("/")
+  set_and_play(tab)
+  lone_link = "/?b=fd" + "0".repeat(35)
+  tab.visit(lone_link)
+  solve_by_hints(tab)
+  spoiled = each(`"muzzle":{"x":55,"y":0}`, `"muzzle":{"x`)
+  damaged = spoil(tab, "giraffes.shared", `"muzzle":{"x":0,"y":0}`, spoiled, each(false, true))
+  tab.reload()
+  expect tally(tab) == "0 of 1 drinking" and tab.is_visible(warning)
+  tab.click("Shared puzzles")
+  expect tab.is_visible("Open puzzle 1: 1 giraffe, 6 by 6, solved")
+  tab.click("Open puzzle 2: 3 giraffes, 5 by 5, begun")
+  expect tally(tab) == "1 of 3 drinking"
+    and tab.stored(:unsent, "giraffes.shared.unread") == damaged
+  tab.visit("/?draft")
+  expect pegs_with(tab, "water") == "A1" and tab.is_visible(warning) and has_dawn_1_tick(tab)
+}
+
+test "the warning for any save lasts until it's dismissed, or a move is saved in any of them" {
+  set_time_limit(120s)
+  tab = open_tab("/")
+  key = each("giraffes", "giraffes.draft", "giraffes.shared")
+  for text in [`{oops`, `[again`] {
+    tab.store(:unsent, key, text, is_heard: false)
+    tab.click("Noon")
+    tab.click("Dawn")
+  }
+
+  (address, pegs) =
+    each(("/", "E6 D8 F8"), ("/?draft", "A1"), (Text(trio_link), "C3 B5 D5"), ("/", ""))
+  tab.visit(address)
+  expect tab.is_visible(warning)
+  if pegs.is_empty() { tab.click("OK") } else { pick(tab, pegs) }
+  tab.reload()
+  expect not tab.is_visible(warning)
+  expect tab.stored(:unsent, "{key}.unread") == `{oops`
+  expect tab.stored(:unsent, "{key}.unread.2") == `[again`
+}
+
+test "a damaged draft or shelf isn't replaced while there's no room to keep it aside" {
+  (tab, key) = (open_tab("/"), each("giraffes.draft", "giraffes.shared"))
+  tab.store(:unsent, key, `{oops`)
+  tab.set_storage_full(true)
+  tab.click("OK")
+  tab.click("Noon")
+  expect not tab.is_visible(warning) and tab.stored(:unsent, key) == `{oops`
+
+  tab.set_storage_full(false)
+  tab.click("Set your own")
+  pick(tab, "A1")
+  tab.visit(trio_link)
+  pick(tab, "C3 B5 D5")
+  expect tab.stored(:unsent, "{key}.unread") == `{oops`
+}
+
+test "damage to the rest of the save spares the draft and the shared puzzle" {
+  tab = open_tab("/")
+  set_and_play(tab)
+  (sound_part, spoiled) = each((`"latest_shared":"`, `"latest_shared":7,"x":"`), (`"sheets"`, `{`))
+  _ = spoil(tab, "giraffes", sound_part, spoiled, false)
+  tab.visit("/")
+  expect tab.is_visible(warning) and tab.address() == "/?level=dawn&puzzle=1"
+  tab.click("Set your own")
+  expect pegs_with(tab, "water") == "A1"
+  tab.visit(trio_link)
+  expect tally(tab) == "1 of 3 drinking"
+}
+
+test "a shared puzzle is still the latest after damage to another part" {
+  tab = open_tab("/")
+  set_and_play(tab)
+  _ = spoil(tab, "giraffes", `"solved":[`, `"solved":[7,`, false)
+  tab.visit("/")
+  expect tab.is_visible(warning) and tab.address() == trio_link
 }

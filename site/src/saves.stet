@@ -1,4 +1,5 @@
 // Keeps the player's work in the browser's storage, and says so if any of it is damaged.
+import json { Json }
 import storage
 import widgets/toasts
 import ./draft { Draft, Plan, blank_plan }
@@ -6,6 +7,9 @@ import ./editor
 import ./game
 import ./progress { Progress }
 import ./shelf { Shelf }
+
+// `is_rescued` means that this stands in for damaged text.
+data SavedDraft is Json { plan: Plan = blank_plan, is_rescued: Bool = false }
 
 // The first release saved here. It's only read, to start from until there's a newer save.
 live first_saved = storage.slot("giraffes", Progress {}, from_text: read_save)
@@ -23,8 +27,9 @@ live saved = storage.slot(
 // rest, and so that a tab which is still running an earlier release doesn't save over them.
 live saved_draft = storage.slot(
   "giraffes.draft",
-  blank_plan,
-  from_text: read_plan,
+  SavedDraft {},
+  from_text: read_draft,
+  to_text: write_draft,
   area: :unsent,
   on.outside_change: editor.follow_other_tab(),
 )
@@ -40,7 +45,7 @@ live saved_shelf = storage.slot(
 
 pub live progress = @saved.value
 pub live shelf = @saved_shelf.value
-live is_damaged = @progress.is_rescued or @saved_draft.is_unreadable or @shelf.is_rescued
+live is_damaged = @progress.is_rescued or @saved_draft.value.is_rescued or @shelf.is_rescued
 
 pub fn read_again() {
   @saved.read_again()
@@ -49,20 +54,26 @@ pub fn read_again() {
 }
 
 pub fn stored_draft() -> Draft {
-  Draft.from(@saved_draft.value) catch _ { panic("only a sound plan is read or saved") }
+  Draft.from(@saved_draft.value.plan) catch _ { panic("only a sound plan is read or saved") }
 }
 
 pub fn store_draft(draft: Draft) {
   deal_with_damage()
-  @saved_draft.set(draft.plan())
+  @saved_draft.set(SavedDraft { plan: draft.plan() })
   if @progress.is_rescued { @saved.change(it => it.is_rescued = false) }
 }
 
-fn read_plan(text: Str) -> Plan? { Plan.if_sound(text) }
+fn read_draft(text: Str) -> SavedDraft? {
+  plan = Plan.if_sound(text) else return SavedDraft { is_rescued: true }
+  SavedDraft { plan }
+}
+
+// A slot saves a change only if it alters the text, so the mark has to show there.
+fn write_draft(it: SavedDraft) -> Text { if it.is_rescued { "rescued" } else { json.encode(it.plan) } }
 
 fn read_shelf(text: Str) -> Shelf? { Shelf.rescue(text) }
 
-fn write_shelf(shelf: Shelf) -> Text { shelf.text() }
+fn write_shelf(shelf: Shelf) -> Text { if shelf.is_rescued { "rescued\n{shelf.text()}" } else { shelf.text() } }
 
 fn read_save(text: Str) -> Progress? { Progress.rescue(text) }
 
@@ -82,16 +93,23 @@ fn deal_with_damage() {
   read_again()
   if @is_damaged { warn_of_damage() }
   if damaged_text() is some(text) { keep_aside("giraffes", text) }
-  if @saved_draft.is_unreadable {
-    @saved.change(it => it.is_rescued = true)
-    @saved_draft.set(blank_plan)
+  if @saved_draft.value.is_rescued or @saved_draft.has_failed {
+    keep_aside_if("giraffes.draft", text => Plan.if_sound(text) is none)
   }
 
-  if @shelf.is_rescued {
-    if Storage.get(:unsent, "giraffes.shared") is some(text) { keep_aside("giraffes.shared", text) }
+  if @shelf.is_rescued or @saved_shelf.has_failed {
+    keep_aside_if("giraffes.shared", text => Shelf.rescue(text).is_rescued)
+  }
+
+  if @saved_draft.value.is_rescued or @shelf.is_rescued {
     @saved.change(it => it.is_rescued = true)
+    @saved_draft.change(it => it.is_rescued = false)
     @saved_shelf.change(it => it.is_rescued = false)
   }
+}
+
+fn keep_aside_if(name: Str, is_spoiled: fn(Str) -> Bool) {
+  if Storage.get(:unsent, name) is some(text) and is_spoiled(text) { keep_aside(name, text) }
 }
 
 // It's there until a change to the save succeeds.

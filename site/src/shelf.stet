@@ -10,7 +10,7 @@ pub data Work is Json { standing: List<Stance>, marks: List<Mark> }
 pub data Entry is Json { code: Text, is_solved: Bool, work: Work }
 
 // The puzzles that are begun or solved, latest first. `is_rescued` means that this was read from
-// damaged text, and isn't saved.
+// damaged text.
 pub data Shelf is Json { entries: List<Entry> = [], is_rescued: Bool = false }
 
 const no_work = Work { standing: [], marks: [] }
