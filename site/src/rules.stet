@@ -61,7 +61,29 @@ pub view Help(on.close) {
       <h3>"Keys"</h3>
       <p>"On the bank, the arrow keys move, and Enter picks a peg."</p>
       <shortcuts.Sheet commands={commands.commands}/>
+      <Setting/>
     </div>
     <footer><button class="primary" on.click={on.close()}>"Back to the water"</button></footer>
   </dialog.Dialog>
+}
+
+view Setting() {
+  <h3>"Setting your own"</h3>
+  <p>
+    <b>"Set your own"</b> " opens your draft. Choose its side, and make each peg water, land or a "
+    "rock. With " <b>"Giraffe"</b> ", pick a peg in the water and two hooves. There can be 12 "
+    "giraffes, each with an area of up to 12, and no two muzzles one step apart. Pick a giraffe to "
+    "move or remove it. You can also start from any puzzle whose whole herd is drinking."
+  </p>
+  <p>
+    "A draft is ready when your herd is its only solution, it needs no guess, and each rock removes "
+    "a rival stance. The page says what's still wrong after each change, and "
+    <b>"Place the rocks"</b> " finds rocks that put it right, if any can."
+  </p>
+  <p>
+    "Then you can play it, or copy its link for a friend. The link doesn't hold the answer. "
+    <b>"Shared puzzles"</b> " lists those that you've begun or solved."
+  </p>
+  <h3>"Keys for setting"</h3>
+  <shortcuts.Sheet commands={commands.draft_commands}/>
 }

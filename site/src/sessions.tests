@@ -1,4 +1,5 @@
-// Generated sessions on Dawn 1. The claims in game.stet are tried after each of their events too.
+// Generated sessions on Dawn 1, and on a draft. The claims in game.stet and editor.stet are tried
+// after each of their events too.
 import test_tabs { BrowserTab, css, open_tab }
 import ./player { pick }
 
@@ -60,4 +61,62 @@ test "whatever two tabs do in turn, both show the same work, and so does a new o
   }
 
   expect work_in(open_tab(one.address())) == work_in(one)
+}
+
+// On a side of 5, the first three are a herd that needs a guess, and the last gets in its way.
+table Animal | pegs: Str {
+  c3         | "C3 B5 D5"
+  a3         | "A3 B1 C2"
+  e2         | "E2 C1 D4"
+  c4         | "C4 A5 E5"
+}
+
+table DraftKey | keys: Str {
+  water        | "w"
+  land         | "l"
+  rock         | "r"
+  giraffe      | "g"
+  move_muzzle  | "m"
+  remove       | "backspace"
+  back_out     | "escape"
+  undo         | "ctrl+z"
+  redo         | "ctrl+shift+z"
+}
+
+type Edit = stand(Animal) | poke(Animal) | press(DraftKey) | shrink | place_rocks | afresh | reload
+type Edits = List<(Bool, Edit)> where it.size <= 10
+
+fn make(tab: BrowserTab, it: Edit) {
+  match it {
+    :stand(animal) => player.stand_in_pools(tab, animal.pegs)
+    :poke(animal) => pick(tab, animal.pegs.cut(' ').0)
+    :press(key) => tab.press(key.keys)
+    :shrink => {
+      tab.type("Side", "5")
+
+      // A key in a select would send the whole test to Chromium, which is slow.
+      tab.focus(player.target("A1"))
+    }
+    :place_rocks => tab.click("Place the rocks")
+    :afresh => if tab.is_enabled("Start afresh") { tab.click("Start afresh") }
+    :reload => tab.reload()
+  }
+}
+
+fn draft_in(tab: BrowserTab) -> List<Text> {
+  [player.verdict(tab), tab.value("Side")][..]
+    + ["water", "rock", "giraffe"].map(label => player.pegs_with(tab, label))
+}
+
+test "whatever two tabs do to the draft in turn, both show the same, and so does a new one" (
+  edits: Edits,
+) {
+  set_time_limit(120s)
+  (one, two) = (open_tab("/?draft"), open_tab("/?draft"))
+  for (is_second_tab, it) in edits {
+    make(if is_second_tab { two } else { one }, it)
+    expect draft_in(one) == draft_in(two)
+  }
+
+  expect draft_in(open_tab("/?draft")) == draft_in(one)
 }

@@ -137,3 +137,33 @@ test "a solved shared puzzle can start a draft, which has the same link" {
   tab.click("Start from this puzzle")
   expect tab.value("Link").ends_with(trio_link)
 }
+
+test "the largest herd takes no more giraffes, and is made ready, shared and played" {
+  set_time_limit(120s)
+  tab = open_tab("/?draft")
+  tab.type("Side", "14")
+  stand_in_pools(tab, sketches.dozen)
+  expect verdict(tab) == "There's another solution."
+  stand_in_pools(tab, "A1 B1 A2")
+  expect player.status(tab) == "A herd has 12 giraffes at most."
+  tab.click("Place the rocks")
+  expect verdict(tab) == "Ready to play."
+  rocks = pegs_with(tab, "rock")
+  tab.click("Copy link")
+  address = (tab.copied() else panic("it was copied")).cut_last('/').1 else panic("it has a path")
+  expect address.size <= 300
+
+  friend = open_tab("/{address}", browser: "friend")
+  expect tally(friend) == "0 of 12 drinking" and pegs_with(friend, "rock") == rocks
+  pick(friend, "C2")
+  expect friend.texts(css(".field-guide li")) == [
+    "6 by 1 12 by 0 apart",
+    "3 by 2 6 by 0 apart",
+    "3 by 2 4 by 0 apart",
+    "6 by 1 2 by 0 apart",
+    "4 by 2 6 by 6 apart",
+    "4 by 2 2 by 2 apart",
+  ]
+  solve_by_hints(friend)
+  expect tally(friend) == "12 of 12 drinking"
+}

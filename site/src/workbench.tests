@@ -292,3 +292,20 @@ test "if no rocks will do, the draft keeps the ones that it has" {
   tab.click("Place the rocks")
   expect status(tab) == "No rocks can make this herd a puzzle." and pegs_with(tab, "rock") == "A1"
 }
+
+test "the help explains setting, and shortcuts wait meanwhile" {
+  tab = open_tab("/?draft")
+  tab.click("How to play")
+  expect tab.is_visible("Setting your own") and tab.has_text(css("dialog"), "Remove the giraffe")
+  tab.press("g")
+  tab.click("Back to the water")
+  expect tab.attribute("Water", "aria-pressed") == "true"
+}
+
+test "nothing that's pressed at random breaks the draft" {
+  set_time_limit(120s)
+  tab = open_tab("/?draft")
+  tab.type("Side", "5")
+  stand_in_pools(tab, trio)
+  tab.run_random_steps(120)
+}
