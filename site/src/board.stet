@@ -67,6 +67,8 @@ view DraftPieces() {
   if editor.picks.muzzle is some(muzzle) {
     number = editor.draft.stance_at(muzzle).map(stance => words.area(stance.half_squares()))
     <Aim muzzle={muzzle} first_hoof={editor.picks.first_hoof}/>
-    <g transform={at(muzzle)} aria-hidden="true"><Muzzle label={number else "?"} is_selected={true}/></g>
+    <g transform={at(muzzle)} aria-hidden="true">
+      <Muzzle label={number else "?"} is_selected={true}/>
+    </g>
   }
 }

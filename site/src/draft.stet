@@ -76,11 +76,45 @@ fn objection_to(bank: Bank, herd: [Stance]) -> Objection? {
   claim if result is some(objection) { is_true_of(bank, herd, objection) }
 
   if herd.size > most_giraffes { return :too_many }
-  for it in herd {
-    if it.half_squares() > most_half_squares { return :too_large(it) }
-    if not is_on(bank, it) { return :off_the_bank(it) }
-    if not bank.water.has(it.muzzle) { return :dry_muzzle(it) }
-    if bank.fault_in(clue_for(it), it) is some(fault) { return :faulty(it, fault) }
+  for i, it in herd {
+    invariant every j in 0..i { could_stand_alone(bank, herd[j]) }
+
+    if objection_to_one(bank, it) is some(objection) { return objection }
+  }
+
+  objection_to_a_pair(herd)
+}
+
+spec fn could_stand_alone(bank: Bank, it: Stance) -> Bool {
+  it.half_squares() <= most_half_squares
+    and bank.water.has(it.muzzle)
+    and bank.allows(clue_for(it), it)
+}
+
+fn objection_to_one(bank: Bank, it: Stance) -> Objection? {
+  proved require has_plain_ground(bank)
+  claim (result is none) == could_stand_alone(bank, it)
+  claim if result is some(objection) {
+    is_true_of(bank, [it], objection) and objection != :too_many
+  }
+
+  if it.half_squares() > most_half_squares { return :too_large(it) }
+  if not is_on(bank, it) { return :off_the_bank(it) }
+  if not bank.water.has(it.muzzle) { return :dry_muzzle(it) }
+  :faulty(it, try bank.fault_in(clue_for(it), it))
+}
+
+spec fn get_along(a: Stance, b: Stance) -> Bool {
+  squared_distance(a.muzzle, b.muzzle) > 1 and not a.clashes(b)
+}
+
+fn objection_to_a_pair(herd: [Stance]) -> Objection? {
+  claim (result is none) == every i in 0..herd.size {
+    every j in 0..herd.size { i == j or get_along(herd[i], herd[j]) }
+  }
+
+  claim if result is some(objection) {
+    every bank: Bank { is_true_of(bank, herd, objection) }
   }
 
   for i, one in herd {

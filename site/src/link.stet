@@ -30,11 +30,18 @@ fn letter_at(bank: Bank, peg: Peg) -> u8 {
 fn pegs_for(side: Side) -> List<Peg> { Bank { side, water: [] }.pegs() }
 
 pub fn code_for(draft: Draft) -> Text {
-  claim is_code_for(result, draft.bank) and result.size <= 197
+  claim is_code_for(result, draft.bank)
 
+  pegs = pegs_for(draft.bank.side)
   var code = ""
   code.push(letter_for(draft.bank.side))
-  for peg in pegs_for(draft.bank.side) { code.push(letter_at(draft.bank, peg)) }
+  for at, peg in pegs {
+    invariant code.size == at + 1 and number_in(code[0]) == draft.bank.side
+    invariant every i in 0..at { code[i + 1] == letter_at(draft.bank, pegs[i]) }
+
+    code.push(letter_at(draft.bank, peg))
+  }
+
   code
 }
 
@@ -63,7 +70,17 @@ pub fn bank_in(code: Str) -> Bank? {
   if code.size != pegs.size + 1 { return none }
   var bank = Bank { side, water: [] }
   for i, peg in pegs {
+    invariant bank.side == side and every draft: Draft {
+      if is_code_for(code, draft.bank) { is_part(bank, draft.bank, pegs[..i]) }
+    }
+
     letter = code[i + 1]
+    prove every draft: Draft {
+      if is_code_for(code, draft.bank) { tells_of(letter, draft.bank, peg) }
+    } by {
+      letter_tells_all(draft, peg)
+    }
+
     if letter == rock {
       bank.rocks.push(peg)
     } else if letter == water {
@@ -79,6 +96,42 @@ pub fn bank_in(code: Str) -> Bank? {
   bank
 }
 
+// Whether `part` has just what the whole bank has on the pegs that are done.
+spec fn is_part(part: Bank, whole: Bank, done: [Peg]) -> Bool {
+  (every peg: Peg {
+    part.water.has(peg) == (done.has(peg) and whole.water.has(peg))
+  })
+    and (every peg: Peg {
+      part.rocks.has(peg) == (done.has(peg) and whole.rocks.has(peg))
+    })
+    and every clue: Clue {
+      part.clues.has(clue) == (done.has(clue.muzzle) and whole.clues.has(clue))
+    }
+}
+
+spec fn tells_of(letter: u8, bank: Bank, peg: Peg) -> Bool {
+  is_muzzle = 1 <= number_in(letter) <= most_half_squares
+  (is_muzzle or letter == land or letter == water or letter == rock)
+    and bank.water.has(peg) == (is_muzzle or letter == water)
+    and bank.rocks.has(peg) == (letter == rock)
+    and every clue: Clue {
+      if clue.muzzle == peg {
+        bank.clues.has(clue) == (is_muzzle and clue.half_squares == number_in(letter))
+      }
+    }
+}
+
+proof fn letter_tells_all(draft: Draft, peg: Peg) {
+  claim tells_of(letter_at(draft.bank, peg), draft.bank, peg)
+
+  prove draft.bank.has_separate_muzzles()
+  prove every i in 0..draft.herd.size {
+    1 <= draft.bank.clues[i].half_squares <= most_half_squares
+  } by {
+    prove draft.bank.allows(draft.bank.clues[i], draft.herd[i])
+  }
+}
+
 // Returns none unless a ready draft could have this code's bank.
 pub fn puzzle_in(code: Str) -> Puzzle? {
   claim if result is some(puzzle) {
@@ -88,4 +141,21 @@ pub fn puzzle_in(code: Str) -> Puzzle? {
   bank = try bank_in(code)
   if bank.clues.is_empty() or not is_within_limits(bank) { return none }
   Puzzle.from(bank, full_foresight)
+}
+
+// If a draft's link opens at all, it opens the bank that was set.
+pub proof fn opens_what_was_set(draft: Draft) {
+  claim if puzzle_in(code_for(draft)) is some(puzzle) { are_alike(puzzle.bank, draft.bank) }
+}
+
+// A link depends on the bank alone, so it gives away nothing of the answer or of how it was built.
+pub proof fn one_bank_has_one_link(a: Draft, b: Draft) {
+  claim if are_alike(a.bank, b.bank) { code_for(a) == code_for(b) }
+
+  if are_alike(a.bank, b.bank) {
+    prove every peg: Peg { letter_at(a.bank, peg) == letter_at(b.bank, peg) } by {
+      letter_tells_all(a, peg)
+      letter_tells_all(b, peg)
+    }
+  }
 }

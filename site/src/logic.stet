@@ -138,6 +138,8 @@ pub fn narrowed(start: Options, foresight: Int) -> Options {
 
     var has_changed = false
     for giraffe in 0..options.size {
+      invariant has_changed or every i in 0..giraffe { all_survive(options, i, foresight) }
+
       kept = survivors(options, giraffe, foresight)
       if kept.size < options[giraffe].size { has_changed = true }
       options[giraffe] = kept
@@ -147,11 +149,19 @@ pub fn narrowed(start: Options, foresight: Int) -> Options {
   }
 }
 
+spec fn all_survive(options: Options, giraffe: Size, foresight: Int) -> Bool {
+  every stance in options[giraffe] { crowded_out(options, giraffe, stance, foresight) is none }
+}
+
 // One giraffe's stances, less those that would crowd out another.
 fn survivors(options: Options, giraffe: Size, foresight: Int) -> List<Stance> {
   require giraffe < options.size
   claim keeps_solutions(options, options.with_item_at(giraffe, result))
   claim keeps_dead_ends(options, options.with_item_at(giraffe, result))
+  claim every stance in result { options[giraffe].has(stance) }
+  claim if result.size >= options[giraffe].size {
+    result == options[giraffe] and all_survive(options, giraffe, foresight)
+  }
 
   kept = options[giraffe].filter(it => crowded_out(options, giraffe, it, foresight) is none)
   prove every stuck: Options {

@@ -69,11 +69,15 @@ fn read_draft(text: Str) -> SavedDraft? {
 }
 
 // A slot saves a change only if it alters the text, so the mark has to show there.
-fn write_draft(it: SavedDraft) -> Text { if it.is_rescued { "rescued" } else { json.encode(it.plan) } }
+fn write_draft(it: SavedDraft) -> Text {
+  if it.is_rescued { "rescued" } else { json.encode(it.plan) }
+}
 
 fn read_shelf(text: Str) -> Shelf? { Shelf.rescue(text) }
 
-fn write_shelf(shelf: Shelf) -> Text { if shelf.is_rescued { "rescued\n{shelf.text()}" } else { shelf.text() } }
+fn write_shelf(shelf: Shelf) -> Text {
+  if shelf.is_rescued { "rescued\n{shelf.text()}" } else { shelf.text() }
+}
 
 fn read_save(text: Str) -> Progress? { Progress.rescue(text) }
 
