@@ -32,16 +32,9 @@ fn pegs_for(side: Side) -> List<Peg> { Bank { side, water: [] }.pegs() }
 pub fn code_for(draft: Draft) -> Text {
   claim is_code_for(result, draft.bank)
 
-  pegs = pegs_for(draft.bank.side)
   var code = ""
   code.push(letter_for(draft.bank.side))
-  for at, peg in pegs {
-    invariant code.size == at + 1 and number_in(code[0]) == draft.bank.side
-    invariant every i in 0..at { code[i + 1] == letter_at(draft.bank, pegs[i]) }
-
-    code.push(letter_at(draft.bank, peg))
-  }
-
+  for peg in pegs_for(draft.bank.side) { code.push(letter_at(draft.bank, peg)) }
   code
 }
 
@@ -123,13 +116,6 @@ spec fn tells_of(letter: u8, bank: Bank, peg: Peg) -> Bool {
 
 proof fn letter_tells_all(draft: Draft, peg: Peg) {
   claim tells_of(letter_at(draft.bank, peg), draft.bank, peg)
-
-  prove draft.bank.has_separate_muzzles()
-  prove every i in 0..draft.herd.size {
-    1 <= draft.bank.clues[i].half_squares <= most_half_squares
-  } by {
-    prove draft.bank.allows(draft.bank.clues[i], draft.herd[i])
-  }
 }
 
 // Returns none unless a ready draft could have this code's bank.
@@ -154,6 +140,7 @@ pub proof fn one_bank_has_one_link(a: Draft, b: Draft) {
 
   if are_alike(a.bank, b.bank) {
     prove every peg: Peg { letter_at(a.bank, peg) == letter_at(b.bank, peg) } by {
+      // Each bank's letter is fixed by what's on the peg, which is the same in both.
       letter_tells_all(a, peg)
       letter_tells_all(b, peg)
     }

@@ -6,8 +6,7 @@ import ./geometry { Peg, Stance }
 // For each giraffe, the stances that haven't been ruled out.
 pub type Options = List<List<Stance>>
 
-// No giraffe can have more stances than this, so with it the deduction looks as far as the hints
-// do.
+// No list is longer than this, so with it the deduction looks as far as the hints do.
 pub const full_foresight = Size.max_items()
 
 pub fn options_on(bank: Bank) -> Options { bank.clues.map(clue => bank.stances(clue)) }

@@ -49,6 +49,7 @@ pub fn place(draft: Draft) -> Draft? {
   prove every other: Draft {
     if differ_only_in_rocks(other, draft) and lacks_a_rock(other, placed) { not is_ready(other) }
   } by {
+    // Some rock that the other lacks is missed, even while all the rest are there.
     enough_means_no_guess(draft, other)
     prove every rock in needed {
       if not other.bank.rocks.has(rock) { not are_enough(other.bank.rocks, draft) }
