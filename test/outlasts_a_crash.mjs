@@ -21,3 +21,33 @@ async function countThem({ find, sleep }) {
 
 const [, tally] = await playInChromium([standTwo, countThem]);
 assert.equal(tally, "2 of 4 drinking");
+
+// So it is with the draft, and with the work on a shared puzzle.
+async function setAndPlay({ pick, press, sleep }) {
+  await press("Set your own");
+  await press("Water");
+  await pick("I9");
+  await sleep(7000);
+  await pick("A1");
+  await press("Giraffe");
+  await pick("A1 C1 A3");
+  await press("Play it");
+  await pick("A1 C1 A3");
+  await sleep(7000);
+}
+
+async function lookForThem({ press, sleep }) {
+  const awaited = async (selector, ending) => {
+    const text = () => document.querySelector(selector)?.textContent ?? "";
+    for (let i = 0; i < 200 && !text().endsWith(ending); i += 1) await sleep(100);
+    return text();
+  };
+
+  await press("Set your own");
+  const verdict = await awaited(".verdict", "play.");
+  await press("Shared puzzles");
+  return [verdict, await awaited("dialog li small", "solved")];
+}
+
+const [, found] = await playInChromium([setAndPlay, lookForThem]);
+assert.deepEqual(found, ["Ready to play.", "solved"]);

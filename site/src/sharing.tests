@@ -167,3 +167,22 @@ test "the largest herd takes no more giraffes, and is made ready, shared and pla
   solve_by_hints(friend)
   expect tally(friend) == "12 of 12 drinking"
 }
+
+// `stet accept` doesn't record these two formats, since they have readers of their own.
+test "a draft and a shared puzzle that this release saved still load" {
+  (a1, c1, a3) = (`{"x":0,"y":0}`, `{"x":2,"y":0}`, `{"x":0,"y":2}`)
+  stance = `{"muzzle":` + a1 + `,"right":` + c1 + `,"left":` + a3 + "}"
+  code = "ed" + "0".repeat(24)
+  tab = open_tab("/")
+  tab.store(
+    :unsent,
+    "giraffes.draft",
+    `{"side":5,"water":[` + a1 + `],"rocks":[{"x":4,"y":4}],"herd":[` + stance + "]}",
+  )
+  tab.store(:unsent, "giraffes.shared", code + ` true {"standing":[` + stance + `],"marks":[]}`)
+  tab.visit("/?draft")
+  expect verdict(tab) == "The rock on E5 removes no rival stance." and tab.value("Side") == "5"
+  tab.click("Shared puzzles")
+  tab.click("Open puzzle 1: 1 giraffe, 5 by 5, solved")
+  expect tally(tab) == "1 of 1 drinking" and tab.count(css(".toast")) == 0
+}

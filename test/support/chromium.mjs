@@ -14,14 +14,20 @@ function hands() {
     while (!get()) await sleep(20);
     return get();
   };
-  const peg = (name) => find(() => document.querySelector(`.target[aria-label^="${name}"]`));
+  const peg = (name) => find(() =>
+    document.querySelector(`.target[aria-label^="${name},"], .target[aria-label="${name}"]`));
   const pick = async (names) => {
     for (const name of names.split(" ")) {
       (await peg(name)).dispatchEvent(new MouseEvent("click", { bubbles: true }));
     }
   };
 
-  return { sleep, find, peg, pick };
+  const press = async (label) => {
+    const buttons = () => [...document.querySelectorAll("button")];
+    (await find(() => buttons().find((it) => it.textContent === label))).click();
+  };
+
+  return { sleep, find, peg, pick, press };
 }
 
 const types = { ".html": "text/html", ".js": "text/javascript", ".css": "text/css" };
