@@ -234,12 +234,12 @@ pub fn pause_stroke() {
   if edit @stroke is some(stroke) { stroke.last = none }
 }
 
-// The button may come up anywhere, even outside the window.
-task end_stroke {
-  run while @stroke is not none
-
-  await Window.wait_for(["pointerup", "pointercancel", "blur"])
-  @stroke = none
+// The button may come up anywhere, even outside the window, and a trackpad's tap does so at once.
+task end_strokes {
+  loop {
+    await Window.wait_for(["pointerup", "pointercancel", "blur"])
+    @stroke = none
+  }
 }
 
 // The pegs nearest to a straight line, up to its end but without its start.
