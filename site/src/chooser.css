@@ -1,5 +1,5 @@
 nav { display: flex; align-items: center; gap: 8px }
-.place { padding-inline: 6px; white-space: nowrap }
+.place { padding-inline: 6px; line-height: 1.1; text-align: center }
 .numbers { display: grid; grid-template-columns: repeat(6, 1fr); gap: 6px; margin-block: 14px }
 .numbers button { position: relative; min-width: 0; height: 3rem; padding: 0; font-size: 1.05rem }
 .numbers :global(svg) { position: absolute; top: 3px; right: 3px; width: 12px; height: 12px }

@@ -184,3 +184,19 @@ test "in any window, each of the draft's tools comes into view with the bank and
   tab.scroll_by(css(".tools"), 0.0, 5000.0)
   expect shows_the_draft(tab, screen)
 }
+
+test "a shared puzzle fits the smallest phone, and a long list of them scrolls above its button" {
+  set_time_limit(120s)
+  screen = Screen { width: 320, height: 480 }
+  codes = List.filled_by(12, i => "ed{"0".repeat(23 - i)}1{"0".repeat(i)}")
+  tab = screen.open("/?b={codes[0]}")
+  expect shows_every_peg(tab, screen) and not tab.overflows_horizontally(css("html"))
+  lines = codes.map(code => code + ` true {"standing":[],"marks":[]}`)
+  tab.store(:unsent, "giraffes.shared", lines.join("\n"))
+  tab.click("Shared puzzles")
+  tab.click("Forget puzzle 12")
+  button = tab.bounding_box("Close")
+  expect screen.shows(button) and bottom(tab.bounding_box(css("dialog .words"))) <= button.y
+  expect tab.count(css("dialog li")) == 11 and tab.count(css("dialog :focus")) == 1
+  expect not tab.overflows_horizontally(css("dialog .words"))
+}

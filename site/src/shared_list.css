@@ -8,7 +8,19 @@ ol { display: grid; gap: 8px; margin: 0; padding: 0; list-style: none }
 li { display: flex; align-items: center; gap: 8px; margin: 0 }
 small { display: block }
 
-.open { display: flex; flex: 1; align-items: center; gap: 12px; min-width: 0; padding: 4px; border-radius: 12px; text-align: start; white-space: normal }
+.open {
+  display: flex;
+  flex: 1;
+  align-items: center;
+  justify-content: start;
+  gap: 12px;
+  min-width: 0;
+  padding: 4px;
+  border-radius: 12px;
+  text-align: start;
+  white-space: normal;
+}
+
 .open:hover, .open[aria-current] { box-shadow: inset 0 0 0 2px var(--aim) }
 .tick { display: grid; flex: none; padding: 4px; border-radius: 50%; background: var(--coat); color: #3d200d }
 
