@@ -4,13 +4,14 @@ A geometry puzzle in a web page. Seen from above, a drinking giraffe is a triang
 in the water and its two front hooves equally far away. Each muzzle on the shore is numbered with
 its triangle's area. Find every giraffe a stance, and the whole herd drinks.
 
-There are 120 puzzles, which get harder from Dawn through Noon and Dusk to Night.
+There are 120 puzzles, which get harder from Dawn through Noon and Dusk to Night. You can also set
+your own, have it checked, and send it to a friend.
 
 It's written in Stet, whose pages are experimental. It has only been tried in Chromium.
 
     stet run --watch    # serves it at http://127.0.0.1:8080
     stet test           # checks the code and runs its tests
-    stet test --scripts # also watches the necks and a crash, which needs node and Chromium
+    stet test --scripts # also watches the necks, a crash and the clock, which needs node and Chromium
     stet prove          # proves its claims
     stet release        # writes the site to site/dist
 
@@ -41,7 +42,8 @@ It's written in Stet, whose pages are experimental. It has only been tried in Ch
 
 - **Side** is from 5 to 14. Pegs come and go at the right and bottom, and new ones are dry.
 - **Water**, **Land** and **Rock** make a peg that. A mouse drag changes each peg on its way that it
-  may, and passes over the rest.
+  may, and passes over the rest. It's a drag even if it comes back to where it began. A finger only
+  taps, so that it can scroll.
 - With **Giraffe**, pick a peg in the water and two hooves. Its number is the area that it covers, up
   to 12. There are 12 giraffes at most, and no two muzzles are exactly one step apart, though they
   may be diagonal neighbors.
@@ -78,7 +80,8 @@ of them. It puts them on dry land, and never changes the water. If no rocks ther
 - The bare address resumes it, if it's the latest. As with the 120, a puzzle that's opened by a link
   becomes the latest once there's work on it. The bare address never opens the draft.
 - **Shared puzzles** lists those that you've begun or solved, latest first. Forgetting one drops its
-  work and its tick, without asking. If it's open, it stays open and goes blank.
+  work and its tick, without asking. If it's open, it stays open and goes blank. One that's cleared
+  before it's solved leaves the list too.
 
 ## A damaged save
 
@@ -88,16 +91,20 @@ Damage costs only the part that it's in, in the first release's save too.
   read is dropped. If the note of the latest puzzle can't be read, the bare address opens Dawn 1.
 - If the text for the 120 puzzles isn't JSON at all, as when it's cut short, they all start afresh.
 - A draft that can't be read, or that breaks a rule, opens blank. Damage to one shared puzzle's work
-  costs only that work.
+  costs only that work, and it stays in the list with any tick. These two have keys of their own,
+  "giraffes.draft" and "giraffes.shared", so this holds even if the text is no longer JSON.
 - The page says "Some of your saved work couldn't be read." until that's dismissed. It's said on each
   visit until then, or until a move has been saved.
 - Before it's replaced, the damaged text is copied to "giraffes.unread" if there's room, or to
-  "giraffes.unread.2" and so on if that's taken. The first release's save is never changed.
+  "giraffes.unread.2" and so on if that's taken. The other two keys have copies that are named in
+  the same way. The first release's save is never changed.
 
 ## Limits
 
 - Damage that leaves a value which can be read, such as one peg for another, brings no warning. A
-  stance or a mark that then breaks a rule is left out.
+  stance or a mark in play that then breaks a rule is left out. Nor is there a warning if the shared
+  puzzles' text is cut off just at the end of one's line.
+- A link has no checksum. One that's altered into another sound puzzle opens that puzzle.
 - If two tabs save within a few milliseconds, one's move may be lost.
 
 ## The rules
@@ -117,16 +124,16 @@ do. Pencil marks obey the bank, but may cross each other and the standing giraff
 
 ## What's proved
 
-The proofs are about banks, herds, sheets of work and hints. They stop short of the page: which of
-those functions a press calls, and what's drawn from the answer, is only tested.
+The proofs are about banks, herds, sheets of work, hints, drafts and links. They stop short of the
+page: which of those functions a press calls, and what's drawn from the answer, is only tested.
 
 - **Standing giraffes keep rules 1 to 4,** whatever the player does and whatever was saved. No spot
   of ground, on or between the pegs, is inside two triangles. No rock and no other muzzle is inside
   a triangle, on its edge or at its corner. (`herd.stet`, `bank.stet`, `geometry.stet`)
 - **A stance is refused only** if it breaks a rule for one giraffe, and then the fault that's named
   is real, or if it clashes with another giraffe that's standing. That a clash is never found where
-  there's none is only tested, and what's said below of solutions, marks and hints relies on it.
-  (`bank.stet`, `herd.stet`)
+  there's none is only tested, and what's said below of solutions, marks, hints and verdicts
+  relies on it. (`bank.stet`, `herd.stet`)
 - **Every puzzle has exactly one solution, and needs no guess:** while a wrong stance is left, some
   stance can be ruled out for leaving a neighbor nowhere to stand. Each muzzle has a peg of its own
   in the water. No rock is idle: each stops a stance that the water, the muzzles and the other rocks
@@ -151,6 +158,21 @@ those functions a press calls, and what's drawn from the answer, is only tested.
 - **A save is either read whole, or marked as rescued.** A move clears that mark, and leaving a
   puzzle doesn't. Work that's saved under a puzzle's name but doesn't fit its bank never takes the
   place of that puzzle's own. What a rescue keeps is only tested. (`progress.stet`)
+- **The draft's herd keeps rules 1 to 4,** and the draft keeps its limits, whatever is changed and
+  whatever was saved. Changing a peg or the side, or standing, moving or removing a giraffe, does
+  just that or is refused. The check that decides objects only to a bank that breaks a rule or a
+  limit, and what it names is real. (`draft.stet`)
+- **The verdict is true, and is the first of the five that is.** Another solution really is one, and
+  differs from yours. An idle rock is the first in reading order. (`verdict.stet`)
+- **The rocks that are placed make the draft ready,** change nothing else, and wouldn't do with any of
+  them left out. It gives up only if no draft that differs just in its rocks is ready. (`rocks.stet`)
+- **No link opens a puzzle that breaks rule 5 or 6,** has no giraffe or passes a draft's limits,
+  whatever its text. If a draft's link opens at all, it opens that draft's side, water, rocks and
+  numbers. Two drafts with the same bank have the same link. That a ready draft's link does open is
+  only tested. (`link.stet`, `puzzle.stet`)
+- **A shared puzzle's work is restored just as it was recorded.** Recording it keeps its tick, and
+  puts it first if it's begun or solved. Neither that nor forgetting it changes another's.
+  (`shelf.stet`)
 
 ## What's only tested
 
@@ -161,19 +183,27 @@ those functions a press calls, and what's drawn from the answer, is only tested.
   muzzles as ever, that a separate search finds one solution, that following hints comes to an end,
   that the solver's deductions fall short if any one rock is taken away, and that each peg is drawn
   on its own side of the shore.
-- That the list of shapes is complete, and which puzzle is offered next.
+- That the list of shapes is complete, that its captions differ, and which puzzle is offered next.
+- That a ready draft's link opens, for a copy of each of the 120 puzzles and for random drafts, and
+  that the largest is within 300 characters. The verdict and the rocks are also compared with a slow
+  model, on thousands of small drafts.
+- That the verdict comes within a second. test/judges_in_a_second.mjs times the hardest drafts that a
+  search could find, where no change took 50 ms. No bound is proved.
 - Getting the record into the browser's storage and back, and that leaving a puzzle is noted.
   test/outlasts_a_crash.mjs kills Chromium, and looks for the work afterward.
 - That a rescue keeps all the other parts, with damage tried at every place in a small save. Also the
-  warning, that a sound save gets none, and the copy that's kept aside.
+  warning, that a sound save gets none, and the copy that's kept aside. Damage is tried at
+  every byte of a shared puzzle's work, and in several ways on the draft.
 - Going on from the first release's save. That's left as it was, so a rollback to that release shows
-  none of the later work.
+  none of the later work. A release from before setting leaves the draft and the shared puzzles be,
+  since it doesn't know their keys.
 - That the page's sheet is for the open puzzle, and that the hint on show is never out of date.
   These are checked after each event in the page tests. (`game.stet`)
 - All that the page shows and does: pressing, dragging, keys, touch, undo, its words, and two tabs
   that take turns, even if one misses the other's saves.
-- That every peg stays in view with each card, in eleven sizes of window, and that the help's button
-  covers no words. These are measured in Chromium, and haven't been tried on a real phone.
+- That every peg stays in view with each card, and with the verdict and each of the draft's tools, in
+  eleven sizes of window, and that the help's button covers no words. These are measured in
+  Chromium, and haven't been tried on a real phone.
 - That each giraffe lowers its neck as it takes a stance, or drinks at once if motion is reduced.
   test/lowers_its_neck.mjs measures that in Chromium. The colors and the other animations have only
   been looked at, in still pictures.
@@ -186,14 +216,19 @@ It's all in site/src.
 |-|-|
 | The rules | `geometry`, `bank`, `herd`, `sheet` |
 | Setting and solving | `levels`, `landscape`, `setter`, `logic`, `puzzle`, `hints`, `shapes` |
-| State and input | `game`, `progress`, `targets`, `commands` |
+| Drafts and links | `draft`, `verdict`, `rocks`, `link` |
+| State and input | `game`, `editor`, `targets`, `commands` |
+| Saving | `saves`, `progress`, `shelf` |
 | The board | `board`, `scenery`, `shoreline`, `giraffe`, `aim`, `point` |
-| Round it | `app`, `panel`, `pencil`, `advice`, `field_guide`, `diagram`, `chooser`, `rules`, `finale`, `words` |
+| Round it | `app`, `panel`, `workbench`, `shared_list`, `pencil`, `advice`, `field_guide`, `diagram`, `chooser`, `rules`, `finale`, `words` |
 
 A puzzle is set afresh from its level and number, so a change to the setter changes the puzzles that
-saved games and links refer to. published.txt pins all 120 of them, to catch that.
+saved games and links refer to. published.txt pins all 120 of them, to catch that. A shared
+puzzle's link holds its whole bank, in a format that link.tests pins.
 
-Of Stet's own parts, the page uses the look, icons, dialog, shortcuts, tooltips and extra/undo, and a
-toast for a damaged save. A refusal isn't a toast, since it should stay beside the board until the
-next move. It leaves tabs, since the levels open a puzzle rather than switch a panel, and list_keys,
-which moves along one axis where the pegs have two.
+Of Stet's own parts, the page uses the look, icons, dialog, shortcuts, tooltips and extra/undo, and
+toasts for a damaged save, an unsound link and a link that's copied. A refusal isn't a toast, since
+it should stay beside the board until the next move. It leaves tabs, since the levels open a puzzle
+rather than switch a panel, and list_keys, which moves along one axis where the pegs have two. It
+leaves extra/data_table too, since the shared puzzles are a list of pictures in one fixed order, with
+no columns to sort or filter.
