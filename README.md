@@ -60,7 +60,8 @@ After each change, the page says the first of these that's true.
 
 1. "Stand a giraffe."
 2. "There's another solution." The bank shows where one such differs from yours.
-3. "There's one solution, but it needs a guess." The hints' deduction gets stuck, however far it looks.
+3. "There's one solution, but it needs a guess." The hints' deduction gets stuck, however far it
+   looks.
 4. "The rock on I1 removes no rival stance." That's the first rock, in reading order, that stops no
    stance which the water, the muzzles and the other rocks would all allow.
 5. "Ready to play." This may be so with no rocks.
@@ -104,6 +105,7 @@ Damage costs only the part that it's in, in the first release's save too.
 - Damage that leaves a value which can be read, such as one peg for another, brings no warning. A
   stance or a mark in play that then breaks a rule is left out. Nor is there a warning if the shared
   puzzles' text is cut off just at the end of one's line.
+- If damage turns one shared puzzle's code into another's, only the later of the two is kept.
 - A link has no checksum. One that's altered into another sound puzzle opens that puzzle.
 - If two tabs save within a few milliseconds, one's move may be lost.
 

@@ -59,5 +59,13 @@ test "a bad tick costs no work, and a bad or repeated code costs only its line" 
 }
 
 test "any line leaves the others alone" (text: Text) {
-  expect Shelf.rescue("{text}\n{stocked().text()}").entries == stocked().entries
+  // The line may happen to begin with a code, and is then a puzzle of its own.
+  expect Shelf.rescue("{text}\n{stocked().text()}").entries
+    == Shelf.rescue(text).entries + stocked().entries
+}
+
+test "a line that has only its code is kept, with no tick or work" {
+  code = "f" + "a".repeat(36)
+  expect Shelf.rescue(code)
+    == Shelf { entries: [Entry { code, is_solved: false, work: no_work }], is_rescued: true }
 }
