@@ -15,6 +15,13 @@ It's written in Stet, whose pages are experimental. It has only been tried in Ch
     stet prove          # proves its claims
     stet release        # writes the site to site/dist
 
+## A question for the owner
+
+Marks may cross, so two giraffes can each be down to one open mark, and those two overlap or share a
+hoof. Standing both would break rule 2 or 3. For now, **Stand the ones** goes in reading order, and
+passes over a giraffe whose mark clashes with one that it has just stood. That giraffe then shows 0,
+and its card says who blocks it. Would you rather that neither stood?
+
 ## Playing
 
 - Press a muzzle and then two pegs, or drag from one to the next with a mouse. The arrow keys and
@@ -25,6 +32,14 @@ It's written in Stet, whose pages are experimental. It has only been tried in Ch
 - **Pencil** sketches a stance without standing in it, and **Mark every stance** sketches all that
   the bank allows that giraffe. Marks can be crossed out, and drop out by themselves while another
   giraffe blocks them. A mark's card can stand its giraffe, and the focus then goes to the muzzle.
+- **Stand the ones**, or S, stands each waiting giraffe that has just one open mark, on that mark. It
+  goes by your marks as they are when you press, and never by the answer, so a giraffe that it leaves
+  with one waits for the next press. Holding S down is one press. It's one step to undo, changes no
+  mark and leaves the pencil as it was. It's disabled while there's no such giraffe, and isn't in the
+  draft.
+- After that press, nothing is selected and no hint shows. Unless the puzzle is solved, the status
+  names the giraffes that stood, in reading order, as in "Stood D4, A5 and I6." That stays until you
+  next pick or change something, which includes turning the pencil on or off.
 - **Hint** gives one deduction at a time, or points out a mistake. Its **Cross it out** also marks
   the rest of that giraffe's stances.
 - **Clear** doesn't ask first. Undo brings the work back, until you leave the puzzle or reload.
@@ -78,6 +93,7 @@ of them. It puts them on dry land, and never changes the water. If no rocks ther
   link isn't a sound puzzle." and opens what the bare address would.
 - A link opens as "Shared puzzle", and plays like any other. It counts toward no level, and changing
   the draft never changes it.
+- A pool of one peg is drawn wide enough for water to show round a waiting giraffe's number.
 - The bare address resumes it, if it's the latest. As with the 120, a puzzle that's opened by a link
   becomes the latest once there's work on it. The bare address never opens the draft.
 - **Shared puzzles** lists those that you've begun or solved, latest first. Forgetting one drops its
