@@ -102,6 +102,8 @@ pub fn Sheet.open_marks(self, giraffe: Size) -> List<Stance> {
         and @herd.has_room(giraffe, stance))
   }
 
+  claim result.all_distinct(stance => stance)
+
   open = @marks_of(giraffe).filter(mark => @prospect(giraffe, mark) == :open)
   prove every mark in @marks {
     if not mark.is_crossed_out
@@ -112,6 +114,42 @@ pub fn Sheet.open_marks(self, giraffe: Size) -> List<Stance> {
   }
 
   open.map(mark => mark.stance)
+}
+
+// Whether a giraffe is waiting, and this is the only mark that's open to it.
+spec fn Sheet.is_down_to(self, giraffe: Size, stance: Stance) -> Bool {
+  @herd.standing[giraffe] is none and every other: Stance {
+    (other == stance)
+      == (@marks.has(Mark { stance: other, is_crossed_out: false })
+        and @herd.has_room(giraffe, other))
+  }
+}
+
+fn Sheet.only_mark(self, giraffe: Size) -> Stance? {
+  require giraffe < @herd.standing.size
+  claim every stance: Stance { (result == stance) == @is_down_to(giraffe, stance) }
+
+  if @herd.standing[giraffe] is not none { return none }
+  [only] = @open_marks(giraffe) else return none
+  only
+}
+
+// An entry for each giraffe, which is its mark if it's waiting and has just one that's open.
+fn Sheet.ones(self) -> List<Stance?> {
+  List.filled_by(@herd.standing.size, giraffe => @only_mark(giraffe))
+}
+
+pub fn Sheet.has_ones(self) -> Bool { @ones().any(entry => entry is not none) }
+
+// Stands each giraffe that's down to one open mark, and returns the stances that it took. Two such
+// marks may clash, and then the earlier giraffe stands and the later goes on waiting.
+pub fn Sheet.stand_the_ones(edit self) -> List<Stance> {
+  var stood = List<Stance>()
+  for giraffe, entry in @ones() {
+    if entry is some(stance) and @herd.stand(giraffe, stance) { stood.push(stance) }
+  }
+
+  stood
 }
 
 // Does nothing if the stance is marked already, or the bank doesn't allow it.
