@@ -133,7 +133,7 @@ aside { display: flex; flex-direction: column; gap: 10px; max-height: var(--boar
 .status-card p { margin: 6px 0 0 }
 .complaint { color: var(--complaint); font-weight: 600 }
 
-.tools { display: grid; grid-template-columns: repeat(5, 1fr); gap: 6px }
+.tools { display: grid; grid-template-columns: repeat(7, 1fr); gap: 6px }
 
 .tools button {
   flex-direction: column;

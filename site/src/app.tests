@@ -182,6 +182,7 @@ test "no control beside the bank sends the keyboard back to the top of the page"
     ("D4", "", "Mark every stance", "escape"),
     ("D4 A3 A5 D4", "", "Lift this giraffe", "enter"),
     ("", "h", "Show me", "enter"),
+    ("G4", "m", "Stand the ones", "enter"),
     ("D4 A3 A5", "", "Undo", "enter"),
     ("D4 A3 A5", "ctrl+z", "Redo", "enter"),
     (player.dawn_1, "", "Next: Dawn 2", "enter"),

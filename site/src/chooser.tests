@@ -212,6 +212,14 @@ test "it says so if the giraffe that it missed is in the way" {
   expect status(tab) == "That would overlap the giraffe at G4." and tally(tab) == "1 of 4 drinking"
 }
 
+test "it stands the ones by the work that it missed" {
+  tab = open_tab("/")
+  player.mark(tab, "D4 E6")
+  save_unheard(tab, "G4 D3 H1 E6 D8 F8")
+  tab.click("Stand the ones")
+  expect status(tab) == "Stood D4." and tally(open_tab("/")) == "3 of 4 drinking"
+}
+
 test "work that can't be saved is held, with its undo steps, until there's room" {
   tab = open_tab("/")
   pick(tab, "E6 D8 F8")

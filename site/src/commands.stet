@@ -3,11 +3,12 @@ import widgets/shortcuts { Command }
 import ./editor { Tool }
 import ./game
 
-pub type Action = pencil | mark_all | lift | hint | back_out | undo | redo
+pub type Action = pencil | mark_all | stand_the_ones | lift | hint | back_out | undo | redo
 
 pub const commands: List<Command<Action>> = [
   Command { id: :pencil, label: "Pencil on or off", keys: "p" },
   Command { id: :mark_all, label: "Mark every stance", keys: "m" },
+  Command { id: :stand_the_ones, label: "Stand the ones", keys: "s" },
   Command { id: :lift, label: "Lift the giraffe", keys: "backspace" },
   Command { id: :hint, label: "Hint", keys: "h" },
   Command { id: :back_out, label: "Let go of a hoof or a muzzle", keys: "escape" },
@@ -50,6 +51,8 @@ fn hear_for_puzzle(event: KeyEvent) {
   match (@listener.press(event, commands) else return) {
     :pencil => game.toggle_pencil()
     :mark_all => game.pencil_all()
+    // A key that's held down is one press, and mustn't stand the next ones too.
+    :stand_the_ones => if not event.repeat { game.stand_the_ones() }
     :lift => game.lift()
     :hint => game.ask_for_hint()
     :back_out => game.back_out()

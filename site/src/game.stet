@@ -45,6 +45,9 @@ pub var complaint: Text? = none
 // A hint lasts only until the player's next move, so it's never out of date.
 pub var hint: Hint? = none
 
+// The stances that "Stand the ones" has just taken, until the player next picks or changes something.
+pub var just_stood: List<Stance> = []
+
 // This is none while the draft or a shared puzzle is on show.
 pub live id = if not @is_setting and @source is :numbered(it) { some(it) } else { none }
 
@@ -53,6 +56,7 @@ pub live bank = @puzzle.bank
 pub live herd = @sheet.herd
 pub live clue = @selected.map(giraffe => @bank.clues[giraffe])
 pub live is_solved = @herd.is_complete()
+pub live has_ones = @sheet.has_ones()
 pub live can_undo = @history.can_undo()
 pub live can_redo = @history.can_redo()
 
@@ -62,6 +66,8 @@ tested claim @sheet.herd.bank == @puzzle.bank
 tested claim if @hint is some(shown) {
   shown == hints.next_hint(@puzzle, @sheet) and @selected == shown.giraffe
 }
+
+tested claim every stance in @just_stood { @selected is none and @sheet.herd.standing.has(stance) }
 
 tested claim if @first_hoof is some(peg) {
   @selected is not none and @bank.is_dry(peg) and not @bank.rocks.has(peg)
@@ -263,10 +269,13 @@ pub fn select(giraffe: Size?) {
   @first_hoof = none
   @complaint = none
   @hint = none
+  @just_stood = []
 }
 
 // Takes back the latest step of a stance that's being picked.
 pub fn back_out() {
+  // After "Stand the ones" there's nothing to take back, so the status stays.
+  if not @just_stood.is_empty() { return }
   select(if @first_hoof is none { none } else { @selected })
 }
 
@@ -339,6 +348,15 @@ pub fn stand(giraffe: Size, stance: Stance) -> Bool {
   true
 }
 
+pub fn stand_the_ones() {
+  catch_up()
+  if not @has_ones { return }
+  var stood = List<Stance>()
+  change(it => stood = it.stand_the_ones())
+  select(none)
+  @just_stood = stood
+}
+
 pub fn lift() {
   giraffe = @selected else return
   change(it => it.lift(giraffe))
@@ -348,6 +366,7 @@ pub fn lift() {
 pub fn toggle_pencil() {
   @is_penciling = not @is_penciling
   @complaint = none
+  @just_stood = []
 }
 
 // Marks a stance, or erases it if it's marked already.

@@ -41,7 +41,8 @@ view NextStep() {
 fn prompt() -> Text {
   if game.hint is some(hint) { return advice.explanation(hint) }
   clue = game.clue else {
-    return if game.is_solved { "Every giraffe is drinking." } else { "Pick a numbered muzzle." }
+    if game.is_solved { return "Every giraffe is drinking." }
+    return if game.just_stood.is_empty() { "Pick a numbered muzzle." } else { words.stood(game.just_stood) }
   }
 
   if game.first_hoof is some(first) {
@@ -62,6 +63,9 @@ pub view Tools() {
     </button>
     <button disabled={game.is_solved} on.click={game.ask_for_hint()}>
       <Icon name={icons.lightbulb}/>"Hint"
+    </button>
+    <button class="ones" disabled={not game.has_ones} on.click={game.stand_the_ones()}>
+      <Icon name={icons.check_check}/>"Stand the ones"
     </button>
     <button disabled={not game.can_undo} on.click={game.undo()}>
       <Icon name={icons.undo_2}/>"Undo"

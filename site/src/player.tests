@@ -15,6 +15,14 @@ pub fn pick(tab: BrowserTab, names: Str) {
   for name in names.words() { tab.click(target(name)) }
 }
 
+// Marks every stance of each of these giraffes.
+pub fn mark(tab: BrowserTab, muzzles: Str) {
+  for muzzle in muzzles.words() {
+    pick(tab, muzzle)
+    tab.click("Mark every stance")
+  }
+}
+
 pub fn status(tab: BrowserTab) -> Text { tab.texts(css(".status-card [role=status]")).join("") }
 
 pub fn tally(tab: BrowserTab) -> Text { tab.texts(css(".status-card h2")).join("") }

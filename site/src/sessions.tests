@@ -16,6 +16,7 @@ table Pose | pegs: Str {
 table Key  | keys: Str {
   pencil   | "p"
   mark_all | "m"
+  ones     | "s"
   lift     | "backspace"
   back_out | "escape"
   undo     | "ctrl+z"

@@ -32,6 +32,15 @@ pub fn drinking_on(stance: Stance) -> Text {
   "This giraffe is drinking on {hooves(stance)}. Pick two pegs to move it."
 }
 
+// Names some giraffes in reading order, as in "Stood D4, A5 and I6."
+pub fn stood(stances: [Stance]) -> Text {
+  require not stances.is_empty()
+
+  names = stances.map(it => it.muzzle).sorted_by(peg => (peg.y, peg.x)).map(peg => peg.name())
+  (others, last) = (names[..names.size - 1], names[names.size - 1])
+  if others.is_empty() { "Stood {last}." } else { "Stood {others.join(", ")} and {last}." }
+}
+
 pub const in_line = "Those three pegs are in line, so they make no triangle."
 
 pub fn fault(fault: Fault) -> Text {
