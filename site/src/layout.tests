@@ -1,6 +1,6 @@
 // What's in view in windows of several sizes. These run in Chromium.
 import test_tabs { BoundingBox, BrowserTab, css, open_blank_tab }
-import ./player { pick, stand_in_pools, status, target, use, verdict }
+import ./player { mark, pick, stand_in_pools, status, target, use, verdict }
 import ./sketches { dozen }
 
 with test_tabs
@@ -127,6 +127,44 @@ test "a window with no room for both, as at 400% zoom, keeps a wide bank and scr
   tab.click("Mark every stance")
   tab.click("Cross out C7 and E7")
   expect tab.texts(css(".mark-count")) == ["3"]
+}
+
+test "in any window, every tool's label can be read whole, and nothing scrolls sideways" {
+  set_time_limit(120s)
+  screen = windows[each(0..windows.size)]
+  tab = screen.open("/")
+  expect tab.count(css(".tools button")) == 6 and not tab.overflows_horizontally(css("html"))
+  for place in 1..=6 {
+    expect not tab.overflows_horizontally(css(".tools button:nth-child({place})"))
+  }
+}
+
+test "on a phone, every peg and the status stay in view while the ones are stood" {
+  set_time_limit(120s)
+  (screen, tab) = (each(upright, sideways), open_blank_tab())
+  tab.add_touch_screen()
+  tab.resize(screen.width, screen.height)
+  tab.visit("/")
+  mark(tab, "D4 G4 C6 E6")
+  for said in ["Stood G4 and E6.", "Stood D4.", "Every giraffe is drinking."] {
+    tab.tap("Stand the ones")
+    (bank, words) = (tab.bounding_box(css(".board")), tab.bounding_box(css(".status-card p")))
+    expect status(tab) == said and screen.shows(words) and not words.overlaps(bank)
+    expect shows_every_peg(tab, screen) and not tab.overflows_horizontally(css("html"))
+  }
+}
+
+test "so they do when one press stands the largest herd but one" {
+  set_time_limit(120s)
+  screen = each(upright, sideways)
+  tab = screen.open("/?draft")
+  tab.type("Side", "14")
+  stand_in_pools(tab, dozen)
+  for control in ["Place the rocks", "Play it", "Pencil"] { tab.click(control) }
+  pick(tab, dozen.cut_last(',').0.replace(",", ""))
+  tab.click("Stand the ones")
+  expect status(tab) == "Stood G1, C2, L4, H5, E6, J6, A9, J9, D11, M11 and J12."
+  expect shows_every_peg(tab, screen) and screen.shows(tab.bounding_box(css(".status-card p")))
 }
 
 // Whether the verdict is in view with every peg, and neither covers the other.
