@@ -185,3 +185,14 @@ test "holding S down is one press" {
   tab.press("s")
   expect status(tab) == "Stood D4."
 }
+
+test "the help explains it and lists its key, which waits meanwhile" {
+  tab = open_tab("/")
+  mark(tab, "G4")
+  tab.click("How to play")
+  expect tab.has_text(css("dialog"), "Stand the ones stands each that shows 1 on that mark")
+  expect tab.texts(css("dialog kbd")).has("S")
+  tab.press("s")
+  tab.click("Back to the water")
+  expect tally(tab) == "0 of 4 drinking"
+}

@@ -58,6 +58,11 @@ pub view Help(on.close) {
         "Each puzzle has one solution, and needs no guessing. Look for a giraffe that has only one "
         "stance, or for a stance that would leave a neighbor with none. Pencil marks keep track."
       </p>
+      <p>
+        "A waiting giraffe shows how many of its marks are open. " <b>"Stand the ones"</b>
+        " stands each that shows 1 on that mark, as one step to undo. It goes by your marks, right or "
+        "wrong. If two of those clash, only the first in reading order stands."
+      </p>
       <h3>"Keys"</h3>
       <p>"On the bank, the arrow keys move, and Enter picks a peg."</p>
       <shortcuts.Sheet commands={commands.commands}/>
