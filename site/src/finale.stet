@@ -23,7 +23,7 @@ pub view Finale() {
     if game.id is some(id) {
       <LevelFinale id={id}/>
     } else {
-      <h2>"Shared puzzle is solved!"</h2>
+      <h2>"The shared puzzle is solved!"</h2>
       <blockquote>{facts[game.bank.water.size % facts.size]}</blockquote>
     }
   </section>

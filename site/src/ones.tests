@@ -96,7 +96,7 @@ test "it's in a shared puzzle, and not in the draft" {
   tab.click(button)
   expect status(tab) == "Stood E2 and A3."
   tab.click(button)
-  expect tally(tab) == "3 of 3 drinking"
+  expect tab.is_visible("The shared puzzle is solved!") and tally(tab) == "3 of 3 drinking"
 
   // Another tab leaves the puzzle with a one, which S would stand if it were heard.
   tab.click("Start from this puzzle")

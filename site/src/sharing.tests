@@ -61,7 +61,7 @@ test "a friend's link opens the bank without its answer, and counts toward no le
 
   expect pegs_with(tab, "rock") == "B4" and pegs_with(tab, "water") == ""
   solve_by_hints(tab)
-  expect tab.is_visible("Shared puzzle is solved!") and tab.address() == trio_link
+  expect tab.is_visible("The shared puzzle is solved!") and tab.address() == trio_link
   for level in ["Dawn", "Noon", "Dusk", "Night"] {
     tab.click(level)
     tab.click("No. 1, choose a puzzle")
