@@ -62,6 +62,12 @@ fn next_along_shore(bank: Bank, from: Crossing) -> Crossing {
 // Takes the stair steps out of a shore. Each point slides toward its neighbors, give or take a
 // ripple, but stays well between its own two pegs.
 fn relaxed(ring: [Crossing]) -> List<Point> {
+  // That would shrink a pool of one peg until a muzzle hid it. Rounding draws this one back from
+  // the dry pegs, to about two thirds of a step.
+  if ring.all(it => (it.x, it.y) == (ring[0].x, ring[0].y)) {
+    return ring.map(crossing => crossing.point(0.94))
+  }
+
   var points = ring.map(crossing => crossing.point(0.5))
   for _ in 0..4 {
     for i, crossing in ring {

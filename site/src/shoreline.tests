@@ -1,5 +1,10 @@
+import math
+import test_tabs { css, open_tab }
+import ./geometry
 import ./levels { Level, PuzzleId }
 import ./setter
+import ./sharing
+import ./sketches
 
 // Counts the lines to the right of a point, as SVG's even-odd rule does.
 fn is_painted_blue(rings: [List<Point>], it: Point) -> Bool {
@@ -33,4 +38,30 @@ test "in every puzzle, each peg is drawn clearly on its own side of the shore" {
 test "so it is for any water, with islands and pools that meet at a corner" (wet: [Bool; 16]) {
   dry = Bank { side: 4, water: [] }
   expect_true_shore(Bank { ..dry, water: dry.pegs().filter(peg => wet[peg.y * 4 + peg.x]) })
+}
+
+// A muzzle's face reaches 37 from its peg, and its halo 58 while it's selected.
+fn expect_water_round(bank: Bank, muzzle: Peg) {
+  (rings, center) = (outlines(bank), Point.of_peg(muzzle))
+  for i in 0..24 {
+    angle = F64(i) * math.tau / 24.0
+    for reach in [35.0, 50.0, 62.0] {
+      spot = Point { x: center.x + reach * angle.cos(), y: center.y + reach * angle.sin() }
+      expect is_painted_blue(rings, spot)
+    }
+  }
+}
+
+test "a pool of one peg has water all round a muzzle, whatever is near it" (wet: [Bool; 25]) {
+  (dry, pool) = (Bank { side: 5, water: [] }, sketches.peg("C3"))
+  others = dry.pegs().filter(it => wet[it.y * 5 + it.x] and geometry.squared_distance(it, pool) > 1)
+  bank = Bank { ..dry, water: others + [pool] }
+  expect_true_shore(bank)
+  expect_water_round(bank, pool)
+}
+
+test "a shared puzzle shows that water" with test_tabs {
+  bank = sketches.pools(5, sketches.trio).bank
+  expect open_tab(sharing.trio_link).attribute(css(".board .water"), "d") == path(bank)
+  expect_water_round(bank, sketches.peg("C3"))
 }
