@@ -45,7 +45,8 @@ pub var complaint: Text? = none
 // A hint lasts only until the player's next move, so it's never out of date.
 pub var hint: Hint? = none
 
-// The stances that "Stand the ones" has just taken, until the player next picks or changes something.
+// The stances that "Stand the ones" has just taken, until the player next picks or changes
+// something.
 pub var just_stood: List<Stance> = []
 
 // This is none while the draft or a shared puzzle is on show.

@@ -42,7 +42,11 @@ fn prompt() -> Text {
   if game.hint is some(hint) { return advice.explanation(hint) }
   clue = game.clue else {
     if game.is_solved { return "Every giraffe is drinking." }
-    return if game.just_stood.is_empty() { "Pick a numbered muzzle." } else { words.stood(game.just_stood) }
+    return if game.just_stood.is_empty() {
+      "Pick a numbered muzzle."
+    } else {
+      words.stood(game.just_stood)
+    }
   }
 
   if game.first_hoof is some(first) {

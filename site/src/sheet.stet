@@ -130,7 +130,12 @@ fn Sheet.only_mark(self, giraffe: Size) -> Stance? {
   claim every stance: Stance { (result == stance) == @is_down_to(giraffe, stance) }
 
   if @herd.standing[giraffe] is not none { return none }
-  [only] = @open_marks(giraffe) else return none
+  open = @open_marks(giraffe)
+  prove if open.size > 1 {
+    open[0] != open[1] and open.has(open[0]) and open.has(open[1])
+  }
+
+  [only] = open else return none
   only
 }
 
@@ -139,13 +144,69 @@ fn Sheet.ones(self) -> List<Stance?> {
   List.filled_by(@herd.standing.size, giraffe => @only_mark(giraffe))
 }
 
-pub fn Sheet.has_ones(self) -> Bool { @ones().any(entry => entry is not none) }
+pub fn Sheet.has_ones(self) -> Bool {
+  claim result == any i in 0..@herd.standing.size {
+    any stance: Stance { @is_down_to(i, stance) }
+  }
+
+  @ones().any(entry => entry is not none)
+}
 
 // Stands each giraffe that's down to one open mark, and returns the stances that it took. Two such
 // marks may clash, and then the earlier giraffe stands and the later goes on waiting.
 pub fn Sheet.stand_the_ones(edit self) -> List<Stance> {
+  // No mark changes, no standing giraffe moves, and none stands anywhere but on a mark.
+  claim @marks == old @marks and @herd.bank == old @herd.bank
+  claim every i, entry in old @herd.standing { entry is none or @herd.standing[i] == entry }
+  claim every stance in result { @marks.has(Mark { stance, is_crossed_out: false }) }
+
+  // Only the ones stand, and each does unless an earlier one has taken its room.
+  claim every i, entry in @herd.standing {
+    if entry is some(stance) and (old @herd.standing)[i] is none {
+      (old self).is_down_to(i, stance)
+    }
+  }
+
+  claim every i in 0..@herd.standing.size {
+    every stance: Stance {
+      if (old self).is_down_to(i, stance) {
+        @herd.standing[i] == stance or any j in 0..i {
+          (old @herd.standing)[j] is none
+            and @herd.standing[j] is some(other)
+            and stance.clashes(other)
+        }
+      }
+    }
+  }
+
+  claim every stance: Stance {
+    result.has(stance) == any i in 0..@herd.standing.size {
+      (old @herd.standing)[i] is none and @herd.standing[i] == stance
+    }
+  }
+
+  claim result.is_empty() == not (old self).has_ones()
+
   var stood = List<Stance>()
-  for giraffe, entry in @ones() {
+  ones = @ones()
+  for giraffe, entry in ones {
+    invariant every i in giraffe..ones.size { @herd.standing[i] == (old @herd.standing)[i] }
+    invariant every i in 0..giraffe {
+      @herd.standing[i] == (old @herd.standing)[i] or @herd.standing[i] == ones[i]
+    }
+
+    invariant every i in 0..ones.size {
+      ones[i] is not none or @herd.standing[i] == (old @herd.standing)[i]
+    }
+
+    invariant every i in 0..giraffe {
+      if ones[i] is some(stance) and @herd.standing[i] != stance {
+        any j in 0..i {
+          ones[j] is some(other) and @herd.standing[j] == other and stance.clashes(other)
+        }
+      }
+    }
+
     if entry is some(stance) and @herd.stand(giraffe, stance) { stood.push(stance) }
   }
 
