@@ -113,6 +113,7 @@ pub fn Sheet.open_marks(self, giraffe: Size) -> List<Stance> {
     }
   }
 
+  prove open.all_distinct(mark => mark.stance)
   open.map(mark => mark.stance)
 }
 
