@@ -93,7 +93,8 @@ of them. It puts them on dry land, and never changes the water. If no rocks ther
   link isn't a sound puzzle." and opens what the bare address would.
 - A link opens as "Shared puzzle", and plays like any other. It counts toward no level, and changing
   the draft never changes it.
-- A pool of one peg is drawn wide enough for water to show round a waiting giraffe's number.
+- A pool of one peg is drawn wide enough for water to show round a waiting giraffe's number, in the
+  draft too. At the bank's edge, it runs off the picture instead.
 - The bare address resumes it, if it's the latest. As with the 120, a puzzle that's opened by a link
   becomes the latest once there's work on it. The bare address never opens the draft.
 - **Shared puzzles** lists those that you've begun or solved, latest first. Forgetting one drops its
@@ -164,6 +165,10 @@ page: which of those functions a press calls, and what's drawn from the answer, 
 - **Marking every stance misses none.** No mark is one that the bank forbids, and none is there
   twice. A mark is open just when it isn't crossed out and its giraffe could move there, and one
   that's blocked names a giraffe that's in its way. (`sheet.stet`)
+- **"Stand the ones" stands a giraffe only on its one open mark,** as the marks were before the
+  press. It changes no mark, and moves no standing giraffe. Each waiting giraffe with one open mark
+  stands, unless that clashes with an earlier one that the press has stood. So if there's any such
+  giraffe, at least one stands. That "earlier" is in reading order is only tested. (`sheet.stet`)
 - **There's a hint until the puzzle is solved, and it's true.** It never calls for a wrong stance,
   or speaks against a right one. A giraffe that's said to have one stance left has just that one.
   The neighbor's stances that a hint gives are all that the neighbor has left, and are all blocked.
@@ -205,6 +210,9 @@ page: which of those functions a press calls, and what's drawn from the answer, 
 - That a ready draft's link opens, for a copy of each of the 120 puzzles and for random drafts, and
   that the largest is within 300 characters. The verdict and the rocks are also compared with a slow
   model, on thousands of small drafts.
+- That one Undo gives back exactly the work from before "Stand the ones", and what the status then
+  says. The press is also compared with a slow model, on random work in each of the 120 puzzles.
+- That a pool of one peg has water all round its muzzle, whatever other water is near.
 - That the verdict comes within a second. test/judges_in_a_second.mjs times the hardest drafts that a
   search could find, where no change took 50 ms. No bound is proved.
 - Getting the record into the browser's storage and back, and that leaving a puzzle is noted.
@@ -220,8 +228,9 @@ page: which of those functions a press calls, and what's drawn from the answer, 
 - All that the page shows and does: pressing, dragging, keys, touch, undo, its words, and two tabs
   that take turns, even if one misses the other's saves.
 - That every peg stays in view with each card, and with the verdict and each of the draft's tools, in
-  eleven sizes of window, and that the help's button covers no words. These are measured in
-  Chromium, and haven't been tried on a real phone.
+  eleven sizes of window, that the labels of the tools in play fit in those, and that the help's
+  button covers no words. On a phone, the pegs and the status stay in view as the ones are stood.
+  These are measured in Chromium, and haven't been tried on a real phone.
 - That each giraffe lowers its neck as it takes a stance, or drinks at once if motion is reduced.
   test/lowers_its_neck.mjs measures that in Chromium. The colors and the other animations have only
   been looked at, in still pictures.
