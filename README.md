@@ -212,7 +212,8 @@ page: which of those functions a press calls, and what's drawn from the answer, 
   model, on thousands of small drafts.
 - That one Undo gives back exactly the work from before "Stand the ones", and what the status then
   says. The press is also compared with a slow model, on random work in each of the 120 puzzles.
-- That a pool of one peg has water all round its muzzle, whatever other water is near.
+- That a pool of one peg, away from the bank's edge, has water all round its muzzle, whatever other
+  water is near.
 - That the verdict comes within a second. test/judges_in_a_second.mjs times the hardest drafts that a
   search could find, where no change took 50 ms. No bound is proved.
 - Getting the record into the browser's storage and back, and that leaving a puzzle is noted.
