@@ -68,6 +68,8 @@ pub fn Sheet.marks_of(self, giraffe: Size) -> List<Mark> {
     result.has(mark) == (@marks.has(mark) and @is_for(giraffe, mark.stance))
   }
 
+  claim result.all_distinct(mark => mark.stance)
+
   @marks.filter(mark => mark.stance.muzzle == @herd.bank.clues[giraffe].muzzle)
 }
 
