@@ -143,59 +143,82 @@ do. Pencil marks obey the bank, but may cross each other and the standing giraff
 
 ## What's proved
 
-The proofs are about banks, herds, sheets of work, hints, drafts and links. They stop short of the
-page: which of those functions a press calls, and what's drawn from the answer, is only tested.
+Three things are only tested, and the rules below rely on them.
 
-- **Standing giraffes keep rules 1 to 4,** whatever the player does and whatever was saved. No spot
-  of ground, on or between the pegs, is inside two triangles. No rock and no other muzzle is inside
-  a triangle, on its edge or at its corner. (`herd.stet`, `bank.stet`, `geometry.stet`)
-- **A stance is refused only** if it breaks a rule for one giraffe, and then the fault that's named
-  is real, or if it clashes with another giraffe that's standing. That a clash is never found where
-  there's none is only tested, and what's said below of solutions, marks, hints and verdicts
-  relies on it. (`bank.stet`, `herd.stet`)
-- **Every puzzle has exactly one solution, and needs no guess:** while a wrong stance is left, some
-  stance can be ruled out for leaving a neighbor nowhere to stand. Each muzzle has a peg of its own
-  in the water. No rock is idle: each stops a stance that the water, the muzzles and the other rocks
-  would all allow. The setter itself isn't proved. Each bank that it proposes is checked as it's
-  made, and is thrown away if it fails. It's that check that's proved. (`puzzle.stet`, `logic.stet`)
-- **A full herd is that solution.** (`herd.stet`)
+- **The page.** The proofs cover the rules behind it, but not which of them a press uses, Undo, or
+  what's then drawn and said.
+- **The browser's storage.** The proofs cover the record of your work that the page holds. They
+  don't cover writing it to the browser and getting it back.
+- **That no overlap is found where there's none.** It's proved that no real overlap is missed. A
+  false one would refuse a fair stance, and could make a mark, a hint, a verdict, the placed rocks
+  or "one solution" wrong.
+
+Below, two stances *clash* if they overlap or share a hoof.
+
+### Playing
+
+- **Standing giraffes keep rules 1 to 4,** whatever you do and whatever was saved. No spot of
+  ground, on or between the pegs, is inside two triangles. No rock and no other muzzle is inside a
+  triangle, on its edge or at its corner. (`herd.stet`, `bank.stet`, `geometry.stet`)
+- **A stance is refused only** if it breaks a rule by itself, or clashes with a standing giraffe.
+  The reason that's given is true. (`bank.stet`, `herd.stet`)
+- **Every puzzle keeps rules 5 and 6,** and each muzzle has its own peg in the water. This is
+  checked each time a puzzle is made, and one that fails is thrown away. The check is proved, and
+  the setter isn't. (`puzzle.stet`, `logic.stet`)
+  - Each rock stops a stance that the water, the muzzles and the other rocks would all allow.
+  - There's exactly one solution, and it needs no guess. While a wrong stance is left, some stance
+    can be ruled out for leaving a neighbor nowhere to stand.
+- **When every giraffe is standing, that's the solution.** (`herd.stet`)
 - **Each move leaves the rest of the work alone.** Standing or lifting a giraffe changes no other,
   and no mark. Sketching, crossing out and erasing move no giraffe, and change only the marks of
   that stance or that giraffe. (`sheet.stet`)
 - **Marking every stance misses none.** No mark is one that the bank forbids, and none is there
-  twice. A mark is open just when it isn't crossed out and its giraffe could move there, and one
-  that's blocked names a giraffe that's in its way. (`sheet.stet`)
+  twice. A mark is open just when it isn't crossed out and its giraffe could move there. One that's
+  blocked names a giraffe that's in its way. (`sheet.stet`)
 - **"Stand the ones" stands a giraffe only on its one open mark,** as the marks were before the
   press. It changes no mark, and moves no standing giraffe. Each waiting giraffe with one open mark
-  stands, unless that clashes with an earlier one that the press has stood. So if there's any such
-  giraffe, at least one stands. That "earlier" is in reading order is only tested. (`sheet.stet`)
+  stands, unless that clashes with an earlier one that the press has stood. That "earlier" means in
+  reading order is only tested. (`sheet.stet`)
 - **There's a hint until the puzzle is solved, and it's true.** It never calls for a wrong stance,
-  or speaks against a right one. A giraffe that's said to have one stance left has just that one.
-  The neighbor's stances that a hint gives are all that the neighbor has left, and are all blocked.
-  Following a hint does what it says, and loses no other work. (`hints.stet`)
-- **A hint is the easiest there is:** a mistake, then a giraffe's last stance, and then the stance
-  whose neighbor has the fewest left to think about. (`hints.stet`)
-- **Work that's recorded is restored just as it was.** Recording it changes no other puzzle's, and
-  forgets no solved puzzle. A level resumes at the begun puzzle that was last played or left, or
-  else at its first that's unsolved. (`progress.stet`)
-- **A save is either read whole, or marked as rescued.** A move clears that mark, and leaving a
-  puzzle doesn't. Work that's saved under a puzzle's name but doesn't fit its bank never takes the
-  place of that puzzle's own. What a rescue keeps is only tested. (`progress.stet`)
-- **The draft's herd keeps rules 1 to 4,** and the draft keeps its limits, whatever is changed and
-  whatever was saved. Changing a peg or the side, or standing, moving or removing a giraffe, does
-  just that or is refused. The check that decides objects only to a bank that breaks a rule or a
-  limit, and what it names is real. (`draft.stet`)
-- **The verdict is true, and is the first of the five that is.** Another solution really is one, and
-  differs from yours. An idle rock is the first in reading order. (`verdict.stet`)
-- **The rocks that are placed make the draft ready,** change nothing else, and wouldn't do with any of
-  them left out. It gives up only if no draft that differs just in its rocks is ready. (`rocks.stet`)
-- **No link opens a puzzle that breaks rule 5 or 6,** has no giraffe or passes a draft's limits,
-  whatever its text. If a draft's link opens at all, it opens that draft's side, water, rocks and
-  numbers. Two drafts with the same bank have the same link. That a ready draft's link does open is
-  only tested. (`link.stet`, `puzzle.stet`)
-- **A shared puzzle's work is restored just as it was recorded.** Recording it keeps its tick, and
-  puts it first if it's begun or solved. Neither that nor forgetting it changes another's.
-  (`shelf.stet`)
+  or speaks against a right one. If it says that a giraffe has one stance left, or that a neighbor
+  would have none, that's so. Following it does what it says, and loses no other work.
+  (`hints.stet`)
+- **A hint is the easiest there is.** A mistake comes first, and then a giraffe with one stance
+  left. After those comes a stance to cross out, for blocking the neighbor that has the fewest
+  stances to think about. (`hints.stet`)
+
+### Setting and sharing
+
+- **The draft keeps rules 1 to 4 and its limits,** whatever is changed and whatever was saved.
+  (`draft.stet`)
+- **A change to the draft does just what you asked, or is refused.** That covers changing a peg or
+  the side, and standing, moving or removing a giraffe. That a fair change is never refused is only
+  tested, and so is **Start from this puzzle**. (`draft.stet`)
+- **The verdict is the first of the five that's true.** Another solution really is one, and differs
+  from yours. Of the rocks that remove no rival, it names the first in reading order.
+  (`verdict.stet`)
+- **"Place the rocks" makes the draft ready,** changes nothing else, and places no rock that could
+  be left out. It gives up only if no rocks could make the draft ready. (`rocks.stet`)
+- **A link opens only a sound puzzle,** whatever its text. That's one which keeps rules 5 and 6, has
+  at least one giraffe and is within a draft's limits. (`link.stet`, `puzzle.stet`)
+- **A draft's link opens no bank but that draft's,** with the same side, water, rocks and numbers.
+  Two drafts with the same bank have the same link. That a ready draft's link does open is only
+  tested. (`link.stet`)
+
+### Keeping your work
+
+- **Work comes back from the record just as it went in,** in the 120 and in shared puzzles.
+  Recording it changes no other puzzle's work, and drops no tick. (`progress.stet`, `shelf.stet`)
+- **A level resumes** at the begun puzzle that was last played or left, or else at its first that's
+  unsolved. (`progress.stet`)
+- **A shared puzzle goes first in the list** when work on it is recorded, if it's begun or solved.
+  Forgetting one changes no other. (`shelf.stet`)
+- **If the save of the 120 puzzles can't be read whole, it's marked as damaged,** which brings the
+  warning. A move in one of them clears the mark, and leaving a puzzle doesn't. Damage that can
+  still be read isn't marked, as Limits says. What's kept of a damaged save is only tested, and so
+  is noticing damage to the draft or the shared puzzles. (`progress.stet`)
+- **Work that doesn't fit a puzzle's bank never replaces that puzzle's own,** even if damage has
+  given it the name of that one of the 120. (`progress.stet`)
 
 ## What's only tested
 
