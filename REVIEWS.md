@@ -56,3 +56,69 @@ with a separate solver, which finds overlaps by clipping polygons, and the two n
   that's refused, replacing the draft and undoing that, and touch at 390 by 700.
 
 Not tried: a real phone, another browser, a crash, or two tabs that save at the same instant.
+
+## 2027-01-09, at 8aecec4
+
+This looked where the review above didn't, and found four more small bugs. None is in the rules, the
+hints or "Stand the ones". The code hasn't changed since that review, so its two bugs remain.
+
+### Bugs
+
+1. **Opening a Night puzzle in one window can take back a move that's made in another.**
+   - Input: open Night 1 and Dawn 1 in two windows, each by its address. In Dawn 1, pick E6 and D8.
+     In the other, choose Night 9 from the list. Some 150 ms later, while that's opening, pick F8
+     in Dawn 1.
+   - Right: E6 stays standing. The other window made no move, and README.md allows a loss only "if
+     two tabs save within a few milliseconds".
+   - Seen: Dawn 1 shows 1 of 4 drinking, and then goes back to 0 of 4 with no warning. Undo is
+     disabled, and a reload doesn't bring it back. That happened with gaps of 20 to 200 ms, and of
+     a whole second with the processor slowed four times, which is slow enough to do by hand.
+2. **Typing 13 for the side wipes the draft beyond 10.**
+   - Input: in a draft of side 14, make K11, L12 and M2 water, and put a rock on K3. With the focus
+     on **Side** and its list closed, type `13`.
+   - Right: all four stay, as they do if 13 is chosen from the list. They're within 13 by 13, and
+     README.md says that pegs go only at the right and bottom.
+   - Seen: the side is 13, and all four are dry land. One Undo gives a side of 10, and it takes a
+     second to bring them back.
+3. **While text is selected across the bank, drags stop after one step.**
+   - Input: in a blank draft, press Ctrl+A, or sweep the mouse from the title to the status. With
+     Water, drag from A3 to E3, and then from A5 to E5.
+   - Right: ten pegs are water. README.md says that a drag "changes each peg on its way".
+   - Seen: only A3, B3, A5 and B5 are. Pressing the bank doesn't end the selection, so each later
+     drag fails too. So it is in play: after Ctrl+A on Dawn 1, dragging from E6 to D8 and then from
+     D8 to F8 stands no giraffe.
+4. **After a crash, the bare address resumes the wrong puzzle.**
+   - Input: in a new profile, stand E6 D8 F8 on Dawn 1, and wait 7 seconds. Open
+     `?b=e000000000ec0d000200000000`, stand C3 B5 D5, and wait 10 seconds. Kill Chromium, start it
+     again, and open the bare address.
+   - Right: the shared puzzle opens, as it does if Chromium is closed properly. README.md says "The
+     bare address resumes it, if it's the latest", and that work is kept through a crash.
+   - Seen: Dawn 1 opens, three times out of three, and once that tab is closed it's the latest. The
+     same happens with Noon 1 in place of the shared puzzle. No work is lost.
+
+### For the owner to decide
+
+- **A double click on Stand the ones is two presses,** though holding S down is one. With all of
+  Dawn 1 marked, it stands three giraffes, says only "Stood D4.", and is two steps to undo.
+- **A crash at the very moment of a move loses that move.** One that was 50 ms old was kept.
+- **Damage to a shared puzzle's code can cost its work with no warning,** as README.md's limits
+  allow. With its one rock's `2` changed to `0`, the real link opened blank, and the list kept a row
+  that won't open. With one code changed into another's, both lost their work, but the warning showed.
+
+### What was tried
+
+All of it was in Chromium, on the site that `stet release` builds.
+
+- Some 10,000 random actions in six puzzles, by click, drag and keyboard, and 4,200 in the draft.
+  After each, the page was compared with a separate model of README.md, with Undo, Redo and reloads.
+  They never differed, and no fair change to the draft was refused.
+- Killing Chromium after a move, after **Forget** and on a first visit. Then opening three tabs at
+  once, or leaving at once. Also a crash of just the tab.
+- Every stance marked in all 120 puzzles and in 180 shared ones, which is 1.5 MB. A move took at
+  most 130 ms, and opening the page 350 ms.
+- Double clicks and taps on the card that solves a puzzle, which never pressed the **Start from this
+  puzzle** that takes its place. Holding Enter, Caps Lock, a Russian layout, a pen and a swipe.
+- Links with tracking parameters or a fragment, pools of two and three pegs, forced colors, a dark
+  setting, large text and a width of 320.
+
+Not tried: a real phone, another browser or a screen reader.
