@@ -15,13 +15,6 @@ It's written in Stet, whose pages are experimental. It has only been tried in Ch
     stet prove          # proves its claims
     stet release        # writes the site to site/dist
 
-## A question for the owner
-
-Marks may cross, so two giraffes can each be down to one open mark, and those two overlap or share a
-hoof. Standing both would break rule 2 or 3. For now, **Stand the ones** goes in reading order, and
-passes over a giraffe whose mark clashes with one that it has just stood. That giraffe then shows 0,
-and its card says who blocks it. Would you rather that neither stood?
-
 ## Playing
 
 - Press a muzzle and then two pegs, or drag from one to the next with a mouse. The arrow keys and
@@ -36,7 +29,9 @@ and its card says who blocks it. Would you rather that neither stood?
   goes by your marks as they are when you press, and never by the answer, so a giraffe that it leaves
   with one waits for the next press. Holding S down is one press. It's one step to undo, changes no
   mark and leaves the pencil as it was. It's disabled while there's no such giraffe, and isn't in the
-  draft.
+  draft. A double click is two presses.
+- Marks may cross, so two ones can overlap or share a hoof. Then the first in reading order stands,
+  right or wrong. The other shows 0, and its card says who blocks it.
 - After that press, nothing is selected and no hint shows. Unless the puzzle is solved, the status
   names the giraffes that stood, in reading order, as in "Stood D4, A5 and I6." That stays until you
   next pick or change something, which includes turning the pencil on or off.
@@ -45,8 +40,8 @@ and its card says who blocks it. Would you rather that neither stood?
 - **Clear** doesn't ask first. Undo brings the work back, until you leave the puzzle or reload.
 - On a phone, upright or on its side, the bank and the status stay in view while the cards scroll.
   A window with no room for that, as at 400% zoom, scrolls as a whole.
-- The browser keeps your work, even through a crash. Undo's steps last until you leave the puzzle, or
-  another tab changes it.
+- The browser keeps your work, even through a crash. Undo keeps the last 300 steps, until you leave
+  the puzzle or another tab changes it.
 - The address names the puzzle, so it can be shared. A level resumes at the puzzle that you last left
   with some work on it, by a button, a link or closing the tab. It doesn't resume at one that
   was solved before, though that work is kept and the list still opens it.
@@ -68,8 +63,8 @@ and its card says who blocks it. Would you rather that neither stood?
   puts its bank and herd in the draft's place. Neither asks first, since Undo takes them back.
 - A change is refused, with the reason, if it would pass those limits, or leave a giraffe off the
   bank, out of the water or breaking rules 1 to 4.
-- Each change, or drag, is one step to undo. The steps last until you reload, or another tab changes
-  the draft.
+- Each change, or drag, is one step to undo. Undo keeps the last 300 steps, until you reload or
+  another tab changes the draft.
 
 After each change, the page says the first of these that's true.
 
@@ -125,6 +120,8 @@ Damage costs only the part that it's in, in the first release's save too.
 - If damage turns one shared puzzle's code into another's, only the later of the two is kept.
 - A link has no checksum. One that's altered into another sound puzzle opens that puzzle.
 - If two tabs save within a few milliseconds, one's move may be lost.
+- A crash can lose a move that's made at that instant.
+- After a crash, the bare address may open an earlier puzzle than the latest.
 
 ## The rules
 
