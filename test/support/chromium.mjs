@@ -1,6 +1,6 @@
 // Plays the built site in Chromium, for what a page test can't see.
 import { spawn } from "node:child_process";
-import { once } from "node:events";
+import { EventEmitter, once } from "node:events";
 import { mkdtempSync, readFileSync, rmSync } from "node:fs";
 import { createServer } from "node:http";
 import { tmpdir } from "node:os";
@@ -39,19 +39,18 @@ function contents(path, play) {
   }
 
   const file = readFileSync(join(process.env.SITE, path));
-  return path === "/index.html" ? `${file}<script type="module" src="/play.js"></script>` : file;
+  if (path !== "/index.html" || !play) return file;
+  return `${file}<script type="module" src="/play.js"></script>`;
 }
 
-// Runs each function in the page, and gives what they return. Chromium is killed after each, and
-// started again with whatever it had put on disk.
-export async function playInChromium(plays, ...flags) {
-  const results = [];
+// Serves the site, and makes a profile for Chromium, until `use` is done with them.
+async function withSite(nextPlay, use) {
   const server = createServer(async (request, response) => {
     const path = new URL(request.url, "http://site").pathname.replace(/^\/$/, "/index.html");
     if (path === "/result") server.emit("result", ...await json(request));
     try {
       response.setHeader("content-type", types[extname(path)] ?? "application/octet-stream");
-      response.end(contents(path, plays[results.length]));
+      response.end(contents(path, nextPlay()));
     } catch {
       response.writeHead(404).end();
     }
@@ -60,30 +59,84 @@ export async function playInChromium(plays, ...flags) {
 
   const profile = mkdtempSync(join(tmpdir(), "giraffes-"));
   try {
-    while (results.length < plays.length) results.push(await visit(server, profile, flags));
-    return results;
+    return await use({ server, profile, origin: `http://127.0.0.1:${server.address().port}` });
   } finally {
     server.close().closeAllConnections();
     rmSync(profile, { recursive: true, force: true, maxRetries: 10 });
   }
 }
 
-async function visit(server, profile, flags) {
+async function withChromium(profile, args, use) {
   // Chromium's own sandbox won't start as root, and it's given only this site to load.
   const chromium = spawn(
     process.env.CHROME_PATH ?? process.env.CHROME ?? "chromium",
     ["--headless", "--no-sandbox", "--disable-background-networking", "--window-size=1280,900",
-      "--remote-debugging-pipe", `--user-data-dir=${profile}`, ...flags,
-      `http://127.0.0.1:${server.address().port}/`],
+      "--remote-debugging-pipe", `--user-data-dir=${profile}`, ...args],
     { stdio: ["ignore", "ignore", "ignore", "pipe", "pipe"], detached: true },
   );
   const exit = once(chromium, "exit");
   try {
-    const [result] = await once(server, "result", { signal: AbortSignal.timeout(120_000) });
-    return result;
+    return await use(chromium);
   } finally {
     // Its helpers are in its process group, and go with it.
     process.kill(-chromium.pid, "SIGKILL");
     await exit;
   }
+}
+
+// Runs each function in the page, and gives what they return. Chromium is killed after each, and
+// started again with whatever it had put on disk.
+export function playInChromium(plays, ...flags) {
+  const results = [];
+  return withSite(() => plays[results.length], async ({ server, profile, origin }) => {
+    while (results.length < plays.length) {
+      const [result] = await withChromium(profile, [...flags, `${origin}/`], () =>
+        once(server, "result", { signal: AbortSignal.timeout(120_000) }));
+      results.push(result);
+    }
+    return results;
+  });
+}
+
+// Gives a function that sends one command of the DevTools protocol, and waits for its result.
+function devTools({ stdio: [, , , commands, replies] }) {
+  const events = new EventEmitter();
+  let count = 0, unread = "";
+  replies.setEncoding("utf8").on("error", () => {}).on("data", (text) => {
+    const messages = (unread + text).split("\0");
+    unread = messages.pop();
+    for (const message of messages.map((it) => JSON.parse(it))) events.emit(`${message.id}`, message);
+  });
+
+  return async (method, params, sessionId) => {
+    const id = ++count;
+    commands.write(`${JSON.stringify({ id, method, params, sessionId })}\0`);
+    const [{ result, error }] = await once(events, `${id}`, { signal: AbortSignal.timeout(120_000) });
+    if (error || result.exceptionDetails) throw new Error(JSON.stringify(error ?? result));
+    return result;
+  };
+}
+
+// Gives `use` a function that opens an address in a new window. Each window runs by itself, as a
+// person's do, and they all share one browser's storage.
+export function withWindows(use) {
+  return withSite(() => null, ({ profile, origin }) =>
+    withChromium(profile, ["about:blank"], (chromium) => {
+      const send = devTools(chromium);
+      return use(async (address) => {
+        const { targetId } = await send("Target.createTarget", { url: "about:blank", newWindow: true });
+        const { sessionId } = await send("Target.attachToTarget", { targetId, flatten: true });
+        const window = {
+          send: (method, params) => send(method, params, sessionId),
+          visit: (next) => window.send("Page.navigate", { url: origin + next }),
+          async run(play, ...args) {
+            const expression = `(${play})((${hands})(), ...${JSON.stringify(args)})`;
+            const options = { expression, awaitPromise: true, returnByValue: true };
+            return (await window.send("Runtime.evaluate", options)).result.value;
+          },
+        };
+        await window.visit(address);
+        return window;
+      });
+    }));
 }
