@@ -1,0 +1,63 @@
+// Opening and leaving puzzles.
+import test_tabs { BrowserTab, css, open_tab }
+import ./player { pick, tally }
+import ./sharing { set_trio, trio_link }
+
+with test_tabs
+
+const lone_link = "/?b=fd" + "0".repeat(35)
+const work_keys: List<Text> = ["giraffes", "giraffes.shared", "giraffes.draft"]
+
+// Begins two of the 120 and two shared puzzles, and leaves a draft that's ready.
+fn begin_everything(tab: BrowserTab) {
+  set_trio(tab)
+  for (address, muzzle) in [
+    (Text(trio_link), "C3"),
+    (Text(lone_link), "A1"),
+    ("/?level=dawn&puzzle=1", "D4"),
+    ("/?level=dawn&puzzle=2", "A5"),
+  ] {
+    tab.visit(address)
+    player.mark(tab, muzzle)
+  }
+}
+
+type Way = a_level | the_list | the_shared_list | the_draft | play_it | a_link | closing_a_tab
+
+fn go(tab: BrowserTab, way: Way) {
+  match way {
+    :a_level => tab.click("Noon")
+    :the_list => {
+      tab.click("Dawn")
+      tab.click(css("button[aria-label$='choose a puzzle']"))
+      tab.click("Dawn 3")
+    }
+    :the_shared_list => {
+      tab.click("Shared puzzles")
+      tab.click(css("dialog li:last-child .open"))
+    }
+    :the_draft => tab.click("Set your own")
+    :play_it => for label in ["Set your own", "Play it"] { tab.click(label) }
+    :a_link => tab.visit("/?level=dawn&puzzle=4")
+    :closing_a_tab => open_tab(tab.address()).close()
+  }
+}
+
+// A window's view of the storage may be any age, so whatever it writes there could undo a move.
+test "no way of opening or leaving a puzzle writes where work is kept, even if that's damaged" {
+  set_time_limit(120s)
+  tab = open_tab("/")
+  begin_everything(tab)
+  if each(none, work_keys.get(0), work_keys.get(1), work_keys.get(2)) is some(key) {
+    tab.store(:unsent, key, "?" + (tab.stored(:unsent, key) else panic("it was saved")))
+  }
+
+  before = work_keys.map(key => tab.stored(:unsent, key))
+  for way in Way.all {
+    for from in ["/?level=dawn&puzzle=1", trio_link, "/?draft"] {
+      tab.visit(from)
+      go(tab, way)
+      expect work_keys.map(key => tab.stored(:unsent, key)) == before
+    }
+  }
+}
