@@ -11,7 +11,7 @@ It's written in Stet, whose pages are experimental. It has only been tried in Ch
 
     stet run --watch    # serves it at http://127.0.0.1:8080
     stet test           # checks the code and runs its tests
-    stet test --scripts # also watches the necks, a crash and the clock, which needs node and Chromium
+    stet test --scripts # also tries the necks, a crash, two windows and the clock, with node and Chromium
     stet prove          # proves its claims
     stet release        # writes the site to site/dist
 
@@ -42,6 +42,7 @@ It's written in Stet, whose pages are experimental. It has only been tried in Ch
   A window with no room for that, as at 400% zoom, scrolls as a whole.
 - The browser keeps your work, even through a crash. Undo keeps the last 300 steps, until you leave
   the puzzle or another tab changes it.
+- Opening or leaving a puzzle never takes back a move made in another window, however long it takes.
 - The address names the puzzle, so it can be shared. A level resumes at the puzzle that you last left
   with some work on it, by a button, a link or closing the tab. It doesn't resume at one that
   was solved before, though that work is kept and the list still opens it.
@@ -101,7 +102,10 @@ of them. It puts them on dry land, and never changes the water. If no rocks ther
 Damage costs only the part that it's in, in the first release's save too.
 
 - A puzzle whose work can't be read opens blank, and keeps its solved tick. A tick that can't be
-  read is dropped. If the note of the latest puzzle can't be read, the bare address opens Dawn 1.
+  read is dropped. If the note of the latest puzzle can't be read, the bare address opens Dawn 1,
+  or any that you've opened since your last move.
+- The puzzles that you've opened and left since your last move are noted in "giraffes.visits". That
+  holds no work, so if it can't be read it's dropped with no warning.
 - If the text for the 120 puzzles isn't JSON at all, as when it's cut short, they all start afresh.
 - A draft that can't be read, or that breaks a rule, opens blank. Damage to one shared puzzle's work
   costs only that work, and it stays in the list with any tick. These two have keys of their own,
@@ -119,9 +123,10 @@ Damage costs only the part that it's in, in the first release's save too.
   puzzles' text is cut off just at the end of one's line.
 - If damage turns one shared puzzle's code into another's, only the later of the two is kept.
 - A link has no checksum. One that's altered into another sound puzzle opens that puzzle.
-- If two tabs save within a few milliseconds, one's move may be lost.
+- If two tabs save moves within a few milliseconds, one may be lost. So it is if you make a move in
+  each while one of them is still opening its puzzle, before that's drawn.
 - A crash can lose a move that's made at that instant.
-- After a crash, the bare address may open an earlier puzzle than the latest.
+- After a crash, the bare address may open an earlier puzzle than the latest. So may a level.
 
 ## The rules
 
@@ -208,6 +213,8 @@ Below, two stances *clash* if they overlap or share a hoof.
   Recording it changes no other puzzle's work, and drops no tick. (`progress.stet`, `shelf.stet`)
 - **A level resumes** at the begun puzzle that was last played or left, or else at its first that's
   unsolved. (`progress.stet`)
+- **Opening and leaving puzzles changes no work and no tick** in the record. That it writes none of
+  them to the browser's storage is only tested. (`visits.stet`)
 - **A shared puzzle goes first in the list** when work on it is recorded, if it's begun or solved.
   Forgetting one changes no other. (`shelf.stet`)
 - **If the save of the 120 puzzles can't be read whole, it's marked as damaged,** which brings the
@@ -238,6 +245,7 @@ Below, two stances *clash* if they overlap or share a hoof.
   search could find, where no change took 50 ms. No bound is proved.
 - Getting the record into the browser's storage and back, and that leaving a puzzle is noted.
   test/outlasts_a_crash.mjs kills Chromium, and looks for the work afterward.
+  test/spares_another_window.mjs makes a move in one window while another opens a Night puzzle.
 - That a rescue keeps all the other parts, with damage tried at every place in a small save. Also the
   warning, that a sound save gets none, and the copy that's kept aside. Damage is tried at
   every byte of a shared puzzle's work, and in several ways on the draft.
@@ -266,7 +274,7 @@ It's all in site/src.
 | Setting and solving | `levels`, `landscape`, `setter`, `logic`, `puzzle`, `hints`, `shapes` |
 | Drafts and links | `draft`, `verdict`, `rocks`, `link` |
 | State and input | `game`, `editor`, `targets`, `commands` |
-| Saving | `saves`, `progress`, `shelf` |
+| Saving | `saves`, `progress`, `shelf`, `visits` |
 | The board | `board`, `scenery`, `shoreline`, `giraffe`, `aim`, `point` |
 | Round it | `app`, `panel`, `workbench`, `shared_list`, `pencil`, `advice`, `field_guide`, `diagram`, `chooser`, `rules`, `finale`, `words` |
 

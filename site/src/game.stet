@@ -141,11 +141,8 @@ fn leave() {
 
 fn make_latest(source: Source) {
   match source {
-    :numbered(id) => saves.change_progress(it => it.move_on(id, id))
-    :shared(code) => {
-      saves.change_shelf(it => it.bring_forward(code))
-      saves.change_progress(it => it.latest_shared = copy code)
-    }
+    :numbered(id) => saves.note(:numbered(id, id))
+    :shared(code) => saves.note(:shared(code))
   }
 }
 
@@ -160,8 +157,8 @@ pub fn open_draft() {
 pub fn open(chosen: PuzzleId) {
   if @id is some(left) {
     if chosen == left { return }
+    saves.note(:numbered(left, chosen))
     show(:numbered(chosen))
-    saves.change_progress(it => it.move_on(left, chosen))
   } else {
     switch_to(:numbered(chosen))
   }
@@ -187,10 +184,11 @@ pub fn forget(code: Str) {
 
 fn switch_to(chosen: Source) {
   leave()
-  show(chosen)
   make_latest(chosen)
+  show(chosen)
 }
 
+// This can take a second or more, so a visit is noted first, before another window's next move.
 fn show(chosen: Source) {
   @is_setting = false
   @source = chosen

@@ -7,6 +7,7 @@ import ./editor
 import ./game
 import ./progress { Progress }
 import ./shelf { Shelf }
+import ./visits { Visit, progress_after, shelf_after }
 
 // `is_rescued` means that this stands in for damaged text.
 data SavedDraft is Json { plan: Plan = blank_plan, is_rescued: Bool = false }
@@ -43,14 +44,19 @@ live saved_shelf = storage.slot(
   on.outside_change: game.follow_other_tab(),
 )
 
-pub live progress = @saved.value
-pub live shelf = @saved_shelf.value
+// This isn't in the work's area, since a write there also copies the work, as this window last saw
+// it, to where it's kept for a crash.
+live saved_visits = storage.slot("giraffes.visits", List<Visit>())
+
+pub live progress = progress_after(@saved.value, @saved_visits.value)
+pub live shelf = shelf_after(@saved_shelf.value, @saved_visits.value)
 live is_damaged = @progress.is_rescued or @saved_draft.value.is_rescued or @shelf.is_rescued
 
 pub fn read_again() {
   @saved.read_again()
   @saved_draft.read_again()
   @saved_shelf.read_again()
+  @saved_visits.read_again()
 }
 
 pub fn stored_draft() -> Draft {
@@ -83,17 +89,61 @@ fn read_save(text: Str) -> Progress? { Progress.rescue(text) }
 
 pub fn change_progress(make_change: pure fn(edit Progress)) {
   deal_with_damage()
+  take_in_visits()
   @saved.change(make_change)
 }
 
 pub fn change_shelf(make_change: pure fn(edit Shelf)) {
   deal_with_damage()
+  take_in_visits()
   @saved_shelf.change(make_change)
+}
+
+pub fn note(visit: Visit) {
+  look_for_damage()
+  save_held_work()
+  if progress_after(@progress, [visit]) == @progress and shelf_after(@shelf, [visit]) == @shelf {
+    return
+  }
+
+  @saved_visits.change(it => {
+    it.retain(earlier => not visit.outdates(earlier))
+    it.push(visit)
+  })
+}
+
+// There may be room by now for this window's own moves, if there was none when they were made.
+fn save_held_work() {
+  if @saved.has_failed {
+    @saved.change(_ => {})
+  }
+
+  if @saved_shelf.has_failed {
+    @saved_shelf.change(_ => {})
+  }
+}
+
+// The visits came before the change that's about to be saved, and mustn't be applied on top of it.
+fn take_in_visits() {
+  noted = @saved_visits.value
+  if noted.is_empty() { return }
+  @saved.change(it => it = progress_after(it, noted))
+  if @shelf != @saved_shelf.value { @saved_shelf.change(it => it = shelf_after(it, noted)) }
+  @saved_visits.set([])
 }
 
 // Every change to a save begins here, so that none replaces damaged text unnoticed. From then on,
 // it's the progress that remembers the warning.
 fn deal_with_damage() {
+  look_for_damage()
+  if @saved_draft.value.is_rescued or @shelf.is_rescued {
+    @saved.change(it => it.is_rescued = true)
+    @saved_draft.change(it => it.is_rescued = false)
+    @saved_shelf.change(it => it.is_rescued = false)
+  }
+}
+
+fn look_for_damage() {
   read_again()
   if @is_damaged { warn_of_damage() }
   if damaged_text() is some(text) { keep_aside("giraffes", text) }
@@ -103,12 +153,6 @@ fn deal_with_damage() {
 
   if @shelf.is_rescued or @saved_shelf.has_failed {
     keep_aside_if("giraffes.shared", text => Shelf.rescue(text).is_rescued)
-  }
-
-  if @saved_draft.value.is_rescued or @shelf.is_rescued {
-    @saved.change(it => it.is_rescued = true)
-    @saved_draft.change(it => it.is_rescued = false)
-    @saved_shelf.change(it => it.is_rescued = false)
   }
 }
 

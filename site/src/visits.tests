@@ -48,16 +48,51 @@ test "no way of opening or leaving a puzzle writes where work is kept, even if t
   set_time_limit(120s)
   tab = open_tab("/")
   begin_everything(tab)
-  if each(none, work_keys.get(0), work_keys.get(1), work_keys.get(2)) is some(key) {
+  damaged = each(none, work_keys.get(0), work_keys.get(1), work_keys.get(2))
+  if damaged is some(key) {
     tab.store(:unsent, key, "?" + (tab.stored(:unsent, key) else panic("it was saved")))
   }
 
   before = work_keys.map(key => tab.stored(:unsent, key))
   for way in Way.all {
+    // A damaged draft opens blank, so there's nothing to play.
+    if way == :play_it and damaged == "giraffes.draft" { continue }
     for from in ["/?level=dawn&puzzle=1", trio_link, "/?draft"] {
       tab.visit(from)
       go(tab, way)
       expect work_keys.map(key => tab.stored(:unsent, key)) == before
     }
   }
+}
+
+test "a move comes after the visits before it, and a visit after the moves before it" {
+  (one, two) = (open_tab("/"), open_tab("/"))
+  two.click("Noon")
+  expect open_tab("/").address() == "/?level=noon&puzzle=1"
+  pick(one, "E6 D8 F8")
+  expect open_tab("/").address() == "/?level=dawn&puzzle=1"
+  two.click("Dusk")
+  expect open_tab("/").address() == "/?level=dusk&puzzle=1"
+}
+
+test "damage to the visits costs no work, and the bare address opens the puzzle last played" {
+  tab = open_tab("/")
+  pick(tab, "E6 D8 F8")
+  tab.click("Noon")
+  tab.store(:local, "giraffes.visits", `[{oops`)
+  tab.visit("/")
+  expect tally(tab) == "1 of 4 drinking"
+  tab.click("Dusk")
+  tab.visit("/")
+  expect tab.address() == "/?level=dusk&puzzle=1"
+}
+
+test "work on a shared puzzle that there was no room for is saved once it's left" {
+  tab = open_tab(trio_link)
+  tab.set_storage_full(true)
+  pick(tab, "C3 B5 D5")
+  tab.set_storage_full(false)
+  tab.click("Noon")
+  tab.visit(trio_link)
+  expect tally(tab) == "1 of 3 drinking"
 }

@@ -117,26 +117,31 @@ function devTools({ stdio: [, , , commands, replies] }) {
   };
 }
 
-// Gives `use` a function that opens an address in a new window. Each window runs by itself, as a
-// person's do, and they all share one browser's storage.
-export function withWindows(use) {
-  return withSite(() => null, ({ profile, origin }) =>
-    withChromium(profile, ["about:blank"], (chromium) => {
-      const send = devTools(chromium);
-      return use(async (address) => {
-        const { targetId } = await send("Target.createTarget", { url: "about:blank", newWindow: true });
-        const { sessionId } = await send("Target.attachToTarget", { targetId, flatten: true });
-        const window = {
-          send: (method, params) => send(method, params, sessionId),
-          visit: (next) => window.send("Page.navigate", { url: origin + next }),
-          async run(play, ...args) {
-            const expression = `(${play})((${hands})(), ...${JSON.stringify(args)})`;
-            const options = { expression, awaitPromise: true, returnByValue: true };
-            return (await window.send("Runtime.evaluate", options)).result.value;
-          },
-        };
-        await window.visit(address);
-        return window;
+// Opens an address in a new window, which runs by itself as a person's does.
+async function openWindow(send, origin, address) {
+  const { targetId } = await send("Target.createTarget", { url: "about:blank", newWindow: true });
+  const { sessionId } = await send("Target.attachToTarget", { targetId, flatten: true });
+  const window = {
+    send: (method, params) => send(method, params, sessionId),
+    visit: (next) => window.send("Page.navigate", { url: origin + next }),
+    async run(play, ...args) {
+      const expression = `(${play})((${hands})(), ...${JSON.stringify(args)})`;
+      const options = { expression, awaitPromise: true, returnByValue: true };
+      return (await window.send("Runtime.evaluate", options)).result.value;
+    },
+  };
+  await window.visit(address);
+  return window;
+}
+
+// Runs each function here, and gives it a way to open windows. Chromium is killed after each, too.
+export function withWindows(...uses) {
+  return withSite(() => null, async ({ profile, origin }) => {
+    for (const use of uses) {
+      await withChromium(profile, ["about:blank"], (chromium) => {
+        const send = devTools(chromium);
+        return use((address) => openWindow(send, origin, address));
       });
-    }));
+    }
+  });
 }

@@ -1,0 +1,44 @@
+// The puzzles that have been opened and left since the last move. They're saved apart from the
+// work, since a window that's been busy would put back the work as it last saw it.
+import json { Json }
+import ./levels { PuzzleId }
+import ./progress { Progress, SavedSheet }
+import ./shelf { Entry, Shelf }
+
+// A shared puzzle is known by its code.
+pub type Visit = numbered(left: PuzzleId, opened: PuzzleId) | shared(Text)
+pub Visit is Json
+
+// Whether `earlier` makes no difference, once this has come after it.
+pub fn Visit.outdates(self, earlier: Visit) -> Bool {
+  match (self, earlier) {
+    (:numbered(left, _), :numbered(left_earlier, _)) => left == left_earlier
+    else => self == earlier
+  }
+}
+
+pub fn progress_after(take progress: Progress, visits: [Visit]) -> Progress {
+  claim result.solved == progress.solved and result.is_rescued == progress.is_rescued
+  claim every saved: SavedSheet { result.sheets.has(saved) == progress.sheets.has(saved) }
+
+  var after = progress
+  for visit in visits {
+    match visit {
+      :numbered(left, opened) => after.move_on(left, opened)
+      :shared(code) => after.latest_shared = copy code
+    }
+  }
+
+  after
+}
+
+pub fn shelf_after(take shelf: Shelf, visits: [Visit]) -> Shelf {
+  claim every entry: Entry { result.entries.has(entry) == shelf.entries.has(entry) }
+
+  var after = shelf
+  for visit in visits {
+    if visit is :shared(code) { after.bring_forward(code) }
+  }
+
+  after
+}
