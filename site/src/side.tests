@@ -1,0 +1,67 @@
+// Typing the draft's side.
+import test_tabs { BrowserTab, css, open_tab }
+import ./player { pegs_with, stand_in_pools, status, use }
+
+with test_tabs
+
+// `tab.type` picks from the list, so this presses each key.
+fn type_side(tab: BrowserTab, number: Str) {
+  for key in number.chars { tab.press("{key}") }
+  tab.press("enter")
+}
+
+fn draft_of_side(side: Int) -> BrowserTab {
+  tab = open_tab("/?draft")
+  tab.type("Side", "{side}")
+  tab
+}
+
+fn side_and_ground(tab: BrowserTab) -> Text {
+  "{tab.value("Side")}: {pegs_with(tab, "water")}, {pegs_with(tab, "rock")}"
+}
+
+test "a side that's typed drops only the pegs beyond it, and is one step to undo" {
+  tab = draft_of_side(14)
+  use(tab, "Water", "K11 L12 M2")
+  use(tab, "Rock", "K3")
+  for (number, expected) in [("13", "13: M2 K11 L12, K3"), ("11", "11: K11, K3")] {
+    tab.focus("Side")
+    type_side(tab, number)
+    expect side_and_ground(tab) == expected
+    tab.click("Undo")
+    expect side_and_ground(tab) == "14: M2 K11 L12, K3"
+  }
+}
+
+test "typing the same side, or a number that's no side, leaves no step to undo" {
+  tab = draft_of_side(14)
+  use(tab, "Water", "N14")
+  tab.focus("Side")
+  for number in ["14", "15", "1"] {
+    type_side(tab, number)
+    expect side_and_ground(tab) == "14: N14, "
+  }
+
+  tab.click("Undo")
+  expect side_and_ground(tab) == "14: , "
+}
+
+test "the side that's typed is the one that's given, whatever it was before" {
+  (before, number) = each((12, "11"), (9, "12"))
+  tab = draft_of_side(before)
+  tab.focus("Side")
+  type_side(tab, number)
+  expect tab.value("Side") == number
+  tab.click("Undo")
+  expect tab.value("Side") == "{before}"
+}
+
+test "a side that's typed is refused just if it would leave a giraffe off the bank" {
+  tab = draft_of_side(14)
+  stand_in_pools(tab, "K11 J13 L13")
+  tab.focus("Side")
+  type_side(tab, "10")
+  expect status(tab) == "The giraffe at K11 would be off the bank." and tab.value("Side") == "14"
+  type_side(tab, "13")
+  expect tab.value("Side") == "13" and pegs_with(tab, "standing on J13 and L13") == "K11"
+}
