@@ -1,5 +1,8 @@
 // Typing the draft's side.
+import json
 import test_tabs { BrowserTab, css, open_tab }
+import ./bank { Bank }
+import ./draft { DraftSide, Plan }
 import ./player { pegs_with, stand_in_pools, status, use }
 
 with test_tabs
@@ -64,4 +67,36 @@ test "a side that's typed is refused just if it would leave a giraffe off the ba
   expect status(tab) == "The giraffe at K11 would be off the bank." and tab.value("Side") == "14"
   type_side(tab, "13")
   expect tab.value("Side") == "13" and pegs_with(tab, "standing on J13 and L13") == "K11"
+}
+
+// The pegs on show, and how many of them are water.
+fn peg_counts(tab: BrowserTab) -> (Int, Int) {
+  (tab.count(css(".target")), tab.count(css(".board .peg.sunken")))
+}
+
+test "whatever number is typed, with the list open or closed, a side is one step and no other is any" {
+  set_time_limit(120s)
+  before: DraftSide = each(5, 12, 14)
+  is_list_open = each(false, true)
+
+  // It's all water, so that any peg which is dropped on the way shows.
+  water = Bank { side: before, water: [] }.pegs()
+  tab = open_tab("/?draft")
+  tab.store(:unsent, "giraffes.draft", json.encode(Plan {
+    side: before,
+    water,
+    rocks: [],
+    herd: [],
+  }))
+
+  for number in List.filled_by(17, i => "{i}") + ["25", "55", "100", "131", "-5", "1.0"] {
+    if is_list_open { tab.click("Side") } else { tab.focus("Side") }
+    type_side(tab, number)
+    side = if number.to_int() is some(it) and 5 <= it <= 14 { it } else { before }
+    expect peg_counts(tab) == (side * side, min(side, before) * min(side, before))
+    expect tab.value("Side") == "{side}" and tab.is_focused("Side")
+
+    if side != before { tab.click("Undo") }
+    expect peg_counts(tab) == (water.size, water.size) and tab.is_disabled("Undo")
+  }
 }
