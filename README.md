@@ -52,6 +52,8 @@ It's written in Stet, whose pages are experimental. It has only been tried in Ch
 **Set your own** opens your one draft, which is at first 9 by 9 dry pegs. It's saved as other work is.
 
 - **Side** is from 5 to 14. Pegs come and go at the right and bottom, and new ones are dry.
+- A side that's typed waits for Enter, as the status says, and then does what choosing it would. A
+  number that's no side changes nothing. Escape, or leaving **Side**, drops what was typed.
 - **Water**, **Land** and **Rock** make a peg that. A mouse drag changes each peg on its way that it
   may, and passes over the rest. It's a drag even if it comes back to where it began. A finger only
   taps, so that it can scroll.
@@ -122,6 +124,8 @@ Damage costs only the part that it's in, in the first release's save too.
   stance or a mark in play that then breaks a rule is left out. Nor is there a warning if the shared
   puzzles' text is cut off just at the end of one's line.
 - If damage turns one shared puzzle's code into another's, only the later of the two is kept.
+- Typing in **Side** while its list is open needs a browser that lets the page draw that list, as
+  Chromium does. Elsewhere, and on a phone, the keys move through the browser's own list.
 - A link has no checksum. One that's altered into another sound puzzle opens that puzzle.
 - If two tabs save moves within a few milliseconds, one may be lost. So it is if you make a move in
   each while one of them is still opening its puzzle, before that's drawn.
@@ -287,4 +291,5 @@ toasts for a damaged save, an unsound link and a link that's copied. A refusal i
 it should stay beside the board until the next move. It leaves tabs, since the levels open a puzzle
 rather than switch a panel, and list_keys, which moves along one axis where the pegs have two. It
 leaves extra/data_table too, since the shared puzzles are a list of pictures in one fixed order, with
-no columns to sort or filter.
+no columns to sort or filter. It leaves combobox, since **Side** has only ten choices, and a phone
+should offer those in its own list and not with a keyboard.

@@ -1,6 +1,6 @@
 // The draft that's being set, and what the player is in the middle of doing to it.
 import extra/undo { History }
-import ./draft { Draft, DraftSide, Ground, Objection }
+import ./draft { Draft, DraftSide, Ground, Objection, largest_side, smallest_side }
 import ./game
 import ./geometry { Peg, Stance }
 import ./puzzle { Puzzle }
@@ -23,6 +23,9 @@ var history = History<Draft>.new(max_steps: 300)
 pub var tool = Tool.paint(:water)
 var stroke: Stroke? = none
 pub var picks = Picks {}
+
+// What's been typed for the side. It waits for Enter, since 1 may be the start of 13.
+pub var typed_side = ""
 
 // What was wrong with the last thing that the player tried.
 pub var complaint: Text? = none
@@ -91,6 +94,7 @@ pub fn redo() {
 pub fn let_go() {
   @stroke = none
   @picks = Picks {}
+  @typed_side = ""
   @complaint = none
 }
 
@@ -103,6 +107,19 @@ pub fn resize(side: DraftSide) {
   let_go()
   change(it => it.resized(side))
 }
+
+pub fn type_side(text: Str) {
+  @typed_side = text
+  if not text.is_empty() { @complaint = none }
+}
+
+pub fn enter_side() {
+  if side_in(@typed_side) is some(side) { return resize(side) }
+  @typed_side = ""
+  @complaint = "The side has to be from {smallest_side} to {largest_side}."
+}
+
+pub fn side_in(text: Str) -> DraftSide? { DraftSide.of(try text.to_int()) }
 
 pub fn start_afresh() {
   let_go()

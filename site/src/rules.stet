@@ -75,10 +75,11 @@ pub view Help(on.close) {
 view Setting() {
   <h3>"Setting your own"</h3>
   <p>
-    <b>"Set your own"</b> " opens your draft. Choose its side, and make each peg water, land or a "
-    "rock. With " <b>"Giraffe"</b> ", pick a peg in the water and two hooves. There can be 12 "
-    "giraffes, each with an area of up to 12, and no two muzzles one step apart. Pick a giraffe to "
-    "move or remove it. You can also start from any puzzle whose whole herd is drinking."
+    <b>"Set your own"</b> " opens your draft. Choose its side, or type it and press Enter. Make "
+    "each peg water, land or a rock. With " <b>"Giraffe"</b> ", pick a peg in the water and two "
+    "hooves. There can be 12 giraffes, each with an area of up to 12, and no two muzzles one step "
+    "apart. Pick a giraffe to move or remove it. You can also start from any puzzle whose whole "
+    "herd is drinking."
   </p>
   <p>
     "A draft is ready when your herd is its only solution, it needs no guess, and each rock removes "

@@ -100,3 +100,40 @@ test "whatever number is typed, with the list open or closed, a side is one step
     expect peg_counts(tab) == (water.size, water.size) and tab.is_disabled("Undo")
   }
 }
+
+test "the status shows what's typed and asks for Enter, until that's taken back" {
+  tab = draft_of_side(14)
+  tab.press_in("Side", "1")
+  expect status(tab)
+    == "You've typed 1. Press Enter when it's a side from 5 to 14, or Escape to start again."
+  for key in "5 backspace 3".words() { tab.press(key) }
+  expect status(tab) == "Press Enter to make the side 13." and tab.value("Side") == "14"
+  tab.press(each("escape", "tab"))
+  expect status(tab) == "Pick the pegs that are to be water." and tab.value("Side") == "14"
+
+  tab.focus("Side")
+  type_side(tab, "3")
+  expect status(tab) == "The side has to be from 5 to 14." and tab.value("Side") == "14"
+}
+
+test "the arrow keys, Home and End choose a side at once" {
+  tab = draft_of_side(13)
+  tab.focus("Side")
+  var sides = List<Text>()
+  for key in "down right up left home up end".words() {
+    tab.press(key)
+    sides.push(tab.value("Side"))
+  }
+
+  expect sides == ["14", "14", "13", "12", "5", "5", "14"]
+}
+
+test "in the open list, the keys or the mouse choose, and no key is a shortcut" {
+  tab = draft_of_side(14)
+  tab.click("Side")
+  for key in "g up up enter".words() { tab.press(key) }
+  expect tab.value("Side") == "12" and tab.attribute("Water", "aria-pressed") == "true"
+  tab.click("Side")
+  tab.click(css("option", text: "7"))
+  expect tab.count(css(".target")) == 49
+}

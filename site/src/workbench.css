@@ -2,6 +2,7 @@
 .status-card { min-height: 7.25rem }
 .status-card header { min-height: 2.6rem }
 .status-card .verdict { font-size: 1.05rem; line-height: 1.2; white-space: normal }
+.status-card p { overflow-wrap: anywhere }
 .verdict.ready { color: #21753d }
 .sharing { display: flex; gap: 6px }
 
@@ -21,3 +22,11 @@ label {
 }
 
 select { width: 4rem; height: 1.6rem; min-height: 0; padding-block: 0 }
+
+/* The browser's own list keeps the keys that are typed in it from the page. A phone keeps its own. */
+@media not (pointer: coarse) {
+  select, select::picker(select) { appearance: base-select; align-items: center }
+  select::picker-icon { display: none }
+  select::picker(select) { border: 1px solid var(--border); border-radius: var(--radius); background: var(--tile) }
+  option { outline-offset: -2px; border-radius: var(--radius) }
+}

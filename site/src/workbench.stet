@@ -42,12 +42,19 @@ fn copy_link() {
 }
 
 fn prompt() -> Text {
+  if not editor.typed_side.is_empty() { return side_prompt(editor.typed_side) }
   match editor.tool {
     :paint(:water) => "Pick the pegs that are to be water."
     :paint(:land) => "Pick the pegs that are to be dry land."
     :paint(:rock) => "Pick the pegs that are to have a rock."
     :giraffe => giraffe_prompt(editor.picks)
   }
+}
+
+fn side_prompt(typed: Str) -> Text {
+  if editor.side_in(typed) is some(side) { return "Press Enter to make the side {side}." }
+  range = "{smallest_side} to {largest_side}"
+  "You've typed {typed}. Press Enter when it's a side from {range}, or Escape to start again."
 }
 
 fn giraffe_prompt(picks: editor.Picks) -> Text {
@@ -100,9 +107,50 @@ view ToolButton(tool: Tool, icon: icons.Drawing, label: Str) {
 
 view SideChooser() {
   live side: DraftSide = editor.bank.side
+  var closings = 0
+
+  // A select would take each digit as a choice by itself, so that 13 went by way of 10.
+  fn press_key(event: KeyEvent) {
+    if event.alt or event.ctrl or event.meta { return }
+
+    // The keys in the open list aren't shortcuts.
+    event.stop_propagation()
+    typed = editor.typed_side
+    is_closed = event.target_is_self
+    match event.key {
+      key if key.size == 1 and "0123456789.,-".contains(key) => editor.type_side(typed + key)
+      "Backspace" if not typed.is_empty() => editor.type_side(typed[..typed.size - 1])
+      "Escape" if not typed.is_empty() => editor.type_side("")
+      "Enter" if not typed.is_empty() => {
+        editor.enter_side()
+        if not is_closed { close_list() }
+      }
+      // These would open a list that's drawn by the page, where the browser's own takes a step.
+      "ArrowUp" | "ArrowLeft" if is_closed => editor.resize(max(@side - 1, smallest_side))
+      "ArrowDown" | "ArrowRight" if is_closed => editor.resize(min(@side + 1, largest_side))
+      "Home" if is_closed => editor.resize(smallest_side)
+      "End" if is_closed => editor.resize(largest_side)
+      else => return
+    }
+
+    event.prevent_default()
+  }
+
+  // The only way to close it is to replace the select.
+  fn close_list() {
+    @closings += 1
+    Window.focus("side")
+  }
 
   <label>
-    <select value={@side} on.change={editor.resize(value)}>
+    <select
+      id="side"
+      key={@closings}
+      value={@side}
+      on.change={editor.resize(value)}
+      on.keydown={press_key(event)}
+      on.focusout={editor.type_side("")}
+    >
       for choice in smallest_side..=largest_side { <option value={choice}>{choice}</option> }
     </select>
     "Side"
