@@ -339,6 +339,29 @@ test "damage to one shared puzzle's work costs only that work" {
   expect pegs_with(tab, "water") == "A1" and tab.is_visible(warning) and has_dawn_1_tick(tab)
 }
 
+test "a damaged line break between or after two shared puzzles costs neither anything" {
+  set_time_limit(120s)
+  second_link = "/?b=h000020b000e00000000000000000000000f000e000220000000000000000000d"
+  tab = open_tab(trio_link)
+  pick(tab, "C3 B5 D5 A3 B1 C2 E2 C1 D4")
+  tab.visit(second_link)
+  player.mark(tab, "C2")
+  tab.visit("/?draft")
+
+  lines = (tab.stored(:unsent, "giraffes.shared") else panic("they were saved")).lines()
+  (between, after) = each(("?", "\n"), ("", "\n"), ("\n", "?"))
+  damaged = "{lines[0]}{between}{lines[1]}{after}"
+  tab.store(:unsent, "giraffes.shared", damaged, is_heard: false)
+  tab.visit(trio_link)
+  expect tally(tab) == "3 of 3 drinking" and tab.is_visible(warning)
+
+  tab.click("Shared puzzles")
+  expect tab.texts(css("dialog li small")) == ["begun", "solved"]
+  tab.click(css("dialog li:first-child .open"))
+  expect tab.address() == second_link and tab.texts(css(".mark-count")) == ["4"]
+  expect tab.stored(:unsent, "giraffes.shared.unread") == damaged
+}
+
 test "the warning for any save lasts until it's dismissed, or a move is saved in any of them" {
   set_time_limit(120s)
   tab = open_tab("/")
