@@ -49,6 +49,36 @@ test "whatever byte of one puzzle's work is damaged or lost, all the rest is kep
   }
 }
 
+// Changes, adds or drops one character at each place in turn. Each puzzle that the place isn't
+// inside has to come back whole and in its order, and whatever else is lost has to be noticed.
+fn damage_everywhere(stray: Str, dropped: Size) {
+  shelf = stocked()
+  text = shelf.text()
+  for at in 0..=text.size - dropped {
+    damaged = "{text[..at]}{stray}{text[at + dropped..]}"
+    var spared = List<Entry>(), start = 0
+    for i, line in text.lines() {
+      if at + dropped <= start or at >= start + line.size { spared.push(shelf.entries[i]) }
+      start += line.size + 1
+    }
+
+    rescued = Shelf.rescue(damaged)
+    expect rescued.entries.filter(it => spared.any(whole => whole.code == it.code)) == spared
+    if spared == shelf.entries {
+      expect rescued.entries == spared
+
+      // Text that's cut off at the end of a line reads as sound, and JSON may end with a space.
+      expect rescued.is_rescued or damaged.lines().map(it => it.trim()) == text.lines()
+    }
+  }
+}
+
+test "one damaged character costs nothing of a puzzle that it isn't in" {
+  set_time_limit(120s)
+  strays = "?0e \n\r\t\"\\,[]\{}é🦒".chars.list().map(it => "{it}") + [""]
+  damage_everywhere(strays[each(0..strays.size)], each(0, 1))
+}
+
 test "a bad tick costs no work, and a bad or repeated code costs only its line" {
   shelf = stocked()
   unticked = Shelf.rescue(shelf.text().replace(" true ", " maybe "))
