@@ -112,6 +112,8 @@ Damage costs only the part that it's in, in the first release's save too.
 - A draft that can't be read, or that breaks a rule, opens blank. Damage to one shared puzzle's work
   costs only that work, and it stays in the list with any tick. These two have keys of their own,
   "giraffes.draft" and "giraffes.shared", so this holds even if the text is no longer JSON.
+- One damaged character among the shared puzzles costs nothing of a puzzle that it isn't in, unless
+  it turns one's code into another's. A damaged line break between two costs neither anything.
 - The page says "Some of your saved work couldn't be read." until that's dismissed. It's said on each
   visit until then, or until a move has been saved.
 - Before it's replaced, the damaged text is copied to "giraffes.unread" if there's room, or to
@@ -251,8 +253,9 @@ Below, two stances *clash* if they overlap or share a hoof.
   test/outlasts_a_crash.mjs kills Chromium, and looks for the work afterward.
   test/spares_another_window.mjs makes a move in one window while another opens a Night puzzle.
 - That a rescue keeps all the other parts, with damage tried at every place in a small save. Also the
-  warning, that a sound save gets none, and the copy that's kept aside. Damage is tried at
-  every byte of a shared puzzle's work, and in several ways on the draft.
+  warning, that a sound save gets none, and the copy that's kept aside. A character is changed,
+  added and dropped at every place among three shared puzzles, and the draft is damaged in several
+  ways.
 - Going on from the first release's save. That's left as it was, so a rollback to that release shows
   none of the later work. A release from before setting leaves the draft and the shared puzzles be,
   since it doesn't know their keys.

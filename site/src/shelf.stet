@@ -26,19 +26,30 @@ pub fn Shelf.rescue(text: Str) -> Shelf {
 
   var shelf = Shelf {}
   for line in text.lines() {
-    (code, rest) = line.cut(' ')
-    if link.bank_in(code) is none or shelf.find(code) is not none {
-      shelf.is_rescued = true
-      continue
-    }
-
-    (tick, last) = (rest else "").cut(' ')
-    work = json.try_decode<Work>(last else "")
-    if work is none or tick is not "true" | "false" { shelf.is_rescued = true }
-    shelf.entries.push(Entry { code, is_solved: tick == "true", work: work else no_work })
+    // Nothing but a puzzle's work ends with "]}", so that parts two whose line break is damaged.
+    parts = line.replace("]}", "]}\n").lines()
+    if parts.size != 1 { shelf.is_rescued = true }
+    for part in parts { shelf.read(part) }
   }
 
   shelf
+}
+
+fn Shelf.read(edit self, line: Str) {
+  claim if (old @entries).all_distinct(it => it.code) { @entries.all_distinct(it => it.code) }
+
+  // What the line break became may have been left before the code.
+  stray = if link.bank_in(line.cut(' ').0) is none { line.first_chars(1).size } else { 0 }
+  (code, rest) = line[stray..].cut(' ')
+  if link.bank_in(code) is none or @find(code) is not none {
+    @is_rescued = true
+    return
+  }
+
+  (tick, last) = (rest else "").cut(' ')
+  work = json.try_decode<Work>(last else "")
+  if stray > 0 or work is none or tick is not "true" | "false" { @is_rescued = true }
+  @entries.push(Entry { code, is_solved: tick == "true", work: work else no_work })
 }
 
 pub fn Shelf.find(self, code: Str) -> Entry? { @entries.first_where(it => it.code == code) }

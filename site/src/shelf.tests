@@ -67,8 +67,8 @@ fn damage_everywhere(stray: Str, dropped: Size) {
     if spared == shelf.entries {
       expect rescued.entries == spared
 
-      // Text that's cut off at the end of a line reads as sound, and JSON may end with a space.
-      expect rescued.is_rescued or damaged.lines().map(it => it.trim()) == text.lines()
+      // Text that's cut off at the end of a line reads as sound.
+      expect rescued.is_rescued == (damaged.lines() != text.lines())
     }
   }
 }
