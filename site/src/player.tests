@@ -15,6 +15,14 @@ pub fn pick(tab: BrowserTab, names: Str) {
   for name in names.words() { tab.click(target(name)) }
 }
 
+// Presses the mouse on the first of these, and lets go on the last.
+pub fn drag_over(tab: BrowserTab, places: [Text]) {
+  tab.hover(places[0])
+  tab.pointer_down()
+  for place in places[1..] { tab.hover(place) }
+  tab.pointer_up()
+}
+
 // Marks every stance of each of these giraffes.
 pub fn mark(tab: BrowserTab, muzzles: Str) {
   for muzzle in muzzles.words() {

@@ -1,7 +1,7 @@
 // Setting a draft in the page.
 import test_tabs { BrowserTab, css, open_tab }
 import ./player {
-  dawn_1, pegs_with, pick, points, stand_in_pools, status, tally, target, use, verdict,
+  dawn_1, drag_over, pegs_with, pick, points, stand_in_pools, status, tally, target, use, verdict,
 }
 import ./sketches { trio }
 
@@ -43,13 +43,6 @@ test "pegs come and go at the right and bottom, and starting afresh can be undon
   expect tab.value("Side") == "9" and pegs_with(tab, "water") == ""
   for _ in 0..3 { tab.click("Undo") }
   expect pegs_with(tab, "water") == "B2 I9"
-}
-
-fn drag_over(tab: BrowserTab, places: [Text]) {
-  tab.hover(places[0])
-  tab.pointer_down()
-  for place in places[1..] { tab.hover(place) }
-  tab.pointer_up()
 }
 
 test "a drag changes each peg on its way, as one step, and ends when the button comes up" {

@@ -1,0 +1,36 @@
+// Drags on the bank, whatever is selected and wherever they go.
+import test_tabs { BrowserTab, css, open_tab }
+import ./player { drag_over, pegs_with, tally, target }
+
+with test_tabs
+
+fn drag_through(tab: BrowserTab, names: Str) { drag_over(tab, names.words().list().map(target)) }
+
+fn sweep_the_text(tab: BrowserTab) {
+  tab.point_at(css("h1"), 2.0, 15.0)
+  tab.pointer_down()
+  tab.hover(css("h1"))
+  tab.hover(css(".status-card [role=status]"))
+  tab.pointer_up()
+}
+
+test "drags paint the draft while text is selected" {
+  tab = open_tab("/?draft")
+  tab.click("Water")
+  if each(false, true) { tab.press("ctrl+a") } else { sweep_the_text(tab) }
+  drag_through(tab, "A3 B3 C3 D3 E3")
+  drag_through(tab, "A5 B5 C5 D5 E5")
+  expect pegs_with(tab, "water") == "A3 B3 C3 D3 E3 A5 B5 C5 D5 E5"
+  tab.click("Undo")
+  expect pegs_with(tab, "water") == "A3 B3 C3 D3 E3"
+  tab.click("Undo")
+  expect pegs_with(tab, "water") == "" and tab.is_disabled("Undo")
+}
+
+test "drags stand a giraffe while text is selected" {
+  tab = open_tab("/")
+  tab.press("ctrl+a")
+  drag_through(tab, "E6 D7 D8")
+  drag_through(tab, "D8 E8 F8")
+  expect tally(tab) == "1 of 4 drinking"
+}
