@@ -1,6 +1,9 @@
 // Drags on the bank, whatever is selected and wherever they go.
+import random
 import test_tabs { BrowserTab, css, open_tab }
+import ./geometry { Peg }
 import ./player { drag_over, pegs_with, tally, target }
+import ./sketches
 
 with test_tabs
 
@@ -33,4 +36,27 @@ test "drags stand a giraffe while text is selected" {
   drag_through(tab, "E6 D7 D8")
   drag_through(tab, "D8 E8 F8")
   expect tally(tab) == "1 of 4 drinking"
+}
+
+test "any drag ends just as it would with nothing selected" {
+  set_time_limit(120s)
+  tool = each("Pencil", "Water", "Giraffe")
+  is_swept = each(false, true)
+  (plain, selecting) = (open_tab("/"), open_tab("/", browser: "selecting"))
+  for tab in [plain, selecting] {
+    if tool != "Pencil" {
+      player.pick(tab, player.dawn_1)
+      tab.click("Start from this puzzle")
+    }
+
+    tab.click(tool)
+  }
+
+  var rng = random.new(1)
+  for start in sketches.pegs("D4 C1 E6 D8 I1 G4") {
+    path = [start][..] + List.filled_by(3, _ => Peg { x: rng.below(9), y: rng.below(9) })
+    if is_swept { sweep_the_text(selecting) } else { selecting.press("ctrl+a") }
+    for tab in [plain, selecting] { drag_over(tab, path.map(peg => target(peg.name()))) }
+    expect selecting.screen() == plain.screen()
+  }
 }
