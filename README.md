@@ -20,6 +20,7 @@ It's written in Stet, whose pages are experimental. It has only been tried in Ch
 - Press a muzzle and then two pegs, or drag from one to the next with a mouse. The arrow keys and
   Enter work too. A press that comes up on the peg where it went down is a plain click. A stance that
   breaks a rule is refused, with the reason.
+- A drag works whatever text is selected, in the draft too.
 - While a giraffe is selected, the page shows each shape that has its area, with the steps from
   muzzle to hoof and from hoof to hoof.
 - **Pencil** sketches a stance without standing in it, and **Mark every stance** sketches all that

@@ -25,6 +25,8 @@ pub view Board() {
     on.pointerup={targets.end_drag()}
     on.pointercancel={targets.end_drag()}
     on.pointerleave={targets.leave(event)}
+    // The browser would take over a drag that begins inside a selection, to carry the text off.
+    on.dragstart={event.prevent_default()}
   >
     <CoatPattern/>
     <Scenery bank={targets.bank}/>

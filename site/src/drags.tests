@@ -57,6 +57,8 @@ test "any drag ends just as it would with nothing selected" {
     path = [start][..] + List.filled_by(3, _ => Peg { x: rng.below(9), y: rng.below(9) })
     if is_swept { sweep_the_text(selecting) } else { selecting.press("ctrl+a") }
     for tab in [plain, selecting] { drag_over(tab, path.map(peg => target(peg.name()))) }
-    expect selecting.screen() == plain.screen()
+
+    // Each browser knows the site by a name of its own, which shows in a draft's link.
+    expect selecting.screen().replace("//browser-2.", "//") == plain.screen()
   }
 }
