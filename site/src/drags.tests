@@ -62,3 +62,27 @@ test "any drag ends just as it would with nothing selected" {
     expect selecting.screen().replace("//browser-2.", "//") == plain.screen()
   }
 }
+
+// Moves straight from each point of the drawing to the next, where pegs are 100 apart.
+fn drag_along(tab: BrowserTab, path: [(Int, Int)]) {
+  for i, (x, y) in path {
+    tab.point_at(css(".board"), F64(x), F64(y))
+    if i == 0 { tab.pointer_down() }
+  }
+
+  tab.pointer_up()
+}
+
+test "a drag among the rulers changes no peg until it comes back" {
+  tab = open_tab("/?draft")
+  drag_along(tab, [(0, 400), (-60, 400), (-60, -60), (400, -60), (400, 0)])
+  expect pegs_with(tab, "water") == "E1 A5"
+  tab.click("Undo")
+  expect pegs_with(tab, "water") == "" and tab.is_disabled("Undo")
+}
+
+test "a drag that crosses several pegs in one move changes them all" {
+  tab = open_tab("/?draft")
+  drag_through(tab, "A7 E7")
+  expect pegs_with(tab, "water") == "A7 B7 C7 D7 E7"
+}
