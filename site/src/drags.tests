@@ -1,5 +1,5 @@
 // Drags on the bank, whatever is selected and wherever they go.
-import random
+import random { Rng }
 import test_tabs { BrowserTab, css, open_tab }
 import ./geometry { Peg }
 import ./player { drag_over, pegs_with, tally, target }
@@ -85,4 +85,39 @@ test "a drag that crosses several pegs in one move changes them all" {
   tab = open_tab("/?draft")
   drag_through(tab, "A7 E7")
   expect pegs_with(tab, "water") == "A7 B7 C7 D7 E7"
+}
+
+// Whether a straight move goes through a peg's square, give or take a pixel or two.
+fn goes_over(from: (Int, Int), to: (Int, Int), peg: Peg) -> Bool {
+  any part in 0..=1000 {
+    x = from.0 + (to.0 - from.0) * part / 1000
+    y = from.1 + (to.1 - from.1) * part / 1000
+    max((x - 100 * peg.x).abs(), (y - 100 * peg.y).abs()) <= 54
+  }
+}
+
+// Anywhere across the picture, but often in its margin, or where two pegs' squares meet.
+fn random_offset(edit rng: Rng) -> Int {
+  match rng.below(4) {
+    0 => [-70, 870][rng.below(2)]
+    1 => 100 * rng.below(8) + 50
+    else => rng.below(880) - 40
+  }
+}
+
+test "wherever a drag goes on the picture, it changes only pegs that it went over" {
+  set_time_limit(120s)
+  tab = open_tab("/?draft")
+  var rng = random.new(each(1, 2))
+  for _ in 0..15 {
+    start = (100 * rng.below(9) + rng.below(81) - 40, 100 * rng.below(9) + rng.below(81) - 40)
+    path = [start][..] + List.filled_by(5, _ => (random_offset(edit rng), random_offset(edit rng)))
+    drag_along(tab, path)
+    for peg in sketches.pegs(pegs_with(tab, "water")) {
+      expect any i in 1..path.size { goes_over(path[i - 1], path[i], peg) }
+    }
+
+    tab.click("Undo")
+    expect tab.is_disabled("Undo")
+  }
 }
