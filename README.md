@@ -56,8 +56,9 @@ It's written in Stet, whose pages are experimental. It has only been tried in Ch
 - A side that's typed waits for Enter, as the status says, and then does what choosing it would. A
   number that's no side changes nothing. Escape, or leaving **Side**, drops what was typed.
 - **Water**, **Land** and **Rock** make a peg that. A mouse drag changes each peg on its way that it
-  may, and passes over the rest. It's a drag even if it comes back to where it began. A finger only
-  taps, so that it can scroll.
+  may, and passes over the rest. It changes no other, and none while it's among the rulers or off
+  the picture. It's a drag even if it comes back to where it began. A finger only taps, so that it
+  can scroll.
 - With **Giraffe**, pick a peg in the water and two hooves. Its number is the area that it covers, up
   to 12. There are 12 giraffes at most, and no two muzzles are exactly one step apart, though they
   may be diagonal neighbors.
@@ -203,6 +204,9 @@ Below, two stances *clash* if they overlap or share a hoof.
 - **A change to the draft does just what you asked, or is refused.** That covers changing a peg or
   the side, and standing, moving or removing a giraffe. That a fair change is never refused is only
   tested, and so is **Start from this puzzle**. (`draft.stet`)
+- **A quick drag fills in only pegs on its way.** Each has its square on the straight line between
+  two places where the pointer was seen. Finding those places is only tested, and so is that the
+  line has no gap. (`sweep.stet`)
 - **The verdict is the first of the five that's true.** Another solution really is one, and differs
   from yours. Of the rocks that remove no rival, it names the first in reading order.
   (`verdict.stet`)
@@ -281,7 +285,7 @@ It's all in site/src.
 | The rules | `geometry`, `bank`, `herd`, `sheet` |
 | Setting and solving | `levels`, `landscape`, `setter`, `logic`, `puzzle`, `hints`, `shapes` |
 | Drafts and links | `draft`, `verdict`, `rocks`, `link` |
-| State and input | `game`, `editor`, `targets`, `commands` |
+| State and input | `game`, `editor`, `targets`, `sweep`, `commands` |
 | Saving | `saves`, `progress`, `shelf`, `visits` |
 | The board | `board`, `scenery`, `shoreline`, `giraffe`, `aim`, `point` |
 | Round it | `app`, `panel`, `workbench`, `shared_list`, `pencil`, `advice`, `field_guide`, `diagram`, `chooser`, `rules`, `finale`, `words` |

@@ -22,6 +22,7 @@ pub view Board() {
     viewBox="{-margin} {-margin} {@span} {@span}"
     role="group"
     aria-label="The bank"
+    on.pointermove={targets.move(event, margin, @span)}
     on.pointerup={targets.end_drag()}
     on.pointercancel={targets.end_drag()}
     on.pointerleave={targets.leave(event)}

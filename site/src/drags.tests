@@ -108,7 +108,9 @@ fn random_offset(edit rng: Rng) -> Int {
 test "wherever a drag goes on the picture, it changes only pegs that it went over" {
   set_time_limit(120s)
   tab = open_tab("/?draft")
-  var rng = random.new(each(1, 2))
+  (width, height) = each((1280, 800), (390, 700))
+  tab.resize(width, height)
+  var rng = random.new(width)
   for _ in 0..15 {
     start = (100 * rng.below(9) + rng.below(81) - 40, 100 * rng.below(9) + rng.below(81) - 40)
     path = [start][..] + List.filled_by(5, _ => (random_offset(edit rng), random_offset(edit rng)))

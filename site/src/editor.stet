@@ -6,6 +6,7 @@ import ./geometry { Peg, Stance }
 import ./puzzle { Puzzle }
 import ./rocks
 import ./saves
+import ./sweep { Place, pegs_passed }
 import ./verdict { judge }
 import ./words
 
@@ -15,8 +16,8 @@ pub type Tool = paint(Ground) | giraffe
 // replace.
 pub data Picks { muzzle: Peg? = none, first_hoof: Peg? = none, moving: Peg? = none }
 
-// A drag of the mouse that's painting. `last` is none while the pointer is off the board.
-data Stroke { last: Peg?, has_changed_draft: Bool = false }
+// A drag of the mouse that's painting. `last` is none while the pointer is off the pegs' squares.
+data Stroke { last: Place? = none, has_changed_draft: Bool = false }
 
 pub var draft = saves.stored_draft()
 var history = History<Draft>.new(max_steps: 300)
@@ -32,6 +33,7 @@ pub var complaint: Text? = none
 
 pub live bank = @draft.bank
 pub live verdict = judge(@draft)
+pub live is_in_stroke = @stroke is not none
 pub live can_undo = @history.can_undo()
 pub live can_redo = @history.can_redo()
 
@@ -235,20 +237,21 @@ pub fn remove() {
 
 pub fn begin_stroke(peg: Peg) {
   let_go()
-  @stroke = Stroke { last: peg }
+  @stroke = Stroke {}
   pick(peg)
 }
 
-// A quick pointer skips pegs, so this paints those between too.
-pub fn sweep_to(peg: Peg) {
-  :paint(ground) = @tool else return
-  from = (@stroke else return).last else peg
-  for it in line(from, peg) { change(before => before.painted(it, ground)) }
-  if edit @stroke is some(stroke) { stroke.last = peg }
+pub fn sweep_over(peg: Peg) {
+  if @stroke is not none and @tool is :paint(ground) { change(it => it.painted(peg, ground)) }
 }
 
-pub fn pause_stroke() {
-  if edit @stroke is some(stroke) { stroke.last = none }
+// A quick pointer skips pegs, so this paints those between too.
+pub fn sweep_to(place: Place?) {
+  if @stroke?.last is some(from) and place is some(to) {
+    for peg in pegs_passed(from, to) { sweep_over(peg) }
+  }
+
+  if edit @stroke is some(stroke) { stroke.last = place }
 }
 
 // The button may come up anywhere, even outside the window, and a trackpad's tap does so at once.
@@ -257,13 +260,4 @@ task end_strokes {
     await Window.wait_for(["pointerup", "pointercancel", "blur"])
     @stroke = none
   }
-}
-
-// The pegs nearest to a straight line, up to its end but without its start.
-fn line(from: Peg, to: Peg) -> List<Peg> {
-  steps = max(1, max((to.x - from.x).abs(), (to.y - from.y).abs()))
-  List.filled_by(steps, i => Peg {
-    x: (from.x * (steps - i - 1) + to.x * (i + 1) + steps / 2) / steps,
-    y: (from.y * (steps - i - 1) + to.y * (i + 1) + steps / 2) / steps,
-  })
 }

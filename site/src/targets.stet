@@ -3,6 +3,7 @@ import ./editor
 import ./game
 import ./geometry { Peg }
 import ./point { step }
+import ./sweep { Offset, Place }
 import ./words
 
 // The peg where the mouse button went down, and whether the pointer has left it since.
@@ -17,6 +18,10 @@ var drag: Drag? = none
 
 // What was picked before the latest press became a drag, if it did.
 var before_drag: Picks? = none
+
+// The press that began a stroke, until the pointer moves. Its place is only read then, since that
+// needs layout, and would send every test that paints a peg to Chromium.
+var stroke_start: (Peg, PointerEvent)? = none
 
 // Each peg has an unseen square round it, so that a press anywhere picks the nearest one. Tab
 // stops at just one of them, and the arrow keys move between them.
@@ -62,7 +67,31 @@ fn press(event: PointerEvent, peg: Peg) {
   @before_drag = none
   if event.button != 0 or event.touch { return }
   is_painting = game.is_setting and editor.tool is :paint(_)
-  if is_painting { editor.begin_stroke(peg) } else { @drag = Drag { from: peg } }
+  if is_painting {
+    editor.begin_stroke(peg)
+    @stroke_start = (peg, event)
+  } else {
+    @drag = Drag { from: peg }
+  }
+}
+
+// The board is `span` across, and has `margin` round its outermost pegs.
+pub fn move(event: PointerEvent, margin: Int, span: Int) {
+  if not editor.is_in_stroke { return }
+  if @stroke_start.take() is some((peg, down)) {
+    editor.sweep_to(place_of(down, peg.x * step, peg.y * step, step))
+  }
+
+  corner = step / 2 - margin
+  editor.sweep_to(place_of(event, corner, corner, span))
+}
+
+// Where the pointer is, given the square that heard the event. It's none among the rulers.
+fn place_of(event: PointerEvent, left: Int, top: Int, span: Int) -> Place? {
+  x = left + try (event.x * F64(span) / event.width).round().to_int()
+  y = top + try (event.y * F64(span) / event.height).round().to_int()
+  if max(x, y) >= @bank.side * step { return none }
+  Place { x: try Offset.of(x), y: try Offset.of(y) }
 }
 
 fn enter(peg: Peg) {
@@ -72,7 +101,7 @@ fn enter(peg: Peg) {
     @drag = if is_held { Drag { from, has_moved: true } } else { none }
   }
 
-  editor.sweep_to(peg)
+  editor.sweep_over(peg)
   game.point_at(peg)
 }
 
@@ -99,7 +128,8 @@ pub fn end_drag() { @drag = none }
 // A finger leaves as soon as it's lifted, so what it last tried stays on show.
 pub fn leave(event: PointerEvent) {
   end_drag()
-  editor.pause_stroke()
+  @stroke_start = none
+  editor.sweep_to(none)
   if not event.touch { game.point_at(none) }
 }
 
