@@ -170,7 +170,8 @@ pub fn damaged_text() -> Text? {
 // A slot does this only for text that it gets nothing from. Earlier copies are kept.
 fn keep_aside(name: Str, text: Str) {
   var key = "{name}.unread", count = 1
-  while Storage.get(:unsent, key) is some(earlier) and earlier != text {
+  while Storage.get(:unsent, key) is some(earlier) {
+    if earlier == text { return }
     count += 1
     key = "{name}.unread.{count}"
   }
