@@ -11,7 +11,7 @@ It's written in Stet, whose pages are experimental. It has only been tried in Ch
 
     stet run --watch    # serves it at http://127.0.0.1:8080
     stet test           # checks the code and runs its tests
-    stet test --scripts # also tries the necks, a crash, two windows and the clock, with node and Chromium
+    stet test --scripts # also runs the scripts in test/, which need node and Chromium
     stet prove          # proves its claims
     stet release        # writes the site to site/dist
 
@@ -129,10 +129,12 @@ Damage costs only the part that it's in, in the first release's save too.
   puzzles' text is cut off just at the end of one's line.
 - If damage turns one shared puzzle's code into another's, only the later of the two is kept.
 - Typing in **Side** while its list is open needs a browser that lets the page draw that list, as
-  Chromium does. Elsewhere, and on a phone, the keys move through the browser's own list.
+  Chromium does. Elsewhere, and on a phone, the keys move through the browser's own list, and closing
+  that chooses the side that they've reached.
 - A link has no checksum. One that's altered into another sound puzzle opens that puzzle.
 - If two tabs save moves within a few milliseconds, one may be lost. So it is if you make a move in
-  each while one of them is still opening its puzzle, before that's drawn.
+  each while one of them is still opening its puzzle, before that's drawn. A move that there was no
+  room for counts as made when it's saved, which may be as you open another puzzle.
 - A crash can lose a move that's made at that instant.
 - After a crash, the bare address may open an earlier puzzle than the latest. So may a level.
 
@@ -224,8 +226,9 @@ Below, two stances *clash* if they overlap or share a hoof.
   Recording it changes no other puzzle's work, and drops no tick. (`progress.stet`, `shelf.stet`)
 - **A level resumes** at the begun puzzle that was last played or left, or else at its first that's
   unsolved. (`progress.stet`)
-- **Opening and leaving puzzles changes no work and no tick** in the record. That it writes none of
-  them to the browser's storage is only tested. (`visits.stet`)
+- **Opening and leaving puzzles drops and alters no work and no tick** in the record. That the page
+  then leaves the stored work alone, and so spares another window's move, is only tested.
+  (`visits.stet`)
 - **A shared puzzle goes first in the list** when work on it is recorded, if it's begun or solved.
   Forgetting one changes no other. (`shelf.stet`)
 - **If the save of the 120 puzzles can't be read whole, it's marked as damaged,** which brings the
@@ -266,8 +269,8 @@ Below, two stances *clash* if they overlap or share a hoof.
   since it doesn't know their keys.
 - That the page's sheet is for the open puzzle, and that the hint on show is never out of date.
   These are checked after each event in the page tests. (`game.stet`)
-- All that the page shows and does: pressing, dragging, keys, touch, undo, its words, and two tabs
-  that take turns, even if one misses the other's saves.
+- All that the page shows and does: pressing, dragging, keys, typing a side, touch, undo, its words,
+  and two tabs that take turns, even if one misses the other's saves.
 - That every peg stays in view with each card, and with the verdict and each of the draft's tools, in
   eleven sizes of window, that the labels of the tools in play fit in those, and that the help's
   button covers no words. On a phone, the pegs and the status stay in view as the ones are stood.
