@@ -123,8 +123,9 @@ test "of two ones that clash, it names only the one that stood, and the other sh
   tab.click("Pencil")
   pick(tab, "G4 D3 H1 D4 C1 E1")
   expect counts(tab) == "1 1"
-  tab.click(button)
+  if each(false, true) { tab.click(button) } else { tab.press("s") }
   expect status(tab) == "Stood D4." and counts(tab) == "0" and tab.is_disabled(button)
+  expect tally(tab) == "1 of 4 drinking"
   pick(tab, "G4")
   expect tab.texts(css(".marks li small")) == ["D4 blocks it"]
 }
