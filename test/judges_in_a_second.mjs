@@ -2,7 +2,7 @@
 // A draft's verdict comes within a second of each change. A page test's clock doesn't run, so this
 // builds the hardest drafts that are known in Chromium, and times each change until it's drawn.
 import assert from "node:assert/strict";
-import { playInChromium } from "./support/chromium.mjs";
+import { withWindows } from "./support/chromium.mjs";
 
 // The last two came from a search, which changed drafts at random and kept those that were worse.
 const drafts = {
@@ -60,10 +60,12 @@ async function build({ find, pick, press }, { side, water, rocks, herd }) {
 }
 
 for (const [name, draft] of Object.entries(drafts)) {
-  const play = `(hands) => (${build})(hands, ${JSON.stringify(draft)})`;
-  const [{ giraffes, said, slowest }] = await playInChromium([play]);
-  console.log(`${name}: the slowest change took ${Math.round(slowest)} ms. ${said}`);
-  assert.equal(giraffes, draft.herd.split(",").length);
-  assert.match(said, /^Ready to play|No rocks can make/);
-  assert(slowest < 1000, `${name} is judged within a second`);
+  await withWindows(async (open) => {
+    const window = await open("/");
+    const { giraffes, said, slowest } = await window.run(build, draft);
+    console.log(`${name}: the slowest change took ${Math.round(slowest)} ms. ${said}`);
+    assert.equal(giraffes, draft.herd.split(",").length);
+    assert.match(said, /^Ready to play|No rocks can make/);
+    assert(slowest < 1000, `${name} is judged within a second`);
+  });
 }

@@ -3,7 +3,7 @@
 // steps finishes the animations. So this plays the built site in Chromium, and winds each giraffe's
 // animations through by hand, which makes the measurements the same on a slow machine.
 import assert from "node:assert/strict";
-import { playInChromium } from "./support/chromium.mjs";
+import { withWindows } from "./support/chromium.mjs";
 
 // This runs in the page. It solves Dawn 1, moving the first giraffe once on the way, and gives the
 // pose in each stance at every tenth of a second.
@@ -41,15 +41,22 @@ async function film({ find, peg, pick }) {
   return films;
 }
 
-async function filmInChromium(...flags) {
-  const [films] = await playInChromium([film], ...flags);
+// `motion` is what the player prefers, as a style sheet would ask for it.
+async function filmInChromium(motion) {
+  let films;
+  await withWindows(async (open) => {
+    const window = await open("/");
+    const features = [{ name: "prefers-reduced-motion", value: motion }];
+    await window.send("Emulation.setEmulatedMedia", { features });
+    films = await window.run(film);
+  });
   return Object.entries(films);
 }
 
 // Lengths are in steps from peg to peg.
 const isDrinking = (pose) => pose.noseToWater < 0.05;
 
-for (const [stance, poses] of await filmInChromium()) {
+for (const [stance, poses] of await filmInChromium("no-preference")) {
   const [first, last] = [poses[0], poses.at(-1)];
   assert(first.noseToWater > 0.2, `${stance} arrives with its head raised`);
   assert(first.neck < last.neck / 2, `${stance} arrives with its neck upright`);
@@ -62,7 +69,7 @@ for (const [stance, poses] of await filmInChromium()) {
   }
 }
 
-for (const [stance, poses] of await filmInChromium("--force-prefers-reduced-motion")) {
+for (const [stance, poses] of await filmInChromium("reduce")) {
   const isStill = poses.every((pose) => isDrinking(pose) && pose.neck === poses[0].neck);
   assert(isStill, `${stance} drinks at once, if motion is reduced`);
 }

@@ -1,7 +1,17 @@
 #!/usr/bin/env node
 // The browser keeps the player's work, even if it's killed. A page test can only close it politely.
 import assert from "node:assert/strict";
-import { playInChromium } from "./support/chromium.mjs";
+import { withWindows } from "./support/chromium.mjs";
+
+// Runs one function in the page, kills Chromium and starts it again, and gives what the other finds.
+async function afterACrash(play, look) {
+  let found;
+  await withWindows(
+    async (open) => (await open("/")).run(play),
+    async (open) => { found = await (await open("/")).run(look); },
+  );
+  return found;
+}
 
 // Chromium puts its first write to local storage on disk within five seconds, and may then hold the
 // next for a minute.
@@ -19,8 +29,7 @@ async function countThem({ find, sleep }) {
   return tally.textContent;
 }
 
-const [, tally] = await playInChromium([standTwo, countThem]);
-assert.equal(tally, "2 of 4 drinking");
+assert.equal(await afterACrash(standTwo, countThem), "2 of 4 drinking");
 
 // So it is with the draft, and with the work on a shared puzzle.
 async function setAndPlay({ pick, press, sleep }) {
@@ -49,5 +58,4 @@ async function lookForThem({ press, sleep }) {
   return [verdict, await awaited("dialog li small", "solved")];
 }
 
-const [, found] = await playInChromium([setAndPlay, lookForThem]);
-assert.deepEqual(found, ["Ready to play.", "solved"]);
+assert.deepEqual(await afterACrash(setAndPlay, lookForThem), ["Ready to play.", "solved"]);

@@ -5,7 +5,6 @@ import { mkdtempSync, readFileSync, rmSync } from "node:fs";
 import { createServer } from "node:http";
 import { tmpdir } from "node:os";
 import { extname, join } from "node:path";
-import { json } from "node:stream/consumers";
 
 // This runs in the page, and gives what a player needs there.
 function hands() {
@@ -32,25 +31,13 @@ function hands() {
 
 const types = { ".html": "text/html", ".js": "text/javascript", ".css": "text/css" };
 
-function contents(path, play) {
-  if (path === "/play.js") {
-    const result = `await (${play})((${hands})())`;
-    return `fetch("/result", { method: "POST", body: JSON.stringify([${result}]) })`;
-  }
-
-  const file = readFileSync(join(process.env.SITE, path));
-  if (path !== "/index.html" || !play) return file;
-  return `${file}<script type="module" src="/play.js"></script>`;
-}
-
 // Serves the site, and makes a profile for Chromium, until `use` is done with them.
-async function withSite(nextPlay, use) {
-  const server = createServer(async (request, response) => {
+async function withSite(use) {
+  const server = createServer((request, response) => {
     const path = new URL(request.url, "http://site").pathname.replace(/^\/$/, "/index.html");
-    if (path === "/result") server.emit("result", ...await json(request));
     try {
       response.setHeader("content-type", types[extname(path)] ?? "application/octet-stream");
-      response.end(contents(path, nextPlay()));
+      response.end(readFileSync(join(process.env.SITE, path)));
     } catch {
       response.writeHead(404).end();
     }
@@ -59,19 +46,19 @@ async function withSite(nextPlay, use) {
 
   const profile = mkdtempSync(join(tmpdir(), "giraffes-"));
   try {
-    return await use({ server, profile, origin: `http://127.0.0.1:${server.address().port}` });
+    return await use({ profile, origin: `http://127.0.0.1:${server.address().port}` });
   } finally {
     server.close().closeAllConnections();
     rmSync(profile, { recursive: true, force: true, maxRetries: 10 });
   }
 }
 
-async function withChromium(profile, args, use) {
+async function withChromium(profile, use) {
   // Chromium's own sandbox won't start as root, and it's given only this site to load.
   const chromium = spawn(
     process.env.CHROME_PATH ?? process.env.CHROME ?? "chromium",
     ["--headless", "--no-sandbox", "--disable-background-networking", "--window-size=1280,900",
-      "--remote-debugging-pipe", `--user-data-dir=${profile}`, ...args],
+      "--remote-debugging-pipe", `--user-data-dir=${profile}`, "about:blank"],
     { stdio: ["ignore", "ignore", "ignore", "pipe", "pipe"], detached: true },
   );
   const exit = once(chromium, "exit");
@@ -82,20 +69,6 @@ async function withChromium(profile, args, use) {
     process.kill(-chromium.pid, "SIGKILL");
     await exit;
   }
-}
-
-// Runs each function in the page, and gives what they return. Chromium is killed after each, and
-// started again with whatever it had put on disk.
-export function playInChromium(plays, ...flags) {
-  const results = [];
-  return withSite(() => plays[results.length], async ({ server, profile, origin }) => {
-    while (results.length < plays.length) {
-      const [result] = await withChromium(profile, [...flags, `${origin}/`], () =>
-        once(server, "result", { signal: AbortSignal.timeout(120_000) }));
-      results.push(result);
-    }
-    return results;
-  });
 }
 
 // Gives a function that sends one command of the DevTools protocol, and waits for its result.
@@ -117,7 +90,8 @@ function devTools({ stdio: [, , , commands, replies] }) {
   };
 }
 
-// Opens an address in a new window, which runs by itself as a person's does.
+// Opens an address in a new window, which runs by itself as a person's does. Its `run` calls a
+// function in the page, with `hands()` and then any other arguments, and gives what that returns.
 async function openWindow(send, origin, address) {
   const { targetId } = await send("Target.createTarget", { url: "about:blank", newWindow: true });
   const { sessionId } = await send("Target.attachToTarget", { targetId, flatten: true });
@@ -134,11 +108,12 @@ async function openWindow(send, origin, address) {
   return window;
 }
 
-// Runs each function here, and gives it a way to open windows. Chromium is killed after each, too.
+// Calls each function in turn, and gives it a way to open windows. Chromium is killed after each,
+// and started again with whatever it had put on disk.
 export function withWindows(...uses) {
-  return withSite(() => null, async ({ profile, origin }) => {
+  return withSite(async ({ profile, origin }) => {
     for (const use of uses) {
-      await withChromium(profile, ["about:blank"], (chromium) => {
+      await withChromium(profile, (chromium) => {
         const send = devTools(chromium);
         return use((address) => openWindow(send, origin, address));
       });
