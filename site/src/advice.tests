@@ -1,5 +1,6 @@
 import test_tabs { css, open_tab }
-import ./player { dawn_1, pick, points, status, tally }
+import ./player { pick, points, status, tally }
+import ./samples { dawn_1 }
 
 with test_tabs
 

@@ -4,6 +4,7 @@ import test_tabs { BoundingBox, BrowserTab, css, open_blank_tab, open_tab }
 import ./levels { PuzzleId }
 import ./player { pick, points, status, tally, target }
 import ./point
+import ./samples { dawn_1 }
 import ./setter
 import ./shoreline
 import ./sketches
@@ -185,8 +186,8 @@ test "no control beside the bank sends the keyboard back to the top of the page"
     ("G4", "m", "Stand the ones", "enter"),
     ("D4 A3 A5", "", "Undo", "enter"),
     ("D4 A3 A5", "ctrl+z", "Redo", "enter"),
-    (player.dawn_1, "", "Next: Dawn 2", "enter"),
-    (player.dawn_1, "", "Start from this puzzle", "enter"),
+    (dawn_1, "", "Next: Dawn 2", "enter"),
+    (dawn_1, "", "Start from this puzzle", "enter"),
   )
   tab = open_tab("/")
   pick(tab, pegs)
@@ -397,7 +398,7 @@ test "nothing that's pressed at random breaks the page" {
 
 test "a stray press on a solved bank isn't scolded" {
   tab = open_tab("/")
-  pick(tab, "{player.dawn_1} I9")
+  pick(tab, "{dawn_1} I9")
   expect status(tab) == "Every giraffe is drinking."
 }
 

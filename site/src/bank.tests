@@ -1,16 +1,11 @@
-import ./sketches { peg, sketch, stance }
+import ./samples { cove }
+import ./sketches { peg, stance }
 import ./words
 
-const cove = sketch("""
-  ~ ~ ~ ~ ~ ~
-  ~ ~ 2 ~ 1 .
-  . . . . . .
-  . . . . . .
-  . . . . . .
-  . . . o . .
-  """)
+// No stance here reaches this rock, so it has to make no difference.
+const rocky_cove = Bank { ..cove, rocks: [peg("D6")] }
 
-fn fault(names: Str) -> Fault? { cove.fault_in(cove.clues[0], stance(names)) }
+fn fault(names: Str) -> Fault? { rocky_cove.fault_in(rocky_cove.clues[0], stance(names)) }
 
 test fault {
   "C2 B4 D4" => none
@@ -24,29 +19,29 @@ test fault {
 
 test "a rock is in the way inside a triangle, on its edge and under a hoof" {
   rock = peg(each("C3", "C4", "B4"))
-  rocky = Bank { ..cove, rocks: [rock] }
-  expect rocky.fault_in(cove.clues[0], stance("C2 B4 D4")) == :covers_rock(rock)
+  blocked = Bank { ..rocky_cove, rocks: [rock] }
+  expect blocked.fault_in(rocky_cove.clues[0], stance("C2 B4 D4")) == :covers_rock(rock)
 }
 
 test "a giraffe can't stand over another's muzzle" {
   clue = Clue { muzzle: peg("C2"), half_squares: 9 }
-  expect cove.fault_in(clue, stance("C2 F2 C5")) == :covers_muzzle(peg("E2"))
+  expect rocky_cove.fault_in(clue, stance("C2 F2 C5")) == :covers_muzzle(peg("E2"))
   expect words.fault(:covers_muzzle(peg("E2"))) == "The muzzle at E2 is in the way."
 }
 
 test "a hoof can't go beyond the edge of the bank" {
   clue = Clue { muzzle: peg("E2"), half_squares: 4 }
-  expect cove.fault_in(clue, stance("E2 C3 G3")) == :wet_hoof(peg("G3"))
+  expect rocky_cove.fault_in(clue, stance("E2 C3 G3")) == :wet_hoof(peg("G3"))
 }
 
 test "the stances are listed once each, tilted ones included" {
-  expect cove.stances(cove.clues[0]) == [stance("C2 A3 E3"), stance("C2 B4 D4")]
+  expect rocky_cove.stances(rocky_cove.clues[0]) == [stance("C2 A3 E3"), stance("C2 B4 D4")]
   tilted = Clue { muzzle: peg("C2"), half_squares: 3 }
-  expect cove.stances(tilted) == [stance("C2 E3 D4"), stance("C2 A3 B4")]
+  expect rocky_cove.stances(tilted) == [stance("C2 E3 D4"), stance("C2 A3 B4")]
 }
 
 test "a solution needs every giraffe, and no shared hoof" {
-  expect cove.is_solved_by([stance("C2 B4 D4"), stance("E2 D3 F3")])
-  expect not cove.is_solved_by([stance("C2 B4 D4")])
-  expect not cove.is_solved_by([stance("C2 A3 E3"), stance("E2 D3 F3")])
+  expect rocky_cove.is_solved_by([stance("C2 B4 D4"), stance("E2 D3 F3")])
+  expect not rocky_cove.is_solved_by([stance("C2 B4 D4")])
+  expect not rocky_cove.is_solved_by([stance("C2 A3 E3"), stance("E2 D3 F3")])
 }

@@ -1,5 +1,6 @@
 import test_tabs { BrowserTab, css, open_blank_tab, open_tab, role }
-import ./player { dawn_1, pick, status, tally }
+import ./player { mark, pick, status, tally }
+import ./samples { dawn_1, first_save }
 
 with test_tabs
 
@@ -214,7 +215,7 @@ test "it says so if the giraffe that it missed is in the way" {
 
 test "it stands the ones by the work that it missed" {
   tab = open_tab("/")
-  player.mark(tab, "D4 E6")
+  mark(tab, "D4 E6")
   save_unheard(tab, "G4 D3 H1 E6 D8 F8")
   tab.click("Stand the ones")
   expect status(tab) == "Stood D4." and tally(open_tab("/")) == "3 of 4 drinking"
@@ -259,9 +260,6 @@ test "an undo or a redo is saved too" {
   tab.reload()
   expect tally(tab) == if is_redone { "2 of 4 drinking" } else { "1 of 4 drinking" }
 }
-
-// A save in the first release's format. It has a giraffe standing on Dawn 1, and marks for another.
-const first_save: Str = embed "first_save.json"
 
 test "a game that the first release saved still loads" {
   tab = open_blank_tab()

@@ -2,9 +2,9 @@
 import json { Tree }
 import test_tabs { BrowserTab, TabStorageArea, css, open_blank_tab, open_tab, wait }
 import ./levels { PuzzleId }
-import ./player { dawn_1, pegs_with, pick, tally, verdict }
+import ./player { mark, pegs_with, pick, set_trio, solve_by_hints, tally, use, verdict }
 import ./progress { Progress, SavedSheet }
-import ./sharing { set_trio, solve_by_hints, trio_link }
+import ./samples { dawn_1, first_save, five_link, lone_link, trio_link }
 import ./sheet { Mark }
 import ./sketches { stance }
 
@@ -57,8 +57,6 @@ test "a bad note of the latest puzzle and a bad tick cost no work, and no other 
   expect tally_of(tab, "dawn", 2) == "1 of 5 drinking"
   expect tally_of(tab, "noon", 1) == "1 of 6 drinking"
 }
-
-const first_save: Str = embed "first_save.json"
 
 test "text that can't be made out starts play afresh, even if the first release left a save" {
   tab = open_blank_tab()
@@ -275,7 +273,7 @@ fn set_and_play(tab: BrowserTab) {
   pick(tab, "C3 B5 D5")
   tab.click("Set your own")
   tab.click("Start afresh")
-  player.use(tab, "Water", "A1")
+  use(tab, "Water", "A1")
 }
 
 fn spoil(tab: BrowserTab, key: Str, sound_part: Str, spoiled: Str, is_heard: Bool) -> Text {
@@ -323,7 +321,6 @@ test "damage to one shared puzzle's work costs only that work" {
   set_time_limit(120s)
   tab = open_tab("/")
   set_and_play(tab)
-  lone_link = "/?b=fd" + "0".repeat(35)
   tab.visit(lone_link)
   solve_by_hints(tab)
   spoiled = each(`"muzzle":{"x":55,"y":0}`, `"muzzle":{"x`)
@@ -341,11 +338,10 @@ test "damage to one shared puzzle's work costs only that work" {
 
 test "a damaged line break between or after two shared puzzles costs neither anything" {
   set_time_limit(120s)
-  second_link = "/?b=h000020b000e00000000000000000000000f000e000220000000000000000000d"
   tab = open_tab(trio_link)
   pick(tab, "C3 B5 D5 A3 B1 C2 E2 C1 D4")
-  tab.visit(second_link)
-  player.mark(tab, "C2")
+  tab.visit(five_link)
+  mark(tab, "C2")
   tab.visit("/?draft")
 
   lines = (tab.stored(:unsent, "giraffes.shared") else panic("they were saved")).lines()
@@ -358,7 +354,7 @@ test "a damaged line break between or after two shared puzzles costs neither any
   tab.click("Shared puzzles")
   expect tab.texts(css("dialog li small")) == ["begun", "solved"]
   tab.click(css("dialog li:first-child .open"))
-  expect tab.address() == second_link and tab.texts(css(".mark-count")) == ["4"]
+  expect tab.address() == five_link and tab.texts(css(".mark-count")) == ["4"]
   expect tab.stored(:unsent, "giraffes.shared.unread") == damaged
 }
 

@@ -1,6 +1,7 @@
 import ./levels { Level, PuzzleId }
+import ./samples { dozen, each_puzzle_id, trio }
 import ./setter
-import ./sketches { dozen, peg, pegs, pools, stance, trio }
+import ./sketches { peg, pegs, pools, stance }
 import ./words
 
 fn dawn_1() -> Draft {
@@ -69,7 +70,7 @@ test "a draft is the same in whatever order it's built" {
 }
 
 test "each of the 120 puzzles can be copied, just as it is" {
-  puzzle = setter.set(PuzzleId { level: Level.all[each(0..4)], number: each(1..=30) })
+  puzzle = setter.set(each_puzzle_id())
   draft = Draft.copying(puzzle)
   expect draft.herd == puzzle.answer
   expect draft.bank

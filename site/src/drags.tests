@@ -2,7 +2,8 @@
 import random { Rng }
 import test_tabs { BrowserTab, css, open_tab }
 import ./geometry { Peg }
-import ./player { drag_over, pegs_with, tally, target }
+import ./player { drag_over, pegs_with, pick, tally, target }
+import ./samples { dawn_1 }
 import ./sketches
 
 with test_tabs
@@ -45,7 +46,7 @@ test "any drag ends just as it would with nothing selected" {
   (plain, selecting) = (open_tab("/"), open_tab("/", browser: "selecting"))
   for tab in [plain, selecting] {
     if tool != "Pencil" {
-      player.pick(tab, player.dawn_1)
+      pick(tab, dawn_1)
       tab.click("Start from this puzzle")
     }
 

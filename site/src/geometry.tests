@@ -1,5 +1,5 @@
-import ./levels { Level, PuzzleId }
 import ./logic
+import ./samples { each_puzzle_id }
 import ./setter
 import ./sketches { peg, stance }
 
@@ -86,7 +86,7 @@ test "so does any pair on the largest bank" (a: Stance, b: Stance) {
 // The proofs take `clashes` on trust when it refuses a pair, so a puzzle's one solution rests on
 // this. These are all the pairs that a player can bring together.
 test "in every puzzle, two giraffes clash just when they share a hoof or some area" {
-  id = PuzzleId { level: Level.all[each(0..4)], number: each(1..=levels.puzzles_per_level) }
+  id = each_puzzle_id()
   stances = logic.options_on(setter.set(id).bank).flat_map(it => it)
   for a in stances {
     for b in stances {

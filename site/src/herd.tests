@@ -1,4 +1,5 @@
-import ./sketches { cove, stance }
+import ./samples { cove }
+import ./sketches { stance }
 
 test "a giraffe is kept out of another's way until that one is lifted" {
   var herd = Herd(cove)

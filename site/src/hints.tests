@@ -1,5 +1,5 @@
 import random
-import ./levels { Level, PuzzleId }
+import ./samples { each_puzzle_id }
 import ./setter
 import ./sketches { stance }
 
@@ -17,7 +17,7 @@ fn muddled(puzzle: Puzzle, seed: Int) -> Sheet {
 }
 
 test "hints alone finish every puzzle, from a blank sheet or from a muddle" {
-  id = PuzzleId { level: Level.all[each(0..4)], number: each(1..=levels.puzzles_per_level) }
+  id = each_puzzle_id()
   puzzle = setter.set(id)
   for start in [Sheet(puzzle.bank), muddled(puzzle, id.number)] {
     var sheet = copy start

@@ -1,7 +1,7 @@
 // What's in view in windows of several sizes. These run in Chromium.
 import test_tabs { BoundingBox, BrowserTab, css, open_blank_tab }
 import ./player { mark, pick, stand_in_pools, status, target, use, verdict }
-import ./sketches { dozen }
+import ./samples { dozen, trio }
 
 with test_tabs
 
@@ -207,7 +207,7 @@ test "in any window, each of the draft's tools comes into view with the bank and
   screen = windows[each(0..windows.size)]
   tab = screen.open("/?draft")
   tab.type("Side", "5")
-  stand_in_pools(tab, sketches.trio)
+  stand_in_pools(tab, trio)
   use(tab, "Water", "B5")
   expect status(tab).starts_with("The giraffe at C3") and verdict(tab).ends_with("needs a guess.")
   expect not tab.overflows_horizontally(css("html"))

@@ -1,9 +1,9 @@
 import random
-import ./levels { Level, PuzzleId }
 import ./model { plain_verdict, random_draft }
 import ./rocks
+import ./samples { dozen, each_puzzle_id, trio }
 import ./setter
-import ./sketches { dozen, pools, trio }
+import ./sketches { pools }
 import ./verdict
 
 const trio_code = "e" + "00000" + "0000e" + "c0d00" + "02000" + "00000"
@@ -19,9 +19,12 @@ fn expect_opens(draft: Draft) {
   expect puzzle.bank == draft.bank and puzzle.answer == draft.herd
 }
 
-test "a link opens just the bank that was set, for the largest draft and a copy of each puzzle" {
+test "the largest draft's link opens just the bank that was set" {
   expect_opens(rocks.place(pools(14, dozen)) else panic("some rocks would do"))
-  for id in Level.all[each(0..4)].puzzles() { expect_opens(Draft.copying(setter.set(id))) }
+}
+
+test "the link of a copy of any of the 120 puzzles opens just that bank" {
+  expect_opens(Draft.copying(setter.set(each_puzzle_id())))
 }
 
 test "a draft's code opens just if the draft is ready" {

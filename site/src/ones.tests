@@ -1,7 +1,7 @@
 // "Stand the ones", in the page. On Dawn 1, D4, G4, C6 and E6 have 4, 1, 3 and 1 stances.
 import test_tabs { BrowserTab, css, open_tab }
-import ./player { mark, pegs_with, pick, status, tally, verdict }
-import ./sharing { solve_by_hints, trio_link }
+import ./player { mark, pegs_with, pick, solve_by_hints, status, tally, verdict }
+import ./samples { five_link, trio_link }
 
 with test_tabs
 
@@ -110,7 +110,7 @@ test "it's in a shared puzzle, and not in the draft" {
 }
 
 test "it does no looking ahead" {
-  tab = open_tab("/?b=h000020b000e00000000000000000000000f000e000220000000000000000000d")
+  tab = open_tab(five_link)
   mark(tab, "G1 C2 C5 G5 H8")
   tab.click(button)
   expect status(tab) == "Stood G1 and H8." and counts(tab) == "4 2 5" and tab.is_disabled(button)

@@ -1,9 +1,7 @@
 // What the page tests do and read, in a player's terms.
 import test_tabs { BrowserTab, css }
+import ./samples { trio }
 import ./sketches { peg }
-
-// The solution to the first puzzle.
-pub const dawn_1 = "D4 A3 A5 G4 H1 D3 C6 B9 D9 E6 D8 F8"
 
 pub fn target(name: Str) -> Text {
   it = peg(name)
@@ -61,4 +59,19 @@ pub fn pegs_with(tab: BrowserTab, label: Str) -> Text {
 pub fn stand_in_pools(tab: BrowserTab, giraffes: Str) {
   use(tab, "Water", giraffes.split_text(", ").list().map(it => it.cut(' ').0).join(" "))
   use(tab, "Giraffe", giraffes.replace(",", ""))
+}
+
+// Sets the trio in the draft, with the rock that makes it ready.
+pub fn set_trio(tab: BrowserTab, giraffes: Str = trio) {
+  tab.click("Set your own")
+  tab.type("Side", "5")
+  stand_in_pools(tab, giraffes)
+  use(tab, "Rock", "B4")
+}
+
+pub fn solve_by_hints(tab: BrowserTab) {
+  while tab.is_enabled("Hint") {
+    tab.click("Hint")
+    tab.click(css(".status-card .primary"))
+  }
 }

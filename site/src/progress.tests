@@ -1,5 +1,6 @@
 import ./levels { Number }
-import ./sketches { cove, stance }
+import ./samples { cove }
+import ./sketches { stance }
 
 fn dawn(number: Number) -> PuzzleId { PuzzleId { level: :dawn, number } }
 

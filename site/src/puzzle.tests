@@ -1,5 +1,6 @@
 import ./bank { Clue }
-import ./sketches { cove, peg, sketch, stance }
+import ./samples { cove }
+import ./sketches { peg, sketch, stance }
 
 const lone = sketch("""
   ~ ~ 2 ~ ~

@@ -1,6 +1,7 @@
 import random
 import ./model { can_be_deduced, plain_verdict, random_draft, without_rock }
-import ./sketches { dozen, peg, pools, trio }
+import ./samples { dozen, trio }
+import ./sketches { pools }
 
 fn expect_just_enough(placed: Draft, draft: Draft) {
   expect placed.herd == draft.herd and placed.bank.water == draft.bank.water

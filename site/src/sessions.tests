@@ -1,7 +1,7 @@
 // Generated sessions on Dawn 1, and on a draft. The claims in game.stet and editor.stet are tried
 // after each of their events too.
 import test_tabs { BrowserTab, css, open_tab }
-import ./player { pick }
+import ./player { pegs_with, pick, stand_in_pools, target, verdict }
 
 with test_tabs
 
@@ -89,14 +89,14 @@ type Edits = List<(Bool, Edit)> where it.size <= 10
 
 fn make(tab: BrowserTab, it: Edit) {
   match it {
-    :stand(animal) => player.stand_in_pools(tab, animal.pegs)
+    :stand(animal) => stand_in_pools(tab, animal.pegs)
     :poke(animal) => pick(tab, animal.pegs.cut(' ').0)
     :press(key) => tab.press(key.keys)
     :shrink => {
       tab.type("Side", "5")
 
       // A key in a select would send the whole test to Chromium, which is slow.
-      tab.focus(player.target("A1"))
+      tab.focus(target("A1"))
     }
     :place_rocks => tab.click("Place the rocks")
     :afresh => if tab.is_enabled("Start afresh") { tab.click("Start afresh") }
@@ -105,8 +105,8 @@ fn make(tab: BrowserTab, it: Edit) {
 }
 
 fn draft_in(tab: BrowserTab) -> List<Text> {
-  [player.verdict(tab), tab.value("Side")][..]
-    + ["water", "rock", "giraffe"].map(label => player.pegs_with(tab, label))
+  [verdict(tab), tab.value("Side")][..]
+    + ["water", "rock", "giraffe"].map(label => pegs_with(tab, label))
 }
 
 test "whatever two tabs do to the draft in turn, both show the same, and so does a new one" (

@@ -1,8 +1,9 @@
 import ./model { count_solutions, plain_stances }
+import ./samples { each_puzzle_id }
 import ./sketches { peg }
 
 test "every puzzle on offer gets made, and a plain search finds its one solution" {
-  id = PuzzleId { level: Level.all[each(0..4)], number: each(1..=levels.puzzles_per_level) }
+  id = each_puzzle_id()
   puzzle = set(id)
   bank = puzzle.bank
   expect bank.side == id.level.side and bank.clues.size == id.herd_size()

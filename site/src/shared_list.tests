@@ -1,11 +1,8 @@
 import test_tabs { BrowserTab, css, open_tab }
-import ./player { pick, tally }
-import ./sharing { solve_by_hints, trio_link }
+import ./player { pick, solve_by_hints, tally }
+import ./samples { lone_link, trio_link }
 
 with test_tabs
-
-// A1 C1 A3, on a side of 6.
-const lone_link = "/?b=fd" + "0".repeat(35)
 
 fn listed(tab: BrowserTab) -> List<Text> {
   tab.click("Shared puzzles")

@@ -1,27 +1,13 @@
 // Sending a draft to a friend, and playing what's sent.
 import test_tabs { BrowserTab, css, open_tab }
-import ./player { pegs_with, pick, stand_in_pools, tally, use, verdict }
-import ./sketches { trio }
+import ./player {
+  pegs_with, pick, set_trio, solve_by_hints, stand_in_pools, status, tally, use, verdict,
+}
+import ./samples { dozen, trio, trio_link }
 
 with test_tabs
 
 const unsound = "That link isn't a sound puzzle."
-
-pub const trio_link = "/?b=e000000000ec0d000200000000"
-
-pub fn set_trio(tab: BrowserTab, giraffes: Str = trio) {
-  tab.click("Set your own")
-  tab.type("Side", "5")
-  stand_in_pools(tab, giraffes)
-  use(tab, "Rock", "B4")
-}
-
-pub fn solve_by_hints(tab: BrowserTab) {
-  while tab.is_enabled("Hint") {
-    tab.click("Hint")
-    tab.click(css(".status-card .primary"))
-  }
-}
 
 fn offers_link(tab: BrowserTab) -> Bool {
   expect tab.is_visible("Play it") == tab.is_visible("Copy link")
@@ -142,10 +128,10 @@ test "the largest herd takes no more giraffes, and is made ready, shared and pla
   set_time_limit(120s)
   tab = open_tab("/?draft")
   tab.type("Side", "14")
-  stand_in_pools(tab, sketches.dozen)
+  stand_in_pools(tab, dozen)
   expect verdict(tab) == "There's another solution."
   stand_in_pools(tab, "A1 B1 A2")
-  expect player.status(tab) == "A herd has 12 giraffes at most."
+  expect status(tab) == "A herd has 12 giraffes at most."
   tab.click("Place the rocks")
   expect verdict(tab) == "Ready to play."
   rocks = pegs_with(tab, "rock")

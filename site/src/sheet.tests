@@ -1,6 +1,7 @@
 import random
 import ./levels { Level, PuzzleId }
 import ./model { plain_stances }
+import ./samples { each_puzzle_id }
 import ./setter
 import ./sketches { stance }
 
@@ -53,7 +54,7 @@ fn plain_ones(sheet: Sheet) -> List<Stance> {
 
 test "on random work in each of the 120, each press does as a slow model says" {
   set_time_limit(120s)
-  id = PuzzleId { level: Level.all[each(0..4)], number: each(1..=levels.puzzles_per_level) }
+  id = each_puzzle_id()
   bank = setter.set(id).bank
   options = bank.clues.map(clue => plain_stances(bank, clue))
   var rng = random.new(id.number)

@@ -1,4 +1,5 @@
-import ./sketches { pools, stance, trio }
+import ./samples { trio }
+import ./sketches { pools }
 
 const drafts = [pools(5, trio, rocks: "B4"), pools(9, "A1 C1 A3"), pools(5, "A1 C1 A3")]
 const codes = drafts[..].map(it => link.code_for(it))

@@ -1,9 +1,8 @@
 import math
 import test_tabs { css, open_tab }
 import ./geometry
-import ./levels { Level, PuzzleId }
+import ./samples { each_puzzle_id, trio, trio_link }
 import ./setter
-import ./sharing
 import ./sketches
 
 // Counts the lines to the right of a point, as SVG's even-odd rule does.
@@ -31,7 +30,7 @@ fn expect_true_shore(bank: Bank) {
 }
 
 test "in every puzzle, each peg is drawn clearly on its own side of the shore" {
-  id = PuzzleId { level: Level.all[each(0..4)], number: each(1..=levels.puzzles_per_level) }
+  id = each_puzzle_id()
   expect_true_shore(setter.set(id).bank)
 }
 
@@ -61,7 +60,7 @@ test "a pool of one peg has water all round a muzzle, whatever is near it" (wet:
 }
 
 test "a shared puzzle shows that water" with test_tabs {
-  bank = sketches.pools(5, sketches.trio).bank
-  expect open_tab(sharing.trio_link).attribute(css(".board .water"), "d") == path(bank)
+  bank = sketches.pools(5, trio).bank
+  expect open_tab(trio_link).attribute(css(".board .water"), "d") == path(bank)
   expect_water_round(bank, sketches.peg("C3"))
 }

@@ -33,16 +33,6 @@ pub fn sketch(map: Str) -> Bank {
   bank
 }
 
-// The 1 has a single stance, and that overlaps one of the 2's two.
-pub const cove = sketch("""
-  ~ ~ ~ ~ ~ ~
-  ~ ~ 2 ~ 1 .
-  . . . . . .
-  . . . . . .
-  . . . . . .
-  . . . . . .
-  """)
-
 pub fn pegs(names: Str) -> List<Peg> { names.words().list().map(peg) }
 
 // A draft in which each muzzle is in a pool of its own. The herd is written as "A1 C1 A3, E5 D7
@@ -51,10 +41,3 @@ pub fn pools(side: DraftSide, giraffes: Str, rocks: Str = "") -> Draft {
   herd = giraffes.split_text(", ").list().map(stance)
   Draft.from(Plan { side, water: herd.map(it => it.muzzle), rocks: pegs(rocks), herd })
 }
-
-// On a side of 5, this has one solution. It needs a guess until there's a rock on B4.
-pub const trio = "C3 B5 D5, A3 B1 C2, E2 C1 D4"
-
-// As many giraffes as a draft can have, for a side of 14.
-pub const dozen = "G1 H4 J2, C2 B8 D8, L4 J1 N1, H5 F1 F9, E6 D2 F2, J6 I3 M7, A9 B12 D10, "
-  + "J9 H7 L7, D11 F8 F14, M11 H12 N6, J12 H14 L14, E13 A12 A14"

@@ -1,8 +1,9 @@
 import random
 import ./levels { Level, PuzzleId }
 import ./model { plain_verdict, random_draft }
+import ./samples { dozen, each_puzzle_id, trio }
 import ./setter
-import ./sketches { dozen, peg, pools, stance, trio }
+import ./sketches { peg, pools, stance }
 import ./words
 
 fn said_of(draft: Draft) -> Text { words.verdict(judge(draft)) }
@@ -25,7 +26,7 @@ test "without a rock, Dawn 1 has a solution that differs in one giraffe" {
 }
 
 test "a copy of any of the 120 puzzles is ready" {
-  puzzle = setter.set(PuzzleId { level: Level.all[each(0..4)], number: each(1..=30) })
+  puzzle = setter.set(each_puzzle_id())
   expect judge(Draft.copying(puzzle)) == :ready
 }
 

@@ -1,11 +1,10 @@
 // Opening and leaving puzzles.
 import test_tabs { BrowserTab, css, open_tab }
-import ./player { pick, tally }
-import ./sharing { set_trio, trio_link }
+import ./player { mark, pick, set_trio, tally }
+import ./samples { lone_link, trio_link }
 
 with test_tabs
 
-const lone_link = "/?b=fd" + "0".repeat(35)
 const work_keys: List<Text> = ["giraffes", "giraffes.shared", "giraffes.draft"]
 
 // Begins two of the 120 and two shared puzzles, and leaves a draft that's ready.
@@ -18,7 +17,7 @@ fn begin_everything(tab: BrowserTab) {
     ("/?level=dawn&puzzle=2", "A5"),
   ] {
     tab.visit(address)
-    player.mark(tab, muzzle)
+    mark(tab, muzzle)
   }
 }
 

@@ -1,9 +1,9 @@
 // Setting a draft in the page.
 import test_tabs { BrowserTab, css, open_tab }
 import ./player {
-  dawn_1, drag_over, pegs_with, pick, points, stand_in_pools, status, tally, target, use, verdict,
+  drag_over, pegs_with, pick, points, stand_in_pools, status, tally, target, use, verdict,
 }
-import ./sketches { trio }
+import ./samples { dawn_1, trio }
 
 with test_tabs
 
