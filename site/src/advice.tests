@@ -1,5 +1,5 @@
 import test_tabs { css, open_tab }
-import ./player { pick, points, status, tally }
+import ./player { mark, pick, points, status, tally }
 import ./samples { dawn_1 }
 
 with test_tabs
@@ -32,8 +32,7 @@ test "a hint goes away once the player does something else" {
 
 test "a hint goes away once the sheet changes under it" {
   tab = open_tab("/")
-  pick(tab, "G4")
-  tab.click("Mark every stance")
+  mark(tab, "G4")
   pick(tab, "E6 D8 F8 C6 B9 D9")
   tab.click("Undo")
   tab.press("h")
@@ -51,8 +50,8 @@ test "a hint goes away once the sheet changes under it" {
 
 test "a hint finds a giraffe that's misplaced, and a stance that shouldn't be crossed out" {
   tab = open_tab("/")
-  pick(tab, "D4 C1 E1 E6")
-  tab.click("Mark every stance")
+  pick(tab, "D4 C1 E1")
+  mark(tab, "E6")
   tab.click("Cross out D8 and F8")
   tab.click("Hint")
   expect status(tab).starts_with("The giraffe at D4 fits, but")

@@ -1,8 +1,8 @@
 // These play Dawn 1, whose solution is D4 A3 A5, G4 H1 D3, C6 B9 D9 and E6 D8 F8. It has rocks on
 // F7 and F9.
-import test_tabs { BoundingBox, BrowserTab, css, open_blank_tab, open_tab }
+import test_tabs { BoundingBox, css, open_blank_tab, open_tab }
 import ./levels { PuzzleId }
-import ./player { pick, points, status, tally, target }
+import ./player { drag_over, drag_through, mark, pick, points, status, tally, target }
 import ./point
 import ./samples { dawn_1 }
 import ./setter
@@ -257,24 +257,15 @@ test "wherever the button goes down and comes up, the pointer picks nothing afte
   }
 }
 
-// Presses the mouse on a peg, moves it over some other things and back, and lets go.
-fn wobble(tab: BrowserTab, name: Str, detour: [Text]) {
-  tab.hover(target(name))
-  tab.pointer_down()
-  for place in detour { tab.hover(place) }
-  tab.hover(target(name))
-  tab.pointer_up()
-}
-
 test "a click that slips onto the next peg and back keeps the picks before it" {
   tab = open_tab("/")
   pick(tab, "D4 A5")
-  wobble(tab, "A3", [target("A2")])
+  drag_through(tab, "A3 A2 A3")
   expect tally(tab) == "1 of 4 drinking"
   tab.click("Undo")
   expect tally(tab) == "0 of 4 drinking" and tab.is_disabled("Undo")
 
-  wobble(tab, "D4", [target("D3")])
+  drag_through(tab, "D4 D3 D4")
   expect tab.texts(css("[transform='translate(300 300)'] > .muzzle.selected")) == ["3"]
 }
 
@@ -295,7 +286,7 @@ test "a press that comes up on the peg where it went down ends just as a plain c
     }
 
     pick(plain, name)
-    wobble(wobbly, name, [target("E6"), farthest])
+    drag_over(wobbly, [target(name), target("E6"), farthest, target(name)])
     expect wobbly.screen() == plain.screen()
     expect wobbly.count(css(".first-hoof")) == plain.count(css(".first-hoof"))
   }
@@ -304,8 +295,8 @@ test "a press that comes up on the peg where it went down ends just as a plain c
 test "undo and redo step through stances, marks and clearing" {
   tab = open_tab("/")
   expect tab.is_disabled("Undo") and tab.is_disabled("Redo") and tab.is_disabled("Clear")
-  pick(tab, "E6 D8 F8 D4")
-  tab.click("Mark every stance")
+  pick(tab, "E6 D8 F8")
+  mark(tab, "D4")
 
   // Neither of these changes anything, so they aren't steps.
   tab.click("Mark every stance")
@@ -391,8 +382,7 @@ test "the last giraffe solves the puzzle, and solving it again doesn't count twi
 test "nothing that's pressed at random breaks the page" {
   set_time_limit(120s)
   tab = open_tab("/")
-  pick(tab, "D4")
-  tab.click("Mark every stance")
+  mark(tab, "D4")
   tab.run_random_steps(120)
 }
 

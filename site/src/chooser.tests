@@ -1,5 +1,5 @@
 import test_tabs { BrowserTab, css, open_blank_tab, open_tab, role }
-import ./player { mark, pick, status, tally }
+import ./player { captions, click_each, mark, open_list, pegs_with, pick, status, tally }
 import ./samples { dawn_1, first_save }
 
 with test_tabs
@@ -51,8 +51,8 @@ test "anywhere in the tab's history, the address gives a friend the puzzle that'
 
 test "giraffes and marks outlast a reload, and a visit to another puzzle" {
   tab = open_tab("/")
-  pick(tab, "E6 D8 F8 D4")
-  tab.click("Mark every stance")
+  pick(tab, "E6 D8 F8")
+  mark(tab, "D4")
   tab.click("Cross out C1 and E1")
   tab.click("Night")
   tab.visit("/")
@@ -75,8 +75,7 @@ test "the list shows what's solved and what's begun, and a level resumes where i
   tab.click("Next: Dawn 2")
   tab.click("No. 2, choose a puzzle")
   tab.click("Dawn 9")
-  tab.click(css(".target:nth-child(1 of [aria-label*=giraffe])"))
-  tab.click("Mark every stance")
+  mark_the_first(tab)
   tab.click("Noon")
   tab.click("Dawn")
   tab.click("No. 9, choose a puzzle")
@@ -85,14 +84,15 @@ test "the list shows what's solved and what's begun, and a level resumes where i
 }
 
 fn choose(tab: BrowserTab, title: Str) {
-  tab.click(css("button[aria-label$='choose a puzzle']"))
+  open_list(tab)
   tab.click(css("dialog button[aria-label^='{title}']"))
 }
 
+fn mark_the_first(tab: BrowserTab) { mark(tab, pegs_with(tab, "giraffe").cut(' ').0) }
+
 fn begin(tab: BrowserTab, title: Str) {
   choose(tab, title)
-  tab.click(css(".target:nth-child(1 of [aria-label*=giraffe])"))
-  tab.click("Mark every stance")
+  mark_the_first(tab)
 }
 
 test "of several puzzles that are begun, a level resumes the last that was left, even with no move" {
@@ -174,10 +174,8 @@ test "whatever such a tab does next, it keeps the other's giraffe, and shows wha
   tab = open_tab("/")
 
   // This leaves something for each control to do.
-  pick(tab, "E6 D8 F8 E6")
-  tab.click("Mark every stance")
-  pick(tab, "D4")
-  tab.click("Mark every stance")
+  pick(tab, "E6 D8 F8")
+  mark(tab, "E6 D4")
   tab.click("Cross out C1 and E1")
   tab.click("Undo")
   tab.click("Hint")
@@ -197,10 +195,7 @@ test "whatever such a tab does next, it keeps the other's giraffe, and shows wha
     ("D4", "Stand on A3 and A5"),
   )
   pick(tab, pegs)
-  for control in controls.split_text(", ") {
-    if not control.is_empty() { tab.click(control) }
-  }
-
+  click_each(tab, controls)
   fresh = open_tab("/")
   expect fresh.is_visible("C6, giraffe of area 3, standing on B9 and D9")
   expect tally(fresh) == tally(tab)
@@ -267,7 +262,7 @@ test "a game that the first release saved still loads" {
   tab.visit("/")
   expect tab.is_visible("E6, giraffe of area 2, standing on D8 and F8")
   pick(tab, "D4")
-  expect tab.texts(css(".marks li small")) == ["crossed out", "A3 and A5"]
+  expect captions(tab) == ["crossed out", "A3 and A5"]
   tab.click("No. 1, choose a puzzle")
   expect tab.is_visible("Dawn 3, solved") and tab.is_visible("Dawn 1, begun")
 }

@@ -2,13 +2,11 @@
 import random { Rng }
 import test_tabs { BrowserTab, css, open_tab }
 import ./geometry { Peg }
-import ./player { drag_over, pegs_with, pick, tally, target }
+import ./player { drag_over, drag_through, pegs_with, pick, tally, target }
 import ./samples { dawn_1 }
 import ./sketches
 
 with test_tabs
-
-fn drag_through(tab: BrowserTab, names: Str) { drag_over(tab, names.words().list().map(target)) }
 
 fn sweep_the_text(tab: BrowserTab) {
   tab.point_at(css("h1"), 2.0, 15.0)

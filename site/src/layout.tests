@@ -1,6 +1,6 @@
 // What's in view in windows of several sizes. These run in Chromium.
 import test_tabs { BoundingBox, BrowserTab, css, open_blank_tab }
-import ./player { mark, pick, stand_in_pools, status, target, use, verdict }
+import ./player { captions, click_each, mark, pick, stand_in_pools, status, target, use, verdict }
 import ./samples { dozen, trio }
 
 with test_tabs
@@ -87,15 +87,14 @@ test "on a phone, every peg is in view on opening, and while the last card is cr
   tab = screen.open("/?level=night&puzzle=1")
   expect tab.count(css(".target")) == 14 * 14 and shows_every_peg(tab, screen)
   if screen == upright { expect tab.bounding_box(css(".board")).width == 370.0 }
-  pick(tab, "I10")
-  tab.click("Mark every stance")
+  mark(tab, "I10")
   expect tab.count(css(".marks li")) == 7
 
   tab.scroll_by(css(".marks"), 0.0, 5000.0)
   cross = css(".marks li:last-child .cross")
   expect screen.shows(tab.bounding_box(cross)) and shows_every_peg(tab, screen)
   tab.tap(cross)
-  expect tab.texts(css(".marks li small"))[6] == "crossed out" and shows_every_peg(tab, screen)
+  expect captions(tab)[6] == "crossed out" and shows_every_peg(tab, screen)
 }
 
 test "in any window, each card comes into view with every peg, and with what's said of it" {
@@ -123,8 +122,7 @@ test "a window with no room for both, as at 400% zoom, keeps a wide bank and scr
   set_time_limit(120s)
   tab = Screen { width: 320, height: 256 }.open("/")
   expect tab.bounding_box(css(".board")).width == 300.0
-  pick(tab, "D4")
-  tab.click("Mark every stance")
+  mark(tab, "D4")
   tab.click("Cross out C7 and E7")
   expect tab.texts(css(".mark-count")) == ["3"]
 }
@@ -160,7 +158,7 @@ test "so they do when one press stands the largest herd but one" {
   tab = screen.open("/?draft")
   tab.type("Side", "14")
   stand_in_pools(tab, dozen)
-  for control in ["Place the rocks", "Play it", "Pencil"] { tab.click(control) }
+  click_each(tab, "Place the rocks, Play it, Pencil")
   pick(tab, dozen.cut_last(',').0.replace(",", ""))
   tab.click("Stand the ones")
   expect status(tab) == "Stood G1, C2, L4, H5, E6, J6, A9, J9, D11, M11 and J12."

@@ -1,6 +1,8 @@
 // "Stand the ones", in the page. On Dawn 1, D4, G4, C6 and E6 have 4, 1, 3 and 1 stances.
 import test_tabs { BrowserTab, css, open_tab }
-import ./player { mark, pegs_with, pick, solve_by_hints, status, tally, verdict }
+import ./player {
+  captions, click_each, mark, pegs_with, pick, solve_by_hints, status, tally, verdict,
+}
 import ./samples { five_link, trio_link }
 
 with test_tabs
@@ -77,7 +79,7 @@ test "it puts a hint away, and leaves crossed-out marks as they are" {
   expect status(tab) == "Stood C6." and not tab.is_visible("Show me")
   expect pegs_with(tab, "standing") == "C6" and pegs_with(tab, "standing on B9 and D9") == "C6"
   pick(tab, "C6")
-  expect tab.texts(css(".marks li small")) == ["crossed out", "crossed out", "standing"]
+  expect captions(tab) == ["crossed out", "crossed out", "standing"]
 }
 
 test "the status names them in reading order" {
@@ -127,7 +129,7 @@ test "of two ones that clash, it names only the one that stood, and the other sh
   expect status(tab) == "Stood D4." and counts(tab) == "0" and tab.is_disabled(button)
   expect tally(tab) == "1 of 4 drinking"
   pick(tab, "G4")
-  expect tab.texts(css(".marks li small")) == ["D4 blocks it"]
+  expect captions(tab) == ["D4 blocks it"]
 }
 
 test "with no ones, S keeps a hoof, a refusal, a hint and what could be redone" {
@@ -163,10 +165,7 @@ test "it goes at the next pick or change, and doesn't come back" {
   )
   tab = after_first_press()
   pick(tab, pegs)
-  for control in controls.split_text(", ") {
-    if not control.is_empty() { tab.click(control) }
-  }
-
+  click_each(tab, controls)
   expect status(tab) == "Pick a numbered muzzle."
 }
 

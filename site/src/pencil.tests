@@ -1,10 +1,8 @@
 // In Dawn 1, the 3 at D4 has four stances: C1 E1, A3 G3, A3 A5 and C7 E7.
-import test_tabs { BrowserTab, css, open_tab }
-import ./player { pick, points, status, tally, target }
+import test_tabs { css, open_tab }
+import ./player { captions, mark, pick, points, status, tally, target }
 
 with test_tabs
-
-fn captions(tab: BrowserTab) -> List<Text> { tab.texts(css(".marks li small")) }
 
 test "the pencil sketches a stance without standing in it, and erases it the second time" {
   tab = open_tab("/")
@@ -30,8 +28,7 @@ test "the pencil refuses what the bank would, but may cross another giraffe" {
 
 test "marks follow the other giraffes as they stand and are lifted" {
   tab = open_tab("/")
-  pick(tab, "D4")
-  tab.click("Mark every stance")
+  mark(tab, "D4")
   tab.click("Mark every stance")
   expect captions(tab) == ["C1 and E1", "A3 and G3", "A3 and A5", "C7 and E7"]
   expect tab.texts(css(".mark-count")) == ["4"]
@@ -50,8 +47,7 @@ test "marks follow the other giraffes as they stand and are lifted" {
 
 test "a card shows its stance, crosses it out, brings it back and stands in it" {
   tab = open_tab("/")
-  pick(tab, "D4")
-  tab.click("Mark every stance")
+  mark(tab, "D4")
   tab.hover("Stand on C7 and E7")
   expect points(tab, ".inspected") == "300,300 200,600 400,600"
   expect points(tab, ".marks li:last-child polygon") == "300,300 200,600 400,600"
@@ -69,11 +65,7 @@ test "a card shows its stance, crosses it out, brings it back and stands in it" 
 
 test "erasing one giraffe's marks leaves the others'" {
   tab = open_tab("/")
-  for muzzle in ["C6", "D4"] {
-    pick(tab, muzzle)
-    tab.click("Mark every stance")
-  }
-
+  mark(tab, "C6 D4")
   tab.click("Erase these marks")
   expect captions(tab).is_empty() and tab.texts(css(".mark-count")) == ["3"]
 }
@@ -82,11 +74,7 @@ test "that's so even if their muzzles are in the same row or column" {
   tab = open_tab("/?level=noon&puzzle=1")
 
   // H4 is above H6, and in line with F4.
-  for muzzle in ["H6", "F4", "H4"] {
-    pick(tab, muzzle)
-    tab.click("Mark every stance")
-  }
-
+  mark(tab, "H6 F4 H4")
   counts = tab.texts(css(".mark-count"))
   tab.click("Erase these marks")
   expect counts.size == 3 and tab.texts(css(".mark-count")) == [counts[0], counts[2]]
@@ -94,8 +82,8 @@ test "that's so even if their muzzles are in the same row or column" {
 
 test "the card of a giraffe's own stance says so, and lifting the giraffe opens it again" {
   tab = open_tab("/")
-  pick(tab, "D4 A3 A5 D4")
-  tab.click("Mark every stance")
+  pick(tab, "D4 A3 A5")
+  mark(tab, "D4")
   expect captions(tab) == ["C1 and E1", "A3 and G3", "standing", "C7 and E7"]
   expect tab.count(css(".lines polygon")) == 3 and not tab.is_visible("Cross out A3 and A5")
   tab.click("Lift this giraffe")
@@ -115,8 +103,7 @@ test "a card that goes from under the pointer leaves no highlight behind" {
 
 test "a card that stands a giraffe gives the focus to its muzzle" {
   tab = open_tab("/")
-  pick(tab, "D4")
-  tab.click("Mark every stance")
+  mark(tab, "D4")
   tab.press_in("Stand on A3 and A5", each("enter", "space"))
   expect tally(tab) == "1 of 4 drinking" and tab.is_focused(target("D4"))
   expect status(tab) == "Pick a numbered muzzle."
@@ -126,8 +113,8 @@ test "a card that stands a giraffe gives the focus to its muzzle" {
 
 test "a card whose stance is refused keeps the focus" {
   tab = open_tab("/")
-  pick(tab, "G4 D3 H1 D4")
-  tab.click("Mark every stance")
+  pick(tab, "G4 D3 H1")
+  mark(tab, "D4")
   tab.press_in("Stand on C1 and E1", "enter")
   expect status(tab) == "That would overlap the giraffe at G4."
   expect tab.is_focused("Stand on C1 and E1")

@@ -21,6 +21,20 @@ pub fn drag_over(tab: BrowserTab, places: [Text]) {
   tab.pointer_up()
 }
 
+// Drags over some pegs, such as "A1 D1 D3".
+pub fn drag_through(tab: BrowserTab, names: Str) {
+  drag_over(tab, names.words().list().map(target))
+}
+
+// Presses some controls in turn, such as "Clear, Undo".
+pub fn click_each(tab: BrowserTab, labels: Str) {
+  if labels.is_empty() { return }
+  for label in labels.split_text(", ") { tab.click(label) }
+}
+
+// Opens the list of the level's puzzles.
+pub fn open_list(tab: BrowserTab) { tab.click(css("button[aria-label$='choose a puzzle']")) }
+
 // Marks every stance of each of these giraffes.
 pub fn mark(tab: BrowserTab, muzzles: Str) {
   for muzzle in muzzles.words() {
@@ -32,6 +46,9 @@ pub fn mark(tab: BrowserTab, muzzles: Str) {
 pub fn status(tab: BrowserTab) -> Text { tab.texts(css(".status-card [role=status]")).join("") }
 
 pub fn tally(tab: BrowserTab) -> Text { tab.texts(css(".status-card h2")).join("") }
+
+// What's written under each of the selected giraffe's marks.
+pub fn captions(tab: BrowserTab) -> List<Text> { tab.texts(css(".marks li small")) }
 
 // The corners of the one polygon that matches, in the drawing's units.
 pub fn points(tab: BrowserTab, selector: Str) -> Text? { tab.attribute(css(selector), "points") }

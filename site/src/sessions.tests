@@ -1,7 +1,7 @@
 // Generated sessions on Dawn 1, and on a draft. The claims in game.stet and editor.stet are tried
 // after each of their events too.
 import test_tabs { BrowserTab, css, open_tab }
-import ./player { pegs_with, pick, stand_in_pools, target, verdict }
+import ./player { open_list, pegs_with, pick, stand_in_pools, target, verdict }
 
 with test_tabs
 
@@ -39,7 +39,7 @@ fn play(tab: BrowserTab, move: Move) {
     }
     :clear => if tab.is_enabled("Clear") { tab.click("Clear") }
     :wander => for place in ["last", "first"] {
-      tab.click(css("button[aria-label$='choose a puzzle']"))
+      open_list(tab)
       tab.click(css("dialog .numbers button:{place}-child"))
     }
     :reload => tab.reload()

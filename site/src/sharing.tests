@@ -1,7 +1,7 @@
 // Sending a draft to a friend, and playing what's sent.
 import test_tabs { BrowserTab, css, open_tab }
 import ./player {
-  pegs_with, pick, set_trio, solve_by_hints, stand_in_pools, status, tally, use, verdict,
+  mark, pegs_with, pick, set_trio, solve_by_hints, stand_in_pools, status, tally, use, verdict,
 }
 import ./samples { dozen, trio, trio_link }
 
@@ -73,8 +73,8 @@ test "an unsound link says so, and opens what the bare address would" {
 
 test "a shared puzzle has pencil marks, undo and saved work, which two tabs share" {
   (one, two) = (open_tab(trio_link), open_tab(trio_link))
-  pick(one, "C3 B5 D5 A3")
-  one.click("Mark every stance")
+  pick(one, "C3 B5 D5")
+  mark(one, "A3")
   pick(two, "E2 C1 D4")
   two.click("Undo")
   expect tally(one) == "1 of 3 drinking" and one.is_disabled("Undo")

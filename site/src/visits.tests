@@ -1,6 +1,6 @@
 // Opening and leaving puzzles.
 import test_tabs { BrowserTab, css, open_tab }
-import ./player { mark, pick, set_trio, tally }
+import ./player { click_each, mark, open_list, pick, set_trio, tally }
 import ./samples { lone_link, trio_link }
 
 with test_tabs
@@ -28,7 +28,7 @@ fn go(tab: BrowserTab, way: Way) {
     :a_level => tab.click("Noon")
     :the_list => {
       tab.click("Dawn")
-      tab.click(css("button[aria-label$='choose a puzzle']"))
+      open_list(tab)
       tab.click("Dawn 3")
     }
     :the_shared_list => {
@@ -36,7 +36,7 @@ fn go(tab: BrowserTab, way: Way) {
       tab.click(css("dialog li:last-child .open"))
     }
     :the_draft => tab.click("Set your own")
-    :play_it => for label in ["Set your own", "Play it"] { tab.click(label) }
+    :play_it => click_each(tab, "Set your own, Play it")
     :a_link => tab.visit("/?level=dawn&puzzle=4")
     :closing_a_tab => open_tab(tab.address()).close()
   }

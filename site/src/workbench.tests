@@ -1,7 +1,8 @@
 // Setting a draft in the page.
 import test_tabs { BrowserTab, css, open_tab }
 import ./player {
-  drag_over, pegs_with, pick, points, stand_in_pools, status, tally, target, use, verdict,
+  drag_over, drag_through, pegs_with, pick, points, stand_in_pools, status, tally, target, use,
+  verdict,
 }
 import ./samples { dawn_1, trio }
 
@@ -47,7 +48,7 @@ test "pegs come and go at the right and bottom, and starting afresh can be undon
 
 test "a drag changes each peg on its way, as one step, and ends when the button comes up" {
   tab = open_tab("/?draft")
-  drag_over(tab, ["A1", "D1", "D3", "B5"].map(target))
+  drag_through(tab, "A1 D1 D3 B5")
   tab.hover(target("H8"))
   expect pegs_with(tab, "water") == "A1 B1 C1 D1 D2 D3 C4 B5"
   pick(tab, "I9")
@@ -185,7 +186,7 @@ test "dragging stands a giraffe, and a drag of the ground passes over what it ma
   use(tab, "Water", "E5")
   tab.click("Giraffe")
   tab.drag(target("E5"), target("D7"))
-  drag_over(tab, ["F7", "G7", "F7"].map(target))
+  drag_through(tab, "F7 G7 F7")
   expect tab.is_visible("E5, giraffe of area 2, standing on D7 and F7")
   tab.click("Water")
   tab.drag(target("D7"), target("H7"))
