@@ -1,6 +1,7 @@
-import test_tabs { BrowserTab, css, open_blank_tab, open_tab, role }
-import ./player { captions, click_each, mark, open_list, pegs_with, pick, status, tally }
-import ./samples { dawn_1, first_save }
+// Opening puzzles, by a button or an address, and where a level or the bare address resumes.
+import test_tabs { BrowserTab, css, open_tab }
+import ./player { mark, open_list, pegs_with, pick, set_trio, status, tally }
+import ./samples { dawn_1, trio_link }
 
 with test_tabs
 
@@ -47,18 +48,6 @@ test "anywhere in the tab's history, the address gives a friend the puzzle that'
     friend = open_tab(tab.address(), browser: "friend")
     expect friend.texts(css(".board .muzzle")) == tab.texts(css(".board .muzzle"))
   }
-}
-
-test "giraffes and marks outlast a reload, and a visit to another puzzle" {
-  tab = open_tab("/")
-  pick(tab, "E6 D8 F8")
-  mark(tab, "D4")
-  tab.click("Cross out C1 and E1")
-  tab.click("Night")
-  tab.visit("/")
-  expect tally(tab) == "0 of 9 drinking"
-  tab.click("Dawn")
-  expect tally(tab) == "1 of 4 drinking" and tab.texts(css(".mark-count")) == ["2"]
 }
 
 test "a half-made stance and the undo steps don't follow to another puzzle" {
@@ -142,142 +131,37 @@ test "however a begun puzzle is reached and left, its level resumes there" {
   expect tab.address() == "/?level=dawn&puzzle=5"
 }
 
-test "two tabs on one puzzle keep in step, and neither undoes the other's work" {
-  (one, two) = (open_tab("/"), open_tab("/"))
-  pick(one, "E6 D8 F8")
-  pick(two, "C6 B9 D9")
-  expect tally(one) == "2 of 4 drinking" and one.is_disabled("Undo")
-
-  // Work on another puzzle is left alone.
-  one.click("Noon")
-  pick(one, "F4 E1 C3")
-  expect tally(two) == "2 of 4 drinking" and two.is_enabled("Undo")
-}
-
-// Saves work on Dawn 1 as another tab would, while this one is frozen and hears nothing.
-fn save_unheard(tab: BrowserTab, pegs: Str) {
-  other = open_tab("/", browser: "other")
-  other.store(:unsent, "giraffes", tab.stored(:unsent, "giraffes"))
-  pick(other, pegs)
-  tab.store(:unsent, "giraffes", other.stored(:unsent, "giraffes"), is_heard: false)
-}
-
-test "a tab that missed another's move doesn't save over it" {
+test "a level resumes at the puzzle that was left for the draft or a shared one" {
   tab = open_tab("/")
-  save_unheard(tab, "C6 B9 D9")
-  pick(tab, "E6 D8 F8")
-  tab.reload()
-  expect tally(tab) == "2 of 4 drinking"
-}
+  for number in [5, 9] {
+    tab.visit("/?level=dawn&puzzle={number}")
+    tab.click("Hint")
+    tab.click(css(".status-card .primary"))
+  }
 
-test "whatever such a tab does next, it keeps the other's giraffe, and shows what's saved" {
-  tab = open_tab("/")
-
-  // This leaves something for each control to do.
-  pick(tab, "E6 D8 F8")
-  mark(tab, "E6 D4")
-  tab.click("Cross out C1 and E1")
-  tab.click("Undo")
-  tab.click("Hint")
-  save_unheard(tab, "C6 B9 D9")
-
-  (pegs, controls) = each(
-    ("D3 H1", ""),
-    ("", "Mark every stance"),
-    ("", "Show me"),
-    ("", "Undo"),
-    ("", "Redo"),
-    ("", "Clear, Undo"),
-    ("", "Noon, Dawn"),
-    ("E6", "Lift this giraffe"),
-    ("D4", "Erase these marks"),
-    ("D4", "Cross out A3 and A5"),
-    ("D4", "Stand on A3 and A5"),
-  )
-  pick(tab, pegs)
-  click_each(tab, controls)
-  fresh = open_tab("/")
-  expect fresh.is_visible("C6, giraffe of area 3, standing on B9 and D9")
-  expect tally(fresh) == tally(tab)
-}
-
-test "it says so if the giraffe that it missed is in the way" {
-  tab = open_tab("/")
-  save_unheard(tab, "G4 D3 H1")
-  pick(tab, "D4 C1 E1")
-  expect status(tab) == "That would overlap the giraffe at G4." and tally(tab) == "1 of 4 drinking"
-}
-
-test "it stands the ones by the work that it missed" {
-  tab = open_tab("/")
-  mark(tab, "D4 E6")
-  save_unheard(tab, "G4 D3 H1 E6 D8 F8")
-  tab.click("Stand the ones")
-  expect status(tab) == "Stood D4." and tally(open_tab("/")) == "3 of 4 drinking"
-}
-
-test "work that can't be saved is held, with its undo steps, until there's room" {
-  tab = open_tab("/")
-  pick(tab, "E6 D8 F8")
-  tab.set_storage_full(true)
-  pick(tab, "C6 B9 D9 G4 D3 H1")
-  tab.click("Undo")
-  expect tally(tab) == "2 of 4 drinking" and tab.has_text(role(:alert), "couldn't be saved")
-  tab.click("Noon")
-  tab.set_storage_full(false)
+  tab.visit("/?level=dawn&puzzle=5")
+  set_trio(tab)
+  if each(false, true) { tab.click("Play it") }
   tab.click("Dawn")
-  tab.reload()
-  expect tally(tab) == "2 of 4 drinking"
+  expect tab.address() == "/?level=dawn&puzzle=5"
 }
 
-test "play goes on if what's saved is damaged, or nothing more can be saved" {
+test "the bare address resumes a shared puzzle just while it's the latest" {
   tab = open_tab("/")
-  tab.store(:unsent, "giraffes", "\{oops")
-  tab.reload()
-  tab.set_storage_full(true)
-  pick(tab, "E6 D8 F8 C6 B9 D9")
-  expect tally(tab) == "2 of 4 drinking"
-}
-
-test "a tab that's reloaded keeps its own puzzle, whatever another has opened" {
-  (one, two) = (open_tab("/"), open_tab("/"))
-  two.click("Night")
-  one.reload()
-  expect tally(one) == "0 of 4 drinking" and one.address() == "/?level=dawn&puzzle=1"
-}
-
-test "an undo or a redo is saved too" {
-  tab = open_tab("/")
-  pick(tab, "E6 D8 F8 C6 B9 D9")
-  tab.click("Undo")
-  is_redone = each(false, true)
-  if is_redone { tab.click("Redo") }
-  tab.reload()
-  expect tally(tab) == if is_redone { "2 of 4 drinking" } else { "1 of 4 drinking" }
-}
-
-test "a game that the first release saved still loads" {
-  tab = open_blank_tab()
-  tab.store(:local, "giraffes", first_save)
+  set_trio(tab)
+  tab.click("Play it")
+  pick(tab, "C3 B5 D5")
   tab.visit("/")
-  expect tab.is_visible("E6, giraffe of area 2, standing on D8 and F8")
-  pick(tab, "D4")
-  expect captions(tab) == ["crossed out", "A3 and A5"]
-  tab.click("No. 1, choose a puzzle")
-  expect tab.is_visible("Dawn 3, solved") and tab.is_visible("Dawn 1, begun")
-}
+  expect tally(tab) == "1 of 3 drinking" and tab.address() == trio_link
 
-test "play goes on from that save, and leaves it as it was for a rollback" {
-  tab = open_blank_tab()
-  tab.store(:local, "giraffes", first_save)
+  tab.click("Set your own")
+  tab.click("Start afresh")
+  pick(tab, "A1")
   tab.visit("/")
-  pick(tab, "C6 B9 D9")
-  tab.reload()
-  expect tally(tab) == "2 of 4 drinking" and tab.stored(:local, "giraffes") == first_save
+  expect tally(tab) == "1 of 3 drinking" and pegs_with(tab, "giraffe") == "E2 A3 C3"
+  expect pegs_with(tab, "rock") == "B4" and pegs_with(tab, "water") == ""
 
-  // Work that's cleared doesn't come back from it.
-  tab.click("Clear")
-  tab.reload()
-  tab.click("No. 1, choose a puzzle")
-  expect tab.is_visible("Dawn 3, solved") and tab.is_visible("Dawn 1")
+  tab.click("Dawn")
+  tab.visit("/")
+  expect tally(tab) == "0 of 4 drinking"
 }

@@ -219,6 +219,15 @@ test "damaged text isn't replaced while there's no room to keep it aside" {
   expect tally(tab) == "1 of 5 drinking" and tab.stored(:unsent, "giraffes.unread") == damaged
 }
 
+test "play goes on if what's saved is damaged, or nothing more can be saved" {
+  tab = open_tab("/")
+  tab.store(:unsent, "giraffes", "\{oops")
+  tab.reload()
+  tab.set_storage_full(true)
+  pick(tab, "E6 D8 F8 C6 B9 D9")
+  expect tally(tab) == "2 of 4 drinking"
+}
+
 test "damaged text is kept aside once, and never in place of an earlier one" {
   tab = open_with(:unsent, `{oops`)
   pick(tab, "E6 D8 F8")

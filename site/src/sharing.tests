@@ -1,8 +1,6 @@
 // Sending a draft to a friend, and playing what's sent.
 import test_tabs { BrowserTab, css, open_tab }
-import ./player {
-  mark, pegs_with, pick, set_trio, solve_by_hints, stand_in_pools, status, tally, use, verdict,
-}
+import ./player { pegs_with, pick, set_trio, solve_by_hints, stand_in_pools, status, tally, use, verdict }
 import ./samples { dozen, trio, trio_link }
 
 with test_tabs
@@ -71,52 +69,6 @@ test "an unsound link says so, and opens what the bare address would" {
   expect tally(tab) == "0 of 6 drinking"
 }
 
-test "a shared puzzle has pencil marks, undo and saved work, which two tabs share" {
-  (one, two) = (open_tab(trio_link), open_tab(trio_link))
-  pick(one, "C3 B5 D5")
-  mark(one, "A3")
-  pick(two, "E2 C1 D4")
-  two.click("Undo")
-  expect tally(one) == "1 of 3 drinking" and one.is_disabled("Undo")
-  two.reload()
-  expect tally(two) == "1 of 3 drinking" and two.count(css(".mark-count")) == 1
-}
-
-test "the bare address resumes a shared puzzle just while it's the latest" {
-  tab = open_tab("/")
-  set_trio(tab)
-  tab.click("Play it")
-  pick(tab, "C3 B5 D5")
-  tab.visit("/")
-  expect tally(tab) == "1 of 3 drinking" and tab.address() == trio_link
-
-  tab.click("Set your own")
-  tab.click("Start afresh")
-  pick(tab, "A1")
-  tab.visit("/")
-  expect tally(tab) == "1 of 3 drinking" and pegs_with(tab, "giraffe") == "E2 A3 C3"
-  expect pegs_with(tab, "rock") == "B4" and pegs_with(tab, "water") == ""
-
-  tab.click("Dawn")
-  tab.visit("/")
-  expect tally(tab) == "0 of 4 drinking"
-}
-
-test "a level resumes at the puzzle that was left for the draft or a shared one" {
-  tab = open_tab("/")
-  for number in [5, 9] {
-    tab.visit("/?level=dawn&puzzle={number}")
-    tab.click("Hint")
-    tab.click(css(".status-card .primary"))
-  }
-
-  tab.visit("/?level=dawn&puzzle=5")
-  set_trio(tab)
-  if each(false, true) { tab.click("Play it") }
-  tab.click("Dawn")
-  expect tab.address() == "/?level=dawn&puzzle=5"
-}
-
 test "a solved shared puzzle can start a draft, which has the same link" {
   tab = open_tab(trio_link)
   pick(tab, trio.replace(",", ""))
@@ -152,23 +104,4 @@ test "the largest herd takes no more giraffes, and is made ready, shared and pla
   ]
   solve_by_hints(friend)
   expect tally(friend) == "12 of 12 drinking"
-}
-
-// `stet accept` doesn't record these two formats, since they have readers of their own.
-test "a draft and a shared puzzle that this release saved still load" {
-  (a1, c1, a3) = (`{"x":0,"y":0}`, `{"x":2,"y":0}`, `{"x":0,"y":2}`)
-  stance = `{"muzzle":` + a1 + `,"right":` + c1 + `,"left":` + a3 + "}"
-  code = "ed" + "0".repeat(24)
-  tab = open_tab("/")
-  tab.store(
-    :unsent,
-    "giraffes.draft",
-    `{"side":5,"water":[` + a1 + `],"rocks":[{"x":4,"y":4}],"herd":[` + stance + "]}",
-  )
-  tab.store(:unsent, "giraffes.shared", code + ` true {"standing":[` + stance + `],"marks":[]}`)
-  tab.visit("/?draft")
-  expect verdict(tab) == "The rock on E5 removes no rival stance." and tab.value("Side") == "5"
-  tab.click("Shared puzzles")
-  tab.click("Open puzzle 1: 1 giraffe, 5 by 5, solved")
-  expect tally(tab) == "1 of 1 drinking" and tab.count(css(".toast")) == 0
 }

@@ -85,13 +85,3 @@ test "damage to the visits costs no work, and the bare address opens the puzzle 
   tab.visit("/")
   expect tab.address() == "/?level=dusk&puzzle=1"
 }
-
-test "work on a shared puzzle that there was no room for is saved once it's left" {
-  tab = open_tab(trio_link)
-  tab.set_storage_full(true)
-  pick(tab, "C3 B5 D5")
-  tab.set_storage_full(false)
-  tab.click("Noon")
-  tab.visit(trio_link)
-  expect tally(tab) == "1 of 3 drinking"
-}

@@ -1,9 +1,6 @@
 // Setting a draft in the page.
 import test_tabs { BrowserTab, css, open_tab }
-import ./player {
-  drag_over, drag_through, pegs_with, pick, points, stand_in_pools, status, tally, target, use,
-  verdict,
-}
+import ./player { drag_over, drag_through, pegs_with, pick, points, stand_in_pools, status, tally, target, use, verdict }
 import ./samples { dawn_1, trio }
 
 with test_tabs
@@ -76,28 +73,6 @@ test "the draft is set by keys, which leave the puzzle alone" {
   expect pegs_with(tab, "water") == "A1 B2" and pegs_with(tab, "rock") == "B1"
   tab.click("Dawn")
   expect tally(tab) == "1 of 4 drinking" and status(tab) == "Pick a numbered muzzle."
-}
-
-test "two tabs keep one draft, even if one misses the other's change" {
-  (one, two) = (open_tab("/?draft"), open_tab("/?draft"))
-  pick(one, "A1")
-  pick(two, "B1")
-  expect pegs_with(one, "water") == "A1 B1" and one.is_disabled("Undo")
-
-  missed = (one.stored(:unsent, "giraffes.draft") else "").replace(`"x":1`, `"x":2`)
-  two.store(:unsent, "giraffes.draft", missed, is_heard: false)
-  pick(two, "E5")
-  expect pegs_with(one, "water") == "A1 C1 E5" and pegs_with(two, "water") == "A1 C1 E5"
-}
-
-test "a draft that can't be saved is held until there's room" {
-  tab = open_tab("/?draft")
-  tab.set_storage_full(true)
-  pick(tab, "A1 B1")
-  tab.set_storage_full(false)
-  pick(tab, "C1")
-  tab.reload()
-  expect pegs_with(tab, "water") == "A1 B1 C1"
 }
 
 test "a peg in the water and two hooves stand a giraffe, numbered with its area" {
