@@ -1,6 +1,8 @@
 // What's in view in windows of several sizes. These run in Chromium.
 import test_tabs { BoundingBox, BrowserTab, css, open_blank_tab }
-import ./player { captions, click_each, mark, pick, stand_in_pools, status, target, use, verdict }
+import ./player {
+  captions, click_each, mark, pick, stand_in_pools, status, tally, target, use, verdict,
+}
 import ./samples { dozen, trio }
 
 with test_tabs
@@ -75,6 +77,16 @@ test "no dialog has words beside or under its button, at any size or scroll" {
 
     tab.press("escape")
   }
+}
+
+test "the largest bank fits a small phone, and can be played by touch" {
+  tab = open_blank_tab()
+  tab.add_touch_screen()
+  tab.resize(340, 700)
+  tab.visit("/?level=night&puzzle=2")
+  for name in "N4 N1 K4 K9".words() { tab.tap(target(name)) }
+  tab.tap("Mark every stance")
+  expect tally(tab) == "1 of 11 drinking" and not tab.overflows_horizontally(css("html"))
 }
 
 fn shows_every_peg(tab: BrowserTab, screen: Screen) -> Bool {

@@ -1,6 +1,8 @@
 // "Stand the ones", in the page. On Dawn 1, D4, G4, C6 and E6 have 4, 1, 3 and 1 stances.
 import test_tabs { BrowserTab, css, open_tab }
-import ./player { captions, click_each, mark, pegs_with, pick, solve_by_hints, status, tally, verdict }
+import ./player {
+  captions, click_each, mark, pegs_with, pick, solve_by_hints, status, tally, verdict,
+}
 import ./samples { five_link, trio_link }
 
 with test_tabs

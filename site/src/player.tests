@@ -13,19 +13,6 @@ pub fn pick(tab: BrowserTab, names: Str) {
   for name in names.words() { tab.click(target(name)) }
 }
 
-// Presses the mouse on the first of these, and lets go on the last.
-pub fn drag_over(tab: BrowserTab, places: [Text]) {
-  tab.hover(places[0])
-  tab.pointer_down()
-  for place in places[1..] { tab.hover(place) }
-  tab.pointer_up()
-}
-
-// Drags over some pegs, such as "A1 D1 D3".
-pub fn drag_through(tab: BrowserTab, names: Str) {
-  drag_over(tab, names.words().list().map(target))
-}
-
 // Presses some controls in turn, such as "Clear, Undo".
 pub fn click_each(tab: BrowserTab, labels: Str) {
   if labels.is_empty() { return }

@@ -1,6 +1,8 @@
 // Sending a draft to a friend, and playing what's sent.
 import test_tabs { BrowserTab, css, open_tab }
-import ./player { pegs_with, pick, set_trio, solve_by_hints, stand_in_pools, status, tally, use, verdict }
+import ./player {
+  pegs_with, pick, set_trio, solve_by_hints, stand_in_pools, status, tally, use, verdict,
+}
 import ./samples { dozen, trio, trio_link }
 
 with test_tabs

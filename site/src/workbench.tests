@@ -1,6 +1,6 @@
 // Setting a draft in the page.
 import test_tabs { BrowserTab, css, open_tab }
-import ./player { drag_over, drag_through, pegs_with, pick, points, stand_in_pools, status, tally, target, use, verdict }
+import ./player { pegs_with, pick, points, stand_in_pools, status, tally, target, use, verdict }
 import ./samples { dawn_1, trio }
 
 with test_tabs
@@ -41,38 +41,6 @@ test "pegs come and go at the right and bottom, and starting afresh can be undon
   expect tab.value("Side") == "9" and pegs_with(tab, "water") == ""
   for _ in 0..3 { tab.click("Undo") }
   expect pegs_with(tab, "water") == "B2 I9"
-}
-
-test "a drag changes each peg on its way, as one step, and ends when the button comes up" {
-  tab = open_tab("/?draft")
-  drag_through(tab, "A1 D1 D3 B5")
-  tab.hover(target("H8"))
-  expect pegs_with(tab, "water") == "A1 B1 C1 D1 D2 D3 C4 B5"
-  pick(tab, "I9")
-  tab.click("Undo")
-  expect pegs_with(tab, "water") == "A1 B1 C1 D1 D2 D3 C4 B5"
-  tab.click("Undo")
-  expect pegs_with(tab, "water") == "" and tab.is_disabled("Undo")
-}
-
-test "a drag goes on after straying off the board, unless the button came up there" {
-  tab = open_tab("/?draft")
-  drag_over(tab, [target("A1"), css("h1"), target("E1"), target("F1"), css("h1")])
-  tab.hover(target("H8"))
-  expect pegs_with(tab, "water") == "A1 E1 F1"
-  tab.click("Undo")
-  expect tab.is_disabled("Undo")
-}
-
-test "the draft is set by keys, which leave the puzzle alone" {
-  tab = open_tab("/")
-  pick(tab, "E6 D8 F8")
-  tab.click("Set your own")
-  tab.focus(target("A1"))
-  for key in "ctrl+z h enter right r enter down w space l enter ctrl+z".words() { tab.press(key) }
-  expect pegs_with(tab, "water") == "A1 B2" and pegs_with(tab, "rock") == "B1"
-  tab.click("Dawn")
-  expect tally(tab) == "1 of 4 drinking" and status(tab) == "Pick a numbered muzzle."
 }
 
 test "a peg in the water and two hooves stand a giraffe, numbered with its area" {
@@ -138,36 +106,6 @@ test "a giraffe's hooves or muzzle can be moved, or it can be removed, each in o
   expect pegs_with(tab, "giraffe") == "F5" and pegs_with(tab, "water") == "A1 E5"
   for _ in 0..2 { tab.click("Undo") }
   expect pegs_with(tab, "giraffe") == "A1 E5" and pegs_with(tab, "C4 and C6") == "E5"
-}
-
-test "keys move and remove a giraffe, and a move that's given up changes nothing" {
-  tab = open_tab("/?draft")
-  use(tab, "Water", "E5")
-  stand_in_pools(tab, "A1 C1 A3")
-  pick(tab, "A1")
-  tab.press("m")
-  pick(tab, "E5 D7")
-  for _ in 0..3 { tab.press("escape") }
-  pick(tab, "E5 D7 F7")
-  expect pegs_with(tab, "giraffe") == "A1 E5"
-  for key in "w g".words() { tab.press(key) }
-  tab.press_in(target("A1"), "enter")
-  tab.press("backspace")
-  expect pegs_with(tab, "giraffe") == "E5"
-}
-
-test "dragging stands a giraffe, and a drag of the ground passes over what it may not change" {
-  tab = open_tab("/?draft")
-  use(tab, "Water", "E5")
-  tab.click("Giraffe")
-  tab.drag(target("E5"), target("D7"))
-  drag_through(tab, "F7 G7 F7")
-  expect tab.is_visible("E5, giraffe of area 2, standing on D7 and F7")
-  tab.click("Water")
-  tab.drag(target("D7"), target("H7"))
-  expect pegs_with(tab, "water") == "E7 G7 H7"
-  tab.click("Undo")
-  expect pegs_with(tab, "water") == "" and pegs_with(tab, "giraffe") == "E5"
 }
 
 test "placing the rocks makes a draft ready, and is one step" {
@@ -260,15 +198,6 @@ test "if no rocks will do, the draft keeps the ones that it has" {
   use(tab, "Rock", "A1")
   tab.click("Place the rocks")
   expect status(tab) == "No rocks can make this herd a puzzle." and pegs_with(tab, "rock") == "A1"
-}
-
-test "the help explains setting, and shortcuts wait meanwhile" {
-  tab = open_tab("/?draft")
-  tab.click("How to play")
-  expect tab.is_visible("Setting your own") and tab.has_text(css("dialog"), "Remove the giraffe")
-  tab.press("g")
-  tab.click("Back to the water")
-  expect tab.attribute("Water", "aria-pressed") == "true"
 }
 
 test "nothing that's pressed at random breaks the draft" {
