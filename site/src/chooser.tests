@@ -98,7 +98,7 @@ test "of several puzzles that are begun, a level resumes the last that was left,
   expect tab.address() == "/?level=dawn&puzzle=9"
 }
 
-test "a puzzle that's left by following a link is resumed too" {
+test "a level resumes at a puzzle that was left by following a link" {
   tab = open_tab("/")
   for title in ["Dawn 5", "Dawn 9"] { begin(tab, title) }
   choose(tab, "Dawn 5")

@@ -71,7 +71,7 @@ test "text that can't be made out starts play afresh, even if the first release 
   expect tab.stored(:unsent, "giraffes.unread") == `{oops`
 }
 
-test "the first release's save is rescued too, and is never changed" {
+test "the first release's save is rescued if it's damaged, and is never changed" {
   damaged = first_save.replace(`"solved": [`, `"solved": [7, `)
   tab = open_blank_tab()
   tab.store(:local, "giraffes", damaged)
@@ -261,7 +261,7 @@ test "work that's damaged into naming another puzzle doesn't displace that puzzl
   expect tally_of(tab, "dawn", 2) == "2 of 5 drinking"
 }
 
-test "a whole part of the save that's null or misnamed is damage too" {
+test "a whole part of the save that's null or misnamed is damage" {
   name = each("latest", "sheets", "solved")
   spoiled = each("\"{name}x\":", "\"{name}\":null,\"stray\":")
   damaged = json.encode(sound).replace("\"{name}\":", spoiled)
@@ -404,7 +404,7 @@ test "a damaged draft or shelf isn't replaced while there's no room to keep it a
   expect tab.stored(:unsent, "{key}.unread") == `{oops`
 }
 
-test "damage to the rest of the save spares the draft and the shared puzzle" {
+test "damage to the save of the 120 puzzles spares the draft and the shared puzzle" {
   tab = open_tab("/")
   set_and_play(tab)
   (sound_part, spoiled) = each((`"latest_shared":"`, `"latest_shared":7,"x":"`), (`"sheets"`, `{`))

@@ -20,7 +20,7 @@ fn drag_over(tab: BrowserTab, places: [Text]) {
 // Drags over some pegs, such as "A1 D1 D3".
 fn drag_through(tab: BrowserTab, names: Str) { drag_over(tab, names.words().list().map(target)) }
 
-test "dragging joins pegs too" {
+test "a drag from a muzzle or a hoof picks the pegs at both its ends" {
   tab = open_tab("/")
   tab.drag(target("E6"), target("D8"))
   expect status(tab).starts_with("One hoof is on D8.")
@@ -42,7 +42,7 @@ test "a drag that ends off the board doesn't carry on when the pointer comes bac
   expect tally(tab) == "0 of 4 drinking" and status(tab).starts_with("One hoof is on D8.")
 }
 
-test "nor does one that ends in the board's margin, among the rulers" {
+test "a drag that ends among the rulers doesn't carry on when the pointer comes back" {
   tab = open_tab("/")
   pick(tab, "D4 A5")
   tab.hover(target("A3"))

@@ -79,7 +79,10 @@ test "on a small bank, every pair of triangles overlaps just when they share som
   }
 }
 
-test "so does any pair on the largest bank" (a: Stance, b: Stance) {
+test "on the largest bank, any two triangles overlap just when they share some area" (
+  a: Stance,
+  b: Stance,
+) {
   expect a.overlaps(b) == (shared_area(a, b) > 0.000000001)
 }
 

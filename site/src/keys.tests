@@ -62,7 +62,7 @@ test "no control beside the bank sends the keyboard back to the top of the page"
   expect not tab.is_focused("Dawn")
 }
 
-test "nor does Clear, though it's the last control, and Tab from there goes round" {
+test "Clear leaves the keyboard among the tools, though it's the last control" {
   tab = open_tab("/")
   pick(tab, "D4 A3 A5")
   tab.press_in("Clear", "enter")

@@ -164,7 +164,7 @@ test "on a phone, every peg and the status stay in view while the ones are stood
   }
 }
 
-test "so they do when one press stands the largest herd but one" {
+test "on a phone, every peg and the status stay in view when one press stands eleven giraffes" {
   set_time_limit(120s)
   screen = each(upright, sideways)
   tab = screen.open("/?draft")

@@ -8,7 +8,7 @@ import ./verdict
 
 const trio_code = "e" + "00000" + "0000e" + "c0d00" + "02000" + "00000"
 
-test "the format is as it was for links that have been sent" {
+test "a code's format is as it was for links that have been sent" {
   expect code_for(pools(5, trio, rocks: "B4")) == trio_code
   expect code_for(pools(5, "A1 C1 A3").painted(sketches.peg("E5"), :water))
     == "ed" + "0".repeat(23) + "1"
@@ -83,6 +83,6 @@ test "a sound puzzle that no draft could be doesn't open" {
   expect Puzzle.from(bank, full_foresight) is not none and puzzle_in(code) is none
 }
 
-test "no text makes the reader panic" (text: Text) {
+test "no text makes the reader of codes panic" (text: Text) {
   expect puzzle_in("e{text}") is none or text.size == 25
 }

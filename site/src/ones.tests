@@ -20,7 +20,7 @@ fn after_first_press() -> BrowserTab {
   tab
 }
 
-test "it goes by the marks alone, one round to a press, and can solve the puzzle" {
+test "standing the ones goes by the marks alone, one round to a press, and can solve the puzzle" {
   tab = open_tab("/")
   blank = tab.screen()
   tab.press("s")
@@ -40,7 +40,7 @@ test "it goes by the marks alone, one round to a press, and can solve the puzzle
   expect tab.has_text(css("dialog"), "You've solved 1 of 30.")
 }
 
-test "a press is one step to undo, and is saved" {
+test "standing the ones is one step to undo, and is saved" {
   tab = open_tab("/")
   mark(tab, "D4 G4 C6 E6")
   before = tab.stored(:unsent, "giraffes")
@@ -55,7 +55,7 @@ test "a press is one step to undo, and is saved" {
   expect tally(tab) == "2 of 4 drinking"
 }
 
-test "it stands a giraffe on a wrong mark too, and leaves the pencil on" {
+test "standing the ones stands a giraffe on a wrong mark too, and leaves the pencil on" {
   tab = open_tab("/")
   tab.click("Pencil")
   pick(tab, "D4 C1 E1")
@@ -67,7 +67,7 @@ test "it stands a giraffe on a wrong mark too, and leaves the pencil on" {
   expect tab.count(css(".lines polygon")) == 1 and tab.is_disabled(button)
 }
 
-test "it puts a hint away, and leaves crossed-out marks as they are" {
+test "standing the ones puts a hint away, and leaves crossed-out marks as they are" {
   tab = open_tab("/")
   mark(tab, "C6")
   for place in 1..=3 { tab.click(css(".marks li:nth-child({place}) .cross")) }
@@ -82,7 +82,7 @@ test "it puts a hint away, and leaves crossed-out marks as they are" {
   expect captions(tab) == ["crossed out", "crossed out", "standing"]
 }
 
-test "the status names them in reading order" {
+test "the status names the ones that stood, in reading order" {
   tab = open_tab("/?level=dawn&puzzle=2")
   tab.click("Pencil")
   pick(tab, "I6 F7 H9 A5 C3 C7 D4 C8 E8")
@@ -92,7 +92,7 @@ test "the status names them in reading order" {
   expect status(tab).starts_with("Pick two hooves to sketch a stance of area 2,")
 }
 
-test "it's in a shared puzzle, and not in the draft" {
+test "the ones can be stood in a shared puzzle, and not in the draft" {
   tab = open_tab(trio_link)
   mark(tab, "E2 A3 C3")
   tab.click(button)
@@ -111,7 +111,7 @@ test "it's in a shared puzzle, and not in the draft" {
   expect tally(other) == "2 of 3 drinking" and other.is_enabled(button)
 }
 
-test "it does no looking ahead" {
+test "standing the ones does no looking ahead" {
   tab = open_tab(five_link)
   mark(tab, "G1 C2 C5 G5 H8")
   tab.click(button)
@@ -120,7 +120,7 @@ test "it does no looking ahead" {
   expect tally(tab) == "5 of 5 drinking"
 }
 
-test "of two ones that clash, it names only the one that stood, and the other shows 0" {
+test "of two ones that clash, the status names only the one that stood, and the other shows 0" {
   tab = open_tab("/")
   tab.click("Pencil")
   pick(tab, "G4 D3 H1 D4 C1 E1")
@@ -143,7 +143,7 @@ test "with no ones, S keeps a hoof, a refusal, a hint and what could be redone" 
   expect tab.screen() == before and tab.is_enabled("Redo")
 }
 
-test "the status stays through keys that pick and change nothing" {
+test "the names of the ones that stood stay through keys that pick and change nothing" {
   tab = open_tab("/")
   mark(tab, "G4")
   for key in ["s", "s", "m", "backspace", "escape", "ctrl+shift+z", "right"] {
@@ -152,7 +152,7 @@ test "the status stays through keys that pick and change nothing" {
   }
 }
 
-test "it goes at the next pick or change, and doesn't come back" {
+test "the names of the ones that stood go at the next pick or change, and don't come back" {
   (pegs, controls) = each(
     ("D4 D4", ""),
     ("G4 G4", ""),
@@ -169,7 +169,7 @@ test "it goes at the next pick or change, and doesn't come back" {
   expect status(tab) == "Pick a numbered muzzle."
 }
 
-test "it goes when another tab changes the work" {
+test "the names of the ones that stood go when another tab changes the work" {
   tab = after_first_press()
   open_tab("/").press("s")
   expect status(tab) == "Pick a numbered muzzle." and tally(tab) == "3 of 4 drinking"
@@ -186,7 +186,7 @@ test "holding S down is one press" {
   expect status(tab) == "Stood D4."
 }
 
-test "the help explains it and lists its key, which waits meanwhile" {
+test "the help explains standing the ones and lists its key, which waits meanwhile" {
   tab = open_tab("/")
   mark(tab, "G4")
   tab.click("How to play")

@@ -70,7 +70,7 @@ test "erasing one giraffe's marks leaves the others'" {
   expect captions(tab).is_empty() and tab.texts(css(".mark-count")) == ["3"]
 }
 
-test "that's so even if their muzzles are in the same row or column" {
+test "erasing one giraffe's marks leaves those of others in its row or column" {
   tab = open_tab("/?level=noon&puzzle=1")
 
   // H4 is above H6, and in line with F4.

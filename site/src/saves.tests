@@ -17,7 +17,7 @@ test "giraffes and marks outlast a reload, and a visit to another puzzle" {
   expect tally(tab) == "1 of 4 drinking" and tab.texts(css(".mark-count")) == ["2"]
 }
 
-test "an undo or a redo is saved too" {
+test "an undo or a redo is saved" {
   tab = open_tab("/")
   pick(tab, "E6 D8 F8 C6 B9 D9")
   tab.click("Undo")
@@ -72,7 +72,7 @@ test "a game that the first release saved still loads" {
   expect tab.is_visible("Dawn 3, solved") and tab.is_visible("Dawn 1, begun")
 }
 
-test "play goes on from that save, and leaves it as it was for a rollback" {
+test "play goes on from the first release's save, and leaves that as it was for a rollback" {
   tab = open_blank_tab()
   tab.store(:local, "giraffes", first_save)
   tab.visit("/")
@@ -88,7 +88,7 @@ test "play goes on from that save, and leaves it as it was for a rollback" {
 }
 
 // `stet accept` doesn't record these two formats, since they have readers of their own.
-test "a draft and a shared puzzle that this release saved still load" {
+test "a draft and a shared puzzle in the formats that have been released still load" {
   (a1, c1, a3) = (`{"x":0,"y":0}`, `{"x":2,"y":0}`, `{"x":0,"y":2}`)
   stance = `{"muzzle":` + a1 + `,"right":` + c1 + `,"left":` + a3 + "}"
   code = "ed" + "0".repeat(24)

@@ -13,7 +13,7 @@ fn listed(tab: BrowserTab) -> List<Text> {
   rows
 }
 
-test "the list has those that are begun or solved, latest first, and opens one" {
+test "the list has the shared puzzles that are begun or solved, latest first, and opens one" {
   tab = open_tab(trio_link)
   expect listed(tab).is_empty()
   pick(tab, "C3 B5 D5")
@@ -41,7 +41,7 @@ test "a begun puzzle that's opened by its link and left is the latest" {
   expect tab.address() == trio_link and listed(tab)[0] == "3 giraffes, 5 by 5 begun"
 }
 
-test "each has a picture of its bank" {
+test "each listed puzzle has a picture of its bank" {
   tab = open_tab(trio_link)
   pick(tab, "C3 B5 D5")
   tab.click("Shared puzzles")

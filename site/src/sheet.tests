@@ -52,7 +52,7 @@ fn plain_ones(sheet: Sheet) -> List<Stance> {
   stood
 }
 
-test "on random work in each of the 120, each press does as a slow model says" {
+test "on random work in each of the 120, standing the ones does as a slow model says" {
   set_time_limit(120s)
   id = each_puzzle_id()
   bank = setter.set(id).bank

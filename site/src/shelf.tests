@@ -89,7 +89,7 @@ test "a bad tick costs no work, and a bad or repeated code costs only its line" 
     == Shelf { entries: shelf.entries[..2], is_rescued: true }
 }
 
-test "any line leaves the others alone" (text: Text) {
+test "any line of text before the shared puzzles leaves them as they were" (text: Text) {
   // The line may happen to begin with a code, and is then a puzzle of its own.
   expect Shelf.rescue("{text}\n{stocked().text()}").entries
     == Shelf.rescue(text).entries + stocked().entries

@@ -34,7 +34,9 @@ test "in every puzzle, each peg is drawn clearly on its own side of the shore" {
   expect_true_shore(setter.set(id).bank)
 }
 
-test "so it is for any water, with islands and pools that meet at a corner" (wet: [Bool; 16]) {
+test "each peg is on its own side of any shore, even with islands and pools that meet at a corner" (
+  wet: [Bool; 16],
+) {
   dry = Bank { side: 4, water: [] }
   expect_true_shore(Bank { ..dry, water: dry.pegs().filter(peg => wet[peg.y * 4 + peg.x]) })
 }
@@ -59,7 +61,7 @@ test "a pool of one peg has water all round a muzzle, whatever is near it" (wet:
   expect_water_round(bank, pool)
 }
 
-test "a shared puzzle shows that water" with test_tabs {
+test "a shared puzzle shows water all round a muzzle in a pool of one peg" with test_tabs {
   bank = sketches.pools(5, trio).bank
   expect open_tab(trio_link).attribute(css(".board .water"), "d") == path(bank)
   expect_water_round(bank, sketches.peg("C3"))

@@ -40,7 +40,7 @@ test "a tab that missed another's move doesn't save over it" {
   expect tally(tab) == "2 of 4 drinking"
 }
 
-test "whatever such a tab does next, it keeps the other's giraffe, and shows what's saved" {
+test "whatever a tab does after missing another's move, it keeps that, and shows what's saved" {
   tab = open_tab("/")
 
   // This leaves something for each control to do.
@@ -71,14 +71,14 @@ test "whatever such a tab does next, it keeps the other's giraffe, and shows wha
   expect tally(fresh) == tally(tab)
 }
 
-test "it says so if the giraffe that it missed is in the way" {
+test "a tab that missed another's giraffe says so if it's in the way" {
   tab = open_tab("/")
   save_unheard(tab, "G4 D3 H1")
   pick(tab, "D4 C1 E1")
   expect status(tab) == "That would overlap the giraffe at G4." and tally(tab) == "1 of 4 drinking"
 }
 
-test "it stands the ones by the work that it missed" {
+test "a tab that missed another's moves stands the ones by the work that's saved" {
   tab = open_tab("/")
   mark(tab, "D4 E6")
   save_unheard(tab, "G4 D3 H1 E6 D8 F8")
