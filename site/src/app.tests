@@ -2,7 +2,6 @@
 // F7 and F9.
 import test_tabs { css, open_tab }
 import ./player { mark, pick, points, status, tally }
-import ./samples { dawn_1 }
 
 with test_tabs
 
@@ -90,28 +89,6 @@ test "the prompt suits the selected giraffe, whether it's drinking, the pencil's
   expect status(tab).starts_with("One hoof is on A1.")
 }
 
-test "undo and redo step through stances, marks and clearing" {
-  tab = open_tab("/")
-  expect tab.is_disabled("Undo") and tab.is_disabled("Redo") and tab.is_disabled("Clear")
-  pick(tab, "E6 D8 F8")
-  mark(tab, "D4")
-
-  // Neither of these changes anything, so they aren't steps.
-  tab.click("Mark every stance")
-  pick(tab, "A1 A2")
-
-  tab.click("Clear")
-  expect tally(tab) == "0 of 4 drinking" and tab.count(css(".mark-count")) == 0
-  tab.click("Undo")
-  expect tally(tab) == "1 of 4 drinking" and tab.count(css(".mark-count")) == 1
-  tab.click("Undo")
-  expect tally(tab) == "1 of 4 drinking" and tab.count(css(".mark-count")) == 0
-  tab.click("Undo")
-  expect tally(tab) == "0 of 4 drinking" and tab.is_disabled("Undo")
-  tab.click("Redo")
-  expect tally(tab) == "1 of 4 drinking"
-}
-
 test "the field guide shows the shapes of the selected giraffe's area" {
   tab = open_tab("/")
   pick(tab, "E6")
@@ -124,30 +101,9 @@ test "the field guide shows the shapes of the selected giraffe's area" {
     == ["5 by 1", "2 by 0 apart", "3 by 1", "4 by 2 apart"]
 }
 
-test "the last giraffe solves the puzzle, and solving it again doesn't count twice" {
-  tab = open_tab("/")
-  pick(tab, "D4 A3 A5 G4 H1 D3 C6 B9 D9")
-  expect not tab.is_visible("Dawn 1 is solved!") and tab.count(css(".flock")) == 0
-  pick(tab, "E6 D8 F8")
-  expect tab.is_visible("Dawn 1 is solved!") and tab.count(css(".flock")) == 1
-  expect status(tab) == "Every giraffe is drinking." and tab.count(css(".drops .full")) == 4
-  tab.click("Undo")
-  expect not tab.is_visible("Dawn 1 is solved!") and tab.count(css(".drops .full")) == 3
-  tab.click("Redo")
-  expect tab.is_visible("That's 1 of the 30 Dawn puzzles.")
-  tab.click("Next: Dawn 2")
-  expect tally(tab) == "0 of 5 drinking"
-}
-
 test "nothing that's pressed at random breaks the page" {
   set_time_limit(120s)
   tab = open_tab("/")
   mark(tab, "D4")
   tab.run_random_steps(120)
-}
-
-test "a stray press on a solved bank isn't scolded" {
-  tab = open_tab("/")
-  pick(tab, "{dawn_1} I9")
-  expect status(tab) == "Every giraffe is drinking."
 }

@@ -165,3 +165,16 @@ test "the bare address resumes a shared puzzle just while it's the latest" {
   tab.visit("/")
   expect tally(tab) == "0 of 4 drinking"
 }
+
+test "a shared puzzle with no move is the latest if it's opened by Play it, but not by its link" {
+  tab = open_tab(trio_link)
+  tab.visit("/")
+  expect tab.address() == "/?level=dawn&puzzle=1"
+
+  set_trio(tab)
+  tab.click("Play it")
+  tab.visit("/")
+  expect tab.address() == trio_link and tally(tab) == "0 of 3 drinking"
+  tab.click("Shared puzzles")
+  expect tab.has_text(css("dialog"), "None yet.")
+}

@@ -186,6 +186,15 @@ test "holding S down is one press" {
   expect status(tab) == "Stood D4."
 }
 
+test "a double click stands the ones twice, and is two steps to undo" {
+  tab = open_tab("/")
+  mark(tab, "D4 G4 C6 E6")
+  tab.double_click(button)
+  expect status(tab) == "Stood D4." and tally(tab) == "3 of 4 drinking"
+  tab.click("Undo")
+  expect tally(tab) == "2 of 4 drinking"
+}
+
 test "the help explains standing the ones and lists its key, which waits meanwhile" {
   tab = open_tab("/")
   mark(tab, "G4")

@@ -74,6 +74,25 @@ test "a move comes after the visits before it, and a visit after the moves befor
   expect open_tab("/").address() == "/?level=dusk&puzzle=1"
 }
 
+test "a visit keeps its format, and the bare address goes by it if the latest can't be read" {
+  tab = open_tab("/")
+  pick(tab, "E6 D8 F8")
+  tab.click("Noon")
+  expect tab.stored(:local, "giraffes.visits")
+    == `[{"numbered":[{"level":"dawn","number":1},{"level":"noon","number":1}]}]`
+
+  // The page is left for the draft, which notes nothing, before the save is damaged.
+  tab.visit("/?draft")
+  saved = tab.stored(:unsent, "giraffes") else panic("the move was saved")
+  damaged = saved.replace(`"latest":{"level":"dawn"`, `"latest":{"level":"teatime"`)
+  tab.store(:unsent, "giraffes", damaged, is_heard: false)
+  tab.visit("/")
+  expect tab.address() == "/?level=noon&puzzle=1"
+  expect tab.is_visible("Some of your saved work couldn't be read.")
+  tab.click("Dawn")
+  expect tab.address() == "/?level=dawn&puzzle=1" and tally(tab) == "1 of 4 drinking"
+}
+
 test "damage to the visits costs no work, and the bare address opens the puzzle last played" {
   tab = open_tab("/")
   pick(tab, "E6 D8 F8")
