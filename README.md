@@ -291,7 +291,7 @@ It's all in site/src.
 | State and input | `game`, `editor`, `targets`, `sweep`, `commands` |
 | Saving | `saves`, `progress`, `shelf`, `visits` |
 | The board | `board`, `scenery`, `shoreline`, `giraffe`, `aim`, `point` |
-| Round it | `app`, `panel`, `workbench`, `shared_list`, `pencil`, `advice`, `field_guide`, `diagram`, `chooser`, `rules`, `finale`, `words` |
+| Round it | `app`, `panel`, `workbench`, `shared_list`, `pencil`, `advice`, `field_guide`, `diagram`, `chooser`, `help`, `finale`, `words` |
 
 A puzzle is set afresh from its level and number, so a change to the setter changes the puzzles that
 saved games and links refer to. published.txt pins all 120 of them, to catch that. A shared

@@ -6,7 +6,7 @@ import { withWindows } from "./support/chromium.mjs";
 
 // The last two came from a search, which changed drafts at random and kept those that were worse.
 const drafts = {
-  "the ticket's largest": {
+  "the largest herd": {
     side: 14,
     water: "",
     rocks: "",

@@ -30,7 +30,7 @@ pub view HintLines() {
   :crowds_out(blocked) = hint.reason else return
 
   <g aria-hidden="true">
-    for stance in blocked key words.corners(stance) {
+    for stance in blocked key words.stance_name(stance) {
       <polygon class="crowded" points={corners(stance)}/>
     }
     <polygon class="crowding" points={corners(hint.stance)}/>

@@ -7,7 +7,7 @@ import ./chooser { Chooser }
 import ./commands
 import ./game
 import ./panel { Notebook, Status, Tools }
-import ./rules { Help }
+import ./help { Help }
 import ./workbench { DraftNotes, DraftStatus, DraftTools }
 
 view Page() {

@@ -37,7 +37,7 @@ pub view Board() {
 }
 
 view PuzzlePieces(span: Int) {
-  for entry in game.herd.standing.filter_map(it => it) key words.corners(entry) {
+  for entry in game.herd.standing.filter_map(it => it) key words.stance_name(entry) {
     <Giraffe stance={entry} is_faint={game.clue?.muzzle == entry.muzzle}/>
   }
   <PencilLines/>
@@ -61,10 +61,10 @@ view Muzzles() {
 }
 
 view DraftPieces() {
-  for stance in editor.draft.herd key words.corners(stance) {
+  for stance in editor.draft.herd key words.stance_name(stance) {
     <Giraffe stance={stance} is_faint={editor.selected == stance} least_tag_scale={1.15}/>
   }
-  for stance in editor.rivals key words.corners(stance) {
+  for stance in editor.rivals key words.stance_name(stance) {
     <polygon class="rival" points={corners(stance)} aria-hidden="true"/>
   }
   if editor.picks.muzzle is some(muzzle) {

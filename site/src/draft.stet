@@ -134,7 +134,7 @@ pub fn Draft.from(plan: Plan) -> Draft fails Objection {
   claim if succeeds { is_made_from(result, plan) }
 
   pegs = Bank { side: plan.side, water: [] }.pegs()
-  herd = plan.herd.sorted_by(it => (it.muzzle.y, it.muzzle.x))
+  herd = plan.herd.sorted_by(it => it.muzzle.reading_order())
   bank = Bank {
     side: plan.side,
     water: pegs.filter(peg => plan.water.has(peg)),

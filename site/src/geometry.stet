@@ -12,6 +12,9 @@ pub data Peg is Json { x: Coordinate, y: Coordinate }
 // A peg's name on the map, such as "C4".
 pub fn Peg.name(self) -> Text { "{column_name(@x)}{@y + 1}" }
 
+// A key that sorts pegs row by row from the top, and each row from the left.
+pub fn Peg.reading_order(self) -> (Int, Int) { (@y, @x) }
+
 pub fn column_name(x: Coordinate) -> Text { "{Char(u8(x) + 'A')}" }
 
 pub fn squared_distance(a: Peg, b: Peg) -> Int {

@@ -29,7 +29,7 @@ spec fn gives_true_reason(sheet: Sheet, hint: Hint) -> Bool {
   match hint.reason {
     :misplaced => standing[hint.giraffe] == hint.stance
     :wrongly_crossed_out => standing[hint.giraffe] is none and sheet.is_crossed_out(hint.stance)
-    :last_stance => is_down_to(sheet, hint.giraffe, hint.stance)
+    :last_stance => has_one_left(sheet, hint.giraffe, hint.stance)
     :crowds_out(drawn) => standing[hint.giraffe] is none
       and is_left(sheet, hint.giraffe, hint.stance)
       and not drawn.is_empty()
@@ -43,7 +43,7 @@ spec fn gives_true_reason(sheet: Sheet, hint: Hint) -> Bool {
 }
 
 // Whether a giraffe is waiting, and has this stance left and no other.
-spec fn is_down_to(sheet: Sheet, giraffe: Size, last: Stance) -> Bool {
+spec fn has_one_left(sheet: Sheet, giraffe: Size, last: Stance) -> Bool {
   sheet.herd.standing[giraffe] is none
     and every stance: Stance { is_left(sheet, giraffe, stance) == (stance == last) }
 }
@@ -80,7 +80,7 @@ pub fn next_hint(puzzle: Puzzle, sheet: Sheet) -> Hint? {
   claim (result?.reason is some(:misplaced | :wrongly_crossed_out))
     == not is_on_course(puzzle, sheet)
   claim if result?.reason is some(:crowds_out(drawn)) {
-    none_is_down_to_one(sheet) and logic.needs_foresight(options_left(sheet), drawn.size)
+    none_has_one_left(sheet) and logic.needs_foresight(options_left(sheet), drawn.size)
   }
 
   if sheet.herd.is_complete() {
@@ -122,13 +122,13 @@ proof fn answer_is_left(puzzle: Puzzle, sheet: Sheet, giraffe: Size) {
 proof fn stuck_only_at_the_end(puzzle: Puzzle, sheet: Sheet, options: Options) {
   require sheet.herd.bank == puzzle.bank and are_left(sheet, options)
   require logic.is_picked_from(puzzle.answer, options)
-  require logic.is_stuck(options) and none_is_down_to_one(sheet)
+  require logic.is_stuck(options) and none_has_one_left(sheet)
   claim sheet.herd.is_complete()
 
   prove are_allowed(puzzle.bank, options)
   prove has_only(puzzle.answer, options)
   prove every i in 0..options.size { sheet.herd.standing[i] is not none } by {
-    prove not is_down_to(sheet, i, puzzle.answer[i])
+    prove not has_one_left(sheet, i, puzzle.answer[i])
   }
 }
 
@@ -197,14 +197,14 @@ fn last_stance(sheet: Sheet, options: Options) -> Hint? {
   claim if result is some(hint) {
     hint.reason is :last_stance
       and hint.giraffe < options.size
-      and is_down_to(sheet, hint.giraffe, hint.stance)
+      and has_one_left(sheet, hint.giraffe, hint.stance)
   } else {
-    none_is_down_to_one(sheet)
+    none_has_one_left(sheet)
   }
 
   for giraffe, stances in options {
     invariant every i in 0..giraffe {
-      every stance: Stance { not is_down_to(sheet, i, stance) }
+      every stance: Stance { not has_one_left(sheet, i, stance) }
     }
 
     if sheet.herd.standing[giraffe] is none and stances is [stance] {
@@ -217,9 +217,9 @@ fn last_stance(sheet: Sheet, options: Options) -> Hint? {
   none
 }
 
-spec fn none_is_down_to_one(sheet: Sheet) -> Bool {
+spec fn none_has_one_left(sheet: Sheet) -> Bool {
   every giraffe in 0..sheet.herd.standing.size {
-    every stance: Stance { not is_down_to(sheet, giraffe, stance) }
+    every stance: Stance { not has_one_left(sheet, giraffe, stance) }
   }
 }
 

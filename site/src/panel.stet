@@ -6,7 +6,7 @@ import ./field_guide { FieldGuide }
 import ./finale { Finale }
 import ./game
 import ./pencil { MarkList }
-import ./rules { Rules }
+import ./help { Rules }
 import ./words
 
 pub view Status() {

@@ -26,7 +26,7 @@ pub view PencilLines() {
         class.aside={game.selected is not none and not is_selected}
         style.--hue={hue(i)}
       >
-        for stance in game.sheet.open_marks(i) key words.corners(stance) {
+        for stance in game.sheet.open_marks(i) key words.stance_name(stance) {
           <polygon points={corners(stance)}/>
         }
       </g>
@@ -77,7 +77,9 @@ pub view MarkList(giraffe: Size) {
       <p class="muted">"None yet. Turn on the pencil to sketch a stance without standing in it."</p>
     } else {
       <ul>
-        for mark in @marks key words.corners(mark.stance) { <Card giraffe={giraffe} mark={mark}/> }
+        for mark in @marks key words.stance_name(mark.stance) {
+          <Card giraffe={giraffe} mark={mark}/>
+        }
       </ul>
     }
   </section>

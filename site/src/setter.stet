@@ -9,16 +9,16 @@ import ./logic { Options, clear_of }
 import ./puzzle { Puzzle }
 
 // How many puzzles are made, to choose one from.
-const drafts_wanted = 3
+const candidates_wanted = 3
 
 // How many times a herd is shuffled about, before a shore is given up as too short for it.
 const most_jostles = 12
 
 pub fn set(id: PuzzleId) -> Puzzle {
   var rng = random.stream(Int(id.level), id.number)
-  var best = draft(id, edit rng)
-  for _ in 1..drafts_wanted {
-    other = draft(id, edit rng)
+  var best = candidate(id, edit rng)
+  for _ in 1..candidates_wanted {
+    other = candidate(id, edit rng)
     if interest(other) > interest(best) { best = other }
   }
 
@@ -32,7 +32,7 @@ fn interest(puzzle: Puzzle) -> Int {
   stances + 4 * areas.size
 }
 
-fn draft(id: PuzzleId, edit rng: Rng) -> Puzzle {
+fn candidate(id: PuzzleId, edit rng: Rng) -> Puzzle {
   loop {
     if attempt(id, edit rng) is some(puzzle) { return puzzle }
   }
@@ -63,7 +63,7 @@ fn gather_herd(bank: Bank, id: PuzzleId, edit rng: Rng) -> List<Stance>? {
       herd.push(
         place.first_where(pose => herd.all(other => leaves_room(pose, other))) else continue
       )
-      if herd.size == id.herd_size() { return herd.sorted_by(it => (it.muzzle.y, it.muzzle.x)) }
+      if herd.size == id.herd_size() { return herd.sorted_by(it => it.muzzle.reading_order()) }
     }
 
     // The shore is full, so two giraffes leave, in the hope that three will fit in their place.

@@ -120,7 +120,7 @@ pub fn Sheet.open_marks(self, giraffe: Size) -> List<Stance> {
 }
 
 // Whether a giraffe is waiting, and this is the only mark that's open to it.
-spec fn Sheet.is_down_to(self, giraffe: Size, stance: Stance) -> Bool {
+spec fn Sheet.has_one_open_mark(self, giraffe: Size, stance: Stance) -> Bool {
   @herd.standing[giraffe] is none and every other: Stance {
     (other == stance)
       == (@marks.has(Mark { stance: other, is_crossed_out: false })
@@ -130,7 +130,7 @@ spec fn Sheet.is_down_to(self, giraffe: Size, stance: Stance) -> Bool {
 
 fn Sheet.only_mark(self, giraffe: Size) -> Stance? {
   require giraffe < @herd.standing.size
-  claim every stance: Stance { (result == stance) == @is_down_to(giraffe, stance) }
+  claim every stance: Stance { (result == stance) == @has_one_open_mark(giraffe, stance) }
 
   if @herd.standing[giraffe] is not none { return none }
   open = @open_marks(giraffe)
@@ -149,7 +149,7 @@ fn Sheet.ones(self) -> List<Stance?> {
 
 pub fn Sheet.has_ones(self) -> Bool {
   claim result == any i in 0..@herd.standing.size {
-    any stance: Stance { @is_down_to(i, stance) }
+    any stance: Stance { @has_one_open_mark(i, stance) }
   }
 
   @ones().any(entry => entry is not none)
@@ -166,13 +166,13 @@ pub fn Sheet.stand_the_ones(edit self) -> List<Stance> {
   // Only the ones stand, and each does unless an earlier one has taken its room.
   claim every i, entry in @herd.standing {
     if entry is some(stance) and (old @herd.standing)[i] is none {
-      (old self).is_down_to(i, stance)
+      (old self).has_one_open_mark(i, stance)
     }
   }
 
   claim every i in 0..@herd.standing.size {
     every stance: Stance {
-      if (old self).is_down_to(i, stance) {
+      if (old self).has_one_open_mark(i, stance) {
         @herd.standing[i] == stance or any j in 0..i {
           (old @herd.standing)[j] is none
             and @herd.standing[j] is some(other)

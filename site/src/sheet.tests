@@ -33,7 +33,7 @@ test "a one that's passed over keeps no other from standing" {
   expect sheet.stand_the_ones() == [stance("D4 E1 G3"), stance("I6 F7 H9")]
 }
 
-// A slow model of the press, written from the ticket's words.
+// A slow model of "Stand the ones", written from its rule in README.md.
 fn plain_ones(sheet: Sheet) -> List<Stance> {
   standing = sheet.herd.standing.filter_map(it => it)
   var stood = List<Stance>()

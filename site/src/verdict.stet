@@ -48,7 +48,7 @@ pub fn judge(draft: Draft) -> Verdict {
   options = logic.options_on(draft.bank)
   if other_solution(options, draft.herd) is some(other) { return :another_solution(other) }
   if not leads_to(draft.herd, options) { return :needs_a_guess }
-  :idle_rock(puzzle.idle_rocks(draft.bank).min_by(rock => (rock.y, rock.x)) else return :ready)
+  :idle_rock(puzzle.idle_rocks(draft.bank).min_by(rock => rock.reading_order()) else return :ready)
 }
 
 // Whether the deduction rules out all but the herd's own stances.

@@ -22,7 +22,8 @@ pub fn hooves(stance: Stance) -> Text {
   [stance.left, stance.right].sorted_by(peg => (peg.x, peg.y)).map(peg => peg.name()).join(" and ")
 }
 
-pub fn corners(stance: Stance) -> Text { "{stance.muzzle.name()}, {hooves(stance)}" }
+// A stance's three pegs, such as "D4, A3 and A5".
+pub fn stance_name(stance: Stance) -> Text { "{stance.muzzle.name()}, {hooves(stance)}" }
 
 pub fn second_hoof(first: Peg) -> Text {
   "One hoof is on {first.name()}. Pick another peg that's just as far from the muzzle."
@@ -36,7 +37,7 @@ pub fn drinking_on(stance: Stance) -> Text {
 pub fn stood(stances: [Stance]) -> Text {
   require not stances.is_empty()
 
-  names = stances.map(it => it.muzzle).sorted_by(peg => (peg.y, peg.x)).map(peg => peg.name())
+  names = stances.map(it => it.muzzle).sorted_by(peg => peg.reading_order()).map(peg => peg.name())
   (others, last) = (names[..names.size - 1], names[names.size - 1])
   if others.is_empty() { "Stood {last}." } else { "Stood {others.join(", ")} and {last}." }
 }

@@ -167,7 +167,7 @@ pub view DraftNotes() {
       :another_solution(_) => {
         <p>"It differs from yours by what's dashed on the bank. A rock there might stop it."</p>
         <ul class="rivals">
-          for stance in editor.rivals key words.corners(stance) {
+          for stance in editor.rivals key words.stance_name(stance) {
             <li>"{stance.muzzle.name()} could stand on {words.hooves(stance)}."</li>
           }
         </ul>

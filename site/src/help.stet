@@ -1,4 +1,4 @@
-// Explains the game.
+// Explains the game: in short beside the board, and in full in the help.
 import widgets/dialog
 import widgets/shortcuts
 import ./commands
