@@ -1,4 +1,5 @@
 // What the page makes of a save that's damaged.
+import format { Flat }
 import json { Tree }
 import test_tabs { BrowserTab, TabStorageArea, css, open_blank_tab, open_tab, wait }
 import ./levels { PuzzleId }
@@ -7,6 +8,7 @@ import ./progress { Progress, SavedSheet }
 import ./samples { dawn_1, first_save, five_link, lone_link, trio_link }
 import ./sheet { Mark }
 import ./sketches { stance }
+import ./work { Work }
 
 with test_tabs
 
@@ -91,8 +93,11 @@ const dawn_2 = PuzzleId { level: :dawn, number: 2 }
 const sound = Progress {
   latest: dawn_2,
   sheets: [
-    SavedSheet { id: noon_1, standing: [stance("H6 J5 J7")], marks: [] },
-    SavedSheet { id: dawn_2, standing: [], marks: [Mark { stance: stance("A5 C3 C7") }] },
+    SavedSheet { id: noon_1, work: Flat(Work { standing: [stance("H6 J5 J7")], marks: [] }) },
+    SavedSheet {
+      id: dawn_2,
+      work: Flat(Work { standing: [], marks: [Mark { stance: stance("A5 C3 C7") }] }),
+    },
   ],
   solved: [noon_1, PuzzleId { level: :dusk, number: 4 }],
 }

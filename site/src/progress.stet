@@ -1,12 +1,13 @@
-// What the browser remembers between visits.
+// What the browser remembers of the 120 puzzles, and which puzzle was the latest.
+import format { Flat }
 import json { Json }
 import ./bank { Bank }
-import ./geometry { Stance }
-import ./herd { Herd }
 import ./levels { Level, PuzzleId, puzzles_per_level }
-import ./sheet { Mark, Sheet }
+import ./sheet { Sheet }
+import ./work { Work }
 
-pub data SavedSheet is Json { id: PuzzleId, standing: List<Stance>, marks: List<Mark> }
+// In the JSON, the work's two lists stand beside the id.
+pub data SavedSheet is Json { id: PuzzleId, work: Flat<Work> }
 
 // `sheets` has the one that was last played or left at its end. A puzzle stays in `solved` even if
 // it's cleared. `is_rescued` means that part of a save was lost, and the player has neither made a
@@ -65,16 +66,6 @@ fn readable_items<T: Json + Owned>(list: json.Node) -> List<T> {
   items
 }
 
-spec fn is_record_of(saved: SavedSheet, sheet: Sheet) -> Bool {
-  saved.marks == sheet.marks and lists(saved.standing, sheet.herd)
-}
-
-// Whether this could be work on that bank.
-fn SavedSheet.fits(self, bank: Bank) -> Bool {
-  @standing.all(stance => bank.clues.any(clue => bank.allows(clue, stance)))
-    and @marks.all(mark => bank.clues.any(clue => bank.allows(clue, mark.stance)))
-}
-
 pub fn Progress.record(edit self, id: PuzzleId, sheet: Sheet) {
   claim @latest == id and @latest_shared is none and not @is_rescued
   claim every other in old @solved { @solved.has(other) }
@@ -90,11 +81,7 @@ pub fn Progress.record(edit self, id: PuzzleId, sheet: Sheet) {
   @latest_shared = none
   @is_rescued = false
   @sheets.retain(saved => saved.id != id)
-  if not sheet.is_blank() {
-    standing = sheet.herd.standing.filter_map(it => it)
-    @sheets.push(SavedSheet { id, standing, marks: sheet.marks })
-  }
-
+  if not sheet.is_blank() { @sheets.push(SavedSheet { id, work: Flat(Work.on(sheet)) }) }
   if sheet.herd.is_complete() and not @solved.has(id) { @solved.push(id) }
 }
 
@@ -111,13 +98,14 @@ pub fn Progress.move_on(edit self, left: PuzzleId, opened: PuzzleId) {
   @sheets = @sheets.filter(saved => saved.id != left) + @sheets.filter(saved => saved.id == left)
 }
 
-// Plays the saved moves again, so that any which break a rule are left out.
 pub fn Progress.restore(self, id: PuzzleId, bank: Bank) -> Sheet {
   require bank.has_separate_muzzles()
   claim result.herd.bank == bank
   claim if @sheets.first_where(it => it.id == id) is some(saved) {
     every original: Sheet {
-      if original.herd.bank == bank and is_record_of(saved, original) { result == original }
+      if original.herd.bank == bank and saved.work.value.is_record_of(original) {
+        result == original
+      }
     }
   } else {
     result.is_blank()
@@ -128,8 +116,10 @@ pub fn Progress.restore(self, id: PuzzleId, bank: Bank) -> Sheet {
     every original: Sheet {
       if own.id == id
           and original.herd.bank == bank
-          and is_record_of(own, original)
-          and @sheets.all(other => other == own or other.id != id or not other.fits(bank)) {
+          and own.work.value.is_record_of(original)
+          and @sheets.all(
+            other => other == own or other.id != id or not other.work.value.fits(bank)
+          ) {
         result == original
       }
     }
@@ -138,79 +128,17 @@ pub fn Progress.restore(self, id: PuzzleId, bank: Bank) -> Sheet {
   // A true record always fits its bank.
   prove every own in @sheets {
     every original: Sheet {
-      if original.herd.bank == bank and is_record_of(own, original) { own.fits(bank) }
+      if original.herd.bank == bank and own.work.value.is_record_of(original) {
+        own.work.value.fits(bank)
+      }
     }
   }
 
   first = @sheets.first_where(it => it.id == id) else return Sheet(bank)
 
   // Damage can give another puzzle's work this one's id.
-  saved = @sheets.first_where(it => it.id == id and it.fits(bank)) else first
-  replay(saved.standing, saved.marks, bank)
-}
-
-pub fn replay(standing: [Stance], marks: [Mark], bank: Bank) -> Sheet {
-  require bank.has_separate_muzzles()
-  claim result.herd.bank == bank
-  claim every original: Sheet {
-    if original.herd.bank == bank and original.marks == marks and lists(standing, original.herd) {
-      result == original
-    }
-  }
-
-  var sheet = Sheet(bank)
-  stand_all(edit sheet, standing)
-  mark_all(edit sheet, marks)
-  sheet
-}
-
-fn stand_all(edit sheet: Sheet, stances: [Stance]) {
-  proved require sheet.is_blank()
-  claim sheet.herd.bank == old sheet.herd.bank and sheet.marks.is_empty()
-  claim every herd: Herd {
-    if herd.bank == sheet.herd.bank and lists(stances, herd) { sheet.herd == herd }
-  }
-
-  for at, stance in stances {
-    invariant sheet.herd.bank == old sheet.herd.bank and sheet.marks.is_empty()
-    invariant every herd: Herd {
-      if herd.bank == sheet.herd.bank and lists(stances, herd) {
-        is_part(sheet.herd, herd, stances[..at])
-      }
-    }
-
-    sheet.stand(sheet.herd.bank.giraffe_at(stance.muzzle) else continue, stance)
-  }
-}
-
-spec fn lists(stances: [Stance], herd: Herd) -> Bool {
-  every stance: Stance { stances.has(stance) == herd.standing.has(stance) }
-}
-
-// Whether `part` has just those of the whole herd's giraffes whose stances are done.
-spec fn is_part(part: Herd, whole: Herd, done: [Stance]) -> Bool {
-  every i in 0..whole.standing.size {
-    if whole.standing[i] is some(stance) and done.has(stance) {
-      part.standing[i] == stance
-    } else {
-      part.standing[i] is none
-    }
-  }
-}
-
-fn mark_all(edit sheet: Sheet, marks: [Mark]) {
-  proved require sheet.marks.is_empty()
-  spec bank = old sheet.herd.bank
-  spec are_sound = marks.all_distinct(mark => mark.stance)
-    and every mark in marks { bank.clues.any(clue => bank.allows(clue, mark.stance)) }
-  claim sheet.herd == old sheet.herd
-  claim if are_sound { sheet.marks == marks }
-
-  for at, mark in marks {
-    invariant if are_sound { sheet.marks == marks[..at] }
-
-    sheet.set_crossed_out(mark.stance, mark.is_crossed_out)
-  }
+  saved = @sheets.first_where(it => it.id == id and it.work.value.fits(bank)) else first
+  saved.work.value.replay(bank)
 }
 
 pub type Stage = fresh | begun | solved

@@ -1,5 +1,6 @@
 import ./levels { Number }
 import ./samples { cove }
+import ./sheet { Mark }
 import ./sketches { stance }
 
 fn dawn(number: Number) -> PuzzleId { PuzzleId { level: :dawn, number } }
@@ -38,7 +39,10 @@ test "any sheet comes back from storage as it was" (moves: List<Move>) {
 test "saved moves that break the rules are left out" {
   standing = ["A1 B4 D4", "C2 B5 D5", "C2 A3 E3", "E2 D3 F3"].map(it => stance(it))
   marks: List<Mark> = [Mark { stance: stance("C2 B5 D5") }]
-  sheet = Progress { sheets: [SavedSheet { id: dawn(1), standing, marks }] }.restore(dawn(1), cove)
+  sheet = Progress {
+    sheets: [SavedSheet { id: dawn(1), work: Flat(Work { standing, marks }) }],
+  }.restore(dawn(1), cove)
+
   expect sheet.herd.standing == [some(stance("C2 A3 E3")), none] and sheet.marks.is_empty()
 }
 

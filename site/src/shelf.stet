@@ -1,19 +1,15 @@
 // What the browser remembers of shared puzzles. Each is known by its link's code.
 import json { Json }
 import ./bank { Bank }
-import ./geometry { Stance }
 import ./link
-import ./progress
-import ./sheet { Mark, Sheet }
+import ./sheet { Sheet }
+import ./work { Work, no_work }
 
-pub data Work is Json { standing: List<Stance>, marks: List<Mark> }
 pub data Entry is Json { code: Text, is_solved: Bool, work: Work }
 
 // The puzzles that are begun or solved, latest first. `is_rescued` means that this was read from
 // damaged text.
 pub data Shelf is Json { entries: List<Entry> = [], is_rescued: Bool = false }
-
-const no_work = Work { standing: [], marks: [] }
 
 // Each puzzle has a line, with its code, its tick and its work. So unlike in one piece of JSON,
 // even a lost bracket spoils only the part that it's in.
@@ -70,16 +66,15 @@ pub fn Shelf.record(edit self, code: Str, sheet: Sheet) {
   is_solved = sheet.herd.is_complete() or @find(code)?.is_solved == true
   @forget(code)
   if is_solved or not sheet.is_blank() {
-    work = Work { standing: sheet.herd.standing.filter_map(it => it), marks: sheet.marks }
-    @entries.insert(0, Entry { code, is_solved, work })
+    @entries.insert(0, Entry { code, is_solved, work: Work.on(sheet) })
   }
 }
 
 pub fn Shelf.restore(self, code: Str, bank: Bank) -> Sheet {
   require bank.has_separate_muzzles()
 
-  work = @find(code)?.work else return Sheet(bank)
-  progress.replay(work.standing, work.marks, bank)
+  entry = @find(code) else return Sheet(bank)
+  entry.work.replay(bank)
 }
 
 // Makes a puzzle the latest, if it's here.
