@@ -77,20 +77,20 @@ fn change(propose: fn(Draft) -> Draft fails Objection) -> ignorable Bool {
   if @stroke?.has_changed_draft != true { @history.record(@draft) }
   if edit @stroke is some(stroke) { stroke.has_changed_draft = true }
   @draft = changed
-  saves.store_draft(@draft)
+  saves.save_draft(@draft)
   true
 }
 
 pub fn undo() {
   catch_up()
   let_go()
-  if @history.undo(edit @draft) { saves.store_draft(@draft) }
+  if @history.undo(edit @draft) { saves.save_draft(@draft) }
 }
 
 pub fn redo() {
   catch_up()
   let_go()
-  if @history.redo(edit @draft) { saves.store_draft(@draft) }
+  if @history.redo(edit @draft) { saves.save_draft(@draft) }
 }
 
 pub fn let_go() {

@@ -11,10 +11,8 @@ import ./puzzle { Puzzle }
 import ./saves
 import ./setter
 import ./sheet { Sheet }
+import ./source { Source }
 import ./words
-
-// One of the 120, or a link's code.
-pub type Source = numbered(PuzzleId) | shared(Text)
 
 var has_unsound_link = router.query("b") is some(code) and link.puzzle_in(code) is none
 
@@ -118,13 +116,13 @@ task keep_address {
 
 // Following a link or closing the tab leaves the puzzle too.
 task note_leaving {
-  opened_with = saves.damaged_text()
+  opened_with = saves.damaged_text(:progress)
   loop {
     await Window.wait_for(["pagehide"])
 
     // Damage that came while the page was open is left as it is, for the next page to find.
     saves.read_again()
-    if saves.damaged_text() is some(text) and text != opened_with { continue }
+    if saves.damaged_text(:progress) is some(text) and text != opened_with { continue }
     leave()
   }
 }
@@ -177,8 +175,7 @@ pub fn open_shared(code: Str) {
 }
 
 pub fn forget(code: Str) {
-  saves.change_shelf(it => it.forget(code))
-  if saves.progress.latest_shared == code { saves.change_progress(it => it.latest_shared = none) }
+  saves.forget(code)
   if @source == :shared(code) { load_sheet() }
 }
 
@@ -220,38 +217,24 @@ fn catch_up() {
   follow_other_tab()
 }
 
-fn save() {
-  (current, work) = (@source, @sheet)
-  match current {
-    :numbered(id) => saves.change_progress(it => it.record(id, work))
-    :shared(code) => {
-      saves.change_shelf(it => it.record(code, work))
-      saves.change_progress(it => {
-        it.latest_shared = copy code
-        it.is_rescued = false
-      })
-    }
-  }
-}
-
 // Every change to the sheet goes through here, and is one step to undo.
 fn change(make_change: fn(edit Sheet)) {
   catch_up()
   @history.change(edit @sheet, make_change)
-  save()
+  saves.save_sheet(@source, @sheet)
 }
 
 pub fn undo() {
   catch_up()
   if not @history.undo(edit @sheet) { return }
-  save()
+  saves.save_sheet(@source, @sheet)
   select(@selected)
 }
 
 pub fn redo() {
   catch_up()
   if not @history.redo(edit @sheet) { return }
-  save()
+  saves.save_sheet(@source, @sheet)
   select(@selected)
 }
 

@@ -4,22 +4,25 @@ import json { Json }
 import ./bank { Bank }
 import ./levels { Level, PuzzleId, puzzles_per_level }
 import ./sheet { Sheet }
+import ./source { Source }
 import ./work { Work }
 
 // In the JSON, the work's two lists stand beside the id.
 pub data SavedSheet is Json { id: PuzzleId, work: Flat<Work> }
 
-// `sheets` has the one that was last played or left at its end. A puzzle stays in `solved` even if
-// it's cleared. `is_rescued` means that part of a save was lost, and the player has neither made a
-// move nor dismissed the warning since. `latest_shared` is the code of a shared puzzle that's even
-// later than `latest`.
-pub data Progress is Json {
+pub data Progress {
   latest: PuzzleId = PuzzleId { level: :dawn, number: 1 },
+  // The one that was last played or left is at the end.
   sheets: List<SavedSheet> = [],
+  // A puzzle stays here even if it's cleared.
   solved: List<PuzzleId> = [],
-  is_rescued: Bool = false,
+  // Whether some save was damaged, this or another, and no `Deed` has been done since.
+  owes_warning: Bool = false,
+  // The code of a shared puzzle that's even later than `latest`.
   latest_shared: Text? = none,
 }
+
+Progress is Json { owes_warning as "is_rescued" }
 
 // Every release has written all of these, so a save that lacks one is damaged.
 data Outline is Json {
@@ -35,11 +38,11 @@ pub fn Progress.if_sound(text: Str) -> Progress? {
 
 // Reads a save. If it's damaged, this keeps each sheet, tick and note that can be read by itself.
 pub fn Progress.rescue(text: Str) -> Progress {
-  claim result.is_rescued or json.try_decode<Progress>(text) == result
-  claim if Progress.if_sound(text) is some(sound) { result == sound } else { result.is_rescued }
+  claim result.owes_warning or json.try_decode<Progress>(text) == result
+  claim if Progress.if_sound(text) is some(sound) { result == sound } else { result.owes_warning }
 
   if Progress.if_sound(text) is some(sound) { return sound }
-  var progress = Progress { is_rescued: true }
+  var progress = Progress { owes_warning: true }
 
   // A repeated name or deep nesting should spoil only the part that it's in.
   options = json.Options { allow_duplicates: true, keep_deeper_raw: true }
@@ -66,8 +69,28 @@ fn readable_items<T: Json + Owned>(list: json.Node) -> List<T> {
   items
 }
 
-pub fn Progress.record(edit self, id: PuzzleId, sheet: Sheet) {
-  claim @latest == id and @latest_shared is none and not @is_rescued
+// The player is warned of damage on each visit, until they've done one of these.
+pub type Deed = played(Source, Sheet) | changed_draft | dismissed_warning
+
+// Nothing else ends the warning. A shared puzzle's work isn't kept here, but on the shelf.
+pub fn Progress.take_in(edit self, deed: Deed) {
+  claim not @owes_warning
+  claim if deed is :played(:numbered(id), sheet) {
+    @restore(id, sheet.herd.bank) == sheet
+  } else {
+    @sheets == old @sheets and @solved == old @solved
+  }
+
+  @owes_warning = false
+  match deed {
+    :played(:numbered(id), sheet) => @record(id, sheet)
+    :played(:shared(code), _) => @latest_shared = code
+    :changed_draft | :dismissed_warning => {}
+  }
+}
+
+fn Progress.record(edit self, id: PuzzleId, sheet: Sheet) {
+  claim @latest == id and @latest_shared is none
   claim every other in old @solved { @solved.has(other) }
   claim @solved.has(id) == ((old @solved).has(id) or sheet.herd.is_complete())
   claim every other in old @sheets { other.id == id or @sheets.has(other) }
@@ -79,7 +102,6 @@ pub fn Progress.record(edit self, id: PuzzleId, sheet: Sheet) {
 
   @latest = id
   @latest_shared = none
-  @is_rescued = false
   @sheets.retain(saved => saved.id != id)
   if not sheet.is_blank() { @sheets.push(SavedSheet { id, work: Flat(Work.on(sheet)) }) }
   if sheet.herd.is_complete() and not @solved.has(id) { @solved.push(id) }
@@ -88,7 +110,7 @@ pub fn Progress.record(edit self, id: PuzzleId, sheet: Sheet) {
 // Notes that the player has left one puzzle for another, whether or not they made a move on it.
 pub fn Progress.move_on(edit self, left: PuzzleId, opened: PuzzleId) {
   claim @latest == opened and @latest_shared is none
-  claim @solved == old @solved and @is_rescued == old @is_rescued
+  claim @solved == old @solved and @owes_warning == old @owes_warning
   claim every saved: SavedSheet { @sheets.has(saved) == (old @sheets).has(saved) }
   claim @sheets.filter(it => it.id != left) == (old @sheets).filter(it => it.id != left)
   claim if @stage(left) == :begun { @resume(left.level) == left }

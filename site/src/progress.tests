@@ -86,7 +86,7 @@ test "a rescue keeps the parts on each side of any value, and gives any text som
   damaged = json.encode(whole)
     .replace(`"sheets":[`, "\"sheets\":[{stray},")
     .replace(`],"is_rescued"`, ",{stray}],\"is_rescued\"")
-  expect Progress.rescue(damaged) == Progress { ..whole, is_rescued: true }
+  expect Progress.rescue(damaged) == Progress { ..whole, owes_warning: true }
   expect Progress.rescue("\{{text}").sheets.is_empty()
 }
 
@@ -95,12 +95,12 @@ test "values that are legal JSON but odd spoil only their own part" {
   tick = json.encode(night(3))
   expect Progress.rescue(
     `{"latest":` + odd + `,"sheets":[` + odd + `],"solved":[` + odd + ",{tick}]}"
-  ) == Progress { solved: [night(3)], is_rescued: true }
+  ) == Progress { solved: [night(3)], owes_warning: true }
 }
 
 test "JSON that's no save at all starts play afresh" {
   expect Progress.rescue(each("", "null", "[]", "7", `"giraffes"`, `{}`))
-    == Progress { is_rescued: true }
+    == Progress { owes_warning: true }
 }
 
 test "whatever progress is saved reads back as sound, even with a later version's field" (

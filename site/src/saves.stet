@@ -1,31 +1,37 @@
 // Keeps the player's work in the browser's storage, and says so if any of it is damaged.
+//
+// A window that's been busy may not have seen another's latest move, and would take it back by
+// writing over the work. So only a move, Forget or dismissing the warning does that, and each
+// begins with `write_over_damage`. Opening or leaving a puzzle goes no further than
+// `keep_damage_aside`.
 import json { Json }
 import storage
 import widgets/toasts
+import ./damage { Save }
 import ./draft { Draft, Plan, blank_plan }
 import ./editor
 import ./game
 import ./progress { Progress }
+import ./sheet { Sheet }
 import ./shelf { Shelf }
+import ./source { Source }
 import ./visits { Visit, progress_after, shelf_after }
 
-// `is_rescued` means that this stands in for damaged text.
+// As on a shelf, `is_rescued` means that this was read from damaged text.
 data SavedDraft is Json { plan: Plan = blank_plan, is_rescued: Bool = false }
 
 // The first release saved here. It's only read, to start from until there's a newer save.
-live first_saved = storage.slot("giraffes", Progress {}, from_text: read_save)
+live first_saved = storage.slot("giraffes", Progress {}, from_text: read_progress)
 
 // This area outlasts a crash. What one took comes back just as another tab's move would.
-live saved = storage.slot(
+live saved_progress = storage.slot(
   "giraffes",
   @first_saved.value,
-  from_text: read_save,
+  from_text: read_progress,
   area: :unsent,
   on.outside_change: game.follow_other_tab(),
 )
 
-// The draft and the shared puzzles have keys of their own, so that no damage to them can reach the
-// rest, and so that a tab which is still running an earlier release doesn't save over them.
 live saved_draft = storage.slot(
   "giraffes.draft",
   SavedDraft {},
@@ -48,33 +54,20 @@ live saved_shelf = storage.slot(
 // it, to where it's kept for a crash.
 live saved_visits = storage.slot("giraffes.visits", List<Visit>())
 
-pub live progress = progress_after(@saved.value, @saved_visits.value)
+pub live progress = progress_after(@saved_progress.value, @saved_visits.value)
 pub live shelf = shelf_after(@saved_shelf.value, @saved_visits.value)
-live is_damaged = @progress.is_rescued or @saved_draft.value.is_rescued or @shelf.is_rescued
+live has_rescued_draft_or_shelf = @saved_draft.value.is_rescued or @shelf.is_rescued
+live owes_warning = @progress.owes_warning or @has_rescued_draft_or_shelf
 
-pub fn read_again() {
-  @saved.read_again()
-  @saved_draft.read_again()
-  @saved_shelf.read_again()
-  @saved_visits.read_again()
-}
-
-pub fn stored_draft() -> Draft {
-  Draft.from(@saved_draft.value.plan) catch _ { panic("only a sound plan is read or saved") }
-}
-
-pub fn store_draft(draft: Draft) {
-  deal_with_damage()
-  @saved_draft.set(SavedDraft { plan: draft.plan() })
-  if @progress.is_rescued { @saved.change(it => it.is_rescued = false) }
-}
+fn read_progress(text: Str) -> Progress? { Progress.rescue(text) }
 
 fn read_draft(text: Str) -> SavedDraft? {
   plan = Plan.if_sound(text) else return SavedDraft { is_rescued: true }
   SavedDraft { plan }
 }
 
-// A slot saves a change only if it alters the text, so the mark has to show there.
+// A slot saves a change only if it alters the text. So a rescued value is given a text of its own,
+// and clearing `is_rescued` is then enough to replace the damage.
 fn write_draft(it: SavedDraft) -> Text {
   if it.is_rescued { "rescued" } else { json.encode(it.plan) }
 }
@@ -85,23 +78,43 @@ fn write_shelf(shelf: Shelf) -> Text {
   if shelf.is_rescued { "rescued\n{shelf.text()}" } else { shelf.text() }
 }
 
-fn read_save(text: Str) -> Progress? { Progress.rescue(text) }
-
-pub fn change_progress(make_change: pure fn(edit Progress)) {
-  deal_with_damage()
-  take_in_visits()
-  @saved.change(make_change)
+pub fn read_again() {
+  @saved_progress.read_again()
+  @saved_draft.read_again()
+  @saved_shelf.read_again()
+  @saved_visits.read_again()
 }
 
-pub fn change_shelf(make_change: pure fn(edit Shelf)) {
-  deal_with_damage()
-  take_in_visits()
-  @saved_shelf.change(make_change)
+pub fn stored_draft() -> Draft {
+  Draft.from(@saved_draft.value.plan) catch _ { panic("only a sound plan is read or saved") }
 }
 
+// It's there until a change to that save succeeds.
+pub fn damaged_text(save: Save) -> Text? {
+  // To spare reading each text at every move, this goes by the slot first. One that has failed to
+  // save is holding a newer value than its text.
+  is_in_doubt = match save {
+    :progress => @progress.owes_warning or @saved_progress.has_failed
+    :draft => @saved_draft.value.is_rescued or @saved_draft.has_failed
+    :shelf => @shelf.is_rescued or @saved_shelf.has_failed
+  }
+
+  if is_in_doubt { save.damaged_text() } else { none }
+}
+
+// Warns of any damage and copies its text, but writes over no work.
+fn keep_damage_aside() {
+  read_again()
+  if @owes_warning { warn_until_dismissed() }
+  for save in Save.all {
+    if damaged_text(save) is some(text) { save.keep_aside(text) }
+  }
+}
+
+// Writes over no work, unless this window is holding a move of its own.
 pub fn note(visit: Visit) {
-  look_for_damage()
-  save_held_work()
+  keep_damage_aside()
+  save_held_moves()
   if progress_after(@progress, [visit]) == @progress and shelf_after(@shelf, [visit]) == @shelf {
     return
   }
@@ -112,10 +125,11 @@ pub fn note(visit: Visit) {
   })
 }
 
-// There may be room by now for this window's own moves, if there was none when they were made.
-fn save_held_work() {
-  if @saved.has_failed {
-    @saved.change(_ => {})
+// A slot holds a change that there was no room for, and tries again with its next one. So an empty
+// change saves what's held, if there's room by now.
+fn save_held_moves() {
+  if @saved_progress.has_failed {
+    @saved_progress.change(_ => {})
   }
 
   if @saved_shelf.has_failed {
@@ -123,73 +137,66 @@ fn save_held_work() {
   }
 }
 
-// The visits came before the change that's about to be saved, and mustn't be applied on top of it.
-fn take_in_visits() {
-  noted = @saved_visits.value
-  if noted.is_empty() { return }
-  @saved.change(it => it = progress_after(it, noted))
-  if @shelf != @saved_shelf.value { @saved_shelf.change(it => it = shelf_after(it, noted)) }
-  @saved_visits.set([])
+pub fn save_sheet(source: Source, sheet: Sheet) {
+  if source is :shared(code) { change_shelf(it => it.record(code, sheet)) }
+  change_progress(it => it.take_in(:played(source, sheet)))
 }
 
-// Every change to a save begins here, so that none replaces damaged text unnoticed. From then on,
-// it's the progress that remembers the warning.
-fn deal_with_damage() {
-  look_for_damage()
-  if @saved_draft.value.is_rescued or @shelf.is_rescued {
-    @saved.change(it => it.is_rescued = true)
+pub fn save_draft(draft: Draft) {
+  write_over_damage()
+  @saved_draft.set(SavedDraft { plan: draft.plan() })
+  if @progress.owes_warning { @saved_progress.change(it => it.take_in(:changed_draft)) }
+}
+
+pub fn forget(code: Str) {
+  change_shelf(it => it.forget(code))
+  if @progress.latest_shared == code { change_progress(it => it.latest_shared = none) }
+}
+
+fn change_progress(make_change: pure fn(edit Progress)) {
+  write_over_damage()
+  take_in_visits()
+  @saved_progress.change(make_change)
+}
+
+fn change_shelf(make_change: pure fn(edit Shelf)) {
+  write_over_damage()
+  take_in_visits()
+  @saved_shelf.change(make_change)
+}
+
+// Puts what was rescued in place of a damaged draft or shelf, once that's been kept aside. Nothing
+// there then shows the damage, so the progress has to remember the warning. Its own damaged text
+// goes with its next change.
+fn write_over_damage() {
+  keep_damage_aside()
+  if @has_rescued_draft_or_shelf {
+    @saved_progress.change(it => it.owes_warning = true)
     @saved_draft.change(it => it.is_rescued = false)
     @saved_shelf.change(it => it.is_rescued = false)
   }
 }
 
-fn look_for_damage() {
-  read_again()
-  if @is_damaged { warn_of_damage() }
-  if damaged_text() is some(text) { keep_aside("giraffes", text) }
-  if @saved_draft.value.is_rescued or @saved_draft.has_failed {
-    keep_aside_if("giraffes.draft", text => Plan.if_sound(text) is none)
-  }
-
-  if @shelf.is_rescued or @saved_shelf.has_failed {
-    keep_aside_if("giraffes.shared", text => Shelf.rescue(text).is_rescued)
-  }
+// The visits came before the change that's about to be saved, and mustn't be applied on top of it.
+fn take_in_visits() {
+  noted = @saved_visits.value
+  if noted.is_empty() { return }
+  @saved_progress.change(it => it = progress_after(it, noted))
+  if @shelf != @saved_shelf.value { @saved_shelf.change(it => it = shelf_after(it, noted)) }
+  @saved_visits.set([])
 }
 
-fn keep_aside_if(name: Str, is_spoiled: fn(Str) -> Bool) {
-  if Storage.get(:unsent, name) is some(text) and is_spoiled(text) { keep_aside(name, text) }
+task warn_while_owed {
+  run while @owes_warning
+
+  warn_until_dismissed()
 }
 
-// It's there until a change to the save succeeds.
-pub fn damaged_text() -> Text? {
-  if not @progress.is_rescued and not @saved.has_failed { return none }
-  text = try Storage.get(:unsent, "giraffes")
-  if Progress.if_sound(text) is none { text } else { none }
-}
-
-// A slot does this only for text that it gets nothing from. Earlier copies are kept.
-fn keep_aside(name: Str, text: Str) {
-  var key = "{name}.unread", count = 1
-  while Storage.get(:unsent, key) is some(earlier) {
-    if earlier == text { return }
-    count += 1
-    key = "{name}.unread.{count}"
-  }
-
-  // If there's no room for the copy, the player's move matters more.
-  _ = Storage.set(:unsent, key, text)
-}
-
-task notice_damage {
-  run while @is_damaged
-
-  warn_of_damage()
-}
-
-action warn_of_damage() {
+// The warning stays on show even after a move, which only spares the player it on later visits.
+action warn_until_dismissed() {
   skip if running
 
   warning = "Some of your saved work couldn't be read."
   _ = await toasts.show_with_button(warning, "OK", kind: :warning, duration: 0s)
-  change_progress(it => it.is_rescued = false)
+  change_progress(it => it.take_in(:dismissed_warning))
 }

@@ -18,7 +18,7 @@ pub fn Visit.outdates(self, earlier: Visit) -> Bool {
 }
 
 pub fn progress_after(take progress: Progress, visits: [Visit]) -> Progress {
-  claim result.solved == progress.solved and result.is_rescued == progress.is_rescued
+  claim result.solved == progress.solved and result.owes_warning == progress.owes_warning
   claim every saved: SavedSheet { result.sheets.has(saved) == progress.sheets.has(saved) }
 
   var after = progress
