@@ -50,7 +50,14 @@ pub live selected =
 
 tested claim if @picks.muzzle is some(peg) { @bank.water.has(peg) and @tool == :giraffe }
 
-pub fn follow_other_tab() {
+task follow_other_tabs {
+  run while saves.outside_draft_changes > 0
+  restart on saves.outside_draft_changes
+
+  follow_the_save()
+}
+
+fn follow_the_save() {
   stored = saves.stored_draft()
   if stored == @draft { return }
   @draft = stored
@@ -61,7 +68,7 @@ pub fn follow_other_tab() {
 // A tab that was frozen may have missed another's changes, and mustn't save over them.
 fn catch_up() {
   saves.read_again()
-  follow_other_tab()
+  follow_the_save()
 }
 
 // Every change to the draft goes through here, and is one step to undo, as is a whole stroke.

@@ -207,14 +207,21 @@ fn load_sheet() {
   @history.clear()
 }
 
-pub fn follow_other_tab() {
+task follow_other_tabs {
+  run while saves.outside_moves > 0
+  restart on saves.outside_moves
+
+  follow_the_save()
+}
+
+fn follow_the_save() {
   if saved_sheet() != @sheet { load_sheet() }
 }
 
 // A tab that was frozen may have missed another's moves, and mustn't save over them.
 fn catch_up() {
   saves.read_again()
-  follow_other_tab()
+  follow_the_save()
 }
 
 // Every change to the sheet goes through here, and is one step to undo.

@@ -9,8 +9,6 @@ import storage
 import widgets/toasts
 import ./damage { Save }
 import ./draft { Draft, Plan, blank_plan }
-import ./editor
-import ./game
 import ./progress { Progress }
 import ./sheet { Sheet }
 import ./shelf { Shelf }
@@ -19,6 +17,10 @@ import ./visits { Visit, progress_after, shelf_after }
 
 // As on a shelf, `is_rescued` means that this was read from damaged text.
 data SavedDraft is Json { plan: Plan = blank_plan, is_rescued: Bool = false }
+
+// How often work has come from another tab, so that what's on show can follow it.
+pub var outside_moves = 0
+pub var outside_draft_changes = 0
 
 // The first release saved here. It's only read, to start from until there's a newer save.
 live first_saved = storage.slot("giraffes", Progress {}, from_text: read_progress)
@@ -29,7 +31,7 @@ live saved_progress = storage.slot(
   @first_saved.value,
   from_text: read_progress,
   area: :unsent,
-  on.outside_change: game.follow_other_tab(),
+  on.outside_change: @outside_moves += 1,
 )
 
 live saved_draft = storage.slot(
@@ -38,7 +40,7 @@ live saved_draft = storage.slot(
   from_text: read_draft,
   to_text: write_draft,
   area: :unsent,
-  on.outside_change: editor.follow_other_tab(),
+  on.outside_change: @outside_draft_changes += 1,
 )
 
 live saved_shelf = storage.slot(
@@ -47,7 +49,7 @@ live saved_shelf = storage.slot(
   from_text: read_shelf,
   to_text: write_shelf,
   area: :unsent,
-  on.outside_change: game.follow_other_tab(),
+  on.outside_change: @outside_moves += 1,
 )
 
 // This isn't in the work's area, since a write there also copies the work, as this window last saw
