@@ -3,11 +3,11 @@ import ./editor
 import ./game
 import ./geometry { Peg, Stance, squared_distance }
 import ./point { Point, at, corners }
-import ./targets
+import ./scene
 import ./words
 
 pub view Aim(muzzle: Peg, first_hoof: Peg?) {
-  target = if game.pointed is some(peg) and is_free(peg) { some(peg) } else { none }
+  target = if scene.pointed is some(peg) and is_free(peg) { some(peg) } else { none }
 
   <g class="aim" aria-hidden="true">
     if first_hoof is some(first) {
@@ -24,7 +24,7 @@ pub view Aim(muzzle: Peg, first_hoof: Peg?) {
   </g>
 }
 
-fn is_free(peg: Peg) -> Bool { targets.bank.is_dry(peg) and not targets.bank.rocks.has(peg) }
+fn is_free(peg: Peg) -> Bool { scene.bank.is_dry(peg) and not scene.bank.rocks.has(peg) }
 
 view Reach(from: Peg, to: Peg) {
   <path class="reach" d="M{Point.of_peg(from).text()} {Point.of_peg(to).text()}"/>
@@ -32,7 +32,7 @@ view Reach(from: Peg, to: Peg) {
 
 // A circle through the first hoof, with a ring on each peg that's just as far from the muzzle.
 view Compass(muzzle: Peg, hoof: Peg) {
-  live twins = targets.bank.pegs().filter(
+  live twins = scene.bank.pegs().filter(
     peg => peg != hoof
       and squared_distance(muzzle, peg) == squared_distance(muzzle, hoof)
       and is_free(peg)
@@ -62,7 +62,7 @@ view Trial(stance: Stance) {
 }
 
 fn fits(stance: Stance) -> Bool {
-  if game.is_setting { return editor.has_room_for(stance) }
+  if scene.is_setting { return editor.has_room_for(stance) }
   giraffe = game.selected else return false
   is_allowed = game.bank.allows(game.bank.clues[giraffe], stance)
   is_allowed and (game.is_penciling or game.herd.obstacle(giraffe, stance) is none)

@@ -5,20 +5,20 @@ import widgets/tooltips { Tooltips }
 import ./board { Board }
 import ./chooser { Chooser }
 import ./commands
-import ./game
 import ./panel { Notebook, Status, Tools }
 import ./help { Help }
+import ./scene
 import ./workbench { DraftNotes, DraftStatus, DraftTools }
 
 view Page() {
   var is_helping = false
-  live hour = game.level else :noon
+  live hour = scene.level else :noon
 
   <div
     class="savanna hour-{@hour.name}"
     class.dark={@hour == :night}
     class.light={@hour != :night}
-    class.setting={game.is_setting}
+    class.setting={scene.is_setting}
     on.keydown={commands.hear(event)}
   >
     <header class="masthead">
@@ -37,7 +37,7 @@ view Page() {
       <Board/>
       // This takes the focus from a control that goes, so that Tab carries on from here.
       <aside tabindex="-1">
-        if game.is_setting {
+        if scene.is_setting {
           <DraftStatus/><DraftTools/><DraftNotes/>
         } else {
           <Status/><Tools/><Notebook/>

@@ -7,6 +7,7 @@ import ./game
 import ./giraffe { CoatPattern, Giraffe }
 import ./pencil { MarkCount, PencilLines }
 import ./point { at, corners, step }
+import ./scene
 import ./scenery { Muzzle, Scenery }
 import ./targets { Targets }
 import ./words
@@ -15,7 +16,7 @@ import ./words
 const margin = 90
 
 pub view Board() {
-  live span = (targets.bank.side - 1) * step + 2 * margin
+  live span = (scene.bank.side - 1) * step + 2 * margin
 
   <svg
     class="board"
@@ -30,8 +31,8 @@ pub view Board() {
     on.dragstart={event.prevent_default()}
   >
     <CoatPattern/>
-    <Scenery bank={targets.bank}/>
-    if game.is_setting { <DraftPieces/> } else { <PuzzlePieces span={@span}/> }
+    <Scenery bank={scene.bank}/>
+    if scene.is_setting { <DraftPieces/> } else { <PuzzlePieces span={@span}/> }
     <Targets key={game.source}/>
   </svg>
 }

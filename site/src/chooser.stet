@@ -1,9 +1,10 @@
 // The controls that open another puzzle.
 import icons { Icon }
 import widgets/dialog
-import ./game
 import ./levels { Level, puzzles_per_level }
+import ./navigation
 import ./saves
+import ./scene
 import ./shared_list { SharedList }
 
 pub view Chooser() {
@@ -13,27 +14,27 @@ pub view Chooser() {
   <nav aria-label="Puzzles">
     <div class="segmented">
       for level in Level.all {
-        <button aria-pressed={level == game.level} on.click={game.open_level(level)}>
+        <button aria-pressed={level == scene.level} on.click={navigation.open_level(level)}>
           <LevelIcon level={level}/>{level.title}
         </button>
       }
     </div>
-    if game.id is some(id) {
+    if scene.id is some(id) {
       <button aria-label="No. {id.number}, choose a puzzle" on.click={@is_listing = true}>
         "No. {id.number}"<Icon name={icons.chevron_down}/>
       </button>
     } else {
       <b class="place">
-        if game.is_setting { "Your draft" } else { "Shared puzzle" }
+        if scene.is_setting { "Your draft" } else { "Shared puzzle" }
       </b>
     }
   </nav>
-  <button class="own" aria-pressed={game.is_setting} on.click={game.open_draft()}>
+  <button class="own" aria-pressed={scene.is_setting} on.click={navigation.open_draft()}>
     "Set your own"
   </button>
   <button class="own" on.click={@is_listing_shared = true}>"Shared puzzles"</button>
   if @is_listing_shared { <SharedList on.close={@is_listing_shared = false}/> }
-  if @is_listing and game.level is some(level) {
+  if @is_listing and scene.level is some(level) {
     <PuzzleList level={level} on.close={@is_listing = false}/>
   }
 }
@@ -61,10 +62,10 @@ view PuzzleList(level: Level, on.close) {
         <button
           class="stage-{stage.name}"
           aria-label={if stage == :fresh { id.title() } else { "{id.title()}, {stage.name}" }}
-          aria-current={if id == game.id { "true" }}
-          autofocus={id == game.id}
+          aria-current={if id == scene.id { "true" }}
+          autofocus={id == scene.id}
           on.click={
-            game.open(id)
+            navigation.open(:numbered(id))
             on.close()
           }
         >

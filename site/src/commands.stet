@@ -2,6 +2,7 @@
 import widgets/shortcuts { Command }
 import ./editor { Tool }
 import ./game
+import ./scene
 
 pub type Action = pencil | mark_all | stand_the_ones | lift | hint | back_out | undo | redo
 
@@ -33,7 +34,7 @@ pub const draft_commands: List<Command<DraftAction>> = [
 var listener = shortcuts.Listener()
 
 pub fn hear(event: KeyEvent) {
-  if game.is_setting { hear_for_draft(event) } else { hear_for_puzzle(event) }
+  if scene.is_setting { hear_for_draft(event) } else { hear_for_puzzle(event) }
 }
 
 fn hear_for_draft(event: KeyEvent) {

@@ -1,7 +1,6 @@
 // The draft that's being set, and what the player is in the middle of doing to it.
 import extra/undo { History }
 import ./draft { Draft, DraftSide, Ground, Objection, largest_side, smallest_side }
-import ./game
 import ./geometry { Peg, Stance }
 import ./puzzle { Puzzle }
 import ./rocks
@@ -136,7 +135,7 @@ pub fn start_afresh() {
 }
 
 pub fn start_from(solved: Puzzle) {
-  game.open_draft()
+  let_go()
   change(_ => Draft.copying(solved))
 }
 
@@ -159,7 +158,6 @@ pub fn pick(peg: Peg) {
 }
 
 fn pick_corner(peg: Peg) {
-  game.point_at(peg)
   if @bank.water.has(peg) {
     pick_muzzle(peg)
   } else if @picks.muzzle is some(muzzle) {

@@ -2,7 +2,9 @@
 import icons { Icon }
 import ./game
 import ./levels { PuzzleId, puzzles_per_level }
+import ./navigation
 import ./saves
+import ./scene
 
 const facts: List<Text> = [
   "A giraffe's neck is too short to reach the ground, which is why it spreads its legs to drink.",
@@ -20,7 +22,7 @@ const facts: List<Text> = [
 
 pub view Finale() {
   <section class="finale">
-    if game.id is some(id) {
+    if scene.id is some(id) {
       <LevelFinale id={id}/>
     } else {
       <h2>"The shared puzzle is solved!"</h2>
@@ -38,7 +40,7 @@ view LevelFinale(id: PuzzleId) {
   </p>
   <blockquote>{facts[(id.number - 1 + 3 * Int(@level)) % facts.size]}</blockquote>
   if saves.progress.next_after(id) is some(next) {
-    <button class="primary" on.click={game.open(next)}>
+    <button class="primary" on.click={navigation.open(:numbered(next))}>
       "Next: {next.title()}"<Icon name={icons.arrow_right}/>
     </button>
   } else {

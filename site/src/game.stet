@@ -1,41 +1,22 @@
 // The puzzle that's being played, and what the player is in the middle of doing.
-import router
 import extra/undo { History }
-import widgets/toasts
-import ./editor
+import ./address
 import ./geometry { Peg, Stance }
 import ./hints { Hint }
-import ./levels { Level, PuzzleId }
-import ./link
-import ./puzzle { Puzzle }
 import ./saves
-import ./setter
 import ./sheet { Sheet }
 import ./source { Source }
 import ./words
 
-var has_unsound_link = router.query("b") is some(code) and link.puzzle_in(code) is none
-
-pub var source = if @has_unsound_link {
-  latest_puzzle()
-} else {
-  linked_puzzle() else latest_puzzle()
-}
-
-pub var puzzle = puzzle_from(@source)
+pub var source = address.first_puzzle()
+pub var puzzle = @source.puzzle()
 pub var sheet = saved_sheet()
 var history = History<Sheet>.new(max_steps: 300)
 pub var is_penciling = false
 
-// Whether the draft is on show, in place of the puzzle.
-pub var is_setting = router.query("draft") is not none and router.query("b") is none
-
 // A stance is picked in three steps: the muzzle, one hoof, and then the other.
 pub var selected: Size? = none
 pub var first_hoof: Peg? = none
-
-// The peg that's under the pointer.
-pub var pointed: Peg? = none
 
 // What was wrong with the last thing that the player tried.
 pub var complaint: Text? = none
@@ -47,10 +28,6 @@ pub var hint: Hint? = none
 // something.
 pub var just_stood: List<Stance> = []
 
-// This is none while the draft or a shared puzzle is on show.
-pub live id = if not @is_setting and @source is :numbered(it) { some(it) } else { none }
-
-pub live level = @id?.level
 pub live bank = @puzzle.bank
 pub live herd = @sheet.herd
 pub live clue = @selected.map(giraffe => @bank.clues[giraffe])
@@ -72,125 +49,10 @@ tested claim if @first_hoof is some(peg) {
   @selected is not none and @bank.is_dry(peg) and not @bank.rocks.has(peg)
 }
 
-// The name has one letter, so that a link which is cut short anywhere still has it.
-pub fn address_of(source: Source) -> Href {
-  match source {
-    :numbered(it) => "?level={it.level.name}&puzzle={it.number}"
-    :shared(code) => "?b={code}"
-  }
-}
-
-fn linked_puzzle() -> Source? {
-  if router.query("b") is some(code) { return :shared(code) }
-  :numbered(try PuzzleId.parse(try router.query("level"), try router.query("puzzle")))
-}
-
-fn latest_puzzle() -> Source {
-  if saves.progress.latest_shared is some(code) and link.puzzle_in(code) is not none {
-    :shared(code)
-  } else {
-    :numbered(saves.progress.latest)
-  }
-}
-
-fn puzzle_from(source: Source) -> Puzzle {
-  match source {
-    :numbered(it) => setter.set(it)
-    :shared(code) => link.puzzle_in(code) else panic("a code is checked before it's opened")
-  }
-}
-
-task notice_unsound_link {
-  run while @has_unsound_link
-
-  toasts.show("That link isn't a sound puzzle.", kind: :warning, duration: 0s)
-  @has_unsound_link = false
-}
-
-// The address always names the puzzle, so that it can be shared or reloaded.
-task keep_address {
-  restart on @source, @is_setting, router.url
-
-  router.replace(if @is_setting { "?draft" } else { address_of(@source) })
-}
-
-// Following a link or closing the tab leaves the puzzle too.
-task note_leaving {
-  opened_with = saves.damaged_text(:progress)
-  loop {
-    await Window.wait_for(["pagehide"])
-
-    // Damage that came while the page was open is left as it is, for the next page to find.
-    saves.read_again()
-    if saves.damaged_text(:progress) is some(text) and text != opened_with { continue }
-    leave()
-  }
-}
-
-fn leave() {
-  if @is_setting { return }
-  is_begun = match @source {
-    :numbered(it) => saves.progress.stage(it) == :begun
-    :shared(code) => saves.shelf.find(code)?.is_solved == false
-  }
-
-  if is_begun { make_latest(@source) }
-}
-
-fn make_latest(source: Source) {
-  match source {
-    :numbered(id) => saves.note(:numbered(id, id))
-    :shared(code) => saves.note(:shared(code))
-  }
-}
-
-pub fn open_draft() {
-  leave()
-  @is_setting = true
-  @pointed = none
-  select(none)
-  editor.let_go()
-}
-
-pub fn open(chosen: PuzzleId) {
-  if @id is some(left) {
-    if chosen == left { return }
-    saves.note(:numbered(left, chosen))
-    show(:numbered(chosen))
-  } else {
-    switch_to(:numbered(chosen))
-  }
-}
-
-pub fn open_level(level: Level) {
-  if level != @level { open(saves.progress.resume(level)) }
-}
-
-pub fn open_shared(code: Str) {
-  if link.puzzle_in(code) is none {
-    @has_unsound_link = true
-  } else if @is_setting or @source != :shared(code) {
-    switch_to(:shared(code))
-  }
-}
-
-pub fn forget(code: Str) {
-  saves.forget(code)
-  if @source == :shared(code) { load_sheet() }
-}
-
-fn switch_to(chosen: Source) {
-  leave()
-  make_latest(chosen)
-  show(chosen)
-}
-
-// This can take a second or more, so a visit is noted first, before another window's next move.
-fn show(chosen: Source) {
-  @is_setting = false
+// Setting one of the 120 can take a second or more.
+pub fn load(chosen: Source) {
   @source = chosen
-  @puzzle = puzzle_from(chosen)
-  @pointed = none
+  @puzzle = chosen.puzzle()
   load_sheet()
 }
 
@@ -201,7 +63,7 @@ fn saved_sheet() -> Sheet {
   }
 }
 
-fn load_sheet() {
+pub fn load_sheet() {
   select(none)
   @sheet = saved_sheet()
   @history.clear()
@@ -251,8 +113,6 @@ pub fn start_over() {
   select(none)
 }
 
-pub fn point_at(peg: Peg?) { @pointed = peg }
-
 pub fn select(giraffe: Size?) {
   @selected = giraffe
   @first_hoof = none
@@ -271,7 +131,6 @@ pub fn back_out() {
 pub fn pick(peg: Peg) {
   @complaint = none
   @hint = none
-  @pointed = peg
   if @bank.giraffe_at(peg) is some(giraffe) {
     select(if @selected == giraffe and @first_hoof is none { none } else { giraffe })
   } else if @selected is some(giraffe) {

@@ -1,10 +1,10 @@
 // What's beside the board: how the puzzle is going, and what to do next.
 import icons { Icon }
 import ./advice
-import ./editor
 import ./field_guide { FieldGuide }
 import ./finale { Finale }
 import ./game
+import ./navigation
 import ./pencil { MarkList }
 import ./help { Rules }
 import ./words
@@ -94,7 +94,7 @@ pub view Notebook() {
       <Rules/>
     }
     if game.is_solved {
-      <button on.click={editor.start_from(game.puzzle)}>"Start from this puzzle"</button>
+      <button on.click={navigation.start_draft_from_puzzle()}>"Start from this puzzle"</button>
     }
   </div>
 }

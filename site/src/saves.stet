@@ -113,8 +113,27 @@ fn keep_damage_aside() {
   }
 }
 
+// `left` is none if the player comes from the draft.
+pub fn note_opening(opened: Source, left: Source?) {
+  if left is some(:numbered(from)) and opened is :numbered(to) { return note(:numbered(from, to)) }
+
+  // No other pair fits in one visit.
+  if left is some(it) { note_leaving(it) }
+  note(Visit.making_latest(opened))
+}
+
+// A puzzle that's left becomes the latest, if it's begun.
+pub fn note_leaving(left: Source) {
+  is_begun = match left {
+    :numbered(id) => @progress.stage(id) == :begun
+    :shared(code) => @shelf.find(code)?.is_solved == false
+  }
+
+  if is_begun { note(Visit.making_latest(left)) }
+}
+
 // Writes over no work, unless this window is holding a move of its own.
-pub fn note(visit: Visit) {
+fn note(visit: Visit) {
   keep_damage_aside()
   save_held_moves()
   if progress_after(@progress, [visit]) == @progress and shelf_after(@shelf, [visit]) == @shelf {

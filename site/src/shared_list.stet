@@ -2,10 +2,11 @@
 import icons { Icon }
 import widgets/dialog
 import ./bank { Bank }
-import ./game
 import ./geometry { Peg }
 import ./link
+import ./navigation
 import ./saves
+import ./scene
 import ./shelf { Entry }
 
 pub view SharedList(on.close) {
@@ -36,9 +37,9 @@ view Row(entry: Entry, place: Int, on.open) {
     <button
       class="plain open"
       aria-label="Open puzzle {place}: {title}, {stage}"
-      aria-current={if not game.is_setting and game.source == :shared(entry.code) { "true" }}
+      aria-current={if scene.source == some(:shared(entry.code)) { "true" }}
       on.click={
-        game.open_shared(entry.code)
+        navigation.open(:shared(entry.code))
         on.open()
       }
     >
@@ -46,7 +47,11 @@ view Row(entry: Entry, place: Int, on.open) {
       <span>{title}<small class="muted">{stage}</small></span>
       if entry.is_solved { <span class="tick"><Icon name={icons.check}/></span> }
     </button>
-    <button class="small" aria-label="Forget puzzle {place}" on.click={game.forget(entry.code)}>
+    <button
+      class="small"
+      aria-label="Forget puzzle {place}"
+      on.click={navigation.forget(entry.code)}
+    >
       "Forget"
     </button>
   </li>

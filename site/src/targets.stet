@@ -3,6 +3,7 @@ import ./editor
 import ./game
 import ./geometry { Peg }
 import ./point { step }
+import ./scene
 import ./sweep { Offset, Place }
 import ./words
 
@@ -10,9 +11,6 @@ import ./words
 data Drag { from: Peg, has_moved: Bool = false }
 
 type Picks = in_play(game.Picks) | in_draft(editor.Picks)
-
-// The bank that's on show.
-pub live bank = if game.is_setting { editor.bank } else { game.bank }
 
 var drag: Drag? = none
 
@@ -29,9 +27,9 @@ pub view Targets() {
   var cursor = Peg { x: 0, y: 0 }
 
   // A draft can shrink from under the cursor.
-  live stop = Peg { x: min(@cursor.x, @bank.side - 1), y: min(@cursor.y, @bank.side - 1) }
+  live stop = Peg { x: min(@cursor.x, scene.bank.side - 1), y: min(@cursor.y, scene.bank.side - 1) }
 
-  for peg in @bank.pegs() key peg.name() {
+  for peg in scene.bank.pegs() key peg.name() {
     <rect
       class="target"
       id={id_of(peg)}
@@ -49,7 +47,7 @@ pub view Targets() {
       on.click={click(event, peg)}
       on.focus={
         @cursor = peg
-        game.point_at(peg)
+        scene.point_at(peg)
       }
       on.keydown={press_key(event, peg)}
     />
@@ -57,7 +55,8 @@ pub view Targets() {
 }
 
 fn pick(peg: Peg) {
-  if game.is_setting { editor.pick(peg) } else { game.pick(peg) }
+  scene.point_at(peg)
+  if scene.is_setting { editor.pick(peg) } else { game.pick(peg) }
 }
 
 // A drag between two pegs picks them both, unless it's painting the draft's ground. A finger only
@@ -66,7 +65,7 @@ fn press(event: PointerEvent, peg: Peg) {
   @drag = none
   @before_drag = none
   if event.button != 0 or event.touch { return }
-  is_painting = game.is_setting and editor.tool is :paint(_)
+  is_painting = scene.is_setting and editor.tool is :paint(_)
   if is_painting {
     editor.begin_stroke(peg)
     @stroke_start = (peg, event)
@@ -90,19 +89,19 @@ pub fn move(event: PointerEvent, margin: Int, span: Int) {
 fn place_of(event: PointerEvent, left: Int, top: Int, span: Int) -> Place? {
   x = left + try (event.x * F64(span) / event.width).round().to_int()
   y = top + try (event.y * F64(span) / event.height).round().to_int()
-  if max(x, y) >= @bank.side * step { return none }
+  if max(x, y) >= scene.bank.side * step { return none }
   Place { x: try Offset.of(x), y: try Offset.of(y) }
 }
 
 fn enter(peg: Peg) {
   if @drag is some(Drag { from, has_moved: false }) and from != peg {
-    @before_drag = if game.is_setting { :in_draft(editor.picks) } else { :in_play(game.picks()) }
-    is_held = if game.is_setting { editor.hold(from) } else { game.hold(from) }
+    @before_drag = if scene.is_setting { :in_draft(editor.picks) } else { :in_play(game.picks()) }
+    is_held = if scene.is_setting { editor.hold(from) } else { game.hold(from) }
     @drag = if is_held { Drag { from, has_moved: true } } else { none }
   }
 
   editor.sweep_over(peg)
-  game.point_at(peg)
+  scene.point_at(peg)
 }
 
 fn release(peg: Peg) {
@@ -130,7 +129,7 @@ pub fn leave(event: PointerEvent) {
   end_drag()
   @stroke_start = none
   editor.sweep_to(none)
-  if not event.touch { game.point_at(none) }
+  if not event.touch { scene.point_at(none) }
 }
 
 fn id_of(peg: Peg) -> HtmlName { "peg-{peg.x}-{peg.y}" }
@@ -150,19 +149,19 @@ fn press_key(event: KeyEvent, peg: Peg) {
 }
 
 fn step_to(x: Int, y: Int) {
-  if 0 <= min(x, y) and max(x, y) < @bank.side { focus(Peg { x, y }) }
+  if 0 <= min(x, y) and max(x, y) < scene.bank.side { focus(Peg { x, y }) }
 }
 
 pub fn focus(peg: Peg) { Window.focus(id_of(peg)) }
 
 fn description(peg: Peg) -> Text {
-  if @bank.giraffe_at(peg) is some(i) {
-    standing = if game.is_setting { some(editor.draft.herd[i]) } else { game.herd.standing[i] }
+  if scene.bank.giraffe_at(peg) is some(i) {
+    standing = if scene.is_setting { some(editor.draft.herd[i]) } else { game.herd.standing[i] }
     state = if standing is some(stance) { "standing on {words.hooves(stance)}" } else { "waiting" }
 
-    return "{peg.name()}, giraffe of area {words.area(@bank.clues[i].half_squares)}, {state}"
+    return "{peg.name()}, giraffe of area {words.area(scene.bank.clues[i].half_squares)}, {state}"
   }
 
-  if @bank.rocks.has(peg) { return "{peg.name()}, rock" }
-  if @bank.is_dry(peg) { peg.name() } else { "{peg.name()}, water" }
+  if scene.bank.rocks.has(peg) { return "{peg.name()}, rock" }
+  if scene.bank.is_dry(peg) { peg.name() } else { "{peg.name()}, water" }
 }

@@ -4,10 +4,21 @@ import json { Json }
 import ./levels { PuzzleId }
 import ./progress { Progress, SavedSheet }
 import ./shelf { Entry, Shelf }
+import ./source { Source }
 
-// A shared puzzle is known by its code.
+// The form in which going from one `Source` to another is stored, which only saves.stet needs. It
+// names the one of the 120 that was left, since its level resumes there.
 pub type Visit = numbered(left: PuzzleId, opened: PuzzleId) | shared(Text)
 pub Visit is Json
+
+// One of the 120 is stored as left for itself. Leaving it has its level resume there, and opening
+// it has the bare address do so.
+pub fn Visit.making_latest(source: Source) -> Visit {
+  match source {
+    :numbered(id) => :numbered(id, id)
+    :shared(code) => :shared(code)
+  }
+}
 
 // Whether `earlier` makes no difference, once this has come after it.
 pub fn Visit.outdates(self, earlier: Visit) -> Bool {

@@ -2,10 +2,12 @@
 import browser
 import icons { Icon }
 import widgets/toasts
+import ./address
 import ./draft { Draft, DraftSide, largest_side, smallest_side }
 import ./editor { Tool }
-import ./game
 import ./link
+import ./navigation
+import ./source { Source }
 import ./words
 
 pub view DraftStatus() {
@@ -17,9 +19,7 @@ pub view DraftStatus() {
       if editor.verdict == :ready {
         <div class="sharing">
           <button class="small" on.click={await copy_link()}>"Copy link"</button>
-          <button class="primary small" on.click={game.open_shared(link.code_for(editor.draft))}>
-            "Play it"
-          </button>
+          <button class="primary small" on.click={navigation.open(as_shared())}>"Play it"</button>
         </div>
       }
     </header>
@@ -29,9 +29,9 @@ pub view DraftStatus() {
   </section>
 }
 
-fn whole_link() -> Text {
-  "{window.origin}/{game.address_of(:shared(link.code_for(editor.draft)))}"
-}
+fn as_shared() -> Source { :shared(link.code_for(editor.draft)) }
+
+fn whole_link() -> Text { "{window.origin}/{address.of(as_shared())}" }
 
 fn copy_link() {
   if await Clipboard.write(whole_link()) {
