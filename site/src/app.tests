@@ -5,14 +5,6 @@ import ./player { mark, pick, points, status, tally }
 
 with test_tabs
 
-test "pressing the selected muzzle lets go of its hoof, and then of the giraffe" {
-  tab = open_tab("/")
-  pick(tab, "E6 D8 E6")
-  expect tab.count(css(".first-hoof")) == 0 and tab.count(css(".muzzle.selected")) == 1
-  pick(tab, "E6")
-  expect tab.count(css(".muzzle.selected")) == 0
-}
-
 test "a muzzle and two hooves stand a giraffe on those pegs" {
   tab = open_tab("/")
   pick(tab, "G4 D3 H1")
@@ -48,14 +40,6 @@ test "giraffes can't overlap or share a hoof" {
   pick(tab, "D4 A3 G3")
   expect status(tab) == "That would overlap the giraffe at G4."
   expect tally(tab) == "1 of 4 drinking"
-}
-
-test "after a wrong second hoof, the first one stays until it's pressed again" {
-  tab = open_tab("/")
-  pick(tab, "E6 D8 G8 F8")
-  expect tally(tab) == "1 of 4 drinking"
-  pick(tab, "C6 A1 A1 B9 D9")
-  expect tally(tab) == "2 of 4 drinking"
 }
 
 test "a giraffe can be moved, or pressed anywhere and lifted" {

@@ -43,7 +43,9 @@ view PuzzlePieces(span: Int) {
   }
   <PencilLines/>
   <HintLines/>
-  if game.clue is some(clue) { <Aim muzzle={clue.muzzle} first_hoof={game.first_hoof}/> }
+  if game.clue is some(clue) {
+    <Aim muzzle={clue.muzzle} first_hoof={game.picks.first_hoof}/>
+  }
   <Muzzles/>
   if game.is_solved { <Egrets key={game.source} span={span}/> }
 }

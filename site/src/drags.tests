@@ -3,7 +3,7 @@
 import random { Rng }
 import test_tabs { BrowserTab, css, open_tab }
 import ./geometry { Peg }
-import ./player { pegs_with, pick, status, tally, target, use }
+import ./player { click_each, pegs_with, pick, status, tally, target, use }
 import ./samples { dawn_1 }
 import ./sketches
 
@@ -105,6 +105,19 @@ test "a press that comes up on the peg where it went down ends just as a plain c
     expect wobbly.screen() == plain.screen()
     expect wobbly.count(css(".first-hoof")) == plain.count(css(".first-hoof"))
   }
+}
+
+test "if the keys open the draft during a press, what was picked in the puzzle doesn't follow" {
+  tab = open_tab("/?draft")
+  click_each(tab, "Giraffe, Dawn")
+  pick(tab, "D4")
+  tab.hover(target("A3"))
+  tab.pointer_down()
+  tab.hover(target("A2"))
+  tab.press_in("Set your own", "enter")
+  tab.hover(target("A3"))
+  tab.pointer_up()
+  expect status(tab) == "Pick a peg in the water first, for the muzzle."
 }
 
 test "dragging stands a giraffe, and a drag of the ground passes over what it may not change" {

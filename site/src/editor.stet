@@ -1,7 +1,8 @@
 // The draft that's being set, and what the player is in the middle of doing to it.
-import extra/undo { History }
 import ./draft { Draft, DraftSide, Ground, Objection, largest_side, smallest_side }
 import ./geometry { Peg, Stance }
+import ./history { new_history }
+import ./picks { Picks }
 import ./puzzle { Puzzle }
 import ./rocks
 import ./saves
@@ -11,15 +12,11 @@ import ./words
 
 pub type Tool = paint(Ground) | giraffe
 
-// A giraffe is picked in three steps, as in play. `moving` is the muzzle of one that it's to
-// replace.
-pub data Picks { muzzle: Peg? = none, first_hoof: Peg? = none, moving: Peg? = none }
-
 // A drag of the mouse that's painting. `last` is none while the pointer is off the pegs' squares.
 data Stroke { last: Place? = none, has_changed_draft: Bool = false }
 
 pub var draft = saves.stored_draft()
-var history = History<Draft>.new(max_steps: 300)
+var history = new_history<Draft>()
 pub var tool = Tool.paint(:water)
 var stroke: Stroke? = none
 pub var picks = Picks {}
@@ -153,53 +150,18 @@ pub fn pick(peg: Peg) {
   @complaint = none
   match @tool {
     :paint(ground) => change(it => it.painted(peg, ground))
-    :giraffe => pick_corner(peg)
-  }
-}
-
-fn pick_corner(peg: Peg) {
-  if @bank.water.has(peg) {
-    pick_muzzle(peg)
-  } else if @picks.muzzle is some(muzzle) {
-    pick_hoof(muzzle, peg)
-  } else if @picks.moving is none
-      and @draft.herd.first_where(it => it.covers(peg)) is some(stance) {
-    @picks.muzzle = stance.muzzle
-  } else {
-    @complaint = "Pick a peg in the water first, for the muzzle."
-  }
-}
-
-fn pick_muzzle(peg: Peg) {
-  if @picks.muzzle == peg {
-    back_out()
-  } else if @bank.giraffe_at(peg) is not none {
-    @picks = Picks { muzzle: peg }
-  } else {
-    if @picks.first_hoof is not none {
-      @complaint = "{words.fault(:wet_hoof(peg))} It's the muzzle now."
+    :giraffe => {
+      outcome = @picks.in_draft(peg, @draft)
+      @picks = outcome.picks
+      @complaint = outcome.complaint
+      if outcome.stance is some(stance) { stand(stance) }
     }
-
-    @picks = Picks { muzzle: peg, moving: @picks.moving }
   }
 }
 
-fn pick_hoof(muzzle: Peg, peg: Peg) {
-  if @bank.rocks.has(peg) {
-    @complaint = words.fault(:covers_rock(peg))
-  } else if @picks.first_hoof == peg {
-    @picks.first_hoof = none
-  } else if @picks.first_hoof is some(first) {
-    stance = Stance.joining(muzzle, first, peg) else {
-      @complaint = words.in_line
-      return
-    }
-
-    replaced = @picks.moving else muzzle
-    if change(it => it.replacing(replaced, stance)) { let_go() }
-  } else {
-    @picks.first_hoof = peg
-  }
+fn stand(stance: Stance) {
+  replaced = @picks.moving else stance.muzzle
+  if change(it => it.replacing(replaced, stance)) { let_go() }
 }
 
 pub fn has_room_for(stance: Stance) -> Bool {
@@ -207,25 +169,11 @@ pub fn has_room_for(stance: Stance) -> Bool {
   true
 }
 
-// Takes back the latest step of a giraffe that's being picked.
+pub fn set_picks(picks: Picks) { @picks = picks }
+
 pub fn back_out() {
   @complaint = none
-  if @picks.first_hoof is not none {
-    @picks.first_hoof = none
-  } else if @picks.muzzle is not none {
-    @picks.muzzle = none
-  } else {
-    @picks.moving = none
-  }
-}
-
-pub fn put_back(earlier: Picks) { @picks = earlier }
-
-// Begins a drag, from a muzzle or from a first hoof. Returns false if the peg can be neither.
-pub fn hold(peg: Peg) -> Bool {
-  @picks.first_hoof = none
-  if @picks.muzzle != peg { pick(peg) }
-  @picks.muzzle == peg or @picks.first_hoof == peg
+  @picks = @picks.backed_out()
 }
 
 pub fn move_muzzle() {

@@ -1,8 +1,9 @@
 // The puzzle that's being played, and what the player is in the middle of doing.
-import extra/undo { History }
 import ./address
 import ./geometry { Peg, Stance }
 import ./hints { Hint }
+import ./history { new_history }
+import ./picks { Picks }
 import ./saves
 import ./sheet { Sheet }
 import ./source { Source }
@@ -11,12 +12,9 @@ import ./words
 pub var source = address.first_puzzle()
 pub var puzzle = @source.puzzle()
 pub var sheet = saved_sheet()
-var history = History<Sheet>.new(max_steps: 300)
+var history = new_history<Sheet>()
 pub var is_penciling = false
-
-// A stance is picked in three steps: the muzzle, one hoof, and then the other.
-pub var selected: Size? = none
-pub var first_hoof: Peg? = none
+pub var picks = Picks {}
 
 // What was wrong with the last thing that the player tried.
 pub var complaint: Text? = none
@@ -30,6 +28,7 @@ pub var just_stood: List<Stance> = []
 
 pub live bank = @puzzle.bank
 pub live herd = @sheet.herd
+pub live selected = if @picks.muzzle is some(peg) { @bank.giraffe_at(peg) } else { none }
 pub live clue = @selected.map(giraffe => @bank.clues[giraffe])
 pub live is_solved = @herd.is_complete()
 pub live has_ones = @sheet.has_ones()
@@ -45,7 +44,9 @@ tested claim if @hint is some(shown) {
 
 tested claim every stance in @just_stood { @selected is none and @sheet.herd.standing.has(stance) }
 
-tested claim if @first_hoof is some(peg) {
+tested claim if @picks.muzzle is some(peg) { @bank.giraffe_at(peg) is not none }
+
+tested claim if @picks.first_hoof is some(peg) {
   @selected is not none and @bank.is_dry(peg) and not @bank.rocks.has(peg)
 }
 
@@ -113,72 +114,28 @@ pub fn start_over() {
   select(none)
 }
 
-pub fn select(giraffe: Size?) {
-  @selected = giraffe
-  @first_hoof = none
+pub fn set_picks(picks: Picks) {
+  @picks = picks
   @complaint = none
   @hint = none
   @just_stood = []
 }
 
-// Takes back the latest step of a stance that's being picked.
+pub fn select(giraffe: Size?) {
+  set_picks(Picks { muzzle: giraffe.map(i => @bank.clues[i].muzzle) })
+}
+
 pub fn back_out() {
   // After "Stand the ones" there's nothing to take back, so the status stays.
-  if not @just_stood.is_empty() { return }
-  select(if @first_hoof is none { none } else { @selected })
+  if @just_stood.is_empty() { set_picks(@picks.backed_out()) }
 }
 
 pub fn pick(peg: Peg) {
-  @complaint = none
-  @hint = none
-  if @bank.giraffe_at(peg) is some(giraffe) {
-    select(if @selected == giraffe and @first_hoof is none { none } else { giraffe })
-  } else if @selected is some(giraffe) {
-    pick_hoof(giraffe, peg)
-  } else {
-    select(@herd.standing.find_where(entry => entry is some(stance) and stance.covers(peg)))
-    if @selected is none and not @is_solved { @complaint = "Pick a numbered muzzle first." }
-  }
-}
-
-// How far the picking of a stance has got.
-pub type Picks { selected: Size?, first_hoof: Peg? }
-
-pub fn picks() -> Picks { Picks { selected: @selected, first_hoof: @first_hoof } }
-
-pub fn put_back(earlier: Picks) {
-  select(earlier.selected)
-  @first_hoof = earlier.first_hoof
-}
-
-// Begins a drag, from a muzzle or from a first hoof. Returns false if the peg can be neither.
-pub fn hold(peg: Peg) -> Bool {
-  if @bank.giraffe_at(peg) is some(giraffe) {
-    select(giraffe)
-    return true
-  }
-
-  @first_hoof = none
-  pick(peg)
-  @first_hoof is not none
-}
-
-fn pick_hoof(giraffe: Size, peg: Peg) {
-  if not @bank.is_dry(peg) {
-    @complaint = words.fault(:wet_hoof(peg))
-  } else if @bank.rocks.has(peg) {
-    @complaint = words.fault(:covers_rock(peg))
-  } else if @first_hoof == peg {
-    @first_hoof = none
-  } else if @first_hoof is some(first) {
-    stance = Stance.joining(@bank.clues[giraffe].muzzle, first, peg) else {
-      @complaint = words.in_line
-      return
-    }
-
+  outcome = @picks.in_play(peg, @herd)
+  set_picks(outcome.picks)
+  @complaint = outcome.complaint
+  if outcome.stance is some(stance) and @selected is some(giraffe) {
     if @is_penciling { sketch(giraffe, stance) } else { _ = stand(giraffe, stance) }
-  } else {
-    @first_hoof = peg
   }
 }
 

@@ -49,7 +49,7 @@ fn prompt() -> Text {
     }
   }
 
-  if game.first_hoof is some(first) {
+  if game.picks.first_hoof is some(first) {
     words.second_hoof(first)
   } else if game.is_penciling {
     "Pick two hooves to sketch a stance of area {words.area(clue.half_squares)}, or to erase one that's sketched already."

@@ -1,7 +1,7 @@
 // Turns presses, drags and keys on the board into picks of pegs, for the puzzle or the draft.
 import ./editor
-import ./game
 import ./geometry { Peg }
+import ./picks { Picks }
 import ./point { step }
 import ./scene
 import ./sweep { Offset, Place }
@@ -10,12 +10,17 @@ import ./words
 // The peg where the mouse button went down, and whether the pointer has left it since.
 data Drag { from: Peg, has_moved: Bool = false }
 
-type Picks = in_play(game.Picks) | in_draft(editor.Picks)
-
 var drag: Drag? = none
 
 // What was picked before the latest press became a drag, if it did.
 var before_drag: Picks? = none
+
+// The keys can open something else while the button is down, and those picks don't belong there.
+task forget_picks {
+  restart on scene.source
+
+  @before_drag = none
+}
 
 // The press that began a stroke, until the pointer moves. Its place is only read then, since that
 // needs layout, and would send every test that paints a peg to Chromium.
@@ -54,11 +59,6 @@ pub view Targets() {
   }
 }
 
-fn pick(peg: Peg) {
-  scene.point_at(peg)
-  if scene.is_setting { editor.pick(peg) } else { game.pick(peg) }
-}
-
 // A drag between two pegs picks them both, unless it's painting the draft's ground. A finger only
 // taps, so that it can still scroll the page.
 fn press(event: PointerEvent, peg: Peg) {
@@ -95,30 +95,30 @@ fn place_of(event: PointerEvent, left: Int, top: Int, span: Int) -> Place? {
 
 fn enter(peg: Peg) {
   if @drag is some(Drag { from, has_moved: false }) and from != peg {
-    @before_drag = if scene.is_setting { :in_draft(editor.picks) } else { :in_play(game.picks()) }
-    is_held = if scene.is_setting { editor.hold(from) } else { game.hold(from) }
-    @drag = if is_held { Drag { from, has_moved: true } } else { none }
+    @before_drag = scene.picks
+    @drag = if hold(from) { Drag { from, has_moved: true } } else { none }
   }
 
   editor.sweep_over(peg)
   scene.point_at(peg)
 }
 
+// Begins a drag, from a muzzle or from a first hoof. Returns false if the peg can be neither.
+fn hold(peg: Peg) -> Bool {
+  scene.set_picks(Picks { ..scene.picks, first_hoof: none })
+  if scene.picks.muzzle != peg { scene.pick(peg) }
+  scene.picks.muzzle == peg or scene.picks.first_hoof == peg
+}
+
 fn release(peg: Peg) {
-  if @drag is some(Drag { from, has_moved: true }) and from != peg { pick(peg) }
+  if @drag is some(Drag { from, has_moved: true }) and from != peg { scene.pick(peg) }
 }
 
 // A press that comes up where it went down was no drag, wherever it went between. A click that has
 // no count is a screen reader's, and didn't come from that press.
 fn click(event: PointerEvent, peg: Peg) {
-  if @before_drag.take() is some(picks) and event.click_count > 0 {
-    match picks {
-      :in_play(it) => game.put_back(it)
-      :in_draft(it) => editor.put_back(it)
-    }
-  }
-
-  pick(peg)
+  if @before_drag.take() is some(picks) and event.click_count > 0 { scene.set_picks(picks) }
+  scene.pick(peg)
 }
 
 // The whole board listens for a drag's end, since that may come between the squares or beside them.
@@ -141,7 +141,7 @@ fn press_key(event: KeyEvent, peg: Peg) {
     "ArrowRight" => step_to(peg.x + 1, peg.y)
     "ArrowUp" => step_to(peg.x, peg.y - 1)
     "ArrowDown" => step_to(peg.x, peg.y + 1)
-    "Enter" | " " => if not event.repeat { pick(peg) }
+    "Enter" | " " => if not event.repeat { scene.pick(peg) }
     else => return
   }
 
@@ -156,9 +156,7 @@ pub fn focus(peg: Peg) { Window.focus(id_of(peg)) }
 
 fn description(peg: Peg) -> Text {
   if scene.bank.giraffe_at(peg) is some(i) {
-    standing = if scene.is_setting { some(editor.draft.herd[i]) } else { game.herd.standing[i] }
-    state = if standing is some(stance) { "standing on {words.hooves(stance)}" } else { "waiting" }
-
+    state = scene.stance_of(i).map(it => "standing on {words.hooves(it)}") else "waiting"
     return "{peg.name()}, giraffe of area {words.area(scene.bank.clues[i].half_squares)}, {state}"
   }
 

@@ -7,6 +7,7 @@ import ./draft { Draft, DraftSide, largest_side, smallest_side }
 import ./editor { Tool }
 import ./link
 import ./navigation
+import ./picks { Picks }
 import ./source { Source }
 import ./words
 
@@ -57,7 +58,7 @@ fn side_prompt(typed: Str) -> Text {
   "You've typed {typed}. Press Enter when it's a side from {range}, or Escape to start again."
 }
 
-fn giraffe_prompt(picks: editor.Picks) -> Text {
+fn giraffe_prompt(picks: Picks) -> Text {
   if picks.first_hoof is some(first) { return words.second_hoof(first) }
   muzzle = picks.muzzle else {
     moving = picks.moving else return "Pick a peg in the water for a muzzle, or pick a giraffe."

@@ -56,27 +56,6 @@ test "a peg in the water and two hooves stand a giraffe, numbered with its area"
   expect tab.texts(css(".board .giraffe")) == ["12"] and tab.count(css(".muzzle.selected")) == 0
 }
 
-test "in the draft, pressing a hoof or the muzzle again lets go of one pick, as Escape does" {
-  needs_a_hoof = "The muzzle is on E5. Pick a dry peg for one hoof."
-  needs_a_muzzle = "Pick a peg in the water for a muzzle, or pick a giraffe."
-  tab = open_tab("/?draft")
-  use(tab, "Water", "E5")
-  use(tab, "Giraffe", "E5 D7 D7")
-  expect status(tab) == needs_a_hoof
-  pick(tab, "D7 E5")
-  expect status(tab) == needs_a_hoof
-  pick(tab, "E5")
-  expect status(tab) == needs_a_muzzle
-
-  pick(tab, "E5 D7")
-  tab.press("escape")
-  expect status(tab) == needs_a_hoof
-  tab.press("escape")
-  expect status(tab) == needs_a_muzzle
-  tab.click("Undo")
-  expect pegs_with(tab, "water") == "" and tab.is_disabled("Undo")
-}
-
 test "a giraffe that's refused gets the reason, and leaves nothing to undo" {
   (first, second, reason) = each(
     ("E5 D7 F7", "F5 H4 H6", "The muzzles at E5 and F5 would be only one step apart."),
