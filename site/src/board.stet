@@ -9,6 +9,7 @@ import ./pencil { MarkCount, PencilLines }
 import ./point { at, corners, step }
 import ./scene
 import ./scenery { Muzzle, Scenery }
+import ./stroke
 import ./targets { Targets }
 import ./words
 
@@ -23,7 +24,7 @@ pub view Board() {
     viewBox="{-margin} {-margin} {@span} {@span}"
     role="group"
     aria-label="The bank"
-    on.pointermove={targets.move(event, margin, @span)}
+    on.pointermove={stroke.move(event, margin, @span)}
     on.pointerup={targets.end_drag()}
     on.pointercancel={targets.end_drag()}
     on.pointerleave={targets.leave(event)}

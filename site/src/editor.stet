@@ -6,19 +6,18 @@ import ./picks { Picks }
 import ./puzzle { Puzzle }
 import ./rocks
 import ./saves
-import ./sweep { Place, pegs_passed }
 import ./verdict { judge }
 import ./words
 
 pub type Tool = paint(Ground) | giraffe
 
-// A drag of the mouse that's painting. `last` is none while the pointer is off the pegs' squares.
-data Stroke { last: Place? = none, has_changed_draft: Bool = false }
+// Changes that are made while a group is open are one step to undo.
+type Group = closed | empty | recorded
 
 pub var draft = saves.stored_draft()
 var history = new_history<Draft>()
+var group = Group.closed
 pub var tool = Tool.paint(:water)
-var stroke: Stroke? = none
 pub var picks = Picks {}
 
 // What's been typed for the side. It waits for Enter, since 1 may be the start of 13.
@@ -29,7 +28,7 @@ pub var complaint: Text? = none
 
 pub live bank = @draft.bank
 pub live verdict = judge(@draft)
-pub live is_in_stroke = @stroke is not none
+pub live is_grouping = @group != :closed
 pub live can_undo = @history.can_undo()
 pub live can_redo = @history.can_redo()
 
@@ -67,7 +66,7 @@ fn catch_up() {
   follow_the_save()
 }
 
-// Every change to the draft goes through here, and is one step to undo, as is a whole stroke.
+// Every change to the draft goes through here, and is one step to undo unless it's grouped.
 // Returns false if it's refused.
 fn change(propose: fn(Draft) -> Draft fails Objection) -> ignorable Bool {
   catch_up()
@@ -77,12 +76,19 @@ fn change(propose: fn(Draft) -> Draft fails Objection) -> ignorable Bool {
   }
 
   if changed == @draft { return true }
-  if @stroke?.has_changed_draft != true { @history.record(@draft) }
-  if edit @stroke is some(stroke) { stroke.has_changed_draft = true }
+  if @group != :recorded { @history.record(@draft) }
+  if @group == :empty { @group = :recorded }
   @draft = changed
   saves.save_draft(@draft)
   true
 }
+
+pub fn open_group() {
+  let_go()
+  @group = :empty
+}
+
+pub fn close_group() { @group = :closed }
 
 pub fn undo() {
   catch_up()
@@ -97,7 +103,7 @@ pub fn redo() {
 }
 
 pub fn let_go() {
-  @stroke = none
+  close_group()
   @picks = Picks {}
   @typed_side = ""
   @complaint = none
@@ -149,7 +155,7 @@ pub fn place_rocks() {
 pub fn pick(peg: Peg) {
   @complaint = none
   match @tool {
-    :paint(ground) => change(it => it.painted(peg, ground))
+    :paint(_) => paint(peg)
     :giraffe => {
       outcome = @picks.in_draft(peg, @draft)
       @picks = outcome.picks
@@ -157,6 +163,10 @@ pub fn pick(peg: Peg) {
       if outcome.stance is some(stance) { stand(stance) }
     }
   }
+}
+
+pub fn paint(peg: Peg) {
+  if @tool is :paint(ground) { change(it => it.painted(peg, ground)) }
 }
 
 fn stand(stance: Stance) {
@@ -186,31 +196,4 @@ pub fn remove() {
   muzzle = (@selected else return).muzzle
   let_go()
   change(it => it.replacing(muzzle, none))
-}
-
-pub fn begin_stroke(peg: Peg) {
-  let_go()
-  @stroke = Stroke {}
-  pick(peg)
-}
-
-pub fn sweep_over(peg: Peg) {
-  if @stroke is not none and @tool is :paint(ground) { change(it => it.painted(peg, ground)) }
-}
-
-// A quick pointer skips pegs, so this paints those between too.
-pub fn sweep_to(place: Place?) {
-  if @stroke?.last is some(from) and place is some(to) {
-    for peg in pegs_passed(from, to) { sweep_over(peg) }
-  }
-
-  if edit @stroke is some(stroke) { stroke.last = place }
-}
-
-// The button may come up anywhere, even outside the window, and a trackpad's tap does so at once.
-task end_strokes {
-  loop {
-    await Window.wait_for(["pointerup", "pointercancel", "blur"])
-    @stroke = none
-  }
 }

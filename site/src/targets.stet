@@ -1,10 +1,9 @@
 // Turns presses, drags and keys on the board into picks of pegs, for the puzzle or the draft.
-import ./editor
 import ./geometry { Peg }
 import ./picks { Picks }
 import ./point { step }
 import ./scene
-import ./sweep { Offset, Place }
+import ./stroke
 import ./words
 
 // The peg where the mouse button went down, and whether the pointer has left it since.
@@ -21,10 +20,6 @@ task forget_picks {
 
   @before_drag = none
 }
-
-// The press that began a stroke, until the pointer moves. Its place is only read then, since that
-// needs layout, and would send every test that paints a peg to Chromium.
-var stroke_start: (Peg, PointerEvent)? = none
 
 // Each peg has an unseen square round it, so that a press anywhere picks the nearest one. Tab
 // stops at just one of them, and the arrow keys move between them.
@@ -65,32 +60,7 @@ fn press(event: PointerEvent, peg: Peg) {
   @drag = none
   @before_drag = none
   if event.button != 0 or event.touch { return }
-  is_painting = scene.is_setting and editor.tool is :paint(_)
-  if is_painting {
-    editor.begin_stroke(peg)
-    @stroke_start = (peg, event)
-  } else {
-    @drag = Drag { from: peg }
-  }
-}
-
-// The board is `span` across, and has `margin` round its outermost pegs.
-pub fn move(event: PointerEvent, margin: Int, span: Int) {
-  if not editor.is_in_stroke { return }
-  if @stroke_start.take() is some((peg, down)) {
-    editor.sweep_to(place_of(down, peg.x * step, peg.y * step, step))
-  }
-
-  corner = step / 2 - margin
-  editor.sweep_to(place_of(event, corner, corner, span))
-}
-
-// Where the pointer is, given the square that heard the event. It's none among the rulers.
-fn place_of(event: PointerEvent, left: Int, top: Int, span: Int) -> Place? {
-  x = left + try (event.x * F64(span) / event.width).round().to_int()
-  y = top + try (event.y * F64(span) / event.height).round().to_int()
-  if max(x, y) >= scene.bank.side * step { return none }
-  Place { x: try Offset.of(x), y: try Offset.of(y) }
+  if stroke.can_begin { stroke.begin(event, peg) } else { @drag = Drag { from: peg } }
 }
 
 fn enter(peg: Peg) {
@@ -99,7 +69,7 @@ fn enter(peg: Peg) {
     @drag = if hold(from) { Drag { from, has_moved: true } } else { none }
   }
 
-  editor.sweep_over(peg)
+  stroke.enter(peg)
   scene.point_at(peg)
 }
 
@@ -127,8 +97,7 @@ pub fn end_drag() { @drag = none }
 // A finger leaves as soon as it's lifted, so what it last tried stays on show.
 pub fn leave(event: PointerEvent) {
   end_drag()
-  @stroke_start = none
-  editor.sweep_to(none)
+  stroke.leave_the_board()
   if not event.touch { scene.point_at(none) }
 }
 
