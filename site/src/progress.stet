@@ -75,8 +75,10 @@ pub type Deed = played(Source, Sheet) | changed_draft | dismissed_warning
 // Nothing else ends the warning. A shared puzzle's work isn't kept here, but on the shelf.
 pub fn Progress.take_in(edit self, deed: Deed) {
   claim not @owes_warning
+  claim every id in old @solved { @solved.has(id) }
   claim if deed is :played(:numbered(id), sheet) {
     @restore(id, sheet.herd.bank) == sheet
+      and @sheets.filter(it => it.id != id) == (old @sheets).filter(it => it.id != id)
   } else {
     @sheets == old @sheets and @solved == old @solved
   }
