@@ -5,6 +5,17 @@ import ./player { mark, pick, points, status, tally }
 
 with test_tabs
 
+test "the example in README.md solves the first puzzle" {
+  tab = open_tab("/?level=dawn&puzzle=1")
+  pick(tab, "E6 D8 F8")
+  expect tally(tab) == "1 of 4 drinking"
+  pick(tab, "G4 D3 H1 D4 C1 E1")
+  expect status(tab) == "That would overlap the giraffe at G4."
+  tab.press("escape")
+  pick(tab, "A3 A5 C6 B9 D9")
+  expect tab.is_visible("Dawn 1 is solved!")
+}
+
 test "a muzzle and two hooves stand a giraffe on those pegs" {
   tab = open_tab("/")
   pick(tab, "G4 D3 H1")
