@@ -11,7 +11,7 @@ import ./words
 
 pub type Tool = paint(Ground) | giraffe
 
-// Changes that are made while a group is open are one step to undo.
+// Changes that are made while a group is open are one step to undo, which the first records.
 type Group = closed | empty | recorded
 
 pub var draft = saves.stored_draft()

@@ -2,8 +2,8 @@
 //
 // A window that's been busy may not have seen another's latest move, and would take it back by
 // writing over the work. So only a move, Forget or dismissing the warning does that, and each
-// begins with `write_over_damage`. Opening or leaving a puzzle goes no further than
-// `keep_damage_aside`.
+// begins with `write_over_damage`. Opening or leaving a puzzle only calls `keep_damage_aside`, and
+// saves no work but a move of this window's that there was no room for.
 import json { Json }
 import storage
 import widgets/toasts

@@ -11,8 +11,8 @@ import ./source { Source }
 pub type Visit = numbered(left: PuzzleId, opened: PuzzleId) | shared(Text)
 pub Visit is Json
 
-// One of the 120 is stored as left for itself. Leaving it has its level resume there, and opening
-// it has the bare address do so.
+// A visit to one of the 120 has to name both ends, so here the puzzle is both. As the one that's
+// left, it's where its level resumes, and as the one that's opened, it's the latest.
 pub fn Visit.making_latest(source: Source) -> Visit {
   match source {
     :numbered(id) => :numbered(id, id)
