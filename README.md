@@ -153,7 +153,8 @@ and it takes on trust that an overlap which is found is real. The next section i
 - **A ready draft's link does open,** for a copy of each of the 120 puzzles and for random drafts.
   The largest is within 300 characters.
 - **The verdict comes within a second.** test/judges_in_a_second.mjs times the hardest drafts that a
-  search could find, where the slowest change takes about a tenth of a second. No bound is proved.
+  search could find, where the slowest change takes about a tenth of a second. No bound is
+  proved.
 - **The list of shapes is complete,** and its captions differ.
 
 ### The page
